@@ -1,0 +1,45 @@
+// The hours in which watering is permitted.
+import ./week { ClockTime, Days, WeekMinute, day_minutes, week_minutes }
+
+// Opens on each of `days`, and may stay open past midnight.
+pub data Window { days: Days, opens: ClockTime, minutes: Int } where 1 <= minutes <= day_minutes
+
+pub fn Window.covers(self, minute: WeekMinute) -> Bool {
+  // It's open if it opened earlier today, or yesterday, and hasn't closed since.
+  spec today = minute / day_minutes
+  spec time = minute % day_minutes
+  claim result
+    == ((@days.has(today) and @opens <= time < @opens + @minutes)
+      or (@days.has((today + 6) % 7) and time + day_minutes < @opens + @minutes))
+
+  since_opening = (minute - @opens).floor_mod(week_minutes)
+  @days.has(since_opening / day_minutes) and since_opening % day_minutes < @minutes
+}
+
+pub fn is_permitted(windows: [Window], minute: WeekMinute) -> Bool {
+  windows.any(window => window.covers(minute))
+}
+
+pub Window is Shown {
+  fn text(self) -> Text {
+    closes = (@opens + @minutes) % day_minutes
+    "{@days} {week.clock_text(@opens)}-{if closes == 0 { "24:00" } else { week.clock_text(closes) }}"
+  }
+}
+
+pub Window is FromText {
+  misfit = "must be hours such as 18:00-08:00 or \"Sat Sun 00:00-24:00\""
+
+  fn read(text: Str) -> Window? {
+    (before, after) = text.trim().cut_last(' ')
+    days = if after is none { week.daily } else { try Days.read(before) }
+    (from, some(to)) = (after else before).cut('-') else return none
+    opens = try week.read_clock(from)
+    closes: Int = if to == "24:00" { day_minutes } else { try week.read_clock(to) }
+
+    // 06:00-06:00 could mean always or never.
+    if closes == opens { return none }
+    minutes = if closes > opens { closes - opens } else { closes + day_minutes - opens }
+    Window { days, opens, minutes }
+  }
+}

@@ -1,0 +1,28 @@
+fn window(text: Str) -> Window { Window.read(text) else panic("that's a window") }
+
+test "a window includes the minute that it opens, and not the one that it closes" {
+  morning = window("04:00-06:00")
+  expect [239, 240, 359, 360].map(minute => morning.covers(minute)) == [false, true, true, false]
+}
+
+test "Sunday night runs on into Monday morning" {
+  night = window("Sun 22:00-02:00")
+  expect night.covers(week_minutes - 1) and night.covers(0) and night.covers(119)
+  expect not night.covers(120) and not night.covers(6 * day_minutes + 60)
+}
+
+test "windows add up" {
+  windows = [window("Mon 00:00-24:00"), window("Tue 20:00-00:00")]
+  expect is_permitted(windows, 1439) and is_permitted(windows, 2879)
+  expect not is_permitted(windows, 1440) and not is_permitted(windows, 2880)
+}
+
+test "unclear hours are refused" {
+  expect Window.read(each("", "Mon", "06:00", "06:00-06:00", "24:00-06:00", "Xyz 1:00-2:00"))
+    is none
+}
+
+test "a window prints as it's written" {
+  text = each("Sat Sun 00:00-24:00", "daily 18:00-08:00")
+  expect "{window(text)}" == text
+}

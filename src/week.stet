@@ -1,0 +1,92 @@
+// Days and times in a week that repeats for ever. Time is counted in whole minutes.
+
+pub const day_minutes = 1440
+pub const week_minutes = 7 * day_minutes
+
+pub type Weekday = Int where 0 <= it < 7  // Monday is 0.
+pub type ClockTime = Int where 0 <= it < day_minutes
+pub type WeekMinute = Int where 0 <= it < week_minutes
+
+// At least one day of the week. Monday is the lowest bit.
+pub data Days { bits: Int } where 1 <= bits <= 127
+
+pub const daily = Days { bits: 127 }
+
+const day_names: [Str; 7] = [
+  "Monday", "Tuesday", "Wednesday", "Thursday", "Friday", "Saturday", "Sunday",
+]
+
+const separators = ascii_set(" ,;/")
+
+pub fn all_day_sets() -> List<Days> { List.filled_by(daily.bits, at => Days { bits: at + 1 }) }
+
+pub fn Days.has(self, day: Weekday) -> Bool { ((@bits >> day) & 1) == 1 }
+
+pub fn Days.count(self) -> Int { u8(@bits).count_ones() }
+
+pub fn Days.list(self) -> List<Weekday> {
+  all: [Weekday; 7] = [0, 1, 2, 3, 4, 5, 6]
+  all.filter(day => @has(day))
+}
+
+// How many days are in one of the two sets and not in the other.
+pub fn Days.differences(self, other: Days) -> Int { u8(@bits ^ other.bits).count_ones() }
+
+// How many days it is from each of these days to the next one.
+fn Days.gaps(self) -> List<Int> {
+  days = @list()
+  List.filled_by(days.size, at => (days.get(at + 1) else (days[0] + 7)) - days[at])
+}
+
+pub fn Days.longest_gap(self) -> Int { @gaps().max() else panic("there's at least one day") }
+
+pub fn Days.shortest_gap(self) -> Int { @gaps().min() else panic("there's at least one day") }
+
+pub Days is Shown {
+  fn text(self) -> Text {
+    if self == daily { return "daily" }
+    @list().map(day => day_names[day][..3]).join(" ")
+  }
+}
+
+pub Days is FromText {
+  misfit = "must be days such as Mon Wed Fri, Mon-Fri or daily"
+
+  fn read(text: Str) -> Days? {
+    if text.trim().equals_no_case_ascii("daily") { return daily }
+
+    var bits = 0
+    for item in list_items(text) {
+      (from, to) = item.cut('-')
+      first = try read_weekday(from)
+      last = try read_weekday(to else from)
+      for step in 0..=(last - first).floor_mod(7) { bits |= 1 << ((first + step) % 7) }
+    }
+
+    if bits == 0 { none } else { Days { bits } }
+  }
+}
+
+// Takes a day's name, or at least its first three letters.
+fn read_weekday(word: Str) -> Int? {
+  if word.size < 3 { return none }
+  day_names.find_where(name => name.lower_ascii().starts_with(word.lower_ascii()))
+}
+
+// Splits a list of days or times, however a person has separated them.
+pub fn list_items(text: Str) -> List<Str> {
+  text.split_in(separators).filter(item => not item.is_empty())
+}
+
+// Reads a time on the 24-hour clock, such as 5:30. A spreadsheet may have made that 05:30:00.
+pub fn read_clock(text: Str) -> ClockTime? {
+  (hour_digits, some(rest)) = text.cut(':') else return none
+  minute_digits = rest.trim_suffix(":00")
+  if hour_digits.size > 2 or minute_digits.size != 2 { return none }
+
+  hour = try hour_digits.parse_digits(10)
+  minute = try minute_digits.parse_digits(10)
+  if minute < 60 { ClockTime.of(hour * 60 + minute) } else { none }
+}
+
+pub fn clock_text(time: ClockTime) -> Text { "{(time / 60).zero_pad(2)}:{(time % 60).zero_pad(2)}" }
