@@ -1,0 +1,27 @@
+// Builds sites for tests, from rows that are written as in the input files.
+import ./hours { Window }
+import ./sheets
+import ./site { Flow, Percent, Site }
+import ./week { ClockTime, Days }
+
+pub const controller_header = "controller,programs,starts,max_minutes\n"
+pub const zone_header = "zone,controller,valve,flow,days,starts,minutes,max_run,soak,max_gap\n"
+
+pub fn days(text: Str) -> Days { Days.read(text) else panic("those are days") }
+
+pub fn times(text: Str) -> List<ClockTime> {
+  text.words().map(word => week.read_clock(word) else panic("that's a time"))
+}
+
+pub fn site_of(
+  controllers: [Str],
+  zones: [Str],
+  supply: Flow = 100,
+  hours: [Str] = ["00:00-24:00"],
+  tolerance: Percent = 10,
+) -> Site {
+  var filled = sheets.read_controllers(controller_header + controllers.join("\n"))
+  sheets.add_zones(edit filled, zone_header + zones.join("\n"))
+  windows = hours.map(text => Window.read(text) else panic("that's a window"))
+  Site { supply, hours: windows, tolerance, controllers: filled }
+}

@@ -1,0 +1,140 @@
+// Reads the two CSV files: one of controllers, and one of zones.
+import csv
+import unicode
+import ./site { Controller, DayCount, Flow, Minutes, Positive, Schedule, StartCount, Zone }
+import ./week { ClockTime, Days, day_minutes }
+
+pub data SheetError { message: Text }
+
+type Name = Text where is_name(it), "must be a name on one line"
+
+fn is_name(text: Str) -> Bool {
+  not text.is_blank() and not text.chars.any(letter => letter.is_unsafe_to_print())
+}
+
+data ControllerRow {
+  controller: Name,
+  programs: Positive,
+  starts: StartCount,
+  max_minutes: Minutes,
+}
+
+data ZoneRow {
+  zone: Name,
+  controller: Name,
+  valve: Positive,
+  flow: Flow,
+  days: Days,
+  starts: Text,
+  minutes: Minutes,
+  max_run: Minutes,
+  soak: Minutes?,
+  max_gap: DayCount?,
+}
+
+ControllerRow is csv.Csv
+ZoneRow is csv.Csv
+
+// The controllers have no zones yet.
+pub fn read_controllers(text: Str) -> List<Controller> {
+  var controllers = List<Controller>()
+  for (line, row) in read_rows<ControllerRow>(text) {
+    if find_controller(controllers, row.controller) is not none {
+      fail error_at(line, "{row.controller} is listed twice")
+    }
+
+    controllers.push(Controller {
+      name: row.controller,
+      max_programs: row.programs,
+      max_starts: row.starts,
+      max_minutes: row.max_minutes,
+      zones: [],
+    })
+  }
+
+  controllers
+}
+
+pub fn add_zones(edit controllers: List<Controller>, text: Str) {
+  for (line, row) in read_rows<ZoneRow>(text) {
+    index = find_controller(controllers, row.controller)
+      else fail error_at(line, "no controller is called {row.controller}")
+    edit controller = controllers[index]
+    if controller.zones.first_where(zone => zone.valve == row.valve) is some(other) {
+      fail error_at(line, "valve {row.valve} of {controller.name} already waters {other.name}")
+    }
+
+    position = controller.zones.partition_point(zone => zone.valve < row.valve)
+    controller.zones.insert(position, read_zone(row, line))
+  }
+}
+
+fn find_controller(controllers: [Controller], name: Str) -> Int? {
+  key = unicode.name_key(name)
+  controllers.find_where(controller => unicode.name_key(controller.name) == key)
+}
+
+fn read_zone(row: ZoneRow, line: Int) -> Zone {
+  starts = read_starts(row.starts)
+    else fail error_at(line, "starts: must be times on the 24-hour clock, such as 05:00 05:40")
+  pause = shortest_interval(row.days, starts) - row.minutes
+  if pause < 0 {
+    fail error_at(line, "one run starts before the one before it has ended")
+  }
+
+  // Without a known pause, two short runs could follow so closely that they act as one long one.
+  old_soak = if starts.size > 1 { Minutes.of(pause) } else { none }
+  soak = (row.soak else old_soak)
+    else fail error_at(line, "soak can't be blank, since the old schedule shows no soaking pause")
+
+  Zone {
+    name: row.zone,
+    valve: row.valve,
+    flow: row.flow,
+    before: Schedule { days: row.days, starts, minutes: row.minutes },
+    max_run: row.max_run,
+    soak,
+    max_gap: row.max_gap else min(row.days.longest_gap() + 1, 7),
+  }
+}
+
+fn read_starts(text: Str) -> List<ClockTime>? {
+  var starts = List<ClockTime>()
+  for item in week.list_items(text) { starts.push(try week.read_clock(item)) }
+  if starts.is_empty() { none } else { starts.sorted() }
+}
+
+// The fewest minutes from one start to the next, which may be on the next watering day.
+fn shortest_interval(days: Days, starts: [ClockTime]) -> Int {
+  var shortest = starts[0] + days.shortest_gap() * day_minutes - starts[starts.size - 1]
+  for at in 1..starts.size { shortest = min(shortest, starts[at] - starts[at - 1]) }
+  shortest
+}
+
+// Returns each row that isn't empty, with its line number.
+fn read_rows<Row: csv.Csv + Owned>(text: Str) -> List<(Int, Row)> {
+  var rows = List<(Int, Row)>()
+  {
+    var reader = csv.named_reader(text, ',')
+    reader.rename_columns(name => name.trim().lower_ascii())
+    while reader.next() {
+      if reader.row.all(cell => cell.is_blank()) { continue }
+      rows.push((reader.line, reader.decode<Row>(csv.RecordOptions { trim_cells: true })))
+    }
+  } catch e {
+    fail match e {
+      csv.ParseError(bad) => error_at(bad.line, "{bad.kind.message()}")
+      csv.RecordError(bad) => {
+        hint = if bad.hint.is_empty() { "" } else { " ({bad.hint})" }
+        error_at(bad.line, "{bad.column}: {bad.message}{hint}")
+      }
+    }
+  }
+
+  if rows.is_empty() { fail SheetError { message: "there are no rows" } }
+  rows
+}
+
+fn error_at(line: Int, problem: Str) -> SheetError {
+  SheetError { message: "line {line}: {problem}" }
+}

@@ -1,0 +1,82 @@
+import ./fixtures { controller_header, days, site_of, times, zone_header }
+
+fn zone_of(row: Str) -> Zone { site_of(["A,3,4,240"], [row]).controllers[0].zones[0] }
+
+fn complaint(zones: [Str], controllers: [Str] = ["A,3,4,240"]) -> Text {
+  _ = site_of(controllers, zones) catch e { return e.message }
+  "none"
+}
+
+test "a row becomes a zone" {
+  expect zone_of(" Lawn , a ,7,42.5,Mon Thu,05:40 5:00,10,12,20,3") == Zone {
+    name: "Lawn",
+    valve: 7,
+    flow: 42.5,
+    before: Schedule { days: days("Mon Thu"), starts: times("05:00 05:40"), minutes: 10 },
+    max_run: 12,
+    soak: 20,
+    max_gap: 3,
+  }
+}
+
+test "a blank soak keeps the shortest old pause, even across midnight" {
+  expect zone_of("Lawn,A,1,40,Mon,05:00 05:50 06:30,10,12,,").soak == 30
+  expect zone_of("Lawn,A,1,40,daily,23:40 00:15,10,12,,").soak == 25
+}
+
+test "a blank max_gap allows one more day" {
+  expect zone_of("Lawn,A,1,40,Mon Wed Fri,05:00,10,12,30,").max_gap == 4
+  expect zone_of("Lawn,A,1,40,Mon,05:00,10,12,30,").max_gap == 7
+}
+
+test "zones are put in valve order" {
+  park = site_of(["A,3,4,240"], ["X,A,10,1,Mon,5:00,1,1,1,", "Y,A,9,1,Mon,5:00,1,1,1,"])
+  expect park.controllers[0].zones.map(zone => zone.name) == ["Y", "X"]
+}
+
+test "a spreadsheet's marks, capitals, notes and empty rows are accepted" {
+  text = "\u{feff}Starts,Controller,Programs,Max_Minutes,Notes\r\n4,A,3,240,by the gate\r\n,,,,\r\n"
+  expect read_controllers(text)
+    == [Controller { name: "A", max_programs: 3, max_starts: 4, max_minutes: 240, zones: [] }]
+}
+
+test "a mistake is reported with its line" {
+  lawn = "Lawn,A,1,40,Mon,05:00,10,12,30,"
+  expect complaint([]) == "there are no rows"
+  expect complaint([lawn], ["A,3,4,240", "a,1,1,1"]) == "line 3: a is listed twice"
+  expect complaint([lawn], ["B,3,4,240"]) == "line 2: no controller is called A"
+  expect complaint([lawn, lawn]) == "line 3: valve 1 of A already waters Lawn"
+  expect complaint(["Lawn,A,1,40,daily,{each("5:00 5:09", "5:00 5:00", "23:55 0:04")},10,12,30,"])
+    == "line 2: one run starts before the one before it has ended"
+  expect complaint(["Lawn,A,1,40,daily,{each("5:00", "5:00 5:10")},10,12,,"])
+    == "line 2: soak can't be blank, since the old schedule shows no soaking pause"
+}
+
+test "a bad cell is reported with its column" {
+  (column, row) = each(
+    ("zone", ",A,1,40,Mon,05:00,10,12,30,"),
+    ("zone", "\"La\nwn\",A,1,40,Mon,05:00,10,12,30,"),
+    ("valve", "Lawn,A,0,40,Mon,05:00,10,12,30,"),
+    ("flow", "Lawn,A,1,0,Mon,05:00,10,12,30,"),
+    ("flow", "Lawn,A,1,1.234,Mon,05:00,10,12,30,"),
+    ("days", "Lawn,A,1,40,odd,05:00,10,12,30,"),
+    ("starts", "Lawn,A,1,40,Mon,5am,10,12,30,"),
+    ("minutes", "Lawn,A,1,40,Mon,05:00,1441,12,30,"),
+    ("max_run", "Lawn,A,1,40,Mon,05:00,10,,30,"),
+    ("soak", "Lawn,A,1,40,Mon,05:00,10,12,0,"),
+    ("max_gap", "Lawn,A,1,40,Mon,05:00,10,12,30,8"),
+  )
+  expect complaint([row]).starts_with("line 2") and complaint([row]).contains(column)
+}
+
+test "a misspelled heading isn't taken for a blank column" {
+  var controllers = read_controllers(controller_header + "A,3,4,240")
+  text = zone_header.replace("max_gap", "maxgap") + "Lawn,A,1,40,Mon,05:00,10,12,30,2"
+  expect add_zones(edit controllers, text) fails SheetError { .. }
+}
+
+test "a damaged row never causes a panic" (position: u8, letter: Char) {
+  row = "Lawn,A,1,40.5,Mon-Fri,05:00 05:40,10,12,,3"
+  at = position % row.size
+  _ = complaint(["{row[..at]}{letter}{row[at + 1..]}"])
+}
