@@ -1,0 +1,60 @@
+import ./fixtures { days, site_of, times }
+import ./program { RunLength }
+
+fn on(day_names: Str, starts: Str, take minutes: List<RunLength>) -> Program {
+  Program { days: days(day_names), starts: times(starts), minutes }
+}
+
+// Each zone had 40 minutes a week. The hedge can share the supply with the bed, but not the lawn.
+fn verdict(take north: List<Program>, take south: List<Program> = []) -> BrokenRule? {
+  park = site_of(
+    ["North,2,2,240", "South,1,2,20"],
+    [
+      "Lawn,North,1,60.01,Mon Thu,05:00 05:40,10,12,,",
+      "Bed,North,2,60,Mon Thu,06:00,20,50,30,7",
+      "Hedge,South,1,40,Mon Thu,05:00,20,50,30,7",
+    ],
+    hours: ["Mon-Sat 04:00-08:00", "Sun 23:00-00:30"],
+  ) catch _ {
+    panic("the rows are valid")
+  }
+
+  _ = Plan.checked(park, [north, south]) catch rule { return rule }
+  none
+}
+
+test "the supply is shared by all the controllers" {
+  hedge = on("Mon Thu", "05:00", [20])
+  expect verdict([on("Mon Thu", "05:00", [0, 20])], [hedge]) is none
+  expect verdict([on("Mon Thu", "05:20 06:00", [10, 0])], [hedge]) is none
+  expect verdict([on("Mon Thu", "05:19 06:00", [10, 0])], [hedge]) == :over_supply
+}
+
+test "every minute of a run has to be permitted" {
+  expect verdict([on("Mon", each("04:00", "07:20"), [0, 40])]) is none
+  expect verdict([on("Mon", each("03:59", "07:21"), [0, 40])]) == :outside_hours
+  expect verdict([on("Sun", "23:50", [0, 40])]) is none
+  expect verdict([on("Sun", "23:51", [0, 40])]) == :outside_hours
+}
+
+test "weekly minutes may move by the tolerance and no more" {
+  expect verdict([on("Mon", "05:00", [0, each(36, 44)])]) is none
+  expect verdict([on("Mon", "05:00", [0, each(35, 45)])]) == :weekly_minutes
+}
+
+test "a zone's own limits are kept" {
+  expect verdict([on("Mon Wed Fri", "05:00", [12, 0])]) is none
+  expect verdict([on("Mon Wed Fri", "05:00", [13, 0])]) == :runoff
+  expect verdict([on("Mon Thu", each("05:00 05:39", "05:00 05:00"), [10, 0])]) == :short_soak
+  expect verdict([on("Mon Wed", "05:00 05:40", [10, 0])]) is none
+  expect verdict([on("Mon Tue", "05:00 05:40", [10, 0])]) == :long_gap
+}
+
+test "a controller's limits are kept" {
+  expect verdict([], [on("Mon", "05:00", [40])]) == :beyond_controller
+  expect verdict([], [on("Mon", each("", "05:00 06:00 07:00"), [13])]) == :beyond_controller
+  expect verdict([], [on("Mon Thu", "05:00", [20]), on("Tue", "05:00", [0])]) == :beyond_controller
+  expect verdict([on("Mon Thu", "05:00 05:40", [10, 0]), on("Mon Thu", "05:21", [0, 20])])
+    == :valves_overlap
+  expect verdict([on("Mon", "05:00", [0, 40]), on("Thu", "05:00", [0, 40])]) == :two_programs
+}
