@@ -1,0 +1,64 @@
+import ./fixtures { days, site_of }
+import ./program { Program }
+
+fn park() -> Site {
+  site_of(["A,3,4,240"], ["Small,A,1,30,Mon,5:00,1,1,1,", "Large,A,2,80,Mon,5:00,1,1,1,"], hours: [
+    "20:00-08:00",
+  ])
+}
+
+test "a small valve can share the supply, but a large one waits" {
+  zones = park().controllers[0].zones
+  var timetable = Timetable(park())
+  others = [Run { start: 100, minutes: 50, flow: 70 }]
+  timetable.book(others)
+
+  evening = Span { first: 1200, last: 1439 }
+  expect timetable.headroom(days("Mon Tue")).free_starts(zones, [10, 20])
+    == [Span { first: 0, last: 70 }, Span { first: 140, last: 450 }, evening]
+
+  timetable.release(others)
+  expect timetable == Timetable(park())
+
+  timetable.close(others)
+  expect timetable.headroom(days("Mon")).free_starts(zones, [10, 0])
+    == [Span { first: 0, last: 90 }, Span { first: 150, last: 470 }, evening]
+}
+
+type Litres = Int where 1 <= it <= 100
+type Short = Int where 0 <= it <= 20
+
+test "the free starts are those found by trying each minute" (
+  bookings: [(week.WeekMinute, u8, Litres); 6],
+  on: Days,
+  small: Short,
+  large: Short,
+) {
+  place = park()
+  zones = place.controllers[0].zones
+  others = bookings.map(((start, minutes, litres)) => Run {
+    start,
+    minutes,
+    flow: Hundredths.units(litres * 100),
+  })
+
+  var timetable = Timetable(place)
+  timetable.book(others)
+  free = timetable.headroom(on).free_starts(zones, [small, large])
+
+  drawn = List.filled_by(week_minutes, minute => others.sum(other => if other.is_open(minute) {
+    other.flow.units
+  } else {
+    0
+  }))
+
+  for start in 0..day_minutes {
+    runs = Program { days: on, starts: [start], minutes: [small, large] }.runs(zones)
+    fits = runs.all(run => Int(run.minutes).all_below(step => {
+      minute = (run.start + step) % week_minutes
+      not (480 <= minute % day_minutes < 1200) and drawn[minute] + run.flow.units <= 10_000
+    }))
+
+    expect free.any(span => span.first <= start <= span.last) == fits
+  }
+}
