@@ -1,0 +1,117 @@
+// Chooses a program's start times, far enough apart that every zone gets its soaking pause.
+import ./program { Program, RunLength }
+import ./site { StartCount, Zone }
+import ./timetable { Headroom, Span }
+import ./week { ClockTime, Days, day_minutes }
+
+// What the zones in a program have to agree on before it has any times.
+pub data Rhythm { days: Days, starts: StartCount }
+
+pub type Aim =
+  | old_times               // Keep the zones as near to their old times as possible.
+  | packed_near(ClockTime)  // Touch other watering or the edge of the hours, to waste no time.
+
+// Where one program's starts may go.
+type Openings { rhythm: Rhythm, free: List<Span>, spacing: Int, repeats_after: Int }
+
+fn Openings.new(room: Headroom, rhythm: Rhythm, zones: [Zone], minutes: [RunLength]) -> Openings {
+  // A zone soaks while the others take their turns, so the pause needn't be added to the cycle.
+  var spacing = minutes.sum(length => Int(length))
+  for at, length in minutes {
+    if length > 0 { spacing = max(spacing, length + zones[at].soak) }
+  }
+
+  repeats_after = rhythm.days.shortest_gap() * day_minutes
+  Openings { rhythm, free: room.free_starts(zones, minutes), spacing, repeats_after }
+}
+
+fn Openings.next_free(self, earliest: Int) -> ClockTime? {
+  span = try @free.first_where(span => span.last >= earliest)
+  max(span.first, earliest)
+}
+
+// Takes each start as soon as it's free. If `pattern` isn't empty, the starts are also kept as far
+// apart as its times are.
+fn Openings.starts_from(self, first: Int, pattern: [ClockTime] = []) -> List<ClockTime>? {
+  var starts: List<ClockTime> = [try @next_free(first)]
+  for at in 1..@rhythm.starts {
+    wanted = if pattern.is_empty() { 0 } else { pattern[at] - pattern[at - 1] }
+    starts.push(try @next_free(starts[at - 1] + max(@spacing, wanted)))
+  }
+
+  if starts[starts.size - 1] + @spacing <= starts[0] + @repeats_after { starts } else { none }
+}
+
+// The first starts that would put the first or the last cycle against something else.
+fn Openings.edges(self) -> List<Int> {
+  @free.map(span => span.first) + @free.map(span => span.last - (@rhythm.starts - 1) * @spacing)
+}
+
+pub fn fits(room: Headroom, rhythm: Rhythm, zones: [Zone], minutes: [RunLength]) -> Bool {
+  openings = Openings(room, rhythm, zones, minutes)
+  openings.edges().any(first => openings.starts_from(first) is not none)
+}
+
+// Finds a program whenever `fits` is true.
+pub fn schedule(
+  room: Headroom,
+  rhythm: Rhythm,
+  zones: [Zone],
+  minutes: [RunLength],
+  aim: Aim,
+) -> Program? {
+  openings = Openings(room, rhythm, zones, minutes)
+  edges = openings.edges()
+  var program = Program { days: rhythm.days, starts: [], minutes }
+  var choices = edges.filter_map(first => openings.starts_from(first))
+  match aim {
+    :packed_near(time) => program.starts = try choices.min_by(starts => (starts[0] - time).abs())
+    :old_times => {
+      for at, zone in zones {
+        if not program.waters(at) { continue }
+        old_starts = zone.before.starts
+        on_time = old_starts[0] - program.delay(at)
+        if openings.starts_from(on_time) is some(starts) { _ = choices.push_unique(starts) }
+        if old_starts.size != rhythm.starts { continue }
+        for first in edges + [on_time] {
+          if openings.starts_from(first, old_starts) is some(starts) {
+            _ = choices.push_unique(starts)
+          }
+        }
+      }
+
+      program.starts = try choices.min_by(starts => drift(zones, minutes, starts))
+    }
+  }
+
+  program
+}
+
+// How many minutes the zones' runs have moved, added up over the zones. It looks both ways, so that
+// losing an evening run counts as well as gaining one.
+pub fn drift(zones: [Zone], minutes: [RunLength], starts: [ClockTime]) -> Int {
+  var total = 0, delay = 0
+  for at, length in minutes {
+    if length == 0 { continue }
+    old_starts = zones[at].before.starts
+    total += mean_distance(starts, delay, old_starts) + mean_distance(old_starts, -delay, starts)
+    delay += length
+  }
+
+  total.ceil_div(2)
+}
+
+// How far it is on average from one of `times`, moved by `shift`, to the nearest of `others`.
+fn mean_distance(times: [ClockTime], shift: Int, others: [ClockTime]) -> Int {
+  var total = 0, nearest = 0
+  for time in times {
+    moved = time + shift
+    while others.get(nearest + 1) is some(next) and next - moved < moved - others[nearest] {
+      nearest += 1
+    }
+
+    total += (others[nearest] - moved).abs()
+  }
+
+  total.ceil_div(times.size)
+}

@@ -1,0 +1,53 @@
+import ./fixtures { site_of, times }
+import ./timetable { Timetable }
+
+fn daily_starts(
+  rows: [Str],
+  minutes: [RunLength],
+  starts: StartCount,
+  hours: [Str] = ["00:00-24:00"],
+  aim: Aim = :old_times,
+) -> List<ClockTime>? {
+  park = site_of(["A,3,4,240"], rows, hours: hours)
+  room = Timetable(park).headroom(week.daily)
+  rhythm = Rhythm { days: week.daily, starts }
+  schedule(room, rhythm, park.controllers[0].zones, minutes, aim)?.starts
+}
+
+const slope = "Slope,A,1,40,daily,05:00 05:40 06:20,10,10,,"
+
+test "old times are kept where they can be" {
+  expect daily_starts([slope], [10], 3) == times("05:00 05:40 06:20")
+  expect daily_starts(["Seeds,A,1,5,daily,06:00 18:00,4,5,10,"], [4], 2) == times("06:00 18:00")
+}
+
+test "starts are spaced by the longer of the soak and the cycle" {
+  bed = "Bed,A,2,40,daily,05:10,60,60,5,"
+  (length, spacing) = each((20, 40), (35, 45))
+  starts = daily_starts([slope, bed], [10, length], 2) else panic("they fit")
+  expect starts[1] - starts[0] == spacing
+}
+
+test "starts move into the permitted hours" {
+  expect daily_starts([slope], [10], 3, ["02:00-06:00"]) == times("04:30 05:10 05:50")
+  expect daily_starts([slope], [10], 3, ["04:31-06:00"]) is none
+  expect daily_starts([slope], [10], 3, ["05:00-06:00", "19:00-19:10"])
+    == times("05:00 05:40 19:00")
+}
+
+test "the pause before the next day's first run counts too" {
+  expect daily_starts(["Clay,A,1,40,daily,05:00,10,10,710,"], [10], 2) is not none
+  expect daily_starts(["Clay,A,1,40,daily,05:00,10,10,711,"], [10], 2) is none
+}
+
+test "a packed program touches the nearest edge" {
+  expect daily_starts([slope], [10], 2, ["02:00-09:00"], :packed_near(200)) == times("02:00 02:40")
+  expect daily_starts([slope], [10], 2, ["02:00-09:00"], :packed_near(400)) == times("08:10 08:50")
+}
+
+test "drift is how far the runs have moved" {
+  zones = site_of(["A,3,4,240"], [slope]).controllers[0].zones
+  expect drift(zones, [10], times("05:00 05:40 06:20")) == 0
+  expect drift(zones, [10], times("05:07 05:47 06:27")) == 7
+  expect drift(zones, [10], times("05:00")) == 20
+}
