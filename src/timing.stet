@@ -7,6 +7,10 @@ import ./week { ClockTime, Days, day_minutes }
 // What the zones in a program have to agree on before it has any times.
 pub data Rhythm { days: Days, starts: StartCount }
 
+pub fn Rhythm.of(program: Program) -> Rhythm {
+  Rhythm { days: program.days, starts: program.starts.size }
+}
+
 pub type Aim =
   | old_times               // Keep the zones as near to their old times as possible.
   | packed_near(ClockTime)  // Touch other watering or the edge of the hours, to waste no time.

@@ -1,0 +1,84 @@
+// Works out which rhythms each zone could live with. Zones that have one in common are compatible.
+import ./program { Program, RunLength }
+import ./run_length
+import ./site { Controller, Minutes, Percent, Site, Zone }
+import ./timetable { Timetable }
+import ./timing { Rhythm }
+import ./week
+
+// How much each kind of change counts, where moving a zone's runs by one minute counts 1.
+const cost_of_day_swapped = 120  // For each day that's gained or lost.
+const cost_of_day_count = 120    // On top of that, for each day more or fewer in the week.
+const cost_of_start = 90         // For each run more or fewer in a day.
+const cost_of_percent = 20       // For each percent more or less water.
+
+// A zone's run length in some rhythm, and how much of a change that would be.
+pub data Choice { minutes: Minutes, cost: Int }
+
+// For each rhythm that suits any of a controller's zones, what it would mean for each of them.
+pub type Menu {
+  pub readonly controller: Controller,
+  pub readonly choices: Map<Rhythm, List<Choice?>>,
+}
+
+// Returns a menu for each controller. A zone has a choice if it would fit with the site to itself.
+pub fn menus(site: Site) -> List<Menu> {
+  var all = site.controllers.map(controller => Menu { controller, choices: Map() })
+  empty = Timetable(site)
+  for days in week.all_day_sets() {
+    room = empty.headroom(days)
+    for edit menu in all {
+      for starts in 1..=menu.controller.max_starts {
+        rhythm = Rhythm { days, starts }
+        row = menu.controller.zones.map(zone => {
+          choice = try choice_in(rhythm, zone, menu.controller, site.tolerance)
+          if timing.fits(room, rhythm, [zone], [choice.minutes]) { some(choice) } else { none }
+        })
+
+        if row.any(choice => choice is not none) { menu.choices[rhythm] = row }
+      }
+    }
+  }
+
+  all
+}
+
+fn choice_in(rhythm: Rhythm, zone: Zone, controller: Controller, tolerance: Percent) -> Choice? {
+  wanted = zone.before.weekly_minutes()
+  runs = rhythm.days.count() * rhythm.starts
+  minutes =
+    try run_length.closest(wanted, runs, min(zone.max_run, controller.max_minutes), tolerance)
+  if rhythm.days.longest_gap() > zone.max_gap { return none }
+
+  cost = cost_of_day_swapped * rhythm.days.differences(zone.before.days)
+    + cost_of_day_count * (rhythm.days.count() - zone.before.days.count()).abs()
+    + cost_of_start * (rhythm.starts - zone.before.starts.size).abs()
+    + (cost_of_percent * 100 * (minutes * runs - wanted).abs()).ceil_div(wanted)
+  Choice { minutes, cost }
+}
+
+pub fn Menu.choice(self, rhythm: Rhythm, zone: Size) -> Choice? { (try @choices.get(rhythm))[zone] }
+
+pub fn Menu.has_choice(self, zone: Size) -> Bool { @choices.any((_, row) => row[zone] is not none) }
+
+// Why a zone is in no program. The first three would hold even if it were the only zone.
+pub type Misfit = too_much_flow | no_run_length | hours_too_short | no_program | no_room
+
+pub fn Menu.misfit(self, zone: Size, programs: [Program], site: Site) -> Misfit {
+  if @controller.zones[zone].flow > site.supply { return :too_much_flow }
+  if not @has_choice(zone) {
+    return if @has_run_length(zone, site.tolerance) { :hours_too_short } else { :no_run_length }
+  }
+
+  could_join = programs.any(program => @choice(Rhythm.of(program), zone) is not none)
+  if could_join or programs.size < @controller.max_programs { :no_room } else { :no_program }
+}
+
+fn Menu.has_run_length(self, zone: Size, tolerance: Percent) -> Bool {
+  week.all_day_sets().any(days => {
+    any starts in 1..=@controller.max_starts {
+      choice_in(Rhythm { days, starts }, @controller.zones[zone], @controller, tolerance)
+        is not none
+    }
+  })
+}
