@@ -1,0 +1,133 @@
+// Groups one controller's zones into programs, around what the other controllers have booked.
+import ./choices { Menu }
+import ./program { Program, RunLength }
+import ./timetable { Timetable }
+import ./timing { Aim, Rhythm }
+import ./week { ClockTime }
+
+// More than any one zone's change can cost, so that taking in a zone always comes first.
+const cost_of_leaving_out = 1_000_000_000
+
+// The outline of a program. It attracts the zones that used to start near `time`.
+pub data Outline { rhythm: Rhythm, time: ClockTime, aim: Aim = :old_times }
+
+// Earlier outlines get the first pick of times, and earlier zones in `order` the first pick of
+// places.
+pub data Recipe { outlines: List<Outline>, order: List<Size> }
+
+// Keeps giving the worst served zone a program, until there are none left.
+pub fn first_recipe(menu: Menu) -> Recipe {
+  var order = List<Size>(), outlines = List<Outline>()
+  for zone in 0..menu.controller.zones.size {
+    if menu.has_choice(zone) { order.push(zone) }
+  }
+
+  var leads = List<Size>()
+  for _ in 0..min(menu.controller.max_programs, order.size) {
+    lead = order.max_by(zone => best_estimate(menu, outlines, zone)) else panic("there are zones")
+    outlines.push(best_outline(menu, outlines, lead))
+    leads.push(lead)
+  }
+
+  // The early outlines made compromises for zones that have since got programs of their own.
+  for lead in leads {
+    _ = outlines.remove(0)
+    outlines.push(best_outline(menu, outlines, lead))
+  }
+
+  Recipe { outlines, order }
+}
+
+// Of the outlines that suit the `lead` zone, returns the one that does most for all the zones.
+pub fn best_outline(menu: Menu, others: [Outline], lead: Size) -> Outline {
+  zones = menu.controller.zones
+  time = zones[lead].before.starts[0]
+  costs = List.filled_by(zones.size, zone => best_estimate(menu, others, zone))
+  shifts = zones.map(zone => (zone.before.starts[0] - time).abs())
+
+  var best: Rhythm? = none, best_rank = (0, 0)
+  for rhythm, row in menu.choices {
+    lead_choice = row[lead] else continue
+    var total = 0
+    for zone, cost in costs {
+      total += if row[zone] is some(choice) { min(cost, choice.cost + shifts[zone]) } else { cost }
+    }
+
+    if best is none or (total, lead_choice.cost) < best_rank {
+      best = rhythm
+      best_rank = (total, lead_choice.cost)
+    }
+  }
+
+  Outline { rhythm: best else panic("the lead zone has a choice"), time }
+}
+
+// Roughly what it would cost to put a zone in this program, whose times aren't known yet.
+fn estimate(menu: Menu, outline: Outline, zone: Size) -> Int {
+  choice = menu.choice(outline.rhythm, zone) else return cost_of_leaving_out
+  choice.cost + (menu.controller.zones[zone].before.starts[0] - outline.time).abs()
+}
+
+fn best_estimate(menu: Menu, outlines: [Outline], zone: Size) -> Int {
+  outlines.map(outline => estimate(menu, outline, zone)).min() else cost_of_leaving_out
+}
+
+// Puts each zone in the program that suits it best, or failing that in any that has room.
+pub fn Recipe.programs(self, menu: Menu, others: Timetable) -> List<Program> {
+  favourites = List.filled_by(menu.controller.zones.size, zone => {
+    @outlines.find_min_by(outline => estimate(menu, outline, zone))
+  })
+
+  var slots = List<Program?>.filled(@outlines.size, none)
+  for slot, outline in @outlines {
+    fill(edit slots, slot, outline, @order.filter(zone => favourites[zone] == slot), menu, others)
+  }
+
+  for slot, outline in @outlines {
+    waiting = @order.filter(zone => {
+      favourites[zone] != slot
+        and not slots.any(each => each is some(program) and program.waters(zone))
+    })
+
+    fill(edit slots, slot, outline, waiting, menu, others)
+  }
+
+  slots.filter_map(program => program)
+}
+
+// Adds as many of the waiting zones as fit to one program, and then chooses its times again.
+fn fill(
+  edit slots: List<Program?>,
+  slot: Size,
+  outline: Outline,
+  waiting: [Size],
+  menu: Menu,
+  others: Timetable,
+) {
+  zones = menu.controller.zones
+  joiners =
+    waiting.filter_map(zone => menu.choice(outline.rhythm, zone).map(choice => (zone, choice)))
+  if joiners.is_empty() { return }
+
+  var timetable = copy others
+  for at, each in slots {
+    if at != slot and each is some(program) { timetable.close(program.runs(zones)) }
+  }
+
+  room = timetable.headroom(outline.rhythm.days)
+  var minutes: List<RunLength> = copy slots[slot]?.minutes else List.filled(zones.size, 0)
+  var has_grown = false
+  for (zone, choice) in joiners {
+    minutes[zone] = choice.minutes
+    if timing.fits(room, outline.rhythm, zones, minutes) {
+      has_grown = true
+    } else {
+      minutes[zone] = 0
+    }
+  }
+
+  if has_grown {
+    slots[slot] = timing.schedule(room, outline.rhythm, zones, minutes, outline.aim)
+      else panic("these zones fit")
+  }
+}

@@ -1,0 +1,49 @@
+import ./fixtures { days, site_of, times }
+
+test "zones that have a program each keep their schedules" {
+  park = site_of(
+    ["A,3,4,240"],
+    [
+      "Slope,A,1,40,Mon Wed Fri,05:00 05:40,10,10,,",
+      "Seeds,A,2,5,daily,06:30 18:00,4,5,10,",
+      "Trees,A,3,20,Sun,21:00,90,120,30,",
+    ],
+  )
+  programs = plan_for(park).programs[0]
+  expect programs.has(Program {
+    days: days("Mon Wed Fri"),
+    starts: times("05:00 05:40"),
+    minutes: [10, 0, 0],
+  })
+
+  expect programs.has(Program {
+    days: days("daily"),
+    starts: times("06:30 18:00"),
+    minutes: [0, 4, 0],
+  })
+
+  expect programs.has(Program { days: days("Sun"), starts: times("21:00"), minutes: [0, 0, 90] })
+}
+
+test "compatible zones share a program, with run lengths that keep their water" {
+  park = site_of(
+    ["A,1,4,240"],
+    [
+      "Slope,A,1,40,Mon Wed Fri,05:00 05:40,10,10,,",
+      "Bank,A,2,40,Mon Wed Fri,05:10 05:50,5,10,,",
+      "Bed,A,3,20,Mon Fri,05:15,24,30,20,",
+    ],
+  )
+  expect plan_for(park).programs[0]
+    == [Program { days: days("Mon Wed Fri"), starts: times("05:00 05:40"), minutes: [10, 5, 8] }]
+}
+
+test "controllers run together only if the supply allows" {
+  (flow, wait) = each(("50", 0), ("50.01", 20))
+  park = site_of(
+    ["A,1,1,240", "B,1,1,240"],
+    ["East,A,1,50,Mon,05:00,20,20,30,", "West,B,1,{flow},Mon,05:00,20,20,30,"],
+  )
+  programs = plan_for(park).programs
+  expect (programs[0][0].starts[0] - programs[1][0].starts[0]).abs() == wait
+}
