@@ -25,6 +25,15 @@ pub fn Plan.checked(take site: Site, take programs: List<List<Program>>) -> Plan
   Plan { site, programs }
 }
 
+pub fn Plan.left_out_count(self) -> Int {
+  var count = 0
+  for at, controller in @site.controllers {
+    count += controller.zones.size - @programs[at].sum(program => program.zone_count())
+  }
+
+  count
+}
+
 // The most that the open valves ever draw at once.
 pub fn Plan.peak_flow(self) -> Hundredths {
   runs = all_runs(@site, @programs)

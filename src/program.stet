@@ -13,6 +13,8 @@ pub data Run { start: WeekMinute, minutes: RunLength, flow: Flow }
 
 pub fn Program.waters(self, zone: Size) -> Bool { @minutes[zone] > 0 }
 
+pub fn Program.zone_count(self) -> Int { @minutes.count(length => length > 0) }
+
 // How long after a start this zone's turn comes.
 pub fn Program.delay(self, zone: Size) -> Int { @minutes[..zone].sum(length => Int(length)) }
 

@@ -2,7 +2,7 @@
 import csv
 import unicode
 import ./site { Controller, DayCount, Flow, Minutes, Positive, Schedule, StartCount, Zone }
-import ./week { ClockTime, Days, day_minutes }
+import ./week { ClockTime, Days }
 
 pub data SheetError { message: Text }
 
@@ -77,7 +77,7 @@ fn find_controller(controllers: [Controller], name: Str) -> Int? {
 fn read_zone(row: ZoneRow, line: Int) -> Zone {
   starts = read_starts(row.starts)
     else fail error_at(line, "starts: must be times on the 24-hour clock, such as 05:00 05:40")
-  pause = shortest_interval(row.days, starts) - row.minutes
+  pause = week.shortest_interval(row.days, starts) - row.minutes
   if pause < 0 {
     fail error_at(line, "one run starts before the one before it has ended")
   }
@@ -102,13 +102,6 @@ fn read_starts(text: Str) -> List<ClockTime>? {
   var starts = List<ClockTime>()
   for item in week.list_items(text) { starts.push(try week.read_clock(item)) }
   if starts.is_empty() { none } else { starts.sorted() }
-}
-
-// The fewest minutes from one start to the next, which may be on the next watering day.
-fn shortest_interval(days: Days, starts: [ClockTime]) -> Int {
-  var shortest = starts[0] + days.shortest_gap() * day_minutes - starts[starts.size - 1]
-  for at in 1..starts.size { shortest = min(shortest, starts[at] - starts[at - 1]) }
-  shortest
 }
 
 // Returns each row that isn't empty, with its line number.

@@ -42,6 +42,13 @@ pub fn Days.longest_gap(self) -> Int { @gaps().max() else panic("there's at leas
 
 pub fn Days.shortest_gap(self) -> Int { @gaps().min() else panic("there's at least one day") }
 
+// The fewest minutes from one start to the next, which may be on the next watering day.
+pub fn shortest_interval(days: Days, starts: [ClockTime]) -> Int {
+  var shortest = starts[0] + days.shortest_gap() * day_minutes - starts[starts.size - 1]
+  for at in 1..starts.size { shortest = min(shortest, starts[at] - starts[at - 1]) }
+  shortest
+}
+
 pub Days is Shown {
   fn text(self) -> Text {
     if self == daily { return "daily" }

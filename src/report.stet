@@ -1,0 +1,154 @@
+// Writes a plan out for the gardeners: what doesn't fit, what to key in, and what changes.
+import unicode
+import ./choices { Misfit }
+import ./plan { Plan }
+import ./program { Program }
+import ./site { Controller, Hundredths, Schedule, Site, Zone }
+import ./week { day_minutes }
+
+pub fn text(plan: Plan) -> Text {
+  var parts: List<Text> = [summary(plan)]
+  if plan.left_out_count() > 0 { parts.push(misfits(plan)) }
+  for at, controller in plan.site.controllers {
+    parts.push(settings(controller, plan.programs[at]))
+  }
+
+  for at, controller in plan.site.controllers {
+    if not controller.zones.is_empty() { parts.push(changes(controller, plan.programs[at])) }
+  }
+
+  parts.join("\n")
+}
+
+fn summary(plan: Plan) -> Text {
+  total = plan.site.controllers.sum(controller => controller.zones.size)
+  "Placed {(total - plan.left_out_count()).with_commas()} of {total.with_noun("zone")}, "
+    + "each within {number(plan.site.tolerance)}% of its weekly minutes.\n"
+    + "Peak flow: {number(plan.peak_flow())} of {number(plan.site.supply)} L/min.\n"
+    + "Permitted hours: {plan.site.hours.map(window => "{window}").join(", ")}.\n"
+}
+
+fn misfits(plan: Plan) -> Text {
+  var out = "ZONES THAT DON'T FIT, AND WILL GET NO WATER\n"
+  for at, menu in choices.menus(plan.site) {
+    for index, zone in menu.controller.zones {
+      if plan.programs[at].any(program => program.waters(index)) { continue }
+      misfit = menu.misfit(index, plan.programs[at], plan.site)
+      out.add("  {zone.name} ({menu.controller.name}, valve {zone.valve})\n")
+      out.add("    {explanation(misfit, zone, menu.controller, plan.site)}\n")
+    }
+  }
+
+  out
+}
+
+fn explanation(misfit: Misfit, zone: Zone, controller: Controller, site: Site) -> Text {
+  match misfit {
+    :too_much_flow =>
+      "It draws {number(zone.flow)} L/min, and the supply gives {number(site.supply)}."
+    :no_run_length => {
+      limit = min(zone.max_run, controller.max_minutes)
+      "Its {zone.before.weekly_minutes()} min a week can't be matched in runs of 1 to {limit} min, "
+        + "with up to {controller.max_starts.with_noun("start")} a day."
+    }
+    :hours_too_short =>
+      "The permitted hours can't hold its runs and pauses, as often as it needs them."
+    :no_program => "All the programs are taken, and none has days and starts that suit it."
+    :no_room => "No time was found for it among the other zones, within the hours and the supply."
+  }
+}
+
+fn settings(controller: Controller, programs: [Program]) -> Text {
+  var out = "SETTINGS FOR {controller.name}\n"
+  for at, program in programs.sorted_by(program => program.starts[0]) {
+    out.add("  Program {program_name(at)}\n")
+    out.add("    Days: {program.days}\n")
+    out.add("    Starts: {program.starts.map(start => week.clock_text(start)).join(" ")}\n")
+
+    var rows = List<List<Text>>()
+    for index, zone in controller.zones {
+      if program.waters(index) {
+        rows.push(["    Valve {zone.valve}", "{program.minutes[index]} min", zone.name])
+      }
+    }
+
+    out.add(unicode.format_table(rows, [:left, :right]))
+  }
+
+  out + "  Turn off every program, start and valve that isn't listed.\n"
+}
+
+// Controllers name their programs by letter. After Z comes AA.
+fn program_name(index: Size) -> Text {
+  "{if index < 26 { "" } else { program_name(index / 26 - 1) }}{Char('A' + u8(index % 26))}"
+}
+
+fn changes(controller: Controller, programs: [Program]) -> Text {
+  var out = "CHANGES ON {controller.name}\n"
+  for index, zone in controller.zones {
+    var rows: List<List<Text>> = [schedule_row("was", zone.before, 0)]
+    var change = "doesn't fit, so gets no water"
+    if programs.first_where(program => program.waters(index)) is some(program) {
+      after = Schedule {
+        days: program.days,
+        starts: program.starts,
+        minutes: program.minutes[index],
+      }
+
+      delay = program.delay(index)
+      rows.push(schedule_row("now", after, delay))
+      change = "{water_change(zone, after)}, {timing_change(zone.before, after, delay)}"
+    }
+
+    out.add("  Valve {zone.valve}, {zone.name}: {change}\n")
+    out.add(unicode.format_table(rows, [:left, :right]))
+  }
+
+  out
+}
+
+// The zone's runs begin `delay` minutes after the schedule's starts.
+fn schedule_row(label: Str, schedule: Schedule, delay: Int) -> List<Text> {
+  times = schedule.starts.map(start => run_time(start + delay))
+  var runs = "{schedule.minutes} min at {times.join(" ")}"
+  if schedule.starts.size > 1 {
+    soak = week.shortest_interval(schedule.days, schedule.starts) - schedule.minutes
+    runs.add(", soak {soak} min")
+  }
+
+  ["    {label}", "{schedule.weekly_minutes()} min a week", "{schedule.days}", runs]
+}
+
+fn run_time(minute: Int) -> Text {
+  week.clock_text(minute % day_minutes) + if minute >= day_minutes { " (next day)" } else { "" }
+}
+
+fn water_change(zone: Zone, after: Schedule) -> Text {
+  before = zone.before.weekly_minutes()
+  extra = after.weekly_minutes() - before
+  if extra == 0 { return "same water" }
+
+  percent =
+    Hundredths.from_ratio(extra.abs() * 100, before, :half_up) else panic("it's at most 100")
+  litres = number(zone.flow * extra.abs())
+  "{number(percent)}% {if extra > 0 { "more" } else { "less" }} water ({litres} L a week)"
+}
+
+fn timing_change(before: Schedule, after: Schedule, delay: Int) -> Text {
+  var parts = List<Text>()
+  if after.days != before.days { parts.push("other days") }
+  if after.starts.size != before.starts.size {
+    parts.push("{if after.starts.size > before.starts.size { "more" } else { "fewer" }} runs a day")
+  }
+
+  shift = after.starts[0] + delay - before.starts[0]
+  if shift != 0 {
+    parts.push("begins {shift.abs()} min {if shift > 0 { "later" } else { "earlier" }}")
+  }
+
+  if not parts.is_empty() { return parts.join(", ") }
+  is_same = every at, start in after.starts { start + delay == before.starts[at] }
+  if is_same { "same times" } else { "later runs move" }
+}
+
+fn number(value: Hundredths) -> Text { value.text().without_trailing_zeros().with_commas() }

@@ -1,0 +1,67 @@
+import ./fixtures { days, site_of, times }
+
+test "the report has the misfits, the settings and every zone's changes" {
+  park = site_of(
+    ["Gate,2,4,240", "Spare,2,4,240"],
+    [
+      "Slope,Gate,1,40,Mon Thu,05:00 05:40,10,10,,",
+      "Bed,Gate,2,12.5,Mon Wed Fri,06:00,10,20,15,",
+      "Field,Gate,3,150,Sun,04:00,30,30,30,",
+      "Trees,Gate,4,20,Sun,23:00,100,120,30,",
+      "Hedge,Gate,10,20,Sun,23:30,20,30,30,",
+    ],
+    hours: ["22:00-07:00"],
+  )
+  night = Program { days: days("Sun"), starts: times("23:00"), minutes: [0, 0, 0, 95, 20] }
+  dawn = Program { days: days("Mon Thu"), starts: times("05:00 05:40"), minutes: [10, 8, 0, 0, 0] }
+  expect text(Plan.checked(park, [[night, dawn], []])) == """
+    Placed 4 of 5 zones, each within 10% of its weekly minutes.
+    Peak flow: 40 of 100 L/min.
+    Permitted hours: daily 22:00-07:00.
+
+    ZONES THAT DON'T FIT, AND WILL GET NO WATER
+      Field (Gate, valve 3)
+        It draws 150 L/min, and the supply gives 100.
+
+    SETTINGS FOR Gate
+      Program A
+        Days: Mon Thu
+        Starts: 05:00 05:40
+        Valve 1  10 min  Slope
+        Valve 2   8 min  Bed
+      Program B
+        Days: Sun
+        Starts: 23:00
+        Valve 4   95 min  Trees
+        Valve 10  20 min  Hedge
+      Turn off every program, start and valve that isn't listed.
+
+    SETTINGS FOR Spare
+      Turn off every program, start and valve that isn't listed.
+
+    CHANGES ON Gate
+      Valve 1, Slope: same water, same times
+        was  40 min a week  Mon Thu  10 min at 05:00 05:40, soak 30 min
+        now  40 min a week  Mon Thu  10 min at 05:00 05:40, soak 30 min
+      Valve 2, Bed: 6.67% more water (25 L a week), other days, more runs a day, begins 50 min earlier
+        was  30 min a week  Mon Wed Fri  10 min at 06:00
+        now  32 min a week  Mon Thu      8 min at 05:10 05:50, soak 32 min
+      Valve 3, Field: doesn't fit, so gets no water
+        was  30 min a week  Sun  30 min at 04:00
+      Valve 4, Trees: 5% less water (100 L a week), same times
+        was  100 min a week  Sun  100 min at 23:00
+        now   95 min a week  Sun  95 min at 23:00
+      Valve 10, Hedge: same water, begins 65 min later
+        was  20 min a week  Sun  20 min at 23:30
+        now  20 min a week  Sun  20 min at 00:35 (next day)
+
+    """
+}
+
+test "a change to a later run alone is reported" {
+  before = Schedule { days: week.daily, starts: times("05:00 05:40"), minutes: 5 }
+  expect timing_change(before, Schedule { ..before, starts: times("05:00 05:45") }, 0)
+    == "later runs move"
+}
+
+expect [0, 25, 26].map(index => program_name(index)) == ["A", "Z", "AA"]
