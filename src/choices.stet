@@ -4,11 +4,13 @@ import ./run_length
 import ./site { Controller, Minutes, Percent, Site, Zone }
 import ./timetable { Timetable }
 import ./timing { Rhythm }
-import ./week
+import ./week { Days }
 
 // How much each kind of change counts, where moving a zone's runs by one minute counts 1.
-const cost_of_day_swapped = 120  // For each day that's gained or lost.
-const cost_of_day_count = 120    // On top of that, for each day more or fewer in the week.
+const cost_of_day_swapped = 60   // For each day that's gained or lost.
+const cost_of_day_count = 120    // For each day more or fewer in the week.
+const cost_of_longer_wait = 300  // For each day that's added to the longest wait.
+const cost_of_bunching = 150     // For each day by which the waits become less even.
 const cost_of_start = 90         // For each run more or fewer in a day.
 const cost_of_percent = 20       // For each percent more or less water.
 
@@ -50,12 +52,22 @@ fn choice_in(rhythm: Rhythm, zone: Zone, controller: Controller, tolerance: Perc
     try run_length.closest(wanted, runs, min(zone.max_run, controller.max_minutes), tolerance)
   if rhythm.days.longest_gap() > zone.max_gap { return none }
 
-  cost = cost_of_day_swapped * rhythm.days.differences(zone.before.days)
-    + cost_of_day_count * (rhythm.days.count() - zone.before.days.count()).abs()
+  cost = cost_of_days(zone.before.days, rhythm.days)
     + cost_of_start * (rhythm.starts - zone.before.starts.size).abs()
     + (cost_of_percent * 100 * (minutes * runs - wanted).abs()).ceil_div(wanted)
   Choice { minutes, cost }
 }
+
+// Plants notice how their days are spaced more than which days they are.
+fn cost_of_days(before: Days, after: Days) -> Int {
+  cost_of_day_swapped * after.differences(before)
+    + cost_of_day_count * (after.count() - before.count()).abs()
+    + cost_of_longer_wait * max(after.longest_gap() - before.longest_gap(), 0)
+    + cost_of_bunching * max(bunching(after) - bunching(before), 0)
+}
+
+// A week doesn't divide evenly, so waits that differ by one day count as even.
+fn bunching(days: Days) -> Int { max(days.longest_gap() - days.shortest_gap() - 1, 0) }
 
 pub fn Menu.choice(self, rhythm: Rhythm, zone: Size) -> Choice? { (try @choices.get(rhythm))[zone] }
 

@@ -47,3 +47,15 @@ test "controllers run together only if the supply allows" {
   programs = plan_for(park).programs
   expect (programs[0][0].starts[0] - programs[1][0].starts[0]).abs() == wait
 }
+
+test "a compromise keeps the days spread through the week" {
+  park = site_of(
+    ["A,1,1,240"],
+    [
+      "Lawn,A,1,40,Mon Wed Fri,05:00,20,30,30,",
+      "Verge,A,2,40,Tue Thu Sat,05:00,20,30,30,",
+      "Slope,A,3,40,Mon Thu,05:00,18,30,30,",
+    ],
+  )
+  expect plan_for(park).programs[0][0].days.longest_gap() == 3
+}
