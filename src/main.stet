@@ -56,5 +56,7 @@ fn main() -> u8 {
     return io.report(exit_output_lost, "rewater: the output is incomplete: {e}")
   }
 
-  if plan.left_out_count() > 0 { exit_left_out } else { 0 }
+  if plan.left_out_count() == 0 { return 0 }
+  left_out = system.unquoted_line(plan.left_out_count().with_noun("zone"))
+  io.report(exit_left_out, "rewater: {left_out} didn't fit")
 }

@@ -26,7 +26,8 @@ test "a run that would cause runoff becomes two, with a soak between them" with 
       Turn off every program, start and valve that isn't listed.
 
     CHANGES ON Gate
-      Valve 1, Lawn: same water, more runs a day
+      Valve 1, Lawn: same water
+        more runs a day, last run 40 min later
         was  40 min a week  Mon Thu  20 min at 05:00
         now  40 min a week  Mon Thu  10 min at 05:00 05:40, soak 30 min
 
@@ -40,6 +41,7 @@ test "a zone that doesn't fit makes the exit code 1" with scenarios {
   with_tool(() => {
     outcome = run_command("{usual} --supply 39.99")
     expect outcome.exit_code == 1 and outcome.stdout.starts_with("Placed 0 of 1 zone")
+    expect outcome.stderr == "rewater: 1 zone didn't fit\n"
   })
 }
 

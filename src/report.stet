@@ -97,7 +97,7 @@ fn changes(controller: Controller, programs: [Program]) -> Text {
 
       delay = program.delay(index)
       rows.push(schedule_row("now", after, delay))
-      change = "{water_change(zone, after)}, {timing_change(zone.before, after, delay)}"
+      change = "{water_change(zone, after)}\n    {timing_change(zone.before, after, delay)}"
     }
 
     out.add("  Valve {zone.valve}, {zone.name}: {change}\n")
@@ -141,14 +141,20 @@ fn timing_change(before: Schedule, after: Schedule, delay: Int) -> Text {
     parts.push("{if after.starts.size > before.starts.size { "more" } else { "fewer" }} runs a day")
   }
 
-  shift = after.starts[0] + delay - before.starts[0]
-  if shift != 0 {
-    parts.push("begins {shift.abs()} min {if shift > 0 { "later" } else { "earlier" }}")
+  first_shift = after.starts[0] + delay - before.starts[0]
+  last_shift = after.starts[after.starts.size - 1] + delay - before.starts[before.starts.size - 1]
+  if first_shift != 0 { parts.push("begins {shift_text(first_shift)}") }
+  if last_shift != 0 and last_shift != first_shift {
+    parts.push("last run {shift_text(last_shift)}")
   }
 
   if not parts.is_empty() { return parts.join(", ") }
   is_same = every at, start in after.starts { start + delay == before.starts[at] }
-  if is_same { "same times" } else { "later runs move" }
+  if is_same { "same times" } else { "middle runs move" }
+}
+
+fn shift_text(shift: Int) -> Text {
+  "{shift.abs()} min {if shift > 0 { "later" } else { "earlier" }}"
 }
 
 fn number(value: Hundredths) -> Text { value.text().without_trailing_zeros().with_commas() }

@@ -40,18 +40,22 @@ test "the report has the misfits, the settings and every zone's changes" {
       Turn off every program, start and valve that isn't listed.
 
     CHANGES ON Gate
-      Valve 1, Slope: same water, same times
+      Valve 1, Slope: same water
+        same times
         was  40 min a week  Mon Thu  10 min at 05:00 05:40, soak 30 min
         now  40 min a week  Mon Thu  10 min at 05:00 05:40, soak 30 min
-      Valve 2, Bed: 6.67% more water (25 L a week), other days, more runs a day, begins 50 min earlier
+      Valve 2, Bed: 6.67% more water (25 L a week)
+        other days, more runs a day, begins 50 min earlier, last run 10 min earlier
         was  30 min a week  Mon Wed Fri  10 min at 06:00
         now  32 min a week  Mon Thu      8 min at 05:10 05:50, soak 32 min
       Valve 3, Field: doesn't fit, so gets no water
         was  30 min a week  Sun  30 min at 04:00
-      Valve 4, Trees: 5% less water (100 L a week), same times
+      Valve 4, Trees: 5% less water (100 L a week)
+        same times
         was  100 min a week  Sun  100 min at 23:00
         now   95 min a week  Sun  95 min at 23:00
-      Valve 10, Hedge: same water, begins 65 min later
+      Valve 10, Hedge: same water
+        begins 65 min later
         was  20 min a week  Sun  20 min at 23:30
         now  20 min a week  Sun  20 min at 00:35 (next day)
 
@@ -59,9 +63,12 @@ test "the report has the misfits, the settings and every zone's changes" {
 }
 
 test "a change to a later run alone is reported" {
-  before = Schedule { days: week.daily, starts: times("05:00 05:40"), minutes: 5 }
-  expect timing_change(before, Schedule { ..before, starts: times("05:00 05:45") }, 0)
-    == "later runs move"
+  before = Schedule { days: week.daily, starts: times("05:00 05:40 18:00"), minutes: 5 }
+  (starts, change) = each(
+    ("05:00 05:45 18:00", "middle runs move"),
+    ("05:00 05:40 06:20", "last run 700 min earlier"),
+  )
+  expect timing_change(before, Schedule { ..before, starts: times(starts) }, 0) == change
 }
 
 expect [0, 25, 26].map(index => program_name(index)) == ["A", "Z", "AA"]
