@@ -1,0 +1,177 @@
+#!/usr/bin/env python3
+"""Runs the built program on generated parks, keys the settings that it prints into simulated
+controllers, and watches a week go by. It shares no code with the program."""
+import os
+import random
+import re
+import subprocess
+from collections import Counter
+from dataclasses import dataclass
+
+DAY, WEEK = 1440, 7 * 1440
+DAY_NAMES = "Mon Tue Wed Thu Fri Sat Sun".split()
+EVERY_DAY = list(range(7))
+USUAL_DAYS = [EVERY_DAY, [0, 2, 4], [1, 3, 5], [0, 3], [1, 4], [2, 5], [6]]
+
+
+@dataclass
+class Zone:
+    controller: int
+    valve: int
+    flow: int
+    days: list
+    starts: list
+    minutes: int
+    max_run: int
+    soak: int
+    max_gap: int
+
+
+@dataclass
+class Park:
+    controllers: list  # (programs, starts, max_minutes)
+    zones: list
+    supply: int
+    hours: list  # (days, opens, closes)
+    tolerance: int
+
+
+def clock(minute):
+    return f"{minute // 60:02}:{minute % 60:02}"
+
+
+def day_text(days):
+    return " ".join(DAY_NAMES[day] for day in days)
+
+
+def times_in(text):
+    return [int(hour) * 60 + int(minute) for hour, minute in re.findall(r"(\d\d):(\d\d)", text)]
+
+
+def gaps(times, period):
+    return [later - earlier for earlier, later in zip(times, times[1:] + [times[0] + period])]
+
+
+def convert(park):
+    with open("controllers.csv", "w") as file:
+        print("controller,programs,starts,max_minutes", file=file)
+        for number, limits in enumerate(park.controllers):
+            print(f"C{number}", *limits, sep=",", file=file)
+    with open("zones.csv", "w") as file:
+        print("zone,controller,valve,flow,days,starts,minutes,max_run,soak,max_gap", file=file)
+        for number, zone in enumerate(park.zones):
+            print(f"Z{number}", f"C{zone.controller}", zone.valve, zone.flow, day_text(zone.days),
+                  " ".join(map(clock, zone.starts)), zone.minutes, zone.max_run, zone.soak,
+                  zone.max_gap, sep=",", file=file)
+    command = [os.environ["PROGRAM"], "zones.csv", "controllers.csv",
+               "--supply", str(park.supply), "--tolerance", str(park.tolerance)]
+    for days, opens, closes in park.hours:
+        command += ["--hours", f"{day_text(days)} {clock(opens)}-{clock(closes)}"]
+    return subprocess.run(command, capture_output=True, text=True)
+
+
+def section(report, title):
+    return report.split(f"\n{title}\n")[1].split("\n\n")[0]
+
+
+def run_controller(settings, limits):
+    """Returns each valve's days, run length and opening times."""
+    max_programs, max_starts, max_minutes = limits
+    programs = settings.split("  Program ")[1:]
+    assert len(programs) <= max_programs
+    valves = {}
+    for program in programs:
+        names = re.search("Days: (.*)", program)[1]
+        days = [day for day in EVERY_DAY if names == "daily" or DAY_NAMES[day] in names]
+        starts = times_in(program)
+        assert 1 <= len(starts) <= max_starts
+        opens = [day * DAY + start for day in days for start in starts]
+        lengths = [(int(v), int(m)) for v, m in re.findall(r"Valve (\d+) +(\d+) min", program)]
+        for valve, minutes in sorted(lengths):
+            assert valve not in valves and 1 <= minutes <= max_minutes
+            valves[valve] = (days, minutes, sorted(opens))
+            opens = [(time + minutes) % WEEK for time in opens]
+    return valves
+
+
+def check(park):
+    """Checks every rule in NOTES.md, and returns how many zones were left out."""
+    outcome = convert(park)
+    report = outcome.stdout
+    assert report, outcome.stderr
+    permitted = {minute % WEEK for days, opens, closes in park.hours for day in days
+                 for minute in range(day * DAY + opens, (day + (closes < opens)) * DAY + closes)}
+    valves = [run_controller(section(report, f"SETTINGS FOR C{number}"), limits)
+              for number, limits in enumerate(park.controllers)]
+    flow, busy, left_out = Counter(), set(), 0
+    for number, zone in enumerate(park.zones):
+        changes = section(report, f"CHANGES ON C{zone.controller}")
+        change = changes.split(f"Valve {zone.valve}, Z{number}: ")[1].split("  Valve")[0]
+        wanted = len(zone.days) * len(zone.starts) * zone.minutes
+        assert re.search(f"was +{wanted} min a week", change)
+        is_placed = zone.valve in valves[zone.controller]
+        assert is_placed != (f"  Z{number} (C{zone.controller}, valve {zone.valve})" in report)
+        if not is_placed:
+            left_out += 1
+            continue
+
+        days, minutes, opens = valves[zone.controller].pop(zone.valve)
+        given = minutes * len(opens)
+        assert abs(given - wanted) * 100 <= wanted * park.tolerance
+        assert minutes <= zone.max_run
+        assert min(gaps(opens, WEEK)) >= minutes + zone.soak
+        assert max(gaps(days, 7)) <= zone.max_gap
+        now = re.search(f"now +{given} min a week.*", change)[0]
+        assert set(times_in(now)) == {time % DAY for time in opens}
+        for minute in ((time + step) % WEEK for time in opens for step in range(minutes)):
+            assert minute in permitted and (zone.controller, minute) not in busy
+            busy.add((zone.controller, minute))
+            flow[minute] += zone.flow
+
+    peak = max(flow.values(), default=0)
+    assert peak <= park.supply and f"Peak flow: {peak:,} of" in report
+    assert not any(valves), "a valve with no zone was given water"
+    assert outcome.returncode == (1 if left_out else 0)
+    return left_out
+
+
+def odd_park(rng):
+    """A small park with any days and hours, including ones that cross midnight."""
+    def any_days():
+        return sorted(rng.sample(EVERY_DAY, rng.randint(1, 7)))
+
+    controllers = [(rng.randint(1, 3), rng.randint(1, 6), rng.choice([20, 240]))
+                   for _ in range(rng.randint(1, 3))]
+    zones = [Zone(controller, valve, rng.randint(1, 105), any_days(),
+                  rng.sample(range(59, DAY, 60), rng.randint(1, 3)), rng.randint(1, 60),
+                  rng.randint(5, 90), rng.choice([1, 30, 60, 700, DAY]), rng.randint(1, 7))
+             for controller in range(len(controllers))
+             for valve in rng.sample(range(1, 13), rng.randint(1, 6))]
+    hours = [(rng.choice([EVERY_DAY, any_days()]), *rng.sample(range(DAY), 2))
+             for _ in range(rng.randint(1, 3))]
+    return Park(controllers, zones, 100, hours, rng.choice([0, 5, 10, 100]))
+
+
+def usual_park(rng, controllers, valves, supply):
+    zones = []
+    for controller in range(controllers):
+        for valve in range(1, valves + 1):
+            days, minutes = rng.choice(USUAL_DAYS), rng.randint(4, 20)
+            first = rng.choice([240, 300, 360, 1140, 1260])
+            starts = [first + 60 * at for at in range(rng.randint(1, 3))]
+            zones.append(Zone(controller, valve, rng.randint(5, 70), days, starts, minutes,
+                              minutes + rng.randint(0, 10), 30, min(max(gaps(days, 7)) + 1, 7)))
+    return Park([(4, 6, 240)] * controllers, zones, supply, [(EVERY_DAY, 1080, 480)], 10)
+
+
+def main():
+    for seed in range(60):
+        print("odd park", seed)
+        check(odd_park(random.Random(seed)))
+
+    print("a large office park")
+    assert check(usual_park(random.Random(0), controllers=10, valves=24, supply=400)) == 0
+
+
+if __name__ == "__main__":
+    main()
