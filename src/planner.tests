@@ -59,3 +59,21 @@ test "a compromise keeps the days spread through the week" {
   )
   expect plan_for(park).programs[0][0].days.longest_gap() == 3
 }
+
+test "a crowded night spills over onto the days between" {
+  park = site_of(
+    ["A,2,1,240"],
+    ["East,A,1,50,Mon Wed Fri,05:00,60,60,30,3", "West,A,2,50,Mon Wed Fri,05:00,60,60,30,3"],
+    hours: ["05:00-06:00"],
+  )
+  expect plan_for(park).left_out_count() == 0
+}
+
+test "one controller gives up its old time to make room for another" {
+  park = site_of(
+    ["A,1,1,240", "B,1,1,240"],
+    ["East,A,1,60,daily,05:20,20,20,30,1", "West,B,1,60,daily,05:00,40,40,30,1"],
+    hours: ["05:00-06:00"],
+  )
+  expect plan_for(park).programs.flat_map(programs => programs[0].starts) == times("05:40 05:00")
+}

@@ -77,7 +77,7 @@ pub fn schedule(
         on_time = old_starts[0] - program.delay(at)
         if openings.starts_from(on_time) is some(starts) { _ = choices.push_unique(starts) }
         if old_starts.size != rhythm.starts { continue }
-        for first in [on_time] + edges {
+        for first in [on_time] + copy edges {
           if openings.starts_from(first, old_starts) is some(starts) {
             _ = choices.push_unique(starts)
           }

@@ -32,6 +32,16 @@ pub fn Days.list(self) -> List<Weekday> {
 // How many days are in one of the two sets and not in the other.
 pub fn Days.differences(self, other: Days) -> Int { u8(@bits ^ other.bits).count_ones() }
 
+// The sets with one day more or fewer, and those with every day moved along by the same number.
+pub fn Days.neighbours(self) -> List<Days> {
+  var sets = all_day_sets().filter(other => @differences(other) == 1)
+  for shift in 1..7 {
+    sets.push(Days { bits: ((@bits << shift) | (@bits >> (7 - shift))) & daily.bits })
+  }
+
+  sets
+}
+
 // How many days it is from each of these days to the next one.
 fn Days.gaps(self) -> List<Int> {
   days = @list()

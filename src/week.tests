@@ -32,3 +32,8 @@ test "times are whole minutes on the 24-hour clock" {
   expect read_clock("5:00") == 300 and read_clock("05:30:00") == 330
   expect read_clock(each("", "5", "5:3", "24:00", "05:60", "-1:00", "05:30:10", "5:30pm")) is none
 }
+
+test "neighbours gain a day, lose one or move along" {
+  near = days("Wed Sun").neighbours()
+  expect near.size == 13 and near.has(days(each("Wed", "Wed Fri Sun", "Mon Thu")))
+}
