@@ -36,24 +36,45 @@ fn Openings.next_free(self, earliest: Int) -> ClockTime? {
 
 // Takes each start as soon as it's free. If `pattern` isn't empty, the starts are also kept as far
 // apart as its times are.
-fn Openings.starts_from(self, first: Int, pattern: [ClockTime] = []) -> List<ClockTime>? {
+fn Openings.soonest(self, first: Int, pattern: [ClockTime] = []) -> List<ClockTime>? {
   var starts: List<ClockTime> = [try @next_free(first)]
   for at in 1..@rhythm.starts {
     wanted = if pattern.is_empty() { 0 } else { pattern[at] - pattern[at - 1] }
     starts.push(try @next_free(starts[at - 1] + max(@spacing, wanted)))
   }
 
-  if starts[starts.size - 1] + @spacing <= starts[0] + @repeats_after { starts } else { none }
+  starts
 }
 
-// The first starts that would put the first or the last cycle against something else.
+// Whether the last start is far enough from the first one of the next watering day.
+fn Openings.can_repeat(self, starts: [ClockTime]) -> Bool {
+  starts[starts.size - 1] + @spacing <= starts[0] + @repeats_after
+}
+
+fn Openings.starts_from(self, first: Int, pattern: [ClockTime] = []) -> List<ClockTime>? {
+  starts = try @soonest(first, pattern)
+  if @can_repeat(starts) { starts } else { none }
+}
+
+// The first starts that would put one of the cycles against something else. If any first start
+// works, one of these does.
 fn Openings.edges(self) -> List<Int> {
-  @free.map(span => span.first) + @free.map(span => span.last - (@rhythm.starts - 1) * @spacing)
+  var edges = @free.map(span => span.first)
+  for cycles_before in reverse 0..@rhythm.starts {
+    for span in @free {
+      first = span.last - cycles_before * @spacing
+      if @next_free(first) is some(free) and free == first { edges.push(first) }
+    }
+  }
+
+  edges
 }
 
 pub fn fits(room: Headroom, rhythm: Rhythm, zones: [Zone], minutes: [RunLength]) -> Bool {
   openings = Openings(room, rhythm, zones, minutes)
-  openings.edges().any(first => openings.starts_from(first) is not none)
+  earliest = openings.soonest(0) else return false
+  openings.can_repeat(earliest)
+    or openings.edges().any(first => openings.starts_from(first) is not none)
 }
 
 // Finds a program whenever `fits` is true.

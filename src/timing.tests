@@ -1,3 +1,4 @@
+import random
 import ./fixtures { site_of, times }
 import ./timetable { Timetable }
 
@@ -50,4 +51,25 @@ test "drift is how far the runs have moved" {
   expect drift(zones, [10], times("05:00 05:40 06:20")) == 0
   expect drift(zones, [10], times("05:07 05:47 06:27")) == 7
   expect drift(zones, [10], times("05:00")) == 20
+}
+
+test "three runs fit exactly when some three hours are far enough apart" (seed: u64) {
+  var rng = random.new(seed)
+  open = rng.sample(List.filled_by(23, hour => hour), rng.between(3, 12))
+  apart = rng.between(5, 8)
+  windows = open.map(hour => "{hour}:00-{hour + 1}:00")
+  row = "Clay,A,1,40,daily,05:00,60,60,{apart * 60 - 60},"
+
+  is_possible = open.any(a => open.any(b => open.any(c => {
+    b - a >= apart and c - b >= apart and a + 24 - c >= apart
+  })))
+
+  expect (daily_starts([row], [60], 3, windows.map(window => window[..])) is not none)
+    == is_possible
+}
+
+test "the first run waits if last night's is still soaking" {
+  windows: [Str; 3] = ["00:00-05:00", "10:00-11:00", "20:00-23:00"]
+  expect daily_starts(["Clay,A,1,40,daily,12:00,60,60,360,"], [60], 3, windows)
+    == times("03:00 10:00 20:00")
 }
