@@ -1,4 +1,8 @@
 import ./fixtures { days, site_of, times }
+import ./week { Days }
+
+type RunCount = Int where 1 <= it <= 4
+type ShortRun = Int where 1 <= it <= 60
 
 test "zones that have a program each keep their schedules" {
   park = site_of(
@@ -76,4 +80,23 @@ test "one controller gives up its old time to make room for another" {
     hours: ["05:00-06:00"],
   )
   expect plan_for(park).programs.flat_map(programs => programs[0].starts) == times("05:40 05:00")
+}
+
+test "a lawful schedule is left alone if there's a program for each zone" (
+  zones: [(Days, RunCount, ShortRun); 4],
+) {
+  rows = List.filled_by(zones.size, at => {
+    (on, count, minutes) = zones[at]
+    starts = List.filled_by(count, run => "{at + run * 4}:00").join(" ")
+    "Zone,A,{at + 1},50,{on},{starts},{minutes},60,30,"
+  })
+
+  park = site_of(["A,4,4,240"], rows.map(row => row[..]))
+  programs = plan_for(park).programs[0]
+  for at, zone in park.controllers[0].zones {
+    program = programs.first_where(program => program.waters(at)) else panic("it's left out")
+    expect program.days == zone.before.days and program.minutes[at] == zone.before.minutes
+    expect program.starts.map(start => start + program.delay(at))
+      == zone.before.starts.map(start => Int(start))
+  }
 }
