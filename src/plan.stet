@@ -8,6 +8,22 @@ import ./week { WeekMinute, week_minutes }
 // `programs` has a list for each of the site's controllers.
 pub type Plan { pub readonly site: Site, pub readonly programs: List<List<Program>> }
   claim broken_rule(@site, @programs) is none
+  claim @programs.size == @site.controllers.size
+  claim every at, controller in @site.controllers {
+    every program in @programs[at] { waters_safely(program, controller.zones, @site.tolerance) }
+  }
+
+// No run length causes runoff, and each zone in the program gets its old weekly minutes, within the
+// tolerance. A Percent's units are hundredths of one percent.
+spec fn waters_safely(program: Program, zones: [Zone], tolerance: Percent) -> Bool {
+  program.minutes.size == zones.size and every at, zone in zones {
+    length = program.minutes[at]
+    had = zone.before.days.count() * zone.before.starts.size * zone.before.minutes
+    gets = program.days.count() * program.starts.size * length
+    is_close = had * (10_000 - tolerance.units) <= gets * 10_000 <= had * (10_000 + tolerance.units)
+    length <= zone.max_run and (length == 0 or is_close)
+  }
+}
 
 pub type BrokenRule =
   | over_supply
@@ -76,16 +92,18 @@ fn broken_by_controller(
   programs: [Program],
   tolerance: Percent,
 ) -> BrokenRule? {
+  claim if result is none {
+    every program in programs { waters_safely(program, controller.zones, tolerance) }
+  }
+
   if not can_be_keyed_in(controller, programs) { return :beyond_controller }
 
-  for at, zone in controller.zones {
+  for at in 0..controller.zones.size {
     if programs.count(program => program.waters(at)) > 1 { return :two_programs }
-    watering = programs.first_where(program => program.waters(at)) else continue
-    zone_runs = watering.zone_runs(controller.zones, at)
-    if not gives_weekly_minutes(zone_runs, zone, tolerance) { return :weekly_minutes }
-    if zone_runs.any(run => run.minutes > zone.max_run) { return :runoff }
-    if not has_pauses(zone_runs, zone.soak) { return :short_soak }
-    if watering.days.longest_gap() > zone.max_gap { return :long_gap }
+  }
+
+  for program in programs {
+    if broken_by_program(program, controller.zones, tolerance) is some(rule) { return rule }
   }
 
   runs = programs.flat_map(program => program.runs(controller.zones))
@@ -104,10 +122,21 @@ fn can_be_keyed_in(controller: Controller, programs: [Program]) -> Bool {
   })
 }
 
-fn gives_weekly_minutes(runs: [Run], zone: Zone, tolerance: Percent) -> Bool {
-  wanted = zone.before.weekly_minutes()
-  given = runs.sum(run => Int(run.minutes))
-  wanted * (10_000 - tolerance.units) <= given * 10_000 <= wanted * (10_000 + tolerance.units)
+fn broken_by_program(program: Program, zones: [Zone], tolerance: Percent) -> BrokenRule? {
+  require program.minutes.size == zones.size
+  claim if result is none { waters_safely(program, zones, tolerance) }
+
+  for at, zone in zones {
+    if not program.waters(at) { continue }
+    wanted = zone.before.weekly_minutes()
+    given = program.days.count() * program.starts.size * program.minutes[at]
+    if (given - wanted).abs() * 10_000 > wanted * tolerance.units { return :weekly_minutes }
+    if program.minutes[at] > zone.max_run { return :runoff }
+    if not has_pauses(program.zone_runs(zones, at), zone.soak) { return :short_soak }
+    if program.days.longest_gap() > zone.max_gap { return :long_gap }
+  }
+
+  none
 }
 
 fn has_pauses(runs: [Run], soak: Int) -> Bool {
