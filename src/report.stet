@@ -52,7 +52,7 @@ fn explanation(misfit: Misfit, zone: Zone, controller: Controller, site: Site) -
         + "with up to {controller.max_starts.with_noun("start")} a day."
     }
     :hours_too_short =>
-      "The permitted hours can't hold its runs and pauses, as often as it needs them."
+      "Even a program of its own couldn't fit its runs and pauses into the permitted hours."
     :no_program => "All the programs are taken, and none has days and starts that suit it."
     :no_room => "No time was found for it among the other zones, within the hours and the supply."
   }
