@@ -22,3 +22,17 @@
 6. The settings can be keyed in as they are: no controller gets more programs, starts or minutes
    than it has, or has to run two valves at once.
 7. No zone is lost. Each is in exactly one program, or is reported as not fitting.
+
+## Other rules
+- Placing a zone comes before keeping the others' days and times. All zones count the same, so when
+  time is short, several small ones may be placed in preference to one large one.
+- Among plans that place as many zones, even spacing of days counts for more than keeping the same
+  weekdays. The weights are at the top of src/choices.stet.
+- A zone stays on the controller and valve that it's wired to.
+- A start belongs to its calendar day, so Monday's 00:30 comes before Monday's 23:30. A cycle that
+  is running at midnight carries on, and ends by the midnight after.
+- A soak is a minimum: a new pause may be longer. If `soak` is given, it replaces the old pause.
+- An old schedule may break the supply, the hours or its runoff limit, but its own runs can't overlap.
+- Run lengths and soaks are whole minutes, from 1 to 1,440. A zone that's turned off has no row.
+- A controller's name matches whatever its capitals. Zones may share a name.
+- If two run lengths are equally close to the weekly minutes, the shorter is used.
