@@ -77,12 +77,13 @@ given more than it offers, two valves at once, or a zone in two programs.
 **Proved:**
 - No plan can be made without passing that check, and run lengths that pass it keep the runoff
   limits and the tolerance.
-- For a given number of runs, the run length is the one closest to the weekly minutes, and one is
-  found whenever any would do.
+- For a given number of runs, the chosen run length comes closest to the weekly minutes of all
+  those within the limit, and one is found whenever any would do.
 - Whether a window or a run covers a given minute is right across midnight and the end of the week.
 
-**Only tested:** the rest of the check, reading the files, the search and the printed text. One test
-keys the printed settings for generated parks into simulated controllers, and checks every rule again.
+**Only tested:** the rest of the check, counting days, reading the files, the search and the printed
+text. One test keys the printed settings for generated parks into simulated controllers, and checks
+every rule again.
 
 The search places as many zones as it can, and then changes them as little as it can. It doesn't
 try everything, so when the hours are almost full it may leave out a zone that could have fitted.
