@@ -1,16 +1,7 @@
 # Notes
 
 ## Open questions about the spec
-- **Which zones are compatible?** The spec doesn't say how far a zone's days may move, and matching
-  its weekly water alone could leave a daily seedbed dry for six days. So a zone may take any days
-  that lengthen its longest wait between watering days by one day at most, unless its `max_gap`
-  says otherwise.
-- **How do the new controllers run a program?** We assume that each start runs the valves one at a
-  time, in order of their numbers and with no delay, and that starts and run lengths can be set to
-  any whole minute. A model that only starts on the quarter hour isn't catered for.
-- **May a valve be in two programs?** We assume not. Allowing it could place a few more zones.
-- **Is every old schedule weekly?** We assume so. "Every second day" has to be given as weekdays.
-- **Is there one supply?** We assume that all the controllers share one, whose flow never varies.
+None.
 
 ## Rules that must always hold
 1. Valves that are open together never draw more than the supply gives, whichever controllers they
@@ -24,6 +15,13 @@
 7. No zone is lost. Each is in exactly one program, or is reported as not fitting.
 
 ## Other rules
+- A zone may take any days that keep its longest wait within its `max_gap`. A blank one allows one
+  day more than its longest old wait.
+- Each start runs a program's valves one at a time, in order of their numbers and with no delay. A
+  start can be set to any whole minute.
+- A valve is in one program at most.
+- Schedules are weekly. "Every second day" has to be given as weekdays.
+- All the controllers share one supply, whose flow never varies.
 - Placing a zone comes before keeping the others' days and times. All zones count the same, so when
   time is short, several small ones may be placed in preference to one large one.
 - Among plans that place as many zones, even spacing of days counts for more than keeping the same
