@@ -5,12 +5,14 @@ import os
 import random
 import re
 import subprocess
+from bisect import bisect_left
 from collections import Counter
 from dataclasses import dataclass
 
 DAY, WEEK = 1440, 7 * 1440
 DAY_NAMES = "Mon Tue Wed Thu Fri Sat Sun".split()
 EVERY_DAY = list(range(7))
+DAY_SETS = [[day for day in EVERY_DAY if bits >> day & 1] for bits in range(1, 128)]
 USUAL_DAYS = [EVERY_DAY, [0, 2, 4], [1, 3, 5], [0, 3], [1, 4], [2, 5], [6]]
 
 
@@ -74,19 +76,24 @@ def section(report, title):
     return report.split(f"\n{title}\n")[1].split("\n\n")[0]
 
 
-def run_controller(settings, limits):
+def read_programs(settings):
+    programs = []
+    for text in settings.split("  Program ")[1:]:
+        names = re.search("Days: (.*)", text)[1]
+        days = [day for day in EVERY_DAY if names == "daily" or DAY_NAMES[day] in names]
+        lengths = [(int(v), int(m)) for v, m in re.findall(r"Valve (\d+) +(\d+) min", text)]
+        programs.append((days, times_in(text), lengths))
+    return programs
+
+
+def run_controller(programs, limits):
     """Returns each valve's days, run length and opening times."""
     max_programs, max_starts, max_minutes = limits
-    programs = settings.split("  Program ")[1:]
     assert len(programs) <= max_programs
     valves = {}
-    for program in programs:
-        names = re.search("Days: (.*)", program)[1]
-        days = [day for day in EVERY_DAY if names == "daily" or DAY_NAMES[day] in names]
-        starts = times_in(program)
+    for days, starts, lengths in programs:
         assert 1 <= len(starts) <= max_starts
         opens = [day * DAY + start for day in days for start in starts]
-        lengths = [(int(v), int(m)) for v, m in re.findall(r"Valve (\d+) +(\d+) min", program)]
         for valve, minutes in sorted(lengths):
             assert valve not in valves and 1 <= minutes <= max_minutes
             valves[valve] = (days, minutes, sorted(opens))
@@ -94,42 +101,120 @@ def run_controller(settings, limits):
     return valves
 
 
+def permitted_minutes(park):
+    return {minute % WEEK for days, opens, closes in park.hours for day in days
+            for minute in range(day * DAY + opens, (day + (closes < opens)) * DAY + closes)}
+
+
+def weekly_minutes(zone):
+    return len(zone.days) * len(zone.starts) * zone.minutes
+
+
+def run_lengths(park, zone, runs):
+    """Every length that the zone could have in so many runs a week."""
+    wanted, limit = weekly_minutes(zone), min(zone.max_run, park.controllers[zone.controller][2])
+    return [minutes for minutes in range(1, limit + 1)
+            if abs(minutes * runs - wanted) * 100 <= wanted * park.tolerance]
+
+
+def watch_week(park, settings):
+    """Checks that the settings keep every rule, and returns the valves and the peak flow."""
+    permitted = permitted_minutes(park)
+    valves = [run_controller(*each) for each in zip(settings, park.controllers)]
+    flow, busy = Counter(), set()
+    for zone in park.zones:
+        if zone.valve not in valves[zone.controller]:
+            continue
+        days, minutes, opens = valves[zone.controller][zone.valve]
+        assert minutes in run_lengths(park, zone, len(opens))
+        assert min(gaps(opens, WEEK)) >= minutes + zone.soak
+        assert max(gaps(days, 7)) <= zone.max_gap
+        for minute in ((time + step) % WEEK for time in opens for step in range(minutes)):
+            assert minute in permitted and (zone.controller, minute) not in busy
+            busy.add((zone.controller, minute))
+            flow[minute] += zone.flow
+            assert flow[minute] <= park.supply
+    return valves, max(flow.values(), default=0)
+
+
+def could_run_longer(park, settings, zone):
+    longer = list(settings)
+    longer[zone.controller] = [
+        (days, starts, [(valve, minutes + (valve == zone.valve)) for valve, minutes in lengths])
+        for days, starts, lengths in settings[zone.controller]]
+    try:
+        watch_week(park, longer)
+    except AssertionError:
+        return False
+    return True
+
+
+def has_starts(free, count, apart, repeats_after):
+    """Whether so many of the free times are this far apart, from one watering day to the next too."""
+    for first in free:
+        last = first
+        for _ in range(count - 1):
+            if last + apart > free[-1]:
+                return False
+            last = free[bisect_left(free, last + apart)]
+        if last + apart <= first + repeats_after:
+            return True
+    return False
+
+
+def least_gap(park, zone):
+    """The least max_gap with which a program of its own could water the zone, if any would do. It
+    tries every set of days, number of starts and run length."""
+    if zone.flow > park.supply:
+        return None
+    permitted, time_left = permitted_minutes(park), [0] * (WEEK + DAY + 1)
+    for minute in reversed(range(WEEK + DAY)):
+        time_left[minute] = time_left[minute + 1] + 1 if minute % WEEK in permitted else 0
+    for days in sorted(DAY_SETS, key=lambda days: max(gaps(days, 7))):
+        room = list(map(min, zip(*(time_left[day * DAY:(day + 1) * DAY] for day in days))))
+        for count in range(1, park.controllers[zone.controller][1] + 1):
+            for minutes in run_lengths(park, zone, len(days) * count):
+                free = [start for start in range(DAY) if room[start] >= minutes]
+                if has_starts(free, count, minutes + zone.soak, min(gaps(days, 7)) * DAY):
+                    return max(gaps(days, 7))
+    return None
+
+
+def check_reason(park, zone, reason):
+    needed = least_gap(park, zone)
+    fits_alone = needed is not None and needed <= zone.max_gap
+    assert fits_alone == reason.startswith(("No time was found", "All the programs")), reason
+
+
 def check(park):
     """Checks every rule in NOTES.md, and returns how many zones were left out."""
     outcome = convert(park)
     report = outcome.stdout
     assert report, outcome.stderr
-    permitted = {minute % WEEK for days, opens, closes in park.hours for day in days
-                 for minute in range(day * DAY + opens, (day + (closes < opens)) * DAY + closes)}
-    valves = [run_controller(section(report, f"SETTINGS FOR C{number}"), limits)
-              for number, limits in enumerate(park.controllers)]
-    flow, busy, left_out = Counter(), set(), 0
+    settings = [read_programs(section(report, f"SETTINGS FOR C{number}"))
+                for number in range(len(park.controllers))]
+    valves, peak = watch_week(park, settings)
+    left_out = 0
     for number, zone in enumerate(park.zones):
         changes = section(report, f"CHANGES ON C{zone.controller}")
         change = changes.split(f"Valve {zone.valve}, Z{number}: ")[1].split("  Valve")[0]
-        wanted = len(zone.days) * len(zone.starts) * zone.minutes
+        wanted = weekly_minutes(zone)
         assert re.search(f"was +{wanted} min a week", change)
-        is_placed = zone.valve in valves[zone.controller]
-        assert is_placed != (f"  Z{number} (C{zone.controller}, valve {zone.valve})" in report)
-        if not is_placed:
+        misfit = re.search(rf"  Z{number} \(C{zone.controller}, valve {zone.valve}\)\n +(.*)", report)
+        assert (zone.valve in valves[zone.controller]) != bool(misfit)
+        if misfit:
+            check_reason(park, zone, misfit[1])
             left_out += 1
             continue
 
-        days, minutes, opens = valves[zone.controller].pop(zone.valve)
-        given = minutes * len(opens)
-        assert abs(given - wanted) * 100 <= wanted * park.tolerance
-        assert minutes <= zone.max_run
-        assert min(gaps(opens, WEEK)) >= minutes + zone.soak
-        assert max(gaps(days, 7)) <= zone.max_gap
-        now = re.search(f"now +{given} min a week.*", change)[0]
+        _, minutes, opens = valves[zone.controller].pop(zone.valve)
+        now = re.search(f"now +{minutes * len(opens)} min a week.*", change)[0]
         assert set(times_in(now)) == {time % DAY for time in opens}
-        for minute in ((time + step) % WEEK for time in opens for step in range(minutes)):
-            assert minute in permitted and (zone.controller, minute) not in busy
-            busy.add((zone.controller, minute))
-            flow[minute] += zone.flow
+        closest = min(run_lengths(park, zone, len(opens)),
+                      key=lambda length: abs(length * len(opens) - wanted))
+        assert minutes == closest or (minutes < closest and not could_run_longer(park, settings, zone))
 
-    peak = max(flow.values(), default=0)
-    assert peak <= park.supply and f"Peak flow: {peak:,} of" in report
+    assert f"Peak flow: {peak:,} of" in report
     assert not any(valves), "a valve with no zone was given water"
     assert outcome.returncode == (1 if left_out else 0)
     return left_out
@@ -182,10 +267,50 @@ def tight_park(rng, controllers, fullness):
     return Park([(3, 3, 240)] * controllers, zones, 100, [(EVERY_DAY, 0, int(night / fullness))], 2)
 
 
+def overrun_park(rng, controllers, valves):
+    """Daily zones that take turns with the supply, and overrun the hours by 2 to 8 percent. They
+    are known to fit within the tolerance, sometimes with no minute to spare."""
+    while True:
+        lengths = [rng.randint(8, 40) for _ in range(controllers * valves)]
+        night = int(sum(lengths) / rng.uniform(1.02, 1.08))
+        if sum(length - length // 10 for length in lengths) <= night:
+            break
+    opens, max_gap = rng.randrange(DAY), rng.randint(1, 2)
+    zones = [Zone(at % controllers, at + 1, rng.randint(51, 100), EVERY_DAY,
+                  [(opens + rng.randrange(night)) % DAY], length, length + rng.randint(0, 10), 30,
+                  max_gap) for at, length in enumerate(lengths)]
+    return Park([(rng.randint(1, 4), 4, 240)] * controllers, zones, 100,
+                [(EVERY_DAY, opens, (opens + night) % DAY)], 10)
+
+
+def lone_park(rng):
+    """One zone, in hours that are about as long as its runs and pauses."""
+    count, minutes, soak = rng.randint(1, 3), rng.randint(5, 60), rng.randint(1, 40)
+    zone = Zone(0, 1, 50, rng.choice(DAY_SETS), [100 * at for at in range(count)], minutes,
+                minutes + rng.randint(0, 30), soak, rng.randint(1, 7))
+    opens, night = rng.randrange(DAY), int(count * minutes * rng.uniform(0.7, 1)) + (count - 1) * soak
+    hours = [(rng.choice([EVERY_DAY, zone.days]), opens, (opens + night) % DAY)]
+    return Park([(1, rng.randint(count, 4), 240)], [zone], 100, hours, rng.choice([0, 10, 25, 100]))
+
+
 def main():
     for seed in range(60):
         print("odd park", seed)
         check(odd_park(random.Random(seed)))
+
+    for seed in range(150):
+        print("lone park", seed)
+        park = lone_park(random.Random(seed))
+        needed = least_gap(park, park.zones[0])
+        assert check(park) == (needed is None or needed > park.zones[0].max_gap)
+
+    for seed in range(120):
+        print("overrun park", seed)
+        assert check(overrun_park(random.Random(seed), controllers=2, valves=6)) == 0
+
+    for seed in range(10):
+        print("overrun park with many controllers", seed)
+        assert check(overrun_park(random.Random(seed), controllers=8, valves=2)) == 0
 
     for seed in range(4):
         print("tight park", seed)
