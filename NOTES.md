@@ -26,6 +26,9 @@ None.
   time is short, several small ones may be placed in preference to one large one.
 - Among plans that place as many zones, even spacing of days counts for more than keeping the same
   weekdays. The weights are at the top of src/choices.stet.
+- A run has the length that comes closest to its weekly minutes, unless shorter runs, on any
+  controller, place more zones. No run stays short if one more minute would keep every rule.
+- Zones in one program get their minutes back in turn. Between programs, a cut may fall unevenly.
 - A zone stays on the controller and valve that it's wired to.
 - A start belongs to its calendar day, so Monday's 00:30 comes before Monday's 23:30. A cycle that
   is running at midnight carries on, and ends by the midnight after.

@@ -14,8 +14,12 @@ const cost_of_bunching = 150     // For each day by which the waits become less 
 const cost_of_start = 90         // For each run more or fewer in a day.
 const cost_of_percent = 20       // For each percent more or less water.
 
-// A zone's run length in some rhythm, and how much of a change that would be.
-pub data Choice { minutes: Minutes, cost: Int }
+// Whether a run has to come closest to the weekly minutes, or may be shorter within the tolerance.
+pub type Lengths = closest | closest_or_shorter
+
+// A zone's closest run length in some rhythm, and how much of a change that would be. To make room,
+// the run may be cut as far as `shortest`.
+pub data Choice { minutes: Minutes, shortest: Minutes, cost: Int }
 
 // For each rhythm that suits any of a controller's zones, what it would mean for each of them.
 pub type Menu {
@@ -24,7 +28,7 @@ pub type Menu {
 }
 
 // Returns a menu for each controller. A zone has a choice if it would fit with the site to itself.
-pub fn menus(site: Site) -> List<Menu> {
+pub fn menus(site: Site, lengths: Lengths = :closest) -> List<Menu> {
   var all = site.controllers.map(controller => Menu { controller, choices: Map() })
   empty = Timetable(site)
   for days in week.all_day_sets() {
@@ -33,8 +37,8 @@ pub fn menus(site: Site) -> List<Menu> {
       for starts in 1..=menu.controller.max_starts {
         rhythm = Rhythm { days, starts }
         row = menu.controller.zones.map(zone => {
-          choice = try choice_in(rhythm, zone, menu.controller, site.tolerance)
-          if timing.fits(room, rhythm, [zone], [choice.minutes]) { some(choice) } else { none }
+          choice = try choice_in(rhythm, zone, menu.controller, site.tolerance, lengths)
+          if timing.fits(room, rhythm, [zone], [choice.shortest]) { some(choice) } else { none }
         })
 
         if row.any(choice => choice is not none) { menu.choices[rhythm] = row }
@@ -45,17 +49,28 @@ pub fn menus(site: Site) -> List<Menu> {
   all
 }
 
-fn choice_in(rhythm: Rhythm, zone: Zone, controller: Controller, tolerance: Percent) -> Choice? {
+fn choice_in(
+  rhythm: Rhythm,
+  zone: Zone,
+  controller: Controller,
+  tolerance: Percent,
+  lengths: Lengths,
+) -> Choice? {
   wanted = zone.before.weekly_minutes()
   runs = rhythm.days.count() * rhythm.starts
-  minutes =
-    try run_length.closest(wanted, runs, min(zone.max_run, controller.max_minutes), tolerance)
+  limit = min(zone.max_run, controller.max_minutes)
+  minutes = try run_length.closest(wanted, runs, limit, tolerance)
   if rhythm.days.longest_gap() > zone.max_gap { return none }
+
+  shortest = match lengths {
+    :closest => minutes
+    :closest_or_shorter => try run_length.shortest(wanted, runs, limit, tolerance)
+  }
 
   cost = cost_of_days(zone.before.days, rhythm.days)
     + cost_of_start * (rhythm.starts - zone.before.starts.size).abs()
     + (cost_of_percent * 100 * (minutes * runs - wanted).abs()).ceil_div(wanted)
-  Choice { minutes, cost }
+  Choice { minutes, shortest, cost }
 }
 
 // Plants notice how their days are spaced more than which days they are.
@@ -73,6 +88,14 @@ pub fn Menu.choice(self, rhythm: Rhythm, zone: Size) -> Choice? { (try @choices.
 
 pub fn Menu.has_choice(self, zone: Size) -> Bool { @choices.any((_, row) => row[zone] is not none) }
 
+// The program's run lengths, if each of its zones had this length of its choice.
+pub fn Menu.run_lengths(self, program: Program, length: fn(Choice) -> Minutes) -> List<RunLength> {
+  List.filled_by(program.minutes.size, zone => {
+    if not program.waters(zone) { return 0 }
+    length(@choice(Rhythm.of(program), zone) else panic("it came from the menu"))
+  })
+}
+
 // Why a zone is in no program. The first three would hold even if it were the only zone.
 pub type Misfit = too_much_flow | no_run_length | hours_too_short | no_program | no_room
 
@@ -89,7 +112,7 @@ pub fn Menu.misfit(self, zone: Size, programs: [Program], site: Site) -> Misfit 
 fn Menu.has_run_length(self, zone: Size, tolerance: Percent) -> Bool {
   week.all_day_sets().any(days => {
     any starts in 1..=@controller.max_starts {
-      choice_in(Rhythm { days, starts }, @controller.zones[zone], @controller, tolerance)
+      choice_in(Rhythm { days, starts }, @controller.zones[zone], @controller, tolerance, :closest)
         is not none
     }
   })

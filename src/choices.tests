@@ -3,11 +3,11 @@ import ./fixtures { days, site_of, times }
 test "a zone's own rhythm costs nothing, and others cost more the more they change" {
   menu = menus(site_of(["A,3,4,240"], ["Lawn,A,1,40,Mon Wed Fri,05:00,20,30,30,"]))[0]
   expect menu.choice(Rhythm { days: days("Mon Wed Fri"), starts: 1 }, 0)
-    == Choice { minutes: 20, cost: 0 }
+    == Choice { minutes: 20, shortest: 20, cost: 0 }
   expect menu.choice(Rhythm { days: days("Mon Wed Fri"), starts: 2 }, 0)
-    == Choice { minutes: 10, cost: 90 }
+    == Choice { minutes: 10, shortest: 10, cost: 90 }
   expect menu.choice(Rhythm { days: days("Mon Fri"), starts: 1 }, 0)
-    == Choice { minutes: 30, cost: 480 }
+    == Choice { minutes: 30, shortest: 30, cost: 480 }
 
   // Five days would be too long to wait.
   expect menu.choice(Rhythm { days: days("Mon Wed"), starts: 1 }, 0) is none

@@ -1,15 +1,22 @@
 // Groups one controller's zones into programs, around what the other controllers have booked.
 import ./choices { Menu }
 import ./program { Program, RunLength }
-import ./timetable { Timetable }
+import ./site { Zone }
+import ./timetable { Headroom, Timetable }
 import ./timing { Aim, Rhythm }
-import ./week { ClockTime }
+import ./week { ClockTime, Days }
 
 // More than any one zone's change can cost, so that taking in a zone always comes first.
 const cost_of_leaving_out = 1_000_000_000
 
-// The outline of a program. It attracts the zones that used to start near `time`.
-pub data Outline { rhythm: Rhythm, time: ClockTime, aim: Aim = :old_times }
+// The outline of a program. It attracts the zones that used to start near `time`. If
+// `is_squeezed`, it takes them in at their shortest, and otherwise only those that fit in full.
+pub data Outline {
+  rhythm: Rhythm,
+  time: ClockTime,
+  aim: Aim = :old_times,
+  is_squeezed: Bool = true,
+}
 
 // Earlier outlines get the first pick of times, and earlier zones in `order` the first pick of
 // places.
@@ -72,27 +79,42 @@ fn best_estimate(menu: Menu, outlines: [Outline], zone: Size) -> Int {
   outlines.map(outline => estimate(menu, outline, zone)).min() else cost_of_leaving_out
 }
 
-// Puts each zone in the program that suits it best, or failing that in any that has room.
-pub fn Recipe.programs(self, menu: Menu, others: Timetable) -> List<Program> {
+// Takes in the zones that only this wider menu has a choice for, and gives them any spare programs.
+pub fn Recipe.widen(edit self, menu: Menu) {
+  for zone in 0..menu.controller.zones.size {
+    if @order.has(zone) or not menu.has_choice(zone) { continue }
+    @order.push(zone)
+    if @outlines.size < menu.controller.max_programs {
+      @outlines.push(best_outline(menu, @outlines, zone))
+    }
+  }
+}
+
+// Puts each zone that has no program in the one that suits it best, or failing that in any that has
+// room. Returns a slot for each outline, which is empty if no zone went there.
+pub fn Recipe.filled(
+  self,
+  take slots: List<Program?>,
+  menu: Menu,
+  others: Timetable,
+) -> List<Program?> {
   favourites = List.filled_by(menu.controller.zones.size, zone => {
     @outlines.find_min_by(outline => estimate(menu, outline, zone))
   })
 
-  var slots = List<Program?>.filled(@outlines.size, none)
-  for slot, outline in @outlines {
-    fill(edit slots, slot, outline, @order.filter(zone => favourites[zone] == slot), menu, others)
+  slots.grow_to(@outlines.size, none)
+  for is_favourite in [true, false] {
+    for slot, outline in @outlines {
+      waiting = @order.filter(zone => {
+        (favourites[zone] == slot) == is_favourite
+          and not slots.any(each => each is some(program) and program.waters(zone))
+      })
+
+      fill(edit slots, slot, outline, waiting, menu, others)
+    }
   }
 
-  for slot, outline in @outlines {
-    waiting = @order.filter(zone => {
-      favourites[zone] != slot
-        and not slots.any(each => each is some(program) and program.waters(zone))
-    })
-
-    fill(edit slots, slot, outline, waiting, menu, others)
-  }
-
-  slots.filter_map(program => program)
+  slots
 }
 
 // Adds as many of the waiting zones as fit to one program, and then chooses its times again.
@@ -109,16 +131,11 @@ fn fill(
     waiting.filter_map(zone => menu.choice(outline.rhythm, zone).map(choice => (zone, choice)))
   if joiners.is_empty() { return }
 
-  var timetable = copy others
-  for at, each in slots {
-    if at != slot and each is some(program) { timetable.close(program.runs(zones)) }
-  }
-
-  room = timetable.headroom(outline.rhythm.days)
+  room = room_for(slots, slot, outline.rhythm.days, zones, others)
   var minutes: List<RunLength> = copy slots[slot]?.minutes else List.filled(zones.size, 0)
   var has_grown = false
   for (zone, choice) in joiners {
-    minutes[zone] = choice.minutes
+    minutes[zone] = if outline.is_squeezed { choice.shortest } else { choice.minutes }
     if timing.fits(room, outline.rhythm, zones, minutes) {
       has_grown = true
     } else {
@@ -130,4 +147,63 @@ fn fill(
     slots[slot] = timing.schedule(room, outline.rhythm, zones, minutes, outline.aim)
       else panic("these zones fit")
   }
+}
+
+// Cuts every run to its shortest, without losing a zone.
+pub fn Recipe.squeezed(
+  self,
+  take slots: List<Program?>,
+  menu: Menu,
+  others: Timetable,
+) -> List<Program?> {
+  zones = menu.controller.zones
+  for slot, outline in @outlines {
+    program = slots[slot] else continue
+    room = room_for(slots, slot, program.days, zones, others)
+    shortest = menu.run_lengths(program, choice => choice.shortest)
+
+    // This may not fit, since it brings later valves forward to where the flow could be taken.
+    if timing.schedule(room, outline.rhythm, zones, shortest, outline.aim) is some(shorter) {
+      slots[slot] = shorter
+    }
+  }
+
+  slots
+}
+
+// Gives shortened runs back the minutes that there's room for, and returns whether there were any.
+pub fn Recipe.lengthen(self, edit slots: List<Program?>, menu: Menu, others: Timetable) -> Bool {
+  zones = menu.controller.zones
+  var has_grown = false
+  for slot, outline in @outlines {
+    program = slots[slot] else continue
+    closest = menu.run_lengths(program, choice => choice.minutes)
+    if program.minutes == closest { continue }
+
+    room = room_for(slots, slot, program.days, zones, others)
+    minutes = timing.lengthened(room, outline.rhythm, zones, program.minutes, closest)
+    if minutes == program.minutes { continue }
+
+    slots[slot] = timing.schedule(room, outline.rhythm, zones, minutes, outline.aim)
+      else panic("these lengths fit")
+    has_grown = true
+  }
+
+  has_grown
+}
+
+// What's left for one program by the other controllers, and by its own controller's other programs.
+fn room_for(
+  slots: [Program?],
+  slot: Size,
+  days: Days,
+  zones: [Zone],
+  others: Timetable,
+) -> Headroom {
+  var timetable = copy others
+  for at, each in slots {
+    if at != slot and each is some(program) { timetable.close(program.runs(zones)) }
+  }
+
+  timetable.headroom(days)
 }

@@ -100,3 +100,32 @@ test "a lawful schedule is left alone if there's a program for each zone" (
       == zone.before.starts.map(start => Int(start))
   }
 }
+
+test "a cut is no deeper than the overrun, and is shared within a program" {
+  park = site_of(
+    ["A,1,4,240"],
+    ["Lawn,A,1,50,daily,05:20,35,40,5,1", "Bed,A,2,50,daily,05:55,35,40,5,1"],
+    hours: ["05:00-06:04"],
+    tolerance: each(10, 100),
+  )
+  expect plan_for(park).programs[0]
+    == [Program { days: week.daily, starts: times("05:00"), minutes: [32, 32] }]
+}
+
+test "zones that can move to other days aren't shortened along with one that has to be" {
+  park = site_of(
+    ["A,2,1,240", "B,1,1,240"],
+    [
+      "East,A,1,50,Mon Wed Fri,05:00,60,60,30,3",
+      "West,A,2,50,Mon Wed Fri,05:00,60,60,30,3",
+      "Lawn,B,1,50,daily,05:00,63,70,30,1",
+    ],
+    hours: ["05:00-06:00"],
+    tolerance: 50,
+  )
+  programs = plan_for(park).programs
+  expect programs[1][0].minutes == [60]
+  for zone in 0..2 {
+    expect programs[0].sum(program => program.minutes[zone] * program.weekly_cycles()) == 180
+  }
+}

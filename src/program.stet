@@ -21,6 +21,8 @@ pub fn Program.delay(self, zone: Size) -> Int { @minutes[..zone].sum(length => I
 // How long it takes to run all the valves once.
 pub fn Program.cycle_minutes(self) -> Int { @delay(@minutes.size) }
 
+pub fn Program.weekly_cycles(self) -> Int { @days.count() * @starts.size }
+
 // A week of one zone's runs. A cycle that passes midnight carries on into the next day.
 pub fn Program.zone_runs(self, zones: [Zone], zone: Size) -> List<Run> {
   if not @waters(zone) { return [] }

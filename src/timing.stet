@@ -77,6 +77,30 @@ pub fn fits(room: Headroom, rhythm: Rhythm, zones: [Zone], minutes: [RunLength])
     or openings.edges().any(first => openings.starts_from(first) is not none)
 }
 
+// Adds a minute to each run in turn, for as long as it's below its `wanted` length and they all
+// fit.
+pub fn lengthened(
+  room: Headroom,
+  rhythm: Rhythm,
+  zones: [Zone],
+  minutes: [RunLength],
+  wanted: [RunLength],
+) -> List<RunLength> {
+  if fits(room, rhythm, zones, wanted) { return wanted }
+
+  var longer = copy minutes, has_grown = true
+  while has_grown {
+    has_grown = false
+    for at, length in wanted {
+      if longer[at] == length { continue }
+      longer[at] += 1
+      if fits(room, rhythm, zones, longer) { has_grown = true } else { longer[at] -= 1 }
+    }
+  }
+
+  longer
+}
+
 // Finds a program whenever `fits` is true.
 pub fn schedule(
   room: Headroom,

@@ -6,13 +6,25 @@ import ./site { StartCount }
 import ./timing { Aim, Rhythm }
 import ./week { Days, day_minutes }
 
-type Variation = new_outline | two_new_outlines | near_rhythm | any_rhythm | aim | priority | order
+pub type Variation =
+  | new_outline
+  | two_new_outlines
+  | near_rhythm
+  | any_rhythm
+  | aim
+  | priority
+  | order
+  | squeeze
 
-pub fn vary(edit recipe: Recipe, menu: Menu, edit rng: Rng) {
+pub fn kinds(may_unsqueeze: Bool) -> List<Variation> {
+  Variation.all.filter(kind => may_unsqueeze or kind is not :squeeze)
+}
+
+pub fn vary(edit recipe: Recipe, allowed: [Variation], menu: Menu, edit rng: Rng) {
   if recipe.outlines.is_empty() { return }
 
   slot = rng.below(recipe.outlines.size)
-  match pick(Variation.all, edit rng) {
+  match pick(allowed, edit rng) {
     :new_outline => replace_outlines(edit recipe, 1, menu, edit rng)
     :two_new_outlines => replace_outlines(edit recipe, min(2, recipe.outlines.size), menu, edit rng)
     :near_rhythm => {
@@ -29,6 +41,7 @@ pub fn vary(edit recipe: Recipe, menu: Menu, edit rng: Rng) {
     :aim => recipe.outlines[slot].aim = if rng.chance(0.5) { :old_times } else { packed(edit rng) }
     :priority => recipe.outlines.swap(0, slot)
     :order => rng.shuffle(edit recipe.order)
+    :squeeze => recipe.outlines[slot].is_squeezed = not recipe.outlines[slot].is_squeezed
   }
 }
 
