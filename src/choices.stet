@@ -88,6 +88,10 @@ pub fn Menu.choice(self, rhythm: Rhythm, zone: Size) -> Choice? { (try @choices.
 
 pub fn Menu.has_choice(self, zone: Size) -> Bool { @choices.any((_, row) => row[zone] is not none) }
 
+pub fn Menu.rhythms(self, zone: Size) -> List<Rhythm> {
+  @choices.filter_map((rhythm, row) => row[zone].map(_ => rhythm))
+}
+
 // The program's run lengths, if each of its zones had this length of its choice.
 pub fn Menu.run_lengths(self, program: Program, length: fn(Choice) -> Minutes) -> List<RunLength> {
   List.filled_by(program.minutes.size, zone => {
@@ -101,12 +105,24 @@ pub type Misfit = too_much_flow | no_run_length | hours_too_short | no_program |
 
 pub fn Menu.misfit(self, zone: Size, programs: [Program], site: Site) -> Misfit {
   if @controller.zones[zone].flow > site.supply { return :too_much_flow }
-  if not @has_choice(zone) {
+
+  var rhythms = @rhythms(zone)
+  if rhythms.is_empty() {
+    rhythms = rhythms_alone(@controller.zones[zone], @controller, site)
+  }
+
+  if rhythms.is_empty() {
     return if @has_run_length(zone, site.tolerance) { :hours_too_short } else { :no_run_length }
   }
 
-  could_join = programs.any(program => @choice(Rhythm.of(program), zone) is not none)
+  could_join = programs.any(program => rhythms.has(Rhythm.of(program)))
   if could_join or programs.size < @controller.max_programs { :no_room } else { :no_program }
+}
+
+// Every rhythm in which a program of its own could water the zone, with shorter runs if need be.
+fn rhythms_alone(zone: Zone, controller: Controller, site: Site) -> List<Rhythm> {
+  alone = Site { ..site, controllers: [Controller { ..controller, zones: [zone] }] }
+  menus(alone, :closest_or_shorter)[0].rhythms(0)
 }
 
 fn Menu.has_run_length(self, zone: Size, tolerance: Percent) -> Bool {

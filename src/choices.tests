@@ -27,6 +27,9 @@ test "each misfit has its reason" {
     ("Zone,A,1,100,daily,05:00,20,10,50,", Misfit.hours_too_short),
     ("Zone,A,1,100,daily,05:00,10,10,30,", Misfit.no_program),
     ("Zone,A,1,100,Sun,05:00,10,10,30,", Misfit.no_room),
+    // These two only fit alone with shorter runs.
+    ("Zone,A,1,100,daily,05:00,66,70,30,", Misfit.no_program),
+    ("Zone,A,1,100,daily,05:00,32,16,30,1", Misfit.no_program),
   )
   park = site_of(["A,1,2,240"], [row, "Trees,A,2,9,Sun,05:00,60,60,1,"], hours: ["05:00-06:00"])
   trees = Program { days: days("Sun"), starts: times("05:00"), minutes: [0, 60] }

@@ -35,8 +35,7 @@ pub fn vary(edit recipe: Recipe, allowed: [Variation], menu: Menu, edit rng: Rng
     }
     :any_rhythm => {
       lead = pick(recipe.order, edit rng)
-      usable = menu.choices.filter_map((rhythm, row) => row[lead].map(_ => rhythm))
-      recipe.outlines[slot].rhythm = pick(usable, edit rng)
+      recipe.outlines[slot].rhythm = pick(menu.rhythms(lead), edit rng)
     }
     :aim => recipe.outlines[slot].aim = if rng.chance(0.5) { :old_times } else { packed(edit rng) }
     :priority => recipe.outlines.swap(0, slot)
