@@ -278,3 +278,47 @@ test "no run is shortened if that would place no more zones" with scenarios {
   ]
   expect_report(["Gate,3,4,240"], zones, "05:00-06:00", 1, expected)
 }
+
+test "the reason is max_gap if the hours force a longer wait" with scenarios {
+  expected = """
+    Placed 0 of 1 zone, each within 10% of its weekly minutes.
+    Peak flow: 0 of 100 L/min.
+    Permitted hours: Mon Tue Wed Thu Fri 00:00-24:00.
+
+    ZONES THAT DON'T FIT, AND WILL GET NO WATER
+      Pots (Gate, valve 1)
+        Its max_gap of 2 rules it out. A program of its own would need a max_gap of 3.
+
+    SETTINGS FOR Gate
+      Turn off every program, start and valve that isn't listed.
+
+    CHANGES ON Gate
+      Valve 1, Pots: doesn't fit, so gets no water
+        was  35 min a week  daily  5 min at 05:00
+
+    """
+  zones: List<Str> = ["Pots,Gate,1,10,daily,05:00,5,70,30,"]
+  expect_report(["Gate,3,4,240"], zones, "Mon-Fri 00:00-24:00", 1, expected)
+}
+
+test "the reason is max_gap if the minutes can only be matched on fewer days" with scenarios {
+  expected = """
+    Placed 0 of 1 zone, each within 10% of its weekly minutes.
+    Peak flow: 0 of 100 L/min.
+    Permitted hours: daily 00:00-24:00.
+
+    ZONES THAT DON'T FIT, AND WILL GET NO WATER
+      Bed (Gate, valve 1)
+        Its max_gap of 1 rules it out. A program of its own would need a max_gap of 2.
+
+    SETTINGS FOR Gate
+      Turn off every program, start and valve that isn't listed.
+
+    CHANGES ON Gate
+      Valve 1, Bed: doesn't fit, so gets no water
+        was  10 min a week  Mon  10 min at 05:00
+
+    """
+  zones: List<Str> = ["Bed,Gate,1,20,Mon,05:00,10,70,30,1"]
+  expect_report(["Gate,3,4,240"], zones, "00:00-24:00", 1, expected)
+}
