@@ -182,8 +182,20 @@ def least_gap(park, zone):
 
 def check_reason(park, zone, reason):
     needed = least_gap(park, zone)
-    fits_alone = needed is not None and needed <= zone.max_gap
-    assert fits_alone == reason.startswith(("No time was found", "All the programs")), reason
+    if zone.flow > park.supply:
+        expected = f"It draws {zone.flow} L/min"
+    elif needed is None:
+        counts = range(1, park.controllers[zone.controller][1] + 1)
+        can_match = any(run_lengths(park, zone, len(days) * count) for count in counts
+                        for days in DAY_SETS if max(gaps(days, 7)) <= zone.max_gap)
+        expected = ("Even a program of its own couldn't fit" if can_match
+                    else f"Its {weekly_minutes(zone)} min a week can't be matched")
+    elif needed > zone.max_gap:
+        expected = (f"Its max_gap of {zone.max_gap} rules it out. "
+                    f"A program of its own would need a max_gap of {needed}.")
+    else:
+        expected = ("No time was found", "All the programs are taken")
+    assert reason.startswith(expected), (reason, expected)
 
 
 def check(park):
