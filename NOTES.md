@@ -13,6 +13,7 @@ None.
 6. The settings can be keyed in as they are: no controller gets more programs, starts or minutes
    than it has, or has to run two valves at once.
 7. No zone is lost. Each is in exactly one program, or is reported as not fitting.
+8. A zone is never told that it can't fit alone when it can, at any run length within the tolerance.
 
 ## Other rules
 - A zone may take any days that keep its longest wait within its `max_gap`. A blank one allows one
@@ -29,6 +30,10 @@ None.
 - A run has the length that comes closest to its weekly minutes, unless shorter runs, on any
   controller, place more zones. No run stays short if one more minute would keep every rule.
 - Zones in one program get their minutes back in turn. Between programs, a cut may fall unevenly.
+- A zone that can't fit alone, but would with a larger `max_gap`, is told the limit in force and the
+  least that would do, allowing for shorter runs.
+- Whether a taken program "suits" a zone that's left out goes by the zone's closest run lengths,
+  unless it only fits alone with shorter ones.
 - A zone stays on the controller and valve that it's wired to.
 - A start belongs to its calendar day, so Monday's 00:30 comes before Monday's 23:30. A cycle that
   is running at midnight carries on, and ends by the midnight after.

@@ -1,7 +1,7 @@
 // Works out which rhythms each zone could live with. Zones that have one in common are compatible.
 import ./program { Program, RunLength }
 import ./run_length
-import ./site { Controller, Minutes, Percent, Site, Zone }
+import ./site { Controller, DayCount, Minutes, Percent, Site, Zone }
 import ./timetable { Timetable }
 import ./timing { Rhythm }
 import ./week { Days }
@@ -100,19 +100,25 @@ pub fn Menu.run_lengths(self, program: Program, length: fn(Choice) -> Minutes) -
   })
 }
 
-// Why a zone is in no program. The first three would hold even if it were the only zone.
-pub type Misfit = too_much_flow | no_run_length | hours_too_short | no_program | no_room
+// Why a zone is in no program. The first four would hold even if it were the only zone.
+pub type Misfit =
+  | too_much_flow
+  | needs_gap(DayCount)  // The least max_gap with which it would fit alone.
+  | no_run_length
+  | hours_too_short
+  | no_program
+  | no_room
 
-pub fn Menu.misfit(self, zone: Size, programs: [Program], site: Site) -> Misfit {
-  if @controller.zones[zone].flow > site.supply { return :too_much_flow }
+pub fn Menu.misfit(self, at: Size, programs: [Program], site: Site) -> Misfit {
+  zone = @controller.zones[at]
+  if zone.flow > site.supply { return :too_much_flow }
 
-  var rhythms = @rhythms(zone)
+  rhythms = if @has_choice(at) { @rhythms(at) } else { rhythms_alone(zone, @controller, site) }
   if rhythms.is_empty() {
-    rhythms = rhythms_alone(@controller.zones[zone], @controller, site)
-  }
-
-  if rhythms.is_empty() {
-    return if @has_run_length(zone, site.tolerance) { :hours_too_short } else { :no_run_length }
+    with_any_gap = rhythms_alone(Zone { ..zone, max_gap: 7 }, @controller, site)
+    least_gap = with_any_gap.map(rhythm => rhythm.days.longest_gap()).min()
+    if least_gap is some(gap) { return :needs_gap(gap) }
+    return if @has_run_length(at, site.tolerance) { :hours_too_short } else { :no_run_length }
   }
 
   could_join = programs.any(program => rhythms.has(Rhythm.of(program)))

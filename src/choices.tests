@@ -35,3 +35,15 @@ test "each misfit has its reason" {
   trees = Program { days: days("Sun"), starts: times("05:00"), minutes: [0, 60] }
   expect menus(park)[0].misfit(0, [trees], park) == reason
 }
+
+test "the max_gap that's needed allows for shorter runs" {
+  // At full length, 126 minutes only fit on Sunday. Cut to 120, they also fit on two days.
+  (tolerance, gap) = each((Percent.units(0), 7), (Percent.units(500), 4))
+  park = site_of(
+    ["A,1,1,240"],
+    ["Lawn,A,1,40,Wed Sun,05:00,63,130,30,3"],
+    hours: ["Wed 05:00-06:00", "Sun 05:00-08:00"],
+    tolerance: tolerance,
+  )
+  expect menus(park)[0].misfit(0, [], park) == :needs_gap(gap)
+}

@@ -46,6 +46,8 @@ fn explanation(misfit: Misfit, zone: Zone, controller: Controller, site: Site) -
   match misfit {
     :too_much_flow =>
       "It draws {number(zone.flow)} L/min, and the supply gives {number(site.supply)}."
+    :needs_gap(gap) => "Its max_gap of {zone.max_gap} rules it out. "
+      + "A program of its own would need a max_gap of {gap}."
     :no_run_length => {
       limit = min(zone.max_run, controller.max_minutes)
       "Its {zone.before.weekly_minutes()} min a week can't be matched in runs of 1 to {limit} min, "
