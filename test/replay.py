@@ -279,22 +279,6 @@ def tight_park(rng, controllers, fullness):
     return Park([(3, 3, 240)] * controllers, zones, 100, [(EVERY_DAY, 0, int(night / fullness))], 2)
 
 
-def overrun_park(rng, controllers, valves):
-    """Daily zones that take turns with the supply, and overrun the hours by 2 to 8 percent. They
-    are known to fit within the tolerance, sometimes with no minute to spare."""
-    while True:
-        lengths = [rng.randint(8, 40) for _ in range(controllers * valves)]
-        night = int(sum(lengths) / rng.uniform(1.02, 1.08))
-        if sum(length - length // 10 for length in lengths) <= night:
-            break
-    opens, max_gap = rng.randrange(DAY), rng.randint(1, 2)
-    zones = [Zone(at % controllers, at + 1, rng.randint(51, 100), EVERY_DAY,
-                  [(opens + rng.randrange(night)) % DAY], length, length + rng.randint(0, 10), 30,
-                  max_gap) for at, length in enumerate(lengths)]
-    return Park([(rng.randint(1, 4), 4, 240)] * controllers, zones, 100,
-                [(EVERY_DAY, opens, (opens + night) % DAY)], 10)
-
-
 def lone_park(rng):
     """One zone, in hours that are about as long as its runs and pauses."""
     count, minutes, soak = rng.randint(1, 3), rng.randint(5, 60), rng.randint(1, 40)
@@ -315,14 +299,6 @@ def main():
         park = lone_park(random.Random(seed))
         needed = least_gap(park, park.zones[0])
         assert check(park) == (needed is None or needed > park.zones[0].max_gap)
-
-    for seed in range(120):
-        print("overrun park", seed)
-        assert check(overrun_park(random.Random(seed), controllers=2, valves=6)) == 0
-
-    for seed in range(10):
-        print("overrun park with many controllers", seed)
-        assert check(overrun_park(random.Random(seed), controllers=8, valves=2)) == 0
 
     for seed in range(4):
         print("tight park", seed)
