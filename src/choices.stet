@@ -88,6 +88,12 @@ pub fn Menu.choice(self, rhythm: Rhythm, zone: Size) -> Choice? { (try @choices.
 
 pub fn Menu.has_choice(self, zone: Size) -> Bool { @choices.any((_, row) => row[zone] is not none) }
 
+pub fn Menu.has_shorter_runs(self) -> Bool {
+  @choices.any(
+    (_, row) => row.any(each => each is some(choice) and choice.shortest < choice.minutes)
+  )
+}
+
 pub fn Menu.rhythms(self, zone: Size) -> List<Rhythm> {
   @choices.filter_map((rhythm, row) => row[zone].map(_ => rhythm))
 }

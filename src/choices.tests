@@ -47,3 +47,9 @@ test "the max_gap that's needed allows for shorter runs" {
   )
   expect menus(park)[0].misfit(0, [], park) == :needs_gap(gap)
 }
+
+test "there are shorter runs only if the tolerance spares a whole minute" {
+  (minutes, has_shorter) = each((9, false), (10, true))
+  park = site_of(["A,1,1,240"], ["Pots,A,1,10,daily,05:00,{minutes},10,30,1"])
+  expect menus(park, :closest_or_shorter)[0].has_shorter_runs() == has_shorter
+}

@@ -52,9 +52,10 @@ fn Draft.with_shorter_runs(self, site: Site, edit rng: Rng) -> Draft? {
   if @placed() == site.controllers.sum(controller => controller.zones.size) { return none }
 
   menus = choices.menus(site, :closest_or_shorter)
-  var draft = @squeezed(menus)
+  if not menus.any(menu => menu.has_shorter_runs()) { return none }
 
-  // The gaps that squeezing leaves may be too scattered to use.
+  // The gaps that squeezing leaves may be too scattered to use, so also try starting with none.
+  var draft = @squeezed(menus)
   packed = Draft(site, menus, :packed_near(site.hours[0].opens))
   if packed.placed() > draft.placed() { draft = packed }
 
