@@ -41,6 +41,11 @@ At each start, a program runs its valves one after another, lowest number first.
 take turns with the supply, so **key them all in from the same plan, keep their clocks together, and
 leave any seasonal adjustment at 100%.**
 
+Each run gets the length that comes closest to its zone's weekly minutes. If that would leave a zone
+out, runs on any controller are shortened within the tolerance, but only when that places more
+zones, and only as far as needed. A zone that's ruled out by its `max_gap` is told the least that
+would do.
+
 The exit code is 0 if every zone is placed, 1 if some don't fit, 2 for a mistake in the input, and 3
 if the output couldn't be written.
 
@@ -79,12 +84,17 @@ given more than it offers, two valves at once, or a zone in two programs.
   limits and the tolerance.
 - For a given number of runs, the chosen run length comes closest to the weekly minutes of all
   those within the limit, and one is found whenever any would do.
+- The floor for shortening a run is the shortest length that the tolerance allows.
 - Whether a window or a run covers a given minute is right across midnight and the end of the week.
 
-**Only tested:** the rest of the check, counting days, reading the files, the search and the printed
-text. One test keys the printed settings for generated parks into simulated controllers, and checks
-every rule again.
+**Only tested:** the rest of the check, counting days, reading the files, the search, how far runs
+are shortened, the reasons for leaving a zone out, and the printed text. The scripts in test/ and
+slow/ key the printed settings for generated parks into simulated controllers, and check every rule
+again. They also check that no shortened run has room for one more minute, and try every schedule
+for a zone that's said not to fit alone.
 
-The search places as many zones as it can, and then changes them as little as it can. It doesn't
-try everything, so when the hours are almost full it may leave out a zone that could have fitted.
-It takes 5 to 10 seconds for 240 zones, and the same input always gives the same plan.
+The search places as many zones as it can, and then shortens and changes them as little as it can.
+It doesn't try everything, so when the hours are almost full it may leave out a zone that could have
+fitted, or shorten a run that other days would have spared. It takes 5 to 10 seconds for 240 zones.
+If they don't fit at full length it takes about 30, or a minute with a very wide tolerance. The same
+input always gives the same plan.
