@@ -20,11 +20,46 @@ const separators = ascii_set(" ,;/")
 
 pub fn all_day_sets() -> List<Days> { List.filled_by(daily.bits, at => Days { bits: at + 1 }) }
 
-pub fn Days.has(self, day: Weekday) -> Bool { ((@bits >> day) & 1) == 1 }
+// Days are counted from a Monday, and carry on into other weeks.
+pub spec fn Days.includes(self, day: Int) -> Bool { ((@bits >> day.floor_mod(7)) & 1) == 1 }
 
-pub fn Days.count(self) -> Int { u8(@bits).count_ones() }
+// How many days it is from this day to the next one that's included.
+pub spec fn Days.wait_after(self, day: Int) -> Int {
+  opaque
+
+  claim 1 <= result <= 7
+  claim @includes(day + result) or not @includes(day)
+  claim every wait in 1..result { not @includes(day + wait) }
+
+  for wait in 1..7 {
+    if @includes(day + wait) { return wait }
+  }
+
+  7
+}
+
+pub fn Days.has(self, day: Weekday) -> Bool {
+  claim result == @includes(day)
+
+  ((@bits >> day) & 1) == 1
+}
+
+pub fn Days.count(self) -> Int {
+  claim result == range_list(0, 7).count(day => @includes(day))
+
+  u8(@bits).count_ones()
+}
 
 pub fn Days.list(self) -> List<Weekday> {
+  claim result == range_list(0, 7).filter(day => @includes(day))
+  claim every day in 0..7 {
+    @includes(day) == any each in result { each == day }
+  }
+
+  claim every j in 0..result.size {
+    every i in 0..j { result[i] < result[j] }
+  }
+
   all: [Weekday; 7] = [0, 1, 2, 3, 4, 5, 6]
   all.filter(day => @has(day))
 }
@@ -44,13 +79,45 @@ pub fn Days.neighbours(self) -> List<Days> {
 
 // How many days it is from each of these days to the next one.
 fn Days.gaps(self) -> List<Int> {
+  claim result.size == @list().size
+  claim every at, day in @list() { result[at] == @wait_after(day) }
+
   days = @list()
+  prove every at, day in days {
+    @wait_after(day) == (days.get(at + 1) else (days[0] + 7)) - day
+  } by {
+    next = days.get(at + 1) else (days[0] + 7)
+    prove @includes(day) and @includes(next) and day < next
+    prove @includes(day + (next - day))
+    prove @wait_after(day) <= next - day
+    found = (day + @wait_after(day)) % 7
+    prove @includes(found)
+    prove any each in days { each == found }
+  }
+
   List.filled_by(days.size, at => (days.get(at + 1) else (days[0] + 7)) - days[at])
 }
 
-pub fn Days.longest_gap(self) -> Int { @gaps().max() else panic("there's at least one day") }
+pub fn Days.longest_gap(self) -> Int {
+  claim 1 <= result <= 7
+  claim every day in 0..7 {
+    if @includes(day) { @wait_after(day) <= result }
+  }
 
-pub fn Days.shortest_gap(self) -> Int { @gaps().min() else panic("there's at least one day") }
+  claim any day in 0..7 { @includes(day) and @wait_after(day) == result }
+
+  @gaps().max() else panic("there's at least one day")
+}
+
+pub fn Days.shortest_gap(self) -> Int {
+  claim 1 <= result <= 7
+  claim any day in 0..7 { @includes(day) and @includes(day + result) }
+  claim every day in 0..7 {
+    every wait in 1..result { not (@includes(day) and @includes(day + wait)) }
+  }
+
+  @gaps().min() else panic("there's at least one day")
+}
 
 // The fewest minutes from one start to the next, which may be on the next watering day.
 pub fn shortest_interval(days: Days, starts: [ClockTime]) -> Int {
