@@ -132,7 +132,7 @@ fn broken_by_program(program: Program, zones: [Zone], tolerance: Percent) -> Bro
     given = program.days.count() * program.starts.size * program.minutes[at]
     if (given - wanted).abs() * 10_000 > wanted * tolerance.units { return :weekly_minutes }
     if program.minutes[at] > zone.max_run { return :runoff }
-    if not has_pauses(program.zone_runs(zones, at), zone.soak) { return :short_soak }
+    if not has_pauses(program.zone_runs(at, zone.flow), zone.soak) { return :short_soak }
     if program.days.longest_gap() > zone.max_gap { return :long_gap }
   }
 
