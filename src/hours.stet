@@ -4,19 +4,28 @@ import ./week { ClockTime, Days, WeekMinute, day_minutes, week_minutes }
 // Opens on each of `days`, and may stay open past midnight.
 pub data Window { days: Days, opens: ClockTime, minutes: Int } where 1 <= minutes <= day_minutes
 
+// It's open if it opened earlier today, or yesterday, and hasn't closed since.
+pub spec fn Window.is_open(self, minute: Int) -> Bool {
+  today = minute / day_minutes
+  time = minute % day_minutes
+  (@days.includes(today) and @opens <= time < @opens + @minutes)
+    or (@days.includes(today - 1) and time + day_minutes < @opens + @minutes)
+}
+
+pub spec fn permit(windows: [Window], minute: Int) -> Bool {
+  any window in windows { window.is_open(minute) }
+}
+
 pub fn Window.covers(self, minute: WeekMinute) -> Bool {
-  // It's open if it opened earlier today, or yesterday, and hasn't closed since.
-  spec today = minute / day_minutes
-  spec time = minute % day_minutes
-  claim result
-    == ((@days.has(today) and @opens <= time < @opens + @minutes)
-      or (@days.has((today + 6) % 7) and time + day_minutes < @opens + @minutes))
+  claim result == @is_open(minute)
 
   since_opening = (minute - @opens).floor_mod(week_minutes)
   @days.has(since_opening / day_minutes) and since_opening % day_minutes < @minutes
 }
 
 pub fn is_permitted(windows: [Window], minute: WeekMinute) -> Bool {
+  claim result == permit(windows, minute)
+
   windows.any(window => window.covers(minute))
 }
 

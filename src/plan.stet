@@ -1,7 +1,8 @@
 // The rules that every plan keeps. The search only proposes programs, and this module decides
 // whether they make a Plan. It's slow and plain on purpose, and doesn't use the search's timetable.
 import ./hours
-import ./program { Program, Run }
+import ./program { Program, Run, drawn_by, open_in, runs_of }
+import ./rules
 import ./site { Controller, Hundredths, Percent, Site, Zone }
 import ./week { WeekMinute, week_minutes }
 
@@ -9,6 +10,8 @@ import ./week { WeekMinute, week_minutes }
 pub type Plan { pub readonly site: Site, pub readonly programs: List<List<Program>> }
   claim broken_rule(@site, @programs) is none
   claim @programs.size == @site.controllers.size
+  claim rules.within_supply(@site, @programs)
+  claim every programs in @programs { rules.within_hours(@site, programs) }
   claim every at, controller in @site.controllers {
     every program in @programs[at] { waters_safely(program, controller.zones, @site.tolerance) }
   }
@@ -52,48 +55,90 @@ pub fn Plan.left_out_count(self) -> Int {
 
 // The most that the open valves ever draw at once.
 pub fn Plan.peak_flow(self) -> Hundredths {
-  runs = all_runs(@site, @programs)
-  var peak: Hundredths = 0
-  for minute in 0..week_minutes { peak = max(peak, flow_at(runs, minute)) }
-  peak
+  claim every minute in 0..week_minutes {
+    rules.total_draw(@site.controllers, @programs, minute) <= result.units
+  }
+
+  claim any minute in 0..week_minutes {
+    rules.total_draw(@site.controllers, @programs, minute) == result.units
+  }
+
+  loads = loads_of(all_runs(@site, @programs))
+  Hundredths.units(loads.map(load => load.flow).max() else panic("a week has minutes"))
 }
 
 fn all_runs(site: Site, programs: [List<Program>]) -> List<Run> {
+  claim every minute in 0..week_minutes {
+    drawn_by(result, minute) == rules.total_draw(site.controllers, programs, minute)
+  }
+
   var runs = List<Run>()
   for at, controller in site.controllers {
-    for program in programs[at] { runs.append(program.runs(controller.zones)) }
+    invariant every minute in 0..week_minutes {
+      drawn_by(runs, minute) == rules.total_draw(site.controllers[..at], programs, minute)
+    }
+
+    runs.append(runs_of(programs[at], controller.zones))
   }
 
   runs
 }
 
-fn flow_at(runs: [Run], minute: WeekMinute) -> Hundredths {
-  Hundredths.units(runs.sum(run => if run.is_open(minute) { run.flow.units } else { 0 }))
+// How many valves are open at some minute, and the units of flow that they draw.
+data Load { valves: Int = 0, flow: Int = 0 }
+
+// Returns a load for each minute of the week.
+fn loads_of(runs: [Run]) -> List<Load> {
+  claim result.size == week_minutes
+  claim every minute in 0..week_minutes { result[minute].valves == open_in(runs, minute) }
+  claim every minute in 0..week_minutes { result[minute].flow == drawn_by(runs, minute) }
+
+  var loads = List.filled(week_minutes, Load {})
+  for run in runs { add_run(edit loads, run) }
+  loads
+}
+
+fn add_run(edit loads: List<Load>, run: Run) {
+  require loads.size == week_minutes
+  claim loads.size == week_minutes
+  claim every minute in 0..week_minutes {
+    loads[minute].valves == (old loads)[minute].valves + Int(run.covers(minute))
+      and loads[minute].flow
+        == (old loads)[minute].flow + if run.covers(minute) { run.flow.units } else { 0 }
+  }
+
+  for step in 0..run.minutes {
+    invariant loads.size == week_minutes
+    invariant every minute in 0..week_minutes {
+      is_done = (minute - run.start).floor_mod(week_minutes) < step
+      loads[minute].valves == (old loads)[minute].valves + Int(is_done)
+        and loads[minute].flow
+          == (old loads)[minute].flow + if is_done { run.flow.units } else { 0 }
+    }
+
+    edit load = loads[(run.start + step) % week_minutes]
+    load.valves += 1
+    load.flow += run.flow.units
+  }
 }
 
 fn broken_rule(site: Site, programs: [List<Program>]) -> BrokenRule? {
   if programs.size != site.controllers.size { return :beyond_controller }
   for at, controller in site.controllers {
-    if broken_by_controller(controller, programs[at], site.tolerance) is some(rule) { return rule }
+    if broken_by_controller(controller, programs[at], site) is some(rule) { return rule }
   }
 
-  runs = all_runs(site, programs)
-  for minute in 0..week_minutes {
-    flow = flow_at(runs, minute)
-    if flow > site.supply { return :over_supply }
-    if flow > 0 and not hours.is_permitted(site.hours, minute) { return :outside_hours }
+  for load in loads_of(all_runs(site, programs)) {
+    if load.flow > site.supply.units { return :over_supply }
   }
 
   none
 }
 
-fn broken_by_controller(
-  controller: Controller,
-  programs: [Program],
-  tolerance: Percent,
-) -> BrokenRule? {
+fn broken_by_controller(controller: Controller, programs: [Program], site: Site) -> BrokenRule? {
+  claim if result is none { rules.within_hours(site, programs) }
   claim if result is none {
-    every program in programs { waters_safely(program, controller.zones, tolerance) }
+    every program in programs { waters_safely(program, controller.zones, site.tolerance) }
   }
 
   if not can_be_keyed_in(controller, programs) { return :beyond_controller }
@@ -103,12 +148,12 @@ fn broken_by_controller(
   }
 
   for program in programs {
-    if broken_by_program(program, controller.zones, tolerance) is some(rule) { return rule }
+    if broken_by_program(program, controller.zones, site.tolerance) is some(rule) { return rule }
   }
 
-  runs = programs.flat_map(program => program.runs(controller.zones))
-  for minute in 0..week_minutes {
-    if runs.count(run => run.is_open(minute)) > 1 { return :valves_overlap }
+  for minute, load in loads_of(runs_of(programs, controller.zones)) {
+    if load.valves > 1 { return :valves_overlap }
+    if load.valves > 0 and not hours.is_permitted(site.hours, minute) { return :outside_hours }
   }
 
   none

@@ -5,7 +5,7 @@ import random { Rng }
 import ./choices { Menu }
 import ./grouping { Recipe }
 import ./plan { Plan }
-import ./program { Program, Run }
+import ./program { Program, Run, runs_of }
 import ./site { Site }
 import ./timetable { Timetable }
 import ./timing { Aim, Rhythm }
@@ -125,9 +125,7 @@ fn Proposal.new(take recipe: Recipe, take slots: List<Program?>, menu: Menu) -> 
 
 fn Proposal.programs(self) -> List<Program> { @slots.filter_map(slot => slot) }
 
-fn Proposal.runs(self, menu: Menu) -> List<Run> {
-  @programs().flat_map(program => program.runs(menu.controller.zones))
-}
+fn Proposal.runs(self, menu: Menu) -> List<Run> { runs_of(@programs(), menu.controller.zones) }
 
 fn Proposal.weekly_minutes(self) -> Int {
   @programs().sum(program => program.cycle_minutes() * program.weekly_cycles())

@@ -121,9 +121,17 @@ pub fn Program.runs(self, zones: [Zone]) -> List<Run> {
   runs
 }
 
-pub fn Run.is_open(self, minute: WeekMinute) -> Bool {
-  claim result == @covers(minute)
+// A week of one controller's runs.
+pub fn runs_of(programs: [Program], zones: [Zone]) -> List<Run> {
+  claim every minute in 0..week_minutes {
+    open_in(result, minute) == programs.sum(program => program.valves_open(minute))
+  }
 
-  end = @start + @minutes
-  @start <= minute < end or minute + week_minutes < end
+  claim every minute in 0..week_minutes {
+    drawn_by(result, minute) == programs.sum(program => program.draw(zones, minute))
+  }
+
+  var runs = List<Run>()
+  for program in programs { runs.append(program.runs(zones)) }
+  runs
 }

@@ -25,6 +25,8 @@ test "a small valve can share the supply, but a large one waits" {
     == [Span { first: 0, last: 90 }, Span { first: 150, last: 470 }, evening]
 }
 
+fn Run.is_open(self, minute: Int) -> Bool { (minute - @start).floor_mod(week_minutes) < @minutes }
+
 type Litres = Int where 1 <= it <= 100
 type Short = Int where 0 <= it <= 20
 
