@@ -1,32 +1,14 @@
-// The rules that every plan keeps. The search only proposes programs, and this module decides
-// whether they make a Plan. It's slow and plain on purpose, and doesn't use the search's timetable.
+// Checks the rules that every plan keeps. The search only proposes programs, and this module
+// decides whether they make a Plan. It's plain on purpose, and doesn't use the search's timetable.
 import ./hours
 import ./program { Program, Run, drawn_by, open_in, runs_of }
 import ./rules
 import ./site { Controller, Hundredths, Percent, Site, Zone }
-import ./week { WeekMinute, week_minutes }
+import ./week { ClockTime, day_minutes, WeekMinute, week_minutes }
 
 // `programs` has a list for each of the site's controllers.
 pub type Plan { pub readonly site: Site, pub readonly programs: List<List<Program>> }
-  claim broken_rule(@site, @programs) is none
-  claim @programs.size == @site.controllers.size
-  claim rules.within_supply(@site, @programs)
-  claim every programs in @programs { rules.within_hours(@site, programs) }
-  claim every at, controller in @site.controllers {
-    every program in @programs[at] { waters_safely(program, controller.zones, @site.tolerance) }
-  }
-
-// No run length causes runoff, and each zone in the program gets its old weekly minutes, within the
-// tolerance. A Percent's units are hundredths of one percent.
-spec fn waters_safely(program: Program, zones: [Zone], tolerance: Percent) -> Bool {
-  program.minutes.size == zones.size and every at, zone in zones {
-    length = program.minutes[at]
-    had = zone.before.days.count() * zone.before.starts.size * zone.before.minutes
-    gets = program.days.count() * program.starts.size * length
-    is_close = had * (10_000 - tolerance.units) <= gets * 10_000 <= had * (10_000 + tolerance.units)
-    length <= zone.max_run and (length == 0 or is_close)
-  }
-}
+  claim rules.all_kept(@site, @programs)
 
 pub type BrokenRule =
   | over_supply
@@ -40,6 +22,10 @@ pub type BrokenRule =
   | two_programs
 
 pub fn Plan.checked(take site: Site, take programs: List<List<Program>>) -> Plan {
+  // It refuses only what breaks a rule, and changes nothing.
+  claim succeeds == rules.all_kept(old site, old programs)
+  claim if succeeds { result.site == old site and result.programs == old programs }
+
   if broken_rule(site, programs) is some(rule) { fail rule }
   Plan { site, programs }
 }
@@ -123,6 +109,8 @@ fn add_run(edit loads: List<Load>, run: Run) {
 }
 
 fn broken_rule(site: Site, programs: [List<Program>]) -> BrokenRule? {
+  claim (result is none) == rules.all_kept(site, programs)
+
   if programs.size != site.controllers.size { return :beyond_controller }
   for at, controller in site.controllers {
     if broken_by_controller(controller, programs[at], site) is some(rule) { return rule }
@@ -136,12 +124,13 @@ fn broken_rule(site: Site, programs: [List<Program>]) -> BrokenRule? {
 }
 
 fn broken_by_controller(controller: Controller, programs: [Program], site: Site) -> BrokenRule? {
-  claim if result is none { rules.within_hours(site, programs) }
-  claim if result is none {
-    every program in programs { waters_safely(program, controller.zones, site.tolerance) }
-  }
+  claim (result is none) == rules.kept_by(controller, programs, site)
 
-  if not can_be_keyed_in(controller, programs) { return :beyond_controller }
+  if programs.size > controller.max_programs { return :beyond_controller }
+  for program in programs {
+    if program.minutes.size != controller.zones.size { return :beyond_controller }
+    if not is_accepted_by(controller, program) { return :beyond_controller }
+  }
 
   for at in 0..controller.zones.size {
     if programs.count(program => program.waters(at)) > 1 { return :two_programs }
@@ -159,36 +148,62 @@ fn broken_by_controller(controller: Controller, programs: [Program], site: Site)
   none
 }
 
-fn can_be_keyed_in(controller: Controller, programs: [Program]) -> Bool {
-  programs.size <= controller.max_programs and programs.all(program => {
-    1 <= program.starts.size <= controller.max_starts
-      and program.minutes.size == controller.zones.size
-      and program.minutes.all(length => length <= controller.max_minutes)
-  })
+fn is_accepted_by(controller: Controller, program: Program) -> Bool {
+  claim result == rules.can_be_keyed_in(program, controller)
+
+  cycle = program.cycle_minutes()
+  1 <= program.starts.size <= controller.max_starts
+    and program.starts.is_sorted()
+    and program.minutes.all(length => length <= controller.max_minutes)
+    and program.starts.all(start => start + cycle <= 2 * day_minutes)
 }
 
 fn broken_by_program(program: Program, zones: [Zone], tolerance: Percent) -> BrokenRule? {
   require program.minutes.size == zones.size
-  claim if result is none { waters_safely(program, zones, tolerance) }
+  claim (result is none) == rules.suits_zones(program, zones, tolerance)
 
   for at, zone in zones {
     if not program.waters(at) { continue }
-    wanted = zone.before.weekly_minutes()
-    given = program.days.count() * program.starts.size * program.minutes[at]
-    if (given - wanted).abs() * 10_000 > wanted * tolerance.units { return :weekly_minutes }
-    if program.minutes[at] > zone.max_run { return :runoff }
-    if not has_pauses(program.zone_runs(at, zone.flow), zone.soak) { return :short_soak }
+    length = program.minutes[at]
+    if not is_close(program.weekly_cycles() * length, zone, tolerance) { return :weekly_minutes }
+    if length > zone.max_run { return :runoff }
+    if not has_starts_apart(program, length + zone.soak) { return :short_soak }
     if program.days.longest_gap() > zone.max_gap { return :long_gap }
   }
 
   none
 }
 
-fn has_pauses(runs: [Run], soak: Int) -> Bool {
-  every first, earlier in runs {
-    every second, later in runs {
-      first == second
-        or (later.start - earlier.start).floor_mod(week_minutes) >= earlier.minutes + soak
+fn is_close(given: Int, zone: Zone, tolerance: Percent) -> Bool {
+  claim result == rules.is_same_water(given, zone, tolerance)
+
+  wanted = zone.before.weekly_minutes()
+  (given - wanted).abs() * 10_000 <= wanted * tolerance.units
+}
+
+fn has_starts_apart(program: Program, least: Int) -> Bool {
+  claim result == rules.starts_apart(program, least)
+
+  every day in 0..7 {
+    every later_day in 0..7 {
+      not program.days.has(day)
+        or not program.days.has(later_day)
+        or are_apart(program.starts, later_day - day, least)
     }
   }
+}
+
+fn are_apart(starts: [ClockTime], days_later: Int, least: Int) -> Bool {
+  claim result == rules.apart_across(starts, days_later, least)
+
+  for first, earlier in starts {
+    for second, later in starts {
+      if days_later == 0 and first == second { continue }
+      if (later + days_later * day_minutes - earlier).floor_mod(week_minutes) < least {
+        return false
+      }
+    }
+  }
+
+  true
 }

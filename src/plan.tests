@@ -58,3 +58,28 @@ test "a controller's limits are kept" {
     == :valves_overlap
   expect verdict([on("Mon", "05:00", [0, 40]), on("Thu", "05:00", [0, 40])]) == :two_programs
 }
+
+test "starts have to be in order, since the report takes the first for the earliest" {
+  expect verdict([on("Mon Thu", "05:40 05:00", [10, 0])]) == :beyond_controller
+}
+
+test "a cycle has to end before the next day does" {
+  park = site_of(
+    ["A,1,1,1440"],
+    ["East,A,1,9,Mon,05:00,750,800,30,", "West,A,2,9,Mon,05:00,750,800,30,"],
+  )
+  expect broken_rule(park, [[on("Mon", "23:00", [750, 750])]]) is none
+  expect broken_rule(park, [[on("Mon", "23:01", [750, 750])]]) == :beyond_controller
+}
+
+test "Sunday's last run soaks until Monday's first" {
+  park = site_of(["A,1,2,240"], ["Clay,A,1,9,Mon Thu,05:00,20,10,30,7"])
+  expect broken_rule(park, [[on("Sun Mon", "00:20 23:40", [10])]]) is none
+  expect broken_rule(park, [[on("Sun Mon", "00:19 23:40", [10])]]) == :short_soak
+}
+
+test "every controller and every valve has to be accounted for" {
+  park = site_of(["A,1,2,240"], ["Clay,A,1,9,Mon,05:00,20,20,30,7"])
+  expect broken_rule(park, []) == :beyond_controller
+  expect broken_rule(park, [[on("Mon", "05:00", [20, 20])]]) == :beyond_controller
+}

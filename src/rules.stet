@@ -3,9 +3,25 @@
 import ./hours
 import ./program { Program }
 import ./site { Controller, Percent, Site, Zone }
-import ./week { day_minutes, week_minutes }
+import ./week { ClockTime, Days, day_minutes, week_minutes }
 
-// Rule 1. `programs` has a list for each of the site's controllers.
+// `programs` has a list for each of the site's controllers.
+pub spec fn all_kept(site: Site, programs: [List<Program>]) -> Bool {
+  programs.size == site.controllers.size
+    and within_supply(site, programs)
+    and every at, controller in site.controllers { kept_by(controller, programs[at], site) }
+}
+
+pub spec fn kept_by(controller: Controller, programs: [Program], site: Site) -> Bool {
+  programs.size <= controller.max_programs
+    and (every program in programs { can_be_keyed_in(program, controller) })
+    and (every program in programs { suits_zones(program, controller.zones, site.tolerance) })
+    and (every zone in 0..controller.zones.size { programs_with(programs, zone) <= 1 })
+    and one_valve_at_a_time(programs)
+    and within_hours(site, programs)
+}
+
+// Rule 1.
 pub spec fn within_supply(site: Site, programs: [List<Program>]) -> Bool {
   every minute in 0..week_minutes {
     total_draw(site.controllers, programs, minute) <= site.supply.units
@@ -27,4 +43,72 @@ pub spec fn within_hours(site: Site, programs: [Program]) -> Bool {
 
 pub spec fn valves_open(programs: [Program], minute: Int) -> Int {
   programs.sum(program => program.valves_open(minute))
+}
+
+// Rules 3 to 5, for each zone that the program waters.
+pub spec fn suits_zones(program: Program, zones: [Zone], tolerance: Percent) -> Bool {
+  program.minutes.size == zones.size and every at, zone in zones {
+    length = program.minutes[at]
+    length == 0
+      or (suits(program, length, zone, tolerance) and waits_at_most(program.days, zone.max_gap))
+  }
+}
+
+// With runs of this length, the zone gets its weekly minutes and its pauses, and no runoff.
+pub spec fn suits(program: Program, length: Int, zone: Zone, tolerance: Percent) -> Bool {
+  is_same_water(day_count(program.days) * program.starts.size * length, zone, tolerance)
+    and length <= zone.max_run
+    and starts_apart(program, length + zone.soak)
+}
+
+// A Percent's units are hundredths of one percent.
+pub spec fn is_same_water(gets: Int, zone: Zone, tolerance: Percent) -> Bool {
+  had = day_count(zone.before.days) * zone.before.starts.size * zone.before.minutes
+  had * (10_000 - tolerance.units) <= gets * 10_000 <= had * (10_000 + tolerance.units)
+}
+
+pub spec fn day_count(days: Days) -> Int { range_list(0, 7).count(day => days.includes(day)) }
+
+// From any of the week's starts, it's at least `least` minutes until any other.
+pub spec fn starts_apart(program: Program, least: Int) -> Bool {
+  every day in 0..7 {
+    every other_day in 0..7 {
+      if program.days.includes(day) and program.days.includes(other_day) {
+        apart_across(program.starts, other_day - day, least)
+      }
+    }
+  }
+}
+
+// The same, from one day's starts to those so many days later.
+pub spec fn apart_across(starts: [ClockTime], days_later: Int, least: Int) -> Bool {
+  every at, start in starts {
+    every other_at, other in starts {
+      (days_later == 0 and other_at == at)
+        or (days_later * day_minutes + other - start).floor_mod(week_minutes) >= least
+    }
+  }
+}
+
+pub spec fn waits_at_most(days: Days, max_gap: Int) -> Bool {
+  every day in 0..7 {
+    if days.includes(day) { days.wait_after(day) <= max_gap }
+  }
+}
+
+// Rule 6. The starts are listed in order, and each cycle ends before the next day does.
+pub spec fn can_be_keyed_in(program: Program, controller: Controller) -> Bool {
+  1 <= program.starts.size <= controller.max_starts
+    and (every at in 1..program.starts.size { program.starts[at - 1] <= program.starts[at] })
+    and (every length in program.minutes { length <= controller.max_minutes })
+    and every start in program.starts { start + program.minutes.sum() <= 2 * day_minutes }
+}
+
+pub spec fn one_valve_at_a_time(programs: [Program]) -> Bool {
+  every minute in 0..week_minutes { valves_open(programs, minute) <= 1 }
+}
+
+// For rule 7, how many of the programs water this zone.
+pub spec fn programs_with(programs: [Program], zone: Int) -> Int {
+  programs.count(program => (program.minutes.get(zone) else 0) > 0)
 }
