@@ -9,6 +9,7 @@ import ./program { Program, Run, runs_of }
 import ./site { Site }
 import ./timetable { Timetable }
 import ./timing { Aim, Rhythm }
+import ./top_up
 import ./variation
 
 // The effort and the seed are fixed, so that the same input always gives the same settings.
@@ -37,13 +38,17 @@ type Stage =
   | giving_back  // Runs grow where there's room. The least cut wins, and then the least change.
 
 pub fn plan_for(site: Site) -> Plan {
+  claim result.site == site
+  claim top_up.is_full(site, result.programs)
+
   menus = choices.menus(site)
   var rng = random.new(seed), draft = Draft(site, menus, :old_times)
   draft.refine(menus, :full_length, draft.rounds(), edit rng)
   if draft.with_shorter_runs(site, edit rng) is some(fuller) { draft = fuller }
 
   programs = draft.proposals.map(proposal => proposal.programs())
-  Plan.checked(site, programs) catch rule { panic("the search broke a rule: {rule.name}") }
+  plan = Plan.checked(site, programs) catch rule { panic("the search broke a rule: {rule.name}") }
+  top_up.topped_up(plan)
 }
 
 // Cuts every run to its shortest, places what it can, and then gives back the minutes that fit.

@@ -63,8 +63,12 @@ pub spec fn suits(program: Program, length: Int, zone: Zone, tolerance: Percent)
 
 // A Percent's units are hundredths of one percent.
 pub spec fn is_same_water(gets: Int, zone: Zone, tolerance: Percent) -> Bool {
-  had = day_count(zone.before.days) * zone.before.starts.size * zone.before.minutes
+  had = old_minutes(zone)
   had * (10_000 - tolerance.units) <= gets * 10_000 <= had * (10_000 + tolerance.units)
+}
+
+pub spec fn old_minutes(zone: Zone) -> Int {
+  day_count(zone.before.days) * zone.before.starts.size * zone.before.minutes
 }
 
 pub spec fn day_count(days: Days) -> Int { range_list(0, 7).count(day => days.includes(day)) }

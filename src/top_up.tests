@@ -1,0 +1,27 @@
+import ./fixtures { site_of, times }
+
+// Each zone had 33 minutes a day.
+fn lengths_after(
+  take minutes: List<program.RunLength>,
+  hours: Str,
+  max_run: Int = 40,
+) -> List<Int> {
+  park = site_of(
+    ["A,1,1,240"],
+    ["Lawn,A,1,50,daily,05:00,33,{max_run},30,1", "Bed,A,2,20,daily,05:33,33,40,30,1"],
+    hours: [hours],
+  )
+  short = Program { days: week.daily, starts: times("05:00"), minutes }
+  topped_up(Plan.checked(park, [[short]])).programs[0][0].minutes.map(length => Int(length))
+}
+
+test "short runs grow until they match their weekly minutes, or would break a rule" {
+  expect lengths_after([30, 30], "05:00-08:00") == [33, 33]
+  expect lengths_after([30, 30], "05:00-06:04") == [33, 31]
+  expect lengths_after([30, 30], "05:00-06:00") == [30, 30]
+  expect lengths_after([30, 30], "05:00-08:00", max_run: 31) == [31, 33]
+}
+
+test "a long run, and a zone that's left out, stay as they are" {
+  expect lengths_after([35, 0], "05:00-08:00") == [35, 0]
+}
