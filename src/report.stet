@@ -3,6 +3,7 @@ import unicode
 import ./choices { Misfit }
 import ./plan { Plan }
 import ./program { Program }
+import ./settings
 import ./site { Controller, Hundredths, Schedule, Site, Zone }
 import ./week { day_minutes }
 
@@ -10,7 +11,7 @@ pub fn text(plan: Plan) -> Text {
   var parts: List<Text> = [summary(plan)]
   if plan.left_out_count() > 0 { parts.push(misfits(plan)) }
   for at, controller in plan.site.controllers {
-    parts.push(settings(controller, plan.programs[at]))
+    parts.push(settings.text(controller, plan.programs[at]))
   }
 
   for at, controller in plan.site.controllers {
@@ -58,31 +59,6 @@ fn explanation(misfit: Misfit, zone: Zone, controller: Controller, site: Site) -
     :no_program => "All the programs are taken, and none has days and starts that suit it."
     :no_room => "No time was found for it among the other zones, within the hours and the supply."
   }
-}
-
-fn settings(controller: Controller, programs: [Program]) -> Text {
-  var out = "SETTINGS FOR {controller.name}\n"
-  for at, program in programs.sorted_by(program => program.starts[0]) {
-    out.add("  Program {program_name(at)}\n")
-    out.add("    Days: {program.days}\n")
-    out.add("    Starts: {program.starts.map(start => week.clock_text(start)).join(" ")}\n")
-
-    var rows = List<List<Text>>()
-    for index, zone in controller.zones {
-      if program.waters(index) {
-        rows.push(["    Valve {zone.valve}", "{program.minutes[index]} min", zone.name])
-      }
-    }
-
-    out.add(unicode.format_table(rows, [:left, :right]))
-  }
-
-  out + "  Turn off every program, start and valve that isn't listed.\n"
-}
-
-// Controllers name their programs by letter. After Z comes AA.
-fn program_name(index: Size) -> Text {
-  "{if index < 26 { "" } else { program_name(index / 26 - 1) }}{Char('A' + u8(index % 26))}"
 }
 
 fn changes(controller: Controller, programs: [Program]) -> Text {

@@ -70,5 +70,3 @@ test "a change to a later run alone is reported" {
   )
   expect timing_change(before, Schedule { ..before, starts: times(starts) }, 0) == change
 }
-
-expect [0, 25, 26].map(index => program_name(index)) == ["A", "Z", "AA"]

@@ -126,8 +126,24 @@ pub fn shortest_interval(days: Days, starts: [ClockTime]) -> Int {
   shortest
 }
 
+pub spec fn Days.spelling(self) -> [u8] {
+  if every day in 0..7 { @includes(day) } { return "daily" }
+  names = [
+    "Mon".bytes,
+    "Tue".bytes,
+    "Wed".bytes,
+    "Thu".bytes,
+    "Fri".bytes,
+    "Sat".bytes,
+    "Sun".bytes,
+  ]
+  range_list(0, 7).filter(day => @includes(day)).map(day => names[day]).join(" ")
+}
+
 pub Days is Shown {
   fn text(self) -> Text {
+    claim result == @spelling()
+
     if self == daily { return "daily" }
     @list().map(day => day_names[day][..3]).join(" ")
   }
@@ -173,4 +189,15 @@ pub fn read_clock(text: Str) -> ClockTime? {
   if minute < 60 { ClockTime.of(hour * 60 + minute) } else { none }
 }
 
-pub fn clock_text(time: ClockTime) -> Text { "{(time / 60).zero_pad(2)}:{(time % 60).zero_pad(2)}" }
+// A time as HH:MM, digit by digit.
+pub spec fn clock_face(time: ClockTime) -> [u8] {
+  [digit(time / 600), digit(time / 60), ':', digit(time % 60 / 10), digit(time)]
+}
+
+spec fn digit(number: Int) -> u8 { u8(48 + number.floor_mod(10)) }
+
+pub fn clock_text(time: ClockTime) -> Text {
+  claim result == clock_face(time)
+
+  "{(time / 60).zero_pad(2)}:{(time % 60).zero_pad(2)}"
+}
