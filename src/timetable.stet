@@ -2,21 +2,96 @@
 import ./hours
 import ./program { Run, RunLength }
 import ./site { Flow, Hundredths, Site, Zone }
-import ./week { Days, day_minutes, week_minutes }
+import ./week { Days, Weekday, day_minutes, week_minutes }
 
 // Nothing is spare outside the permitted hours.
 pub type Timetable { spare: List<Hundredths> }
+  claim @spare.size == week_minutes
 
 // The flow that's spare on every one of a program's days. It covers two days from midnight, since a
 // cycle may carry on into the next day.
-pub type Headroom { levels: List<Level> }
+pub type Headroom {
+  levels: List<Level> = [],
+  by_minute: ProofOnly<List<Hundredths>> = proof_only([]),
+}
+  claim describes(@levels, @by_minute)
 
 data Level { span: Span, spare: Hundredths }
 
 // Minutes from midnight, including both ends. In a list, spans are in order and don't overlap.
 pub data Span { first: Int, last: Int }
 
+pub spec fn within(spans: [Span], time: Int) -> Bool {
+  any span in spans { span.first <= time <= span.last }
+}
+
+pub spec fn in_order(spans: [Span]) -> Bool {
+  (every span in spans { span.first <= span.last }) and every later in 0..spans.size {
+    every at in 0..later { spans[at].last < spans[later].first }
+  }
+}
+
+// The levels follow on from each other, and each has the flow of all its minutes.
+spec fn describes(levels: [Level], by_minute: [Hundredths]) -> Bool {
+  end_of(levels, levels.size) == by_minute.size and every at, level in levels {
+    level.span.first == end_of(levels, at)
+      and 0 <= level.span.first <= level.span.last < by_minute.size
+      and every minute in level.span.first..level.span.last + 1 { by_minute[minute] == level.spare }
+  }
+}
+
+// The minute after the first `count` levels.
+spec fn end_of(levels: [Level], count: Int) -> Int {
+  if 0 < count <= levels.size { levels[count - 1].span.last + 1 } else { 0 }
+}
+
+// The units of flow that are spare so many minutes after this day begins.
+pub spec fn Timetable.spare_at(self, day: Int, minute: Int) -> Int {
+  @spare[(day * day_minutes + minute).floor_mod(week_minutes)].units
+}
+
+// Nothing is booked, so the whole supply is spare whenever watering is permitted.
+pub spec fn Timetable.is_empty(self, site: Site) -> Bool {
+  every minute in 0..week_minutes {
+    @spare[minute].units == if hours.permit(site.hours, minute) { site.supply.units } else { 0 }
+  }
+}
+
+pub spec fn Timetable.is_least(self, spare: Int, days: Days, minute: Int) -> Bool {
+  (every day in 0..7 {
+    if days.includes(day) { spare <= @spare_at(day, minute) }
+  }) and any day in 0..7 { days.includes(day) and spare == @spare_at(day, minute) }
+}
+
+pub spec fn Headroom.spare_at(self, minute: Int) -> Int {
+  if 0 <= minute < @by_minute.size { @by_minute[minute].units } else { 0 }
+}
+
+// There's this much flow from one minute until just before another.
+pub spec fn Headroom.has_flow(self, flow: Flow, from: Int, until: Int) -> Bool {
+  every minute in from..until { @spare_at(minute) >= flow.units }
+}
+
+// A cycle that began at this time would have enough flow for each valve in its turn.
+pub spec fn Headroom.can_start(self, zones: [Zone], minutes: [RunLength], time: Int) -> Bool {
+  0 <= time < day_minutes and every at in 0..minutes.size { @has_turn(zones, minutes, at, time) }
+}
+
+pub spec fn Headroom.has_turn(
+  self,
+  zones: [Zone],
+  minutes: [RunLength],
+  at: Int,
+  time: Int,
+) -> Bool {
+  if not (0 <= at < minutes.size and at < zones.size) { return false }
+  opens = time + minutes[..at].sum()
+  @has_flow(zones[at].flow, opens, opens + minutes[at])
+}
+
 pub fn Timetable.new(site: Site) -> Timetable {
+  claim result.is_empty(site)
+
   var spare = List.filled(week_minutes, Hundredths.units(0))
   for minute in 0..week_minutes {
     if hours.is_permitted(site.hours, minute) { spare[minute] = site.supply }
@@ -46,37 +121,94 @@ fn Timetable.change_during(edit self, run: Run, change: fn(Hundredths) -> Hundre
 }
 
 pub fn Timetable.headroom(self, days: Days) -> Headroom {
-  var levels = List<Level>()
-  for days_later in 0..2 {
-    for time, spare in @least_spare(days.list().map(day => (day + days_later) % 7)) {
-      minute = days_later * day_minutes + time
-      if levels.last() is some(level) and level.spare == spare {
-        levels[levels.size - 1].span.last = minute
-      } else {
-        levels.push(Level { span: Span { first: minute, last: minute }, spare })
-      }
+  claim every minute in 0..2 * day_minutes { @is_least(result.spare_at(minute), days, minute) }
+
+  var room = Headroom {}
+  room.extend(@least_spare(days, 0))
+  room.extend(@least_spare(days, 1))
+  room
+}
+
+fn Headroom.extend(edit self, spares: [Hundredths]) {
+  claim @by_minute == old @by_minute + spares
+
+  from = if @levels.last() is some(level) { level.span.last + 1 } else { 0 }
+  for time, spare in spares {
+    invariant describes(@levels, @by_minute + spares[..time])
+
+    minute = from + time
+    if @levels.last() is some(level) and level.spare == spare {
+      @levels[@levels.size - 1].span.last = minute
+    } else {
+      @levels.push(Level { span: Span { first: minute, last: minute }, spare })
     }
   }
 
-  Headroom { levels }
+  @by_minute = proof_only(@by_minute + spares)
 }
 
-// For each time of day, the least that's spare on any of these days.
-fn Timetable.least_spare(self, days: [Int]) -> List<Hundredths> {
-  var least = copy @spare[days[0] * day_minutes..][..day_minutes]
-  for day in days[1..] {
-    for time, spare in @spare[day * day_minutes..][..day_minutes] {
-      least[time] = min(least[time], spare)
+// For each time of day, the least that's spare so many days after any of these days.
+fn Timetable.least_spare(self, days: Days, days_later: Weekday) -> List<Hundredths> {
+  claim result.size == day_minutes
+  claim every time in 0..day_minutes {
+    @is_least(result[time].units, days, days_later * day_minutes + time)
+  }
+
+  list = days.list()
+  var least = copy @spare_on(list[0], days_later)
+  for at in 1..list.size {
+    invariant least.size == day_minutes
+    invariant every time in 0..day_minutes {
+      every done in 0..at {
+        least[time].units <= @spare_at(list[done], days_later * day_minutes + time)
+      }
     }
+
+    invariant every time in 0..day_minutes {
+      any done in 0..at {
+        least[time].units == @spare_at(list[done], days_later * day_minutes + time)
+      }
+    }
+
+    lower(edit least, @spare_on(list[at], days_later))
   }
 
   least
 }
 
+fn Timetable.spare_on(self, day: Weekday, days_later: Weekday) -> [Hundredths] {
+  claim result.size == day_minutes
+  claim every time in 0..day_minutes {
+    result[time].units == @spare_at(day, days_later * day_minutes + time)
+  }
+
+  @spare[(day + days_later) % 7 * day_minutes..][..day_minutes]
+}
+
+fn lower(edit least: [Hundredths], spares: [Hundredths]) {
+  require least.size == spares.size
+  claim every time in 0..spares.size {
+    least[time].units == min((old least)[time].units, spares[time].units)
+  }
+
+  for time, spare in spares { least[time] = min(least[time], spare) }
+}
+
 // The times of day at which a cycle could start, with enough flow for each valve in its turn.
 pub fn Headroom.free_starts(self, zones: [Zone], minutes: [RunLength]) -> List<Span> {
+  require minutes.size == zones.size
+  claim in_order(result)
+  claim every time: Int { within(result, time) == @can_start(zones, minutes, time) }
+
   var free: List<Span> = [Span { first: 0, last: day_minutes - 1 }], delay = 0
   for at, length in minutes {
+    invariant in_order(free), delay == minutes[..at].sum()
+    invariant every time: Int {
+      within(free, time)
+        == (0 <= time < day_minutes
+          and every done in 0..at { @has_turn(zones, minutes, done, time) })
+    }
+
     if length == 0 { continue }
     free = intersection(free, @starts_that_suit(zones[at].flow, delay, length))
     if free.is_empty() { break }
@@ -88,8 +220,28 @@ pub fn Headroom.free_starts(self, zones: [Zone], minutes: [RunLength]) -> List<S
 
 // The starts that give enough flow to a valve that opens `delay` minutes later.
 fn Headroom.starts_that_suit(self, flow: Flow, delay: Int, length: Int) -> List<Span> {
+  require length > 0
+  claim in_order(result)
+  claim every time: Int {
+    within(result, time) == @has_flow(flow, time + delay, time + delay + length)
+  }
+
   var starts = List<Span>(), enough_since = 0
   for at, level in @levels {
+    spec reached = end_of(@levels, at)
+
+    // Every stretch of enough flow that ends by this minute has its span.
+    spec settled = if @spare_at(reached) < flow.units { reached } else { enough_since }
+
+    invariant 0 <= enough_since <= reached
+    invariant @has_flow(flow, enough_since, reached), @spare_at(enough_since - 1) < flow.units
+    invariant in_order(starts), every span in starts { span.last + delay + length <= settled }
+    invariant every time: Int {
+      within(starts, time)
+        == (time + delay + length <= settled
+          and @has_flow(flow, time + delay, time + delay + length))
+    }
+
     end = level.span.last + 1
     if level.spare < flow {
       enough_since = end
@@ -106,8 +258,25 @@ fn Headroom.starts_that_suit(self, flow: Flow, delay: Int, length: Int) -> List<
 }
 
 fn intersection(left: [Span], right: [Span]) -> List<Span> {
+  proved require in_order(left), in_order(right)
+  claim in_order(result)
+  claim every time: Int {
+    within(result, time) == (within(left, time) and within(right, time))
+  }
+
   var both = List<Span>(), in_left = 0, in_right = 0
   while left.get(in_left) is some(a) and right.get(in_right) is some(b) {
+    invariant 0 <= in_left <= left.size, 0 <= in_right <= right.size, in_order(both)
+    invariant if in_left < left.size and in_right < right.size {
+      every span in both { span.last < max(left[in_left].first, right[in_right].first) }
+    }
+
+    invariant every time: Int {
+      (within(left, time) and within(right, time))
+        == (within(both, time)
+          or (within(left[in_left..], time) and within(right[in_right..], time)))
+    }
+
     overlap = Span { first: max(a.first, b.first), last: min(a.last, b.last) }
     if overlap.first <= overlap.last { both.push(overlap) }
     if a.last < b.last { in_left += 1 } else { in_right += 1 }
