@@ -1,7 +1,7 @@
 // Chooses a program's start times, far enough apart that every zone gets its soaking pause.
 import ./program { Program, RunLength }
 import ./site { StartCount, Zone }
-import ./timetable { Headroom, Span }
+import ./timetable { Headroom, Span, in_order, within }
 import ./week { ClockTime, Days, day_minutes }
 
 // What the zones in a program have to agree on before it has any times.
@@ -15,21 +15,72 @@ pub type Aim =
   | old_times               // Keep the zones as near to their old times as possible.
   | packed_near(ClockTime)  // Touch other watering or the edge of the hours, to waste no time.
 
+// There's room for a cycle at each of these starts, and time enough before the next one, which may
+// be on the next watering day.
+pub spec fn can_use(
+  room: Headroom,
+  rhythm: Rhythm,
+  zones: [Zone],
+  minutes: [RunLength],
+  starts: [ClockTime],
+) -> Bool {
+  starts.size == rhythm.starts
+    and (every start in starts { room.can_start(zones, minutes, start) })
+    and (every at in 1..starts.size { is_enough(starts[at] - starts[at - 1], zones, minutes) })
+    and is_enough(
+      starts[0] + rhythm.days.shortest_gap() * day_minutes - starts[starts.size - 1],
+      zones,
+      minutes,
+    )
+}
+
+// So long after a start, the cycle has ended and every zone will have soaked by its turn.
+pub spec fn is_enough(wait: Int, zones: [Zone], minutes: [RunLength]) -> Bool {
+  minutes.size == zones.size
+    and wait >= minutes.sum()
+    and every at, length in minutes { length == 0 or wait >= length + zones[at].soak }
+}
+
 // Where one program's starts may go.
 type Openings { rhythm: Rhythm, free: List<Span>, spacing: Int, repeats_after: Int }
+  claim in_order(@free), @spacing >= 0
+  claim every span in @free { 0 <= span.first and span.last < day_minutes }
+
+spec fn Openings.fit_in_a_day(self, starts: [ClockTime]) -> Bool {
+  starts.size == @rhythm.starts
+    and (every start in starts { within(@free, start) })
+    and every at in 1..starts.size { starts[at - 1] + @spacing <= starts[at] }
+}
+
+spec fn Openings.allow(self, starts: [ClockTime]) -> Bool {
+  @fit_in_a_day(starts) and starts[starts.size - 1] + @spacing <= starts[0] + @repeats_after
+}
 
 fn Openings.new(room: Headroom, rhythm: Rhythm, zones: [Zone], minutes: [RunLength]) -> Openings {
+  require minutes.size == zones.size
+  claim every starts: List<ClockTime> {
+    result.allow(starts) == can_use(room, rhythm, zones, minutes, starts)
+  }
+
   // A zone soaks while the others take their turns, so the pause needn't be added to the cycle.
   var spacing = minutes.sum(length => Int(length))
   for at, length in minutes {
     if length > 0 { spacing = max(spacing, length + zones[at].soak) }
   }
 
+  prove every wait: Int { is_enough(wait, zones, minutes) == (wait >= spacing) }
+  free = room.free_starts(zones, minutes)
+  prove every span in free { within(free, span.first) and within(free, span.last) }
   repeats_after = rhythm.days.shortest_gap() * day_minutes
-  Openings { rhythm, free: room.free_starts(zones, minutes), spacing, repeats_after }
+  Openings { rhythm, free, spacing, repeats_after }
 }
 
 fn Openings.next_free(self, earliest: Int) -> ClockTime? {
+  claim if result is some(time) { time >= earliest and within(@free, time) }
+  claim every other in 0..day_minutes {
+    if other >= earliest and within(@free, other) { result is some(time) and time <= other }
+  }
+
   span = try @free.first_where(span => span.last >= earliest)
   max(span.first, earliest)
 }
@@ -37,8 +88,26 @@ fn Openings.next_free(self, earliest: Int) -> ClockTime? {
 // Takes each start as soon as it's free. If `pattern` isn't empty, the starts are also kept as far
 // apart as its times are.
 fn Openings.soonest(self, first: Int, pattern: [ClockTime] = []) -> List<ClockTime>? {
+  claim if result is some(starts) { @fit_in_a_day(starts) and starts[0] >= first }
+  claim every others: List<ClockTime> {
+    if pattern.size == 0 and @fit_in_a_day(others) and others[0] >= first {
+      result is some(starts)
+        and starts.size == others.size
+        and starts[starts.size - 1] <= others[others.size - 1]
+    }
+  }
+
   var starts: List<ClockTime> = [try @next_free(first)]
   for at in 1..@rhythm.starts {
+    invariant starts.size == at, starts[0] >= first
+    invariant every start in starts { within(@free, start) }
+    invariant every done in 1..at { starts[done - 1] + @spacing <= starts[done] }
+    invariant every others: List<ClockTime> {
+      if pattern.size == 0 and @fit_in_a_day(others) and others[0] >= first {
+        starts[at - 1] <= others[at - 1]
+      }
+    }
+
     wanted = if pattern.is_empty() { 0 } else { pattern[at] - pattern[at - 1] }
     starts.push(try @next_free(starts[at - 1] + max(@spacing, wanted)))
   }
@@ -52,6 +121,11 @@ fn Openings.can_repeat(self, starts: [ClockTime]) -> Bool {
 }
 
 fn Openings.starts_from(self, first: Int, pattern: [ClockTime] = []) -> List<ClockTime>? {
+  claim if result is some(starts) { @allow(starts) }
+  claim every others: List<ClockTime> {
+    if pattern.size == 0 and @allow(others) and others[0] == first { result is not none }
+  }
+
   starts = try @soonest(first, pattern)
   if @can_repeat(starts) { starts } else { none }
 }
@@ -59,9 +133,23 @@ fn Openings.starts_from(self, first: Int, pattern: [ClockTime] = []) -> List<Clo
 // The first starts that would put one of the cycles against something else. If any first start
 // works, one of these does.
 fn Openings.edges(self) -> List<Int> {
+  claim every first in 0..day_minutes {
+    if within(@free, first) and @is_edge(first) { result.has(first) }
+  }
+
   var edges = @free.map(span => span.first)
   for cycles_before in reverse 0..@rhythm.starts {
-    for span in @free {
+    invariant every cycles in cycles_before..@rhythm.starts {
+      @lists_edges(edges, cycles, @free.size)
+    }
+
+    for at, span in @free {
+      invariant every cycles in cycles_before + 1..@rhythm.starts {
+        @lists_edges(edges, cycles, @free.size)
+      }
+
+      invariant @lists_edges(edges, cycles_before, at)
+
       first = span.last - cycles_before * @spacing
       if @next_free(first) is some(free) and free == first { edges.push(first) }
     }
@@ -70,8 +158,74 @@ fn Openings.edges(self) -> List<Int> {
   edges
 }
 
+// It has each free start that's so many cycles before the end of one of the first `count` spans.
+spec fn Openings.lists_edges(self, edges: [Int], cycles: Int, count: Int) -> Bool {
+  every at, span in @free {
+    first = span.last - cycles * @spacing
+    if at < count and within(@free, first) { edges.has(first) }
+  }
+}
+
+// Cycles that followed this one as closely as they may would put one at the end of a free span.
+spec fn Openings.is_edge(self, first: Int) -> Bool {
+  any cycles in 0..@rhythm.starts {
+    any span in @free { span.last == first + cycles * @spacing }
+  }
+}
+
+// Why the edges are enough. Delay the first start a minute at a time, and let it push the others
+// along. They're all still allowed, until one of them reaches the end of its span.
+spec fn Openings.slid_to_edge(self, starts: List<ClockTime>) -> List<ClockTime> {
+  opaque
+
+  require @allow(starts)
+  decreases day_minutes - starts[0]
+  claim @allow(result) and @is_edge(result[0])
+
+  if @is_edge(starts[0]) { return starts }
+  @slid_to_edge(@delayed(starts))
+}
+
+spec fn Openings.delayed(self, starts: List<ClockTime>) -> List<ClockTime> {
+  opaque
+
+  require @allow(starts), not @is_edge(starts[0])
+  claim @allow(result) and result[0] == starts[0] + 1
+
+  prove every at in 0..starts.size { starts[at] >= starts[0] + at * @spacing }
+  prove every at in 0..starts.size { within(@free, @pushed(starts, at)) } by {
+    prove within(@free, starts[at])
+    prove every span in @free { span.last != starts[0] + at * @spacing }
+  }
+
+  prove every at in 0..starts.size { 0 <= @pushed(starts, at) < day_minutes }
+
+  later = range_list(0, starts.size).map(at => ClockTime(@pushed(starts, at)))
+  prove later.size == starts.size
+    and every at in 0..starts.size { later[at] == @pushed(starts, at) }
+  prove every at in 1..starts.size { later[at - 1] + @spacing <= later[at] }
+  later
+}
+
+spec fn Openings.pushed(self, starts: [ClockTime], at: Int) -> Int {
+  require 0 <= at < starts.size
+
+  max(Int(starts[at]), starts[0] + 1 + at * @spacing)
+}
+
 pub fn fits(room: Headroom, rhythm: Rhythm, zones: [Zone], minutes: [RunLength]) -> Bool {
+  claim result == any starts: List<ClockTime> { can_use(room, rhythm, zones, minutes, starts) }
+
   openings = Openings(room, rhythm, zones, minutes)
+  prove every starts: List<ClockTime> {
+    if openings.allow(starts) {
+      any others: List<ClockTime> { openings.allow(others) and openings.is_edge(others[0]) }
+    }
+  } by {
+    slid = openings.slid_to_edge(starts)
+    prove openings.allow(slid) and openings.is_edge(slid[0])
+  }
+
   earliest = openings.soonest(0) else return false
   openings.can_repeat(earliest)
     or openings.edges().any(first => openings.starts_from(first) is not none)
