@@ -2,7 +2,7 @@
 import ./program { Program, RunLength }
 import ./run_length
 import ./site { Controller, DayCount, Minutes, Percent, Site, Zone }
-import ./timetable { Timetable }
+import ./timetable { Headroom, Timetable }
 import ./timing { Rhythm }
 import ./week { Days }
 
@@ -37,8 +37,7 @@ pub fn menus(site: Site, lengths: Lengths = :closest) -> List<Menu> {
       for starts in 1..=menu.controller.max_starts {
         rhythm = Rhythm { days, starts }
         row = menu.controller.zones.map(zone => {
-          choice = try choice_in(rhythm, zone, menu.controller, site.tolerance, lengths)
-          if timing.fits(room, rhythm, [zone], [choice.shortest]) { some(choice) } else { none }
+          choice_alone(room, rhythm, zone, menu.controller, site.tolerance, lengths)
         })
 
         if row.any(choice => choice is not none) { menu.choices[rhythm] = row }
@@ -49,7 +48,21 @@ pub fn menus(site: Site, lengths: Lengths = :closest) -> List<Menu> {
   all
 }
 
-fn choice_in(
+// The zone's choice in this rhythm, if it would fit with the room to itself.
+pub fn choice_alone(
+  room: Headroom,
+  rhythm: Rhythm,
+  zone: Zone,
+  controller: Controller,
+  tolerance: Percent,
+  lengths: Lengths,
+) -> Choice? {
+  choice = try choice_in(rhythm, zone, controller, tolerance, lengths)
+  if timing.fits(room, rhythm, [zone], [choice.shortest]) { choice } else { none }
+}
+
+// The same, whatever the hours and the supply.
+pub fn choice_in(
   rhythm: Rhythm,
   zone: Zone,
   controller: Controller,
@@ -103,45 +116,5 @@ pub fn Menu.run_lengths(self, program: Program, length: fn(Choice) -> Minutes) -
   List.filled_by(program.minutes.size, zone => {
     if not program.waters(zone) { return 0 }
     length(@choice(Rhythm.of(program), zone) else panic("it came from the menu"))
-  })
-}
-
-// Why a zone is in no program. The first four would hold even if it were the only zone.
-pub type Misfit =
-  | too_much_flow
-  | needs_gap(DayCount)  // The least max_gap with which it would fit alone.
-  | no_run_length
-  | hours_too_short
-  | no_program
-  | no_room
-
-pub fn Menu.misfit(self, at: Size, programs: [Program], site: Site) -> Misfit {
-  zone = @controller.zones[at]
-  if zone.flow > site.supply { return :too_much_flow }
-
-  rhythms = if @has_choice(at) { @rhythms(at) } else { rhythms_alone(zone, @controller, site) }
-  if rhythms.is_empty() {
-    with_any_gap = rhythms_alone(Zone { ..zone, max_gap: 7 }, @controller, site)
-    least_gap = with_any_gap.map(rhythm => rhythm.days.longest_gap()).min()
-    if least_gap is some(gap) { return :needs_gap(gap) }
-    return if @has_run_length(at, site.tolerance) { :hours_too_short } else { :no_run_length }
-  }
-
-  could_join = programs.any(program => rhythms.has(Rhythm.of(program)))
-  if could_join or programs.size < @controller.max_programs { :no_room } else { :no_program }
-}
-
-// Every rhythm in which a program of its own could water the zone, with shorter runs if need be.
-fn rhythms_alone(zone: Zone, controller: Controller, site: Site) -> List<Rhythm> {
-  alone = Site { ..site, controllers: [Controller { ..controller, zones: [zone] }] }
-  menus(alone, :closest_or_shorter)[0].rhythms(0)
-}
-
-fn Menu.has_run_length(self, zone: Size, tolerance: Percent) -> Bool {
-  week.all_day_sets().any(days => {
-    any starts in 1..=@controller.max_starts {
-      choice_in(Rhythm { days, starts }, @controller.zones[zone], @controller, tolerance, :closest)
-        is not none
-    }
   })
 }

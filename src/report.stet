@@ -1,6 +1,6 @@
 // Writes a plan out for the gardeners: what doesn't fit, what to key in, and what changes.
 import unicode
-import ./choices { Misfit }
+import ./misfit { Misfit }
 import ./plan { Plan }
 import ./program { Program }
 import ./settings
@@ -31,20 +31,20 @@ fn summary(plan: Plan) -> Text {
 
 fn misfits(plan: Plan) -> Text {
   var out = "ZONES THAT DON'T FIT, AND WILL GET NO WATER\n"
-  for at, menu in choices.menus(plan.site) {
-    for index, zone in menu.controller.zones {
+  for at, controller in plan.site.controllers {
+    for index, zone in controller.zones {
       if plan.programs[at].any(program => program.waters(index)) { continue }
-      misfit = menu.misfit(index, plan.programs[at], plan.site)
-      out.add("  {zone.name} ({menu.controller.name}, valve {zone.valve})\n")
-      out.add("    {explanation(misfit, zone, menu.controller, plan.site)}\n")
+      reason = Misfit.of(zone, controller, plan.programs[at], plan.site)
+      out.add("  {zone.name} ({controller.name}, valve {zone.valve})\n")
+      out.add("    {explanation(reason, zone, controller, plan.site)}\n")
     }
   }
 
   out
 }
 
-fn explanation(misfit: Misfit, zone: Zone, controller: Controller, site: Site) -> Text {
-  match misfit {
+fn explanation(reason: Misfit, zone: Zone, controller: Controller, site: Site) -> Text {
+  match reason {
     :too_much_flow =>
       "It draws {number(zone.flow)} L/min, and the supply gives {number(site.supply)}."
     :needs_gap(gap) => "Its max_gap of {zone.max_gap} rules it out. "
