@@ -103,9 +103,13 @@ pub spec fn waits_at_most(days: Days, max_gap: Int) -> Bool {
 // Rule 6. The starts are listed in order, and each cycle ends before the next day does.
 pub spec fn can_be_keyed_in(program: Program, controller: Controller) -> Bool {
   1 <= program.starts.size <= controller.max_starts
-    and (every at in 1..program.starts.size { program.starts[at - 1] <= program.starts[at] })
+    and in_order(program.starts)
     and (every length in program.minutes { length <= controller.max_minutes })
     and every start in program.starts { start + program.minutes.sum() <= 2 * day_minutes }
+}
+
+pub spec fn in_order(starts: [ClockTime]) -> Bool {
+  every at in 1..starts.size { starts[at - 1] <= starts[at] }
 }
 
 pub spec fn one_valve_at_a_time(programs: [Program]) -> Bool {

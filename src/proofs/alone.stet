@@ -1,0 +1,183 @@
+// Shows that for a zone with the site to itself, the search allows just the starts that the rules
+// do.
+import /src/hours
+import /src/program { Program }
+import /src/rules
+import /src/site { Minutes, Site, Zone }
+import /src/timetable { Headroom, Timetable }
+import /src/timing { Rhythm }
+import /src/week { ClockTime, Days, day_minutes, week_minutes }
+import ./valves { cause, open_if_started, since_opening }
+
+// The room that these days have when nothing is booked.
+pub spec fn is_whole(room: Headroom, days: Days, site: Site) -> Bool {
+  every minute in 0..2 * day_minutes {
+    room.spare_at(minute) == if is_permitted_on(days, minute, site) { site.supply.units } else { 0 }
+  }
+}
+
+spec fn is_permitted_on(days: Days, minute: Int, site: Site) -> Bool {
+  every day in 0..7 {
+    if days.includes(day) {
+      hours.permit(site.hours, (day * day_minutes + minute).floor_mod(week_minutes))
+    }
+  }
+}
+
+pub proof fn search_agrees(
+  room: Headroom,
+  rhythm: Rhythm,
+  program: Program,
+  zone: Zone,
+  site: Site,
+) {
+  require is_whole(room, program.days, site)
+  require rhythm.days == program.days, rhythm.starts == program.starts.size
+  require program.minutes.size == 1, program.minutes[0] > 0
+  claim timing.can_use(room, rhythm, [zone], program.minutes, program.starts)
+    == (zone.flow <= site.supply
+      and rules.within_hours(site, [program])
+      and rules.in_order(program.starts)
+      and rules.starts_apart(program, program.minutes[0] + zone.soak))
+
+  length = program.minutes[0]
+  prove every wait: Int {
+    timing.is_enough(wait, [zone], program.minutes) == (wait >= length + zone.soak)
+  }
+
+  prove every start in program.starts {
+    room.can_start([zone], program.minutes, start)
+      == room.has_flow(zone.flow, start, start + length)
+  } by {
+    prove room.has_turn([zone], program.minutes, 0, start)
+      == room.has_flow(zone.flow, start, start + length)
+  }
+
+  if timing.can_use(room, rhythm, [zone], program.minutes, program.starts) {
+    prove room.spare_at(program.starts[0]) >= zone.flow.units
+    prove zone.flow <= site.supply
+    runs_keep_hours(program, site)
+    spaced_is_apart(program, length + zone.soak)
+  } else if zone.flow <= site.supply
+      and rules.within_hours(site, [program])
+      and rules.in_order(program.starts)
+      and rules.starts_apart(program, length + zone.soak) {
+    hours_cover_runs(program, site)
+    apart_is_spaced(program, length + zone.soak)
+    prove every start in program.starts { room.has_flow(zone.flow, start, start + length) }
+  }
+}
+
+spec fn runs_are_permitted(program: Program, site: Site) -> Bool {
+  program.minutes.size == 1 and every start in program.starts {
+    every minute in start..start + program.minutes[0] {
+      is_permitted_on(program.days, minute, site)
+    }
+  }
+}
+
+proof fn runs_keep_hours(program: Program, site: Site) {
+  require runs_are_permitted(program, site)
+  claim rules.within_hours(site, [program])
+
+  prove every now in 0..week_minutes {
+    rules.valves_open([program], now) == 0 or hours.permit(site.hours, now)
+  } by {
+    prove rules.valves_open([program], now) == program.times_open(0, now)
+    if program.times_open(0, now) > 0 {
+      (day, start) = cause(program, 0, now)
+      minute = program.starts[start] + since_opening(program, 0, day, start, now)
+      prove is_permitted_on(program.days, minute, site)
+      prove (day * day_minutes + minute).floor_mod(week_minutes) == now
+    }
+  }
+}
+
+proof fn hours_cover_runs(program: Program, site: Site) {
+  require program.minutes.size == 1, rules.within_hours(site, [program])
+  claim runs_are_permitted(program, site)
+
+  prove every at, start in program.starts {
+    every minute in start..start + program.minutes[0] {
+      is_permitted_on(program.days, minute, site)
+    }
+  } by {
+    hours_cover_minute(program, site, at, minute)
+  }
+}
+
+proof fn hours_cover_minute(program: Program, site: Site, start: Int, minute: Int) {
+  require program.minutes.size == 1, rules.within_hours(site, [program])
+  require 0 <= start < program.starts.size, 0 <= minute - program.starts[start] < program.minutes[0]
+  claim is_permitted_on(program.days, minute, site)
+
+  prove every day in 0..7 {
+    if program.days.includes(day) {
+      hours.permit(site.hours, (day * day_minutes + minute).floor_mod(week_minutes))
+    }
+  } by {
+    now = (day * day_minutes + minute).floor_mod(week_minutes)
+    open_if_started(program, 0, day, start, now)
+    prove program.times_open(0, now) > 0
+    prove rules.valves_open([program], now) == program.times_open(0, now)
+  }
+}
+
+// The search only compares each start with the next, where the rules compare every two.
+spec fn is_spaced(program: Program, least: Int) -> Bool {
+  starts = program.starts
+  starts.size > 0
+    and (every at in 1..starts.size { starts[at] - starts[at - 1] >= least })
+    and starts[0] + program.days.shortest_gap() * day_minutes - starts[starts.size - 1] >= least
+}
+
+proof fn spaced_is_apart(program: Program, least: Int) {
+  require is_spaced(program, least), least > 0
+  claim rules.starts_apart(program, least)
+
+  prove every day in 0..7 {
+    every other in 0..7 {
+      if program.days.includes(day) and program.days.includes(other) {
+        rules.apart_across(program.starts, other - day, least)
+      }
+    }
+  } by {
+    days_are_apart(program, least, day, other)
+  }
+}
+
+proof fn days_are_apart(program: Program, least: Int, day: Int, other: Int) {
+  require is_spaced(program, least), least > 0
+  require 0 <= day < 7, 0 <= other < 7, program.days.includes(day), program.days.includes(other)
+  claim rules.apart_across(program.starts, other - day, least)
+
+  starts = program.starts
+  gap = program.days.shortest_gap()
+  prove every later in 0..starts.size {
+    every at in 0..later { starts[later] - starts[at] >= least }
+  }
+
+  prove every start in starts { starts[0] <= start <= starts[starts.size - 1] }
+  if other != day {
+    prove program.days.includes(day + (other - day).floor_mod(7))
+    prove program.days.includes(other + (day - other).floor_mod(7))
+    prove gap <= (other - day).floor_mod(7) and gap <= (day - other).floor_mod(7)
+  }
+}
+
+proof fn apart_is_spaced(program: Program, least: Int) {
+  require program.starts.size > 0, rules.in_order(program.starts)
+  require rules.starts_apart(program, least), least <= 2 * day_minutes
+  claim is_spaced(program, least)
+
+  starts = program.starts
+  gap = program.days.shortest_gap()
+  day = range_list(0, 7)
+      .find_where(each => program.days.includes(each) and program.days.includes(each + gap))
+    else 0
+  prove program.days.includes(day) and program.days.includes((day + gap) % 7)
+  prove rules.apart_across(starts, day - day, least)
+  prove every at in 1..starts.size { starts[at] - starts[at - 1] >= least }
+  prove rules.apart_across(starts, (day + gap) % 7 - day, least)
+  prove starts[0] + gap * day_minutes - starts[starts.size - 1] >= least
+}
