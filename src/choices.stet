@@ -1,10 +1,12 @@
 // Works out which rhythms each zone could live with. Zones that have one in common are compatible.
 import ./program { Program, RunLength }
+import ./proofs/alone
+import ./rules
 import ./run_length
 import ./site { Controller, DayCount, Minutes, Percent, Site, Zone }
 import ./timetable { Headroom, Timetable }
 import ./timing { Rhythm }
-import ./week { Days }
+import ./week { Days, day_minutes }
 
 // How much each kind of change counts, where moving a zone's runs by one minute counts 1.
 const cost_of_day_swapped = 60   // For each day that's gained or lost.
@@ -37,7 +39,7 @@ pub fn menus(site: Site, lengths: Lengths = :closest) -> List<Menu> {
       for starts in 1..=menu.controller.max_starts {
         rhythm = Rhythm { days, starts }
         row = menu.controller.zones.map(zone => {
-          choice_alone(room, rhythm, zone, menu.controller, site.tolerance, lengths)
+          choice_alone(room, rhythm, zone, menu.controller, site, lengths)
         })
 
         if row.any(choice => choice is not none) { menu.choices[rhythm] = row }
@@ -54,10 +56,19 @@ pub fn choice_alone(
   rhythm: Rhythm,
   zone: Zone,
   controller: Controller,
-  tolerance: Percent,
+  site: Site,
   lengths: Lengths,
 ) -> Choice? {
-  choice = try choice_in(rhythm, zone, controller, tolerance, lengths)
+  require rhythm.starts <= controller.max_starts
+  spec is_alone = alone.is_whole(room, rhythm.days, site)
+  claim if is_alone and result is not none { alone.can_water(rhythm, zone, controller, site) }
+  claim if is_alone and lengths is :closest_or_shorter and result is none {
+    not alone.can_water(rhythm, zone, controller, site)
+  }
+
+  proof alone.watering_has_a_length(rhythm, zone, controller, site)
+  choice = try choice_in(rhythm, zone, controller, site.tolerance, lengths)
+  proof alone.fitting_is_watering(room, rhythm, choice.shortest, zone, controller, site)
   if timing.fits(room, rhythm, [zone], [choice.shortest]) { choice } else { none }
 }
 
@@ -69,6 +80,17 @@ pub fn choice_in(
   tolerance: Percent,
   lengths: Lengths,
 ) -> Choice? {
+  spec is_often_enough = rules.waits_at_most(rhythm.days, zone.max_gap)
+  claim if result is some(choice) {
+    is_often_enough and alone.is_length(choice.shortest, rhythm, zone, controller, tolerance)
+  }
+
+  claim every length in 1..=day_minutes {
+    if is_often_enough and alone.is_length(length, rhythm, zone, controller, tolerance) {
+      result is some(choice) and (lengths is :closest or choice.shortest <= length)
+    }
+  }
+
   wanted = zone.before.weekly_minutes()
   runs = rhythm.days.count() * rhythm.starts
   limit = min(zone.max_run, controller.max_minutes)

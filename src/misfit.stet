@@ -1,10 +1,12 @@
 // Works out why a zone is in no program.
 import ./choices { Lengths }
 import ./program { Program }
+import ./proofs/alone
+import ./rules
 import ./site { Controller, DayCount, Percent, Site, Zone }
-import ./timetable { Timetable }
+import ./timetable { Headroom, Timetable }
 import ./timing { Rhythm }
-import ./week
+import ./week { Days }
 
 // The first four would hold even if it were the only zone.
 pub type Misfit =
@@ -15,8 +17,43 @@ pub type Misfit =
   | no_program
   | no_room
 
+// Rule 8, and more: each reason is given only if it's true.
+pub spec fn Misfit.is_true(self, zone: Zone, controller: Controller, site: Site) -> Bool {
+  match self {
+    :too_much_flow => zone.flow > site.supply
+    :needs_gap(gap) => gap > zone.max_gap and is_least_gap(gap, zone, controller, site)
+    :no_run_length => not rules.fits_alone(zone, 7, controller, site)
+      and not can_match(zone, controller, site.tolerance)
+    :hours_too_short => not rules.fits_alone(zone, 7, controller, site)
+      and can_match(zone, controller, site.tolerance)
+      and zone.flow <= site.supply
+    :no_program | :no_room => rules.fits_alone(zone, zone.max_gap, controller, site)
+  }
+}
+
+spec fn is_least_gap(gap: Int, zone: Zone, controller: Controller, site: Site) -> Bool {
+  rules.fits_alone(zone, gap, controller, site)
+    and not rules.fits_alone(zone, gap - 1, controller, site)
+}
+
+// If it weren't for the hours and its pauses, some runs would match the zone's weekly minutes.
+spec fn can_match(zone: Zone, controller: Controller, tolerance: Percent) -> Bool {
+  any rhythm: Rhythm {
+    rhythm.starts <= controller.max_starts and matches_in(rhythm, zone, controller, tolerance)
+  }
+}
+
+spec fn matches_in(rhythm: Rhythm, zone: Zone, controller: Controller, tolerance: Percent) -> Bool {
+  rules.waits_at_most(rhythm.days, zone.max_gap) and any length in 1..=week.day_minutes {
+    alone.is_length(length, rhythm, zone, controller, tolerance)
+  }
+}
+
 // `programs` are the ones that the zone's controller has been given.
 pub fn Misfit.of(zone: Zone, controller: Controller, programs: [Program], site: Site) -> Misfit {
+  claim result.is_true(zone, controller, site)
+  claim if result is :no_program { programs.size >= controller.max_programs }
+
   if zone.flow > site.supply { return :too_much_flow }
 
   var rhythms = rhythms_alone(zone, controller, site, :closest)
@@ -38,21 +75,97 @@ pub fn Misfit.of(zone: Zone, controller: Controller, programs: [Program], site: 
 }
 
 fn least_gap(zone: Zone, controller: Controller, site: Site) -> DayCount? {
+  claim if result is some(gap) { is_least_gap(gap, zone, controller, site) }
+  claim if result is none { not rules.fits_alone(zone, 7, controller, site) }
+
   rhythms = rhythms_alone(Zone { ..zone, max_gap: 7 }, controller, site, :closest_or_shorter)
   try rhythms.map(rhythm => rhythm.days.longest_gap()).min()
 }
 
 // Every rhythm in which a program of its own could water the zone.
 fn rhythms_alone(zone: Zone, controller: Controller, site: Site, lengths: Lengths) -> List<Rhythm> {
+  claim every rhythm in result { alone.can_water(rhythm, zone, controller, site) }
+  claim every program: Program {
+    if lengths is :closest_or_shorter
+        and rules.waters_alone(program, zone, controller, site)
+        and rules.waits_at_most(program.days, zone.max_gap) {
+      any rhythm in result { rhythm.days == program.days }
+    }
+  }
+
   var rhythms = List<Rhythm>()
   empty = Timetable(site)
-  for days in week.all_day_sets() {
-    room = empty.headroom(days)
-    for starts in 1..=controller.max_starts {
-      rhythm = Rhythm { days, starts }
-      if choices.choice_alone(room, rhythm, zone, controller, site.tolerance, lengths) is not none {
-        rhythms.push(rhythm)
+  sets = week.all_day_sets()
+  for at, days in sets {
+    invariant every rhythm in rhythms { alone.can_water(rhythm, zone, controller, site) }
+    invariant every rhythm: Rhythm {
+      if rhythm.days.bits <= at and is_wanted(rhythm, zone, controller, site, lengths) {
+        rhythms.has(rhythm)
       }
+    }
+
+    room = empty.headroom(days)
+    prove days.bits == at + 1
+    prove alone.is_whole(room, days, site)
+    rhythms.append(rhythms_on(days, room, zone, controller, site, lengths))
+  }
+
+  prove every program: Program {
+    if lengths is :closest_or_shorter
+        and rules.waters_alone(program, zone, controller, site)
+        and rules.waits_at_most(program.days, zone.max_gap) {
+      any rhythm in rhythms { rhythm.days == program.days }
+    }
+  } by {
+    rhythm = Rhythm { days: program.days, starts: program.starts.size }
+    prove alone.has_rhythm(program, rhythm) and is_wanted(rhythm, zone, controller, site, lengths)
+    prove rhythms.has(rhythm)
+  }
+
+  rhythms
+}
+
+spec fn is_wanted(
+  rhythm: Rhythm,
+  zone: Zone,
+  controller: Controller,
+  site: Site,
+  lengths: Lengths,
+) -> Bool {
+  lengths is :closest_or_shorter
+    and rhythm.starts <= controller.max_starts
+    and alone.can_water(rhythm, zone, controller, site)
+}
+
+fn rhythms_on(
+  days: Days,
+  room: Headroom,
+  zone: Zone,
+  controller: Controller,
+  site: Site,
+  lengths: Lengths,
+) -> List<Rhythm> {
+  proved require alone.is_whole(room, days, site)
+  claim every rhythm in result { alone.can_water(rhythm, zone, controller, site) }
+  claim every rhythm: Rhythm {
+    if rhythm.days == days and is_wanted(rhythm, zone, controller, site, lengths) {
+      result.has(rhythm)
+    }
+  }
+
+  var rhythms = List<Rhythm>()
+  for starts in 1..controller.max_starts + 1 {
+    invariant every done: Rhythm {
+      if done.days == days
+          and done.starts < starts
+          and is_wanted(done, zone, controller, site, lengths) {
+        rhythms.has(done)
+      }
+    }
+
+    rhythm = Rhythm { days, starts }
+    if choices.choice_alone(room, rhythm, zone, controller, site, lengths) is not none {
+      rhythms.push(rhythm)
     }
   }
 
@@ -60,9 +173,29 @@ fn rhythms_alone(zone: Zone, controller: Controller, site: Site, lengths: Length
 }
 
 fn has_run_length(zone: Zone, controller: Controller, tolerance: Percent) -> Bool {
-  week.all_day_sets().any(days => {
-    any starts in 1..=controller.max_starts {
-      choices.choice_in(Rhythm { days, starts }, zone, controller, tolerance, :closest) is not none
+  claim result == can_match(zone, controller, tolerance)
+
+  for at, days in week.all_day_sets() {
+    invariant every done: Rhythm {
+      if done.days.bits <= at and done.starts <= controller.max_starts {
+        not matches_in(done, zone, controller, tolerance)
+      }
     }
-  })
+
+    for starts in 1..controller.max_starts + 1 {
+      invariant every done: Rhythm {
+        if done.days == days and done.starts < starts {
+          not matches_in(done, zone, controller, tolerance)
+        }
+      }
+
+      rhythm = Rhythm { days, starts }
+      if choices.choice_in(rhythm, zone, controller, tolerance, :closest) is not none {
+        prove matches_in(rhythm, zone, controller, tolerance)
+        return true
+      }
+    }
+  }
+
+  false
 }

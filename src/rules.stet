@@ -120,3 +120,20 @@ pub spec fn one_valve_at_a_time(programs: [Program]) -> Bool {
 pub spec fn programs_with(programs: [Program], zone: Int) -> Int {
   programs.count(program => (program.minutes.get(zone) else 0) > 0)
 }
+
+// For rule 8. Some program, with any days, starts and run length, could water just this zone.
+pub spec fn fits_alone(zone: Zone, max_gap: Int, controller: Controller, site: Site) -> Bool {
+  any program: Program {
+    waters_alone(program, zone, controller, site) and waits_at_most(program.days, max_gap)
+  }
+}
+
+// As the site's only program and only zone, these would keep the rules, apart from max_gap.
+pub spec fn waters_alone(program: Program, zone: Zone, controller: Controller, site: Site) -> Bool {
+  program.minutes.size == 1
+    and program.minutes[0] > 0
+    and zone.flow <= site.supply
+    and within_hours(site, [program])
+    and suits(program, program.minutes[0], zone, site.tolerance)
+    and can_be_keyed_in(program, controller)
+}

@@ -18,7 +18,11 @@ const day_names: [Str; 7] = [
 
 const separators = ascii_set(" ,;/")
 
-pub fn all_day_sets() -> List<Days> { List.filled_by(daily.bits, at => Days { bits: at + 1 }) }
+pub fn all_day_sets() -> List<Days> {
+  claim result.size == 127 and every at, days in result { days.bits == at + 1 }
+
+  List.filled_by(daily.bits, at => Days { bits: at + 1 })
+}
 
 // Days are counted from a Monday, and carry on into other weeks.
 pub spec fn Days.includes(self, day: Int) -> Bool { ((@bits >> day.floor_mod(7)) & 1) == 1 }

@@ -1,9 +1,9 @@
 // Shows that for a zone with the site to itself, the search allows just the starts that the rules
 // do.
 import /src/hours
-import /src/program { Program }
+import /src/program { Program, RunLength }
 import /src/rules
-import /src/site { Minutes, Site, Zone }
+import /src/site { Controller, Minutes, Percent, Site, Zone }
 import /src/timetable { Headroom, Timetable }
 import /src/timing { Rhythm }
 import /src/week { ClockTime, Days, day_minutes, week_minutes }
@@ -24,13 +24,105 @@ spec fn is_permitted_on(days: Days, minute: Int, site: Site) -> Bool {
   }
 }
 
-pub proof fn search_agrees(
+// In this rhythm, a program of its own could water the zone and keep every rule.
+pub spec fn can_water(rhythm: Rhythm, zone: Zone, controller: Controller, site: Site) -> Bool {
+  rules.waits_at_most(rhythm.days, zone.max_gap) and any program: Program {
+    has_rhythm(program, rhythm) and rules.waters_alone(program, zone, controller, site)
+  }
+}
+
+pub spec fn has_rhythm(program: Program, rhythm: Rhythm) -> Bool {
+  program.days == rhythm.days and program.starts.size == rhythm.starts
+}
+
+// In this rhythm, runs of this length give the zone its water, and aren't too long.
+pub spec fn is_length(
+  length: Int,
+  rhythm: Rhythm,
+  zone: Zone,
+  controller: Controller,
+  tolerance: Percent,
+) -> Bool {
+  1 <= length <= min(zone.max_run, controller.max_minutes)
+    and rules.is_same_water(rules.day_count(rhythm.days) * rhythm.starts * length, zone, tolerance)
+}
+
+pub proof fn watering_has_a_length(rhythm: Rhythm, zone: Zone, controller: Controller, site: Site) {
+  claim if can_water(rhythm, zone, controller, site) {
+    any length in 1..=day_minutes { is_length(length, rhythm, zone, controller, site.tolerance) }
+  }
+
+  prove every program: Program {
+    if has_rhythm(program, rhythm) and rules.waters_alone(program, zone, controller, site) {
+      is_length(program.minutes[0], rhythm, zone, controller, site.tolerance)
+    }
+  }
+}
+
+// If runs of this length fit, the zone can be watered. If the shortest don't, then it can't.
+pub proof fn fitting_is_watering(
   room: Headroom,
   rhythm: Rhythm,
-  program: Program,
+  length: Minutes,
   zone: Zone,
+  controller: Controller,
   site: Site,
 ) {
+  require is_length(length, rhythm, zone, controller, site.tolerance)
+  require rules.waits_at_most(rhythm.days, zone.max_gap), rhythm.starts <= controller.max_starts
+
+  spec fits = any starts: List<ClockTime> { timing.can_use(room, rhythm, [zone], [length], starts) }
+  spec is_shortest = every shorter in 1..length {
+    not is_length(shorter, rhythm, zone, controller, site.tolerance)
+  }
+
+  claim if is_whole(room, rhythm.days, site) and fits { can_water(rhythm, zone, controller, site) }
+  claim if is_whole(room, rhythm.days, site) and is_shortest and not fits {
+    not can_water(rhythm, zone, controller, site)
+  }
+
+  if is_whole(room, rhythm.days, site) {
+    prove every starts: List<ClockTime> {
+      if timing.can_use(room, rhythm, [zone], [length], starts) {
+        can_water(rhythm, zone, controller, site)
+      }
+    } by {
+      program = Program { days: rhythm.days, starts, minutes: [length] }
+      search_agrees(room, rhythm, program, zone, site)
+      prove has_rhythm(program, rhythm) and rules.waters_alone(program, zone, controller, site)
+    }
+
+    prove every program: Program {
+      if is_shortest
+          and has_rhythm(program, rhythm)
+          and rules.waters_alone(program, zone, controller, site) {
+        fits
+      }
+    } by {
+      search_agrees(room, rhythm, program, zone, site)
+      prove is_length(program.minutes[0], rhythm, zone, controller, site.tolerance)
+      prove program.minutes == [program.minutes[0]]
+      shorter_fits(room, rhythm, zone, program.minutes[0], length, program.starts)
+    }
+  }
+}
+
+proof fn shorter_fits(
+  room: Headroom,
+  rhythm: Rhythm,
+  zone: Zone,
+  longer: RunLength,
+  length: RunLength,
+  starts: [ClockTime],
+) {
+  require timing.can_use(room, rhythm, [zone], [longer], starts), length <= longer
+  claim timing.can_use(room, rhythm, [zone], [length], starts)
+
+  prove every start in starts { room.has_turn([zone], [longer], 0, start) }
+  prove every start in starts { room.has_turn([zone], [length], 0, start) }
+}
+
+proof fn search_agrees(room: Headroom, rhythm: Rhythm, program: Program, zone: Zone, site: Site) {
   require is_whole(room, program.days, site)
   require rhythm.days == program.days, rhythm.starts == program.starts.size
   require program.minutes.size == 1, program.minutes[0] > 0
