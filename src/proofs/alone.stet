@@ -7,7 +7,44 @@ import /src/site { Controller, Minutes, Percent, Site, Zone }
 import /src/timetable { Headroom, Timetable }
 import /src/timing { Rhythm }
 import /src/week { ClockTime, Days, day_minutes, week_minutes }
-import ./valves { cause, open_if_started, since_opening }
+import ./valves { cause, open_if_started, opened_once, since_opening }
+
+// Rule 8 means the same by "fits" as the check does, so a rule can't be added to just one of them.
+pub proof fn agrees_with_the_check(
+  program: Program,
+  zone: Zone,
+  controller: Controller,
+  site: Site,
+) {
+  require site.controllers == [controller], controller.zones == [zone]
+  require program.minutes.size == 1, program.minutes[0] > 0
+  claim rules.all_kept(site, [[program]])
+    == (rules.waters_alone(program, zone, controller, site)
+      and rules.waits_at_most(program.days, zone.max_gap))
+
+  prove every now in 0..week_minutes {
+    rules.valves_open([program], now) == program.times_open(0, now)
+  }
+
+  prove every now in 0..week_minutes {
+    rules.total_draw(site.controllers, [[program]], now)
+      == program.times_open(0, now) * zone.flow.units
+  }
+
+  if rules.all_kept(site, [[program]]) {
+    prove rules.kept_by(controller, [program], site)
+    day = program.days.list()[0]
+    now = day * day_minutes + program.starts[0]
+    open_if_started(program, 0, day, 0, now)
+    prove rules.total_draw(site.controllers, [[program]], now) >= zone.flow.units
+  } else if rules.waters_alone(program, zone, controller, site) {
+    prove every now in 0..week_minutes { program.times_open(0, now) <= 1 } by {
+      opened_once(program, 0, zone.soak, now)
+    }
+
+    prove rules.within_supply(site, [[program]])
+  }
+}
 
 // The room that these days have when nothing is booked.
 pub spec fn is_whole(room: Headroom, days: Days, site: Site) -> Bool {

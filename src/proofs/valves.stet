@@ -1,6 +1,7 @@
 // Lemmas that lead from an open valve to the start that opened it, and back. `at` is a position
 // among the program's zones, and `start` is one among its starts.
 import /src/program { Program }
+import /src/rules
 import /src/week { day_minutes, week_minutes }
 
 // How long ago one start, on one day, last opened the valve.
@@ -43,5 +44,43 @@ pub proof fn open_if_started(program: Program, at: Int, day: Int, start: Int, no
 
   prove if since_opening(program, at, day, start, now) < program.minutes[at] {
     program.open_from(day, at, now) > 0
+  }
+}
+
+pub proof fn opened_once(program: Program, at: Int, soak: Int, now: Int) {
+  require 0 <= at < program.minutes.size, soak >= 0
+  require rules.starts_apart(program, program.minutes[at] + soak)
+  claim program.times_open(at, now) <= 1
+
+  if program.times_open(at, now) > 0 {
+    (day, start) = cause(program, at, now)
+    prove every other in 0..7 {
+      if program.days.includes(other) { program.open_from(other, at, now) <= Int(other == day) }
+    } by {
+      prove rules.apart_across(program.starts, other - day, program.minutes[at] + soak)
+      prove rules.apart_across(program.starts, day - other, program.minutes[at] + soak)
+      prove every each in 0..program.starts.size {
+        (other == day and each == start)
+          or since_opening(program, at, other, each, now) >= program.minutes[at]
+      }
+
+      only_start(program, at, other, if other == day { start } else { -1 }, now)
+    }
+  }
+}
+
+proof fn only_start(program: Program, at: Int, day: Int, start: Int, now: Int) {
+  require 0 <= at < program.minutes.size
+  require every each in 0..program.starts.size {
+    each == start or since_opening(program, at, day, each, now) >= program.minutes[at]
+  }
+
+  claim program.open_from(day, at, now) <= Int(start >= 0)
+
+  opens = day * day_minutes + program.minutes[..at].sum()
+  prove every count in 0..program.starts.size + 1 {
+    program.starts[..count].count(
+      each => (now - (opens + each)).floor_mod(week_minutes) < program.minutes[at]
+    ) <= Int(0 <= start < count)
   }
 }
