@@ -46,6 +46,24 @@ fn read_site(options: Options) -> Site {
 }
 
 fn main() -> u8 {
+  // Apart from --help, all that's printed is one report, of a checked plan for the site that was
+  // read.
+  claim never uses Stdout except [io.write_stdout, cli.read, cli.report]
+  claim io.write_stdout.calls.size <= 1
+  claim before io.write_stdout(output) {
+    last read_site returned given
+      and last planner.plan_for returned checked
+      and checked.site == given
+      and output == report.text(checked).bytes
+  }
+
+  // It doesn't report success if a zone was left out, or the output was lost.
+  claim every planner.plan_for(_) returned checked {
+    if result == 0 { checked.places_every_zone() }
+  }
+
+  claim if result == 0 { cli.report called or io.write_stdout returned _ }
+
   options = cli.read<Options>("rewater", reject_repeats: true) catch e { return cli.report(e) }
   site = read_site(options) catch e {
     return io.report(exit_bad_input, "rewater: {system.unquoted_line(e.message)}")

@@ -30,12 +30,32 @@ pub fn Plan.checked(take site: Site, take programs: List<List<Program>>) -> Plan
   Plan { site, programs }
 }
 
-pub fn Plan.left_out_count(self) -> Int {
-  var count = 0
-  for at, controller in @site.controllers {
-    count += controller.zones.size - @programs[at].sum(program => program.zone_count())
+// The zones that are in none of this controller's programs.
+pub fn Plan.left_out(self, at: Size) -> List<Zone> {
+  require at < @site.controllers.size
+  claim result == rules.left_dry(@site.controllers[at].zones, @programs[at])
+
+  var left_out = List<Zone>()
+  for index, zone in @site.controllers[at].zones {
+    if not @programs[at].any(program => program.waters(index)) { left_out.push(zone) }
   }
 
+  left_out
+}
+
+pub spec fn Plan.places_every_zone(self) -> Bool {
+  every at, controller in @site.controllers {
+    every zone in 0..controller.zones.size { rules.programs_with(@programs[at], zone) == 1 }
+  }
+}
+
+pub fn Plan.left_out_count(self) -> Int {
+  claim result == range_list(0, @programs.size)
+    .sum(at => rules.left_dry(@site.controllers[at].zones, @programs[at]).size)
+  claim (result == 0) == @places_every_zone()
+
+  var count = 0
+  for at in 0..@programs.size { count += @left_out(at).size }
   count
 }
 

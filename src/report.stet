@@ -3,22 +3,39 @@ import unicode
 import ./misfit { Misfit }
 import ./plan { Plan }
 import ./program { Program }
+import ./rules
 import ./settings
 import ./site { Controller, Hundredths, Schedule, Site, Zone }
 import ./week { day_minutes }
 
 pub fn text(plan: Plan) -> Text {
-  var parts: List<Text> = [summary(plan)]
-  if plan.left_out_count() > 0 { parts.push(misfits(plan)) }
-  for at, controller in plan.site.controllers {
-    parts.push(settings.text(controller, plan.programs[at]))
-  }
+  claim result
+    == summary(plan).bytes + misfit_list(plan) + all_sheets(plan) + all_changes(plan).bytes
 
-  for at, controller in plan.site.controllers {
-    if not controller.zones.is_empty() { parts.push(changes(controller, plan.programs[at])) }
-  }
+  summary(plan) + misfits(plan) + all_settings(plan) + all_changes(plan)
+}
 
-  parts.join("\n")
+// Rule 7. Every zone that's in no program is named, with its own reason, and no other zone is.
+spec fn misfit_list(plan: Plan) -> [u8] {
+  if plan.places_every_zone() { return [] }
+  "\nZONES THAT DON'T FIT, AND WILL GET NO WATER\n".bytes
+    + range_list(0, plan.programs.size).flat_map(at => misfit_entries(plan, at))
+}
+
+spec fn misfit_entries(plan: Plan, at: Int) -> [u8] {
+  require 0 <= at < plan.programs.size
+
+  controller = plan.site.controllers[at]
+  rules.left_dry(controller.zones, plan.programs[at]).flat_map(zone => {
+    misfit_entry(zone, controller, plan.programs[at], plan.site).bytes
+  })
+}
+
+// Each controller's own programs, under its own name.
+spec fn all_sheets(plan: Plan) -> [u8] {
+  range_list(0, plan.programs.size).flat_map(at => {
+    "\n".bytes + settings.sheet(plan.site.controllers[at], plan.programs[at])
+  })
 }
 
 fn summary(plan: Plan) -> Text {
@@ -30,17 +47,34 @@ fn summary(plan: Plan) -> Text {
 }
 
 fn misfits(plan: Plan) -> Text {
-  var out = "ZONES THAT DON'T FIT, AND WILL GET NO WATER\n"
-  for at, controller in plan.site.controllers {
-    for index, zone in controller.zones {
-      if plan.programs[at].any(program => program.waters(index)) { continue }
-      reason = Misfit.of(zone, controller, plan.programs[at], plan.site)
-      out.add("  {zone.name} ({controller.name}, valve {zone.valve})\n")
-      out.add("    {explanation(reason, zone, controller, plan.site)}\n")
-    }
+  claim result == misfit_list(plan)
+
+  if plan.left_out_count() == 0 { return "" }
+
+  var entries = ""
+  for at in 0..plan.programs.size { entries.add(misfits_on(plan, at)) }
+  "\nZONES THAT DON'T FIT, AND WILL GET NO WATER\n{entries}"
+}
+
+fn misfits_on(plan: Plan, at: Size) -> Text {
+  require at < plan.programs.size
+  claim result == misfit_entries(plan, at)
+
+  var out = ""
+  for zone in plan.left_out(at) {
+    out.add(misfit_entry(zone, plan.site.controllers[at], plan.programs[at], plan.site))
   }
 
   out
+}
+
+fn misfit_entry(zone: Zone, controller: Controller, programs: [Program], site: Site) -> Text {
+  spec why = explanation(Misfit.of(zone, controller, programs, site), zone, controller, site)
+  claim result == "  {zone.name} ({controller.name}, valve {zone.valve})\n    {why}\n"
+
+  reason = Misfit.of(zone, controller, programs, site)
+  "  {zone.name} ({controller.name}, valve {zone.valve})\n"
+    + "    {explanation(reason, zone, controller, site)}\n"
 }
 
 fn explanation(reason: Misfit, zone: Zone, controller: Controller, site: Site) -> Text {
@@ -59,6 +93,26 @@ fn explanation(reason: Misfit, zone: Zone, controller: Controller, site: Site) -
     :no_program => "All the programs are taken, and none has days and starts that suit it."
     :no_room => "No time was found for it among the other zones, within the hours and the supply."
   }
+}
+
+fn all_settings(plan: Plan) -> Text {
+  claim result == all_sheets(plan)
+
+  var out = ""
+  for at in 0..plan.programs.size {
+    out.add("\n" + settings.text(plan.site.controllers[at], plan.programs[at]))
+  }
+
+  out
+}
+
+fn all_changes(plan: Plan) -> Text {
+  var out = ""
+  for at, controller in plan.site.controllers {
+    if not controller.zones.is_empty() { out.add("\n" + changes(controller, plan.programs[at])) }
+  }
+
+  out
 }
 
 fn changes(controller: Controller, programs: [Program]) -> Text {

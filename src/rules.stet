@@ -121,6 +121,14 @@ pub spec fn programs_with(programs: [Program], zone: Int) -> Int {
   programs.count(program => (program.minutes.get(zone) else 0) > 0)
 }
 
+// The zones that have to be reported as not fitting.
+pub spec fn left_dry(zones: [Zone], programs: [Program]) -> List<Zone> {
+  claim (result.size == 0) == every zone in 0..zones.size { programs_with(programs, zone) > 0 }
+
+  range_list(0, zones.size)
+    .flat_map(at => if programs_with(programs, at) == 0 { [zones[at]] } else { [] })
+}
+
 // For rule 8. Some program, with any days, starts and run length, could water just this zone.
 pub spec fn fits_alone(zone: Zone, max_gap: Int, controller: Controller, site: Site) -> Bool {
   any program: Program {
