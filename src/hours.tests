@@ -26,3 +26,24 @@ test "a window prints as it's written" {
   text = each("Sat Sun 00:00-24:00", "daily 18:00-08:00")
   expect "{window(text)}" == text
 }
+
+test "a window that's read is open from one time to the other, and never else" (
+  on: Days,
+  opens: ClockTime,
+  closes: ClockTime,
+) {
+  read = Window.read("{on} {week.clock_text(opens)}-{week.clock_text(closes)}")
+  expect (read is none) == (opens == closes)
+
+  // Walk the clock from each opening until it shows the closing time.
+  var is_open = List.filled(week_minutes, false)
+  for day in on.list() {
+    var minute = day * day_minutes + opens
+    while minute % day_minutes != closes {
+      is_open[minute % week_minutes] = true
+      minute += 1
+    }
+  }
+
+  for minute in 0..week_minutes { expect (read?.covers(minute) else false) == is_open[minute] }
+}

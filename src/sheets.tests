@@ -80,3 +80,24 @@ test "a damaged row never causes a panic" (position: u8, letter: Char) {
   at = position % row.size
   _ = complaint(["{row[..at]}{letter}{row[at + 1..]}"])
 }
+
+test "every row reaches its own controller, in any order, unless a valve is used twice" (
+  wiring: [(Bool, u8); 8],
+) {
+  rows = List.filled_by(wiring.size, at => {
+    (is_south, valve) = wiring[at]
+    "Z{at},{if is_south { "South" } else { "North" }},{Int(valve) + 1},9,Mon,05:00,10,{at + 1},30,"
+  })
+
+  park = site_of(["North,1,1,9", "South,1,1,9"], rows.map(row => row[..])) catch e {
+    expect Set.of(wiring).size < wiring.size and e.message.contains("already waters")
+    return
+  }
+
+  expect park.controllers.sum(controller => controller.zones.size) == wiring.size
+  for at, (is_south, valve) in wiring {
+    expect park.controllers[Int(is_south)].zones.any(zone => {
+      zone.name == "Z{at}" and zone.valve == Int(valve) + 1 and zone.max_run == at + 1
+    })
+  }
+}

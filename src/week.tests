@@ -37,3 +37,9 @@ test "neighbours gain a day, lose one or move along" {
   near = days("Wed Sun").neighbours()
   expect near.size == 13 and near.has(days(each("Wed", "Wed Fri Sun", "Mon Thu")))
 }
+
+test "a range of days has both ends and all between, even across Sunday" {
+  (first, count) = (each(0..7), each(1..8))
+  range = days("{day_names[first]}-{day_names[(first + count - 1) % 7]}")
+  for step in 0..7 { expect range.has((first + step) % 7) == (step < count) }
+}
