@@ -67,6 +67,34 @@ test "a change to a later run alone is reported" {
   (starts, change) = each(
     ("05:00 05:45 18:00", "middle runs move"),
     ("05:00 05:40 06:20", "last run 700 min earlier"),
+    ("05:00 18:00", "fewer runs a day"),
   )
   expect timing_change(before, Schedule { ..before, starts: times(starts) }, 0) == change
+}
+
+test "each reason has its own words, and the zone's own numbers" {
+  (reason, words) = each(
+    (Misfit.too_much_flow, "It draws 120.5 L/min, and the supply gives 100."),
+    (
+      Misfit.needs_gap(5),
+      "Its max_gap of 3 rules it out. A program of its own would need a max_gap of 5.",
+    ),
+    (
+      Misfit.no_run_length,
+      "Its 40 min a week can't be matched in runs of 1 to 12 min, with up to 4 starts a day.",
+    ),
+    (
+      Misfit.hours_too_short,
+      "Even a program of its own couldn't fit its runs and pauses into the permitted hours.",
+    ),
+    (Misfit.no_program, "All the programs are taken, and none has days and starts that suit it."),
+    (
+      Misfit.no_room,
+      "No time was found for it among the other zones, within the hours and the supply.",
+    ),
+  )
+  (max_minutes, max_run) = each((12, 240), (240, 12))
+  park = site_of(["A,2,4,{max_minutes}"], ["Lawn,A,1,120.5,Mon Thu,05:00,20,{max_run},30,3"])
+  controller = park.controllers[0]
+  expect explanation(reason, controller.zones[0], controller, park) == words
 }

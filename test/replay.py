@@ -198,6 +198,21 @@ def check_reason(park, zone, reason):
     assert reason.startswith(expected), (reason, expected)
 
 
+def check_change(zone, change, days, minutes, opens):
+    """Checks that a placed zone's changes describe what its valve really does."""
+    before, after = weekly_minutes(zone), minutes * len(opens)
+    names = "daily" if days == EVERY_DAY else day_text(days)
+    now = re.search(f"now +{after} min a week +{names} +{minutes} min at .*", change)[0]
+    assert set(times_in(now)) == {time % DAY for time in opens}
+    assert now.endswith(f", soak {min(gaps(opens, WEEK)) - minutes} min") == (len(opens) > len(days))
+
+    moved = abs(after - before)
+    percent = (moved * 20_000 + before) // (2 * before) / 100
+    water = (f"{percent:g}% {'more' if after > before else 'less'} water "
+             f"({moved * zone.flow:,} L a week)")
+    assert change.splitlines()[0] == (water if moved else "same water")
+
+
 def check(park):
     """Checks every rule in NOTES.md, and returns how many zones were left out."""
     outcome = convert(park)
@@ -219,9 +234,8 @@ def check(park):
             left_out += 1
             continue
 
-        _, minutes, opens = valves[zone.controller].pop(zone.valve)
-        now = re.search(f"now +{minutes * len(opens)} min a week.*", change)[0]
-        assert set(times_in(now)) == {time % DAY for time in opens}
+        days, minutes, opens = valves[zone.controller].pop(zone.valve)
+        check_change(zone, change, days, minutes, opens)
         closest = min(run_lengths(park, zone, len(opens)),
                       key=lambda length: abs(length * len(opens) - wanted))
         assert minutes == closest or (minutes < closest and not could_run_longer(park, settings, zone))
