@@ -81,8 +81,10 @@ test "a damaged row never causes a panic" (position: u8, letter: Char) {
   _ = complaint(["{row[..at]}{letter}{row[at + 1..]}"])
 }
 
+type Wiring = List<(Bool, u8)> where 1 <= it.size <= 8
+
 test "every row reaches its own controller, in any order, unless a valve is used twice" (
-  wiring: [(Bool, u8); 8],
+  wiring: Wiring,
 ) {
   rows = List.filled_by(wiring.size, at => {
     (is_south, valve) = wiring[at]
