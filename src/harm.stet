@@ -14,9 +14,6 @@ pub proof fn no_runoff(program: Program, zones: [Zone], tolerance: Percent, at: 
     (day, start) = cause(program, at, now)
     wait = program.minutes[at] - since_opening(program, at, day, start, now)
     shut_while_soaking(program, at, zones[at].soak, day, start, now + wait)
-    prove 0 <= wait <= zones[at].max_run and program.times_open(at, now + wait) == 0
-  } else {
-    prove program.times_open(at, now + 0) == 0
   }
 }
 
@@ -48,6 +45,8 @@ proof fn shut_while_soaking(program: Program, at: Int, soak: Int, day: Int, star
   if program.times_open(at, now) > 0 {
     (other_day, other) = cause(program, at, now)
     prove rules.apart_across(program.starts, other_day - day, program.minutes[at] + soak)
+
+    // The two starts are too far apart for that one's run to be under way.
     prove since_opening(program, at, other_day, other, now) >= program.minutes[at]
   }
 }

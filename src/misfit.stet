@@ -155,14 +155,6 @@ fn rhythms_on(
 
   var rhythms = List<Rhythm>()
   for starts in 1..controller.max_starts + 1 {
-    invariant every done: Rhythm {
-      if done.days == days
-          and done.starts < starts
-          and is_wanted(done, zone, controller, site, lengths) {
-        rhythms.has(done)
-      }
-    }
-
     rhythm = Rhythm { days, starts }
     if choices.choice_alone(room, rhythm, zone, controller, site, lengths) is not none {
       rhythms.push(rhythm)
@@ -191,7 +183,6 @@ fn has_run_length(zone: Zone, controller: Controller, tolerance: Percent) -> Boo
 
       rhythm = Rhythm { days, starts }
       if choices.choice_in(rhythm, zone, controller, tolerance, :closest) is not none {
-        prove matches_in(rhythm, zone, controller, tolerance)
         return true
       }
     }

@@ -114,7 +114,6 @@ fn add_run(edit loads: List<Load>, run: Run) {
   }
 
   for step in 0..run.minutes {
-    invariant loads.size == week_minutes
     invariant every minute in 0..week_minutes {
       is_done = (minute - run.start).floor_mod(week_minutes) < step
       loads[minute].valves == (old loads)[minute].valves + Int(is_done)

@@ -91,10 +91,6 @@ pub fn Program.zone_runs(self, zone: Size, flow: Flow) -> List<Run> {
       open_in(runs, minute) == days[..at].sum(each => @open_from(each, zone, minute))
     }
 
-    invariant every minute in 0..week_minutes {
-      drawn_by(runs, minute) == open_in(runs, minute) * flow.units
-    }
-
     runs.append(@day_runs(day, zone, flow))
   }
 

@@ -134,6 +134,7 @@ fn Headroom.extend(edit self, spares: [Hundredths]) {
 
   from = if @levels.last() is some(level) { level.span.last + 1 } else { 0 }
   for time, spare in spares {
+    // The levels run ahead of `by_minute`, which catches up after the loop.
     invariant describes(@levels, @by_minute + spares[..time])
 
     minute = from + time
@@ -157,7 +158,6 @@ fn Timetable.least_spare(self, days: Days, days_later: Weekday) -> List<Hundredt
   list = days.list()
   var least = copy @spare_on(list[0], days_later)
   for at in 1..list.size {
-    invariant least.size == day_minutes
     invariant every time in 0..day_minutes {
       every done in 0..at {
         least[time].units <= @spare_at(list[done], days_later * day_minutes + time)
@@ -266,7 +266,6 @@ fn intersection(left: [Span], right: [Span]) -> List<Span> {
 
   var both = List<Span>(), in_left = 0, in_right = 0
   while left.get(in_left) is some(a) and right.get(in_right) is some(b) {
-    invariant 0 <= in_left <= left.size, 0 <= in_right <= right.size, in_order(both)
     invariant if in_left < left.size and in_right < right.size {
       every span in both { span.last < max(left[in_left].first, right[in_right].first) }
     }

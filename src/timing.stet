@@ -99,9 +99,6 @@ fn Openings.soonest(self, first: Int, pattern: [ClockTime] = []) -> List<ClockTi
 
   var starts: List<ClockTime> = [try @next_free(first)]
   for at in 1..@rhythm.starts {
-    invariant starts.size == at, starts[0] >= first
-    invariant every start in starts { within(@free, start) }
-    invariant every done in 1..at { starts[done - 1] + @spacing <= starts[done] }
     invariant every others: List<ClockTime> {
       if pattern.size == 0 and @fit_in_a_day(others) and others[0] >= first {
         starts[at - 1] <= others[at - 1]
@@ -144,10 +141,6 @@ fn Openings.edges(self) -> List<Int> {
     }
 
     for at, span in @free {
-      invariant every cycles in cycles_before + 1..@rhythm.starts {
-        @lists_edges(edges, cycles, @free.size)
-      }
-
       invariant @lists_edges(edges, cycles_before, at)
 
       first = span.last - cycles_before * @spacing

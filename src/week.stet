@@ -92,11 +92,8 @@ fn Days.gaps(self) -> List<Int> {
   } by {
     next = days.get(at + 1) else (days[0] + 7)
     prove @includes(day) and @includes(next) and day < next
-    prove @includes(day + (next - day))
-    prove @wait_after(day) <= next - day
     found = (day + @wait_after(day)) % 7
     prove @includes(found)
-    prove any each in days { each == found }
   }
 
   List.filled_by(days.size, at => (days.get(at + 1) else (days[0] + 7)) - days[at])

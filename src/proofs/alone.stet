@@ -126,7 +126,6 @@ pub proof fn fitting_is_watering(
     } by {
       program = Program { days: rhythm.days, starts, minutes: [length] }
       search_agrees(room, rhythm, program, zone, site)
-      prove has_rhythm(program, rhythm) and rules.waters_alone(program, zone, controller, site)
     }
 
     prove every program: Program {
@@ -137,8 +136,6 @@ pub proof fn fitting_is_watering(
       }
     } by {
       search_agrees(room, rhythm, program, zone, site)
-      prove is_length(program.minutes[0], rhythm, zone, controller, site.tolerance)
-      prove program.minutes == [program.minutes[0]]
       shorter_fits(room, rhythm, zone, program.minutes[0], length, program.starts)
     }
   }
@@ -154,9 +151,6 @@ proof fn shorter_fits(
 ) {
   require timing.can_use(room, rhythm, [zone], [longer], starts), length <= longer
   claim timing.can_use(room, rhythm, [zone], [length], starts)
-
-  prove every start in starts { room.has_turn([zone], [longer], 0, start) }
-  prove every start in starts { room.has_turn([zone], [length], 0, start) }
 }
 
 proof fn search_agrees(room: Headroom, rhythm: Rhythm, program: Program, zone: Zone, site: Site) {
@@ -170,21 +164,14 @@ proof fn search_agrees(room: Headroom, rhythm: Rhythm, program: Program, zone: Z
       and rules.starts_apart(program, program.minutes[0] + zone.soak))
 
   length = program.minutes[0]
-  prove every wait: Int {
-    timing.is_enough(wait, [zone], program.minutes) == (wait >= length + zone.soak)
-  }
 
   prove every start in program.starts {
     room.can_start([zone], program.minutes, start)
-      == room.has_flow(zone.flow, start, start + length)
-  } by {
-    prove room.has_turn([zone], program.minutes, 0, start)
       == room.has_flow(zone.flow, start, start + length)
   }
 
   if timing.can_use(room, rhythm, [zone], program.minutes, program.starts) {
     prove room.spare_at(program.starts[0]) >= zone.flow.units
-    prove zone.flow <= site.supply
     runs_keep_hours(program, site)
     spaced_is_apart(program, length + zone.soak)
   } else if zone.flow <= site.supply
@@ -212,12 +199,10 @@ proof fn runs_keep_hours(program: Program, site: Site) {
   prove every now in 0..week_minutes {
     rules.valves_open([program], now) == 0 or hours.permit(site.hours, now)
   } by {
-    prove rules.valves_open([program], now) == program.times_open(0, now)
     if program.times_open(0, now) > 0 {
       (day, start) = cause(program, 0, now)
       minute = program.starts[start] + since_opening(program, 0, day, start, now)
       prove is_permitted_on(program.days, minute, site)
-      prove (day * day_minutes + minute).floor_mod(week_minutes) == now
     }
   }
 }
@@ -247,8 +232,6 @@ proof fn hours_cover_minute(program: Program, site: Site, start: Int, minute: In
   } by {
     now = (day * day_minutes + minute).floor_mod(week_minutes)
     open_if_started(program, 0, day, start, now)
-    prove program.times_open(0, now) > 0
-    prove rules.valves_open([program], now) == program.times_open(0, now)
   }
 }
 
@@ -281,16 +264,14 @@ proof fn days_are_apart(program: Program, least: Int, day: Int, other: Int) {
   claim rules.apart_across(program.starts, other - day, least)
 
   starts = program.starts
-  gap = program.days.shortest_gap()
   prove every later in 0..starts.size {
     every at in 0..later { starts[later] - starts[at] >= least }
   }
 
-  prove every start in starts { starts[0] <= start <= starts[starts.size - 1] }
   if other != day {
+    // Either way round the week, the two days are at least the shortest gap apart.
     prove program.days.includes(day + (other - day).floor_mod(7))
-    prove program.days.includes(other + (day - other).floor_mod(7))
-    prove gap <= (other - day).floor_mod(7) and gap <= (day - other).floor_mod(7)
+      and program.days.includes(other + (day - other).floor_mod(7))
   }
 }
 

@@ -57,12 +57,7 @@ pub proof fn opened_once(program: Program, at: Int, soak: Int, now: Int) {
     prove every other in 0..7 {
       if program.days.includes(other) { program.open_from(other, at, now) <= Int(other == day) }
     } by {
-      prove rules.apart_across(program.starts, other - day, program.minutes[at] + soak)
       prove rules.apart_across(program.starts, day - other, program.minutes[at] + soak)
-      prove every each in 0..program.starts.size {
-        (other == day and each == start)
-          or since_opening(program, at, other, each, now) >= program.minutes[at]
-      }
 
       only_start(program, at, other, if other == day { start } else { -1 }, now)
     }
@@ -76,11 +71,4 @@ proof fn only_start(program: Program, at: Int, day: Int, start: Int, now: Int) {
   }
 
   claim program.open_from(day, at, now) <= Int(start >= 0)
-
-  opens = day * day_minutes + program.minutes[..at].sum()
-  prove every count in 0..program.starts.size + 1 {
-    program.starts[..count].count(
-      each => (now - (opens + each)).floor_mod(week_minutes) < program.minutes[at]
-    ) <= Int(0 <= start < count)
-  }
 }
