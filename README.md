@@ -74,24 +74,50 @@ Both are CSV with a header, as a spreadsheet saves them. Other columns are ignor
 
 ## How far to trust it
 
-**Checked on every run,** before anything is printed, for the whole week: open valves stay within
-the supply and the permitted hours; each placed zone gets its weekly minutes within the tolerance,
-no run over its runoff limit, its soaking pause and no wait over its `max_gap`; and no controller is
-given more than it offers, two valves at once, or a zone in two programs.
+The search only proposes a plan. **A check on every run** decides whether it's printed. The search
+isn't proved to pass, and if it didn't, the command would stop with code 101 and print no settings.
 
-**Proved:**
-- No plan can be made without passing that check, and run lengths that pass it keep the runoff
-  limits and the tolerance.
-- For a given number of runs, the chosen run length comes closest to the weekly minutes of all
-  those within the limit, and one is found whenever any would do.
+**Proved of the check.** It passes exactly the settings that keep all these rules, for the whole
+week, across midnight and from Sunday into Monday. No plan exists without them (src/rules.stet).
+- The open valves on all the controllers together stay within the supply.
+- No valve is open outside the permitted hours.
+- Each placed zone gets its weekly minutes within the tolerance, and waits no longer than its
+  `max_gap`.
+- No valve stays open past its runoff limit, or opens again before its soak is over.
+- No controller is given more programs, starts or minutes than it has, two valves at once, or a zone
+  in two programs. Each program has a start, its starts are in order, and its cycles end by the end
+  of the next day.
+
+**Proved of the output.**
+- The printed settings are those of a checked plan for the site that was read. Every controller,
+  program, day, start, valve and run length is there, letter for letter, and no others.
+- Every zone that's in no program is listed as not fitting, and no other zone is. The exit code is
+  never 0 if one is left out, or if the output couldn't be written.
+- A zone is ruled out for its flow, its minutes, the hours or its `max_gap` exactly when no program
+  of its own could water it, with any days, starts and run length. A `max_gap` that it's told to use
+  would do, and no smaller one would. That covers which reason is chosen, and not its words.
+- No run is left short if one more minute, with the same starts, would come closer to its weekly
+  minutes and keep every rule.
+
+**Proved of the search's parts.**
+- For a given number of runs, the full run length comes closest to the weekly minutes of all those
+  within the limit, and one is found whenever any would do.
 - The floor for shortening a run is the shortest length that the tolerance allows.
-- Whether a window or a run covers a given minute is right across midnight and the end of the week.
 
-**Only tested:** the rest of the check, counting days, reading the files, the search, how far runs
-are shortened, the reasons for leaving a zone out, and the printed text. The scripts in test/ and
-slow/ key the printed settings for generated parks into simulated controllers, and check every rule
-again. They also check that no shortened run has room for one more minute, and try every schedule
-for a zone that's said not to fit alone.
+**Where the proofs stop.** They begin once the files and options have been read, and they're about
+runs of the command that finish. They take a controller to work as described above: one valve after
+another, with no delay, on a clock that agrees with the others.
+
+**Only tested:**
+- Reading the files and the options, including the defaults for a blank `soak` or `max_gap`.
+- That the search finds a plan, how many zones it places, how little it changes them, and that it
+  shortens runs only to place more.
+- The choice between "All the programs are taken" and "No time was found", and every reason's words.
+- The three lines at the top of the output, and the CHANGES sections.
+
+The scripts in test/ and slow/ share no code with the program. They key the printed settings for
+generated parks into simulated controllers, check every rule again, compare each zone's changes with
+what its valve did, and try every schedule for each zone that's left out.
 
 The search places as many zones as it can, and then shortens and changes them as little as it can.
 It doesn't try everything, so when the hours are almost full it may leave out a zone that could have

@@ -17,7 +17,7 @@ pub type Misfit =
   | no_program
   | no_room
 
-// Rule 8, and more: each reason is given only if it's true.
+// Rule 8. What each reason says about how the zone would do alone.
 pub spec fn Misfit.is_true(self, zone: Zone, controller: Controller, site: Site) -> Bool {
   match self {
     :too_much_flow => zone.flow > site.supply

@@ -4,7 +4,7 @@ import ./hours
 import ./program { Program, Run, drawn_by, open_in, runs_of }
 import ./rules
 import ./site { Controller, Hundredths, Percent, Site, Zone }
-import ./week { ClockTime, day_minutes, WeekMinute, week_minutes }
+import ./week { ClockTime, day_minutes, week_minutes }
 
 // `programs` has a list for each of the site's controllers.
 pub type Plan { pub readonly site: Site, pub readonly programs: List<List<Program>> }
