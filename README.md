@@ -89,13 +89,14 @@ week, across midnight and from Sunday into Monday. No plan exists without them (
   of the next day.
 
 **Proved of the output.**
-- The printed settings are those of a checked plan for the site that was read. Every controller,
+- The SETTINGS sections are those of a checked plan for the site that was read. Every controller,
   program, day, start, valve and run length is there, letter for letter, and no others.
 - Every zone that's in no program is listed as not fitting, and no other zone is. The exit code is
   never 0 if one is left out, or if the output couldn't be written.
-- A zone is ruled out for its flow, its minutes, the hours or its `max_gap` exactly when no program
-  of its own could water it, with any days, starts and run length. A `max_gap` that it's told to use
-  would do, and no smaller one would. That covers which reason is chosen, and not its words.
+- A listed zone is ruled out for its flow, its minutes, the hours or its `max_gap` exactly when no
+  program of its own could water it, with any days, starts and run length. A `max_gap` that it's
+  told would do for such a program, and no smaller one would. That covers which reason is chosen,
+  and not its words.
 - No run is left short if one more minute, with the same starts, would come closer to its weekly
   minutes and keep every rule.
 
