@@ -129,3 +129,17 @@ test "zones that can move to other days aren't shortened along with one that has
     expect programs[0].sum(program => program.minutes[zone] * program.weekly_cycles()) == 180
   }
 }
+
+test "a zone isn't left out while there's a spare program and time for it" {
+  park = site_of(
+    ["A,3,1,240"],
+    [
+      "Bed,A,1,47,Tue Fri,05:00,31,44,30,5",
+      "Lawn,A,2,60,Tue Thu Sat,05:00,38,51,30,4",
+      "Verge,A,3,67,Mon Thu,21:00,40,56,30,5",
+    ],
+    hours: ["04:00-04:52"],
+    tolerance: 0,
+  )
+  expect plan_for(park).left_out_count() == 0
+}
