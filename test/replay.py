@@ -162,12 +162,22 @@ def has_starts(free, count, apart, repeats_after):
     return False
 
 
-def least_gap(park, zone):
+def taken_minutes(park, valves, zone):
+    """When the zone's controller is busy, or the other valves leave it too little flow."""
+    flow = Counter()
+    for other in park.zones:
+        _, minutes, opens = valves[other.controller].get(other.valve, ([], 0, []))
+        for minute in ((time + step) % WEEK for time in opens for step in range(minutes)):
+            flow[minute] += park.supply if other.controller == zone.controller else other.flow
+    return {minute for minute in flow if flow[minute] + zone.flow > park.supply}
+
+
+def least_gap(park, zone, taken=frozenset()):
     """The least max_gap with which a program of its own could water the zone, if any would do. It
     tries every set of days, number of starts and run length."""
     if zone.flow > park.supply:
         return None
-    permitted, time_left = permitted_minutes(park), [0] * (WEEK + DAY + 1)
+    permitted, time_left = permitted_minutes(park) - taken, [0] * (WEEK + DAY + 1)
     for minute in reversed(range(WEEK + DAY)):
         time_left[minute] = time_left[minute + 1] + 1 if minute % WEEK in permitted else 0
     for days in sorted(DAY_SETS, key=lambda days: max(gaps(days, 7))):
@@ -231,17 +241,20 @@ def check(park):
         assert (zone.valve in valves[zone.controller]) != bool(misfit)
         if misfit:
             check_reason(park, zone, misfit[1])
+            if len(settings[zone.controller]) < park.controllers[zone.controller][0]:
+                needed = least_gap(park, zone, taken_minutes(park, valves, zone))
+                assert needed is None or needed > zone.max_gap, "a spare program could water it"
             left_out += 1
             continue
 
-        days, minutes, opens = valves[zone.controller].pop(zone.valve)
+        days, minutes, opens = valves[zone.controller][zone.valve]
         check_change(zone, change, days, minutes, opens)
         closest = min(run_lengths(park, zone, len(opens)),
                       key=lambda length: abs(length * len(opens) - wanted))
         assert minutes == closest or (minutes < closest and not could_run_longer(park, settings, zone))
 
     assert f"Peak flow: {peak:,} of" in report
-    assert not any(valves), "a valve with no zone was given water"
+    assert sum(map(len, valves)) == len(park.zones) - left_out, "a valve with no zone was given water"
     assert outcome.returncode == (1 if left_out else 0)
     return left_out
 
