@@ -14,6 +14,8 @@ None.
    than it has, or has to run two valves at once.
 7. No zone is lost. Each is in exactly one program, or is reported as not fitting.
 8. A zone is never told that it can't fit alone when it can, at any run length within the tolerance.
+9. A zone is never left out if a spare program on its controller could water it, with the other
+   settings as printed.
 
 ## Other rules
 - A zone may take any days that keep its longest wait within its `max_gap`. A blank one allows one

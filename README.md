@@ -113,6 +113,7 @@ another, with no delay, on a clock that agrees with the others.
 - Reading the files and the options, including the defaults for a blank `soak` or `max_gap`.
 - That the search finds a plan, how many zones it places, how little it changes them, and that it
   shortens runs only to place more.
+- That no zone is left out if a spare program could water it, with the other settings as printed.
 - The choice between "All the programs are taken" and "No time was found", and every reason's words.
 - The three lines at the top of the output, and the CHANGES sections.
 

@@ -7,6 +7,7 @@ import ./grouping { Recipe }
 import ./plan { Plan }
 import ./program { Program, Run, runs_of }
 import ./site { Site }
+import ./spare
 import ./timetable { Timetable }
 import ./timing { Aim, Rhythm }
 import ./top_up
@@ -47,8 +48,15 @@ pub fn plan_for(site: Site) -> Plan {
   if draft.with_shorter_runs(site, edit rng) is some(fuller) { draft = fuller }
 
   programs = draft.proposals.map(proposal => proposal.programs())
-  plan = Plan.checked(site, programs) catch rule { panic("the search broke a rule: {rule.name}") }
-  top_up.topped_up(plan)
+  found = Plan.checked(site, programs) catch rule { panic("the search broke a rule: {rule.name}") }
+  var plan = top_up.topped_up(found)
+  while spare.with_another_zone(plan) is some(fuller) {
+    invariant plan.site == site, top_up.is_full(site, plan.programs)
+
+    plan = top_up.topped_up(fuller)
+  }
+
+  plan
 }
 
 // Cuts every run to its shortest, places what it can, and then gives back the minutes that fit.
