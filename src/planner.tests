@@ -143,3 +143,37 @@ test "a zone isn't left out while there's a spare program and time for it" {
   )
   expect plan_for(park).left_out_count() == 0
 }
+
+test "zones move to make room for another, even if no run could be shorter" {
+  park = site_of(
+    ["A,4,1,240"],
+    [
+      "Lawn,A,1,50,Tue Thu Sat,05:00,43,63,30,4",
+      "Verge,A,2,50,Tue Thu Sat,21:00,44,49,30,4",
+      "Bed,A,3,50,Mon Thu,04:00,34,54,30,5",
+    ],
+    hours: ["04:00-04:58"],
+    tolerance: 0,
+  )
+  expect plan_for(park).left_out_count() == 0
+}
+
+test "zones move to make room for another before any run is shortened" {
+  park = site_of(
+    ["A,4,1,240"],
+    [
+      "Bed,A,1,50,Wed Sat,04:00,26,32,30,5",
+      "Lawn,A,2,50,Mon Wed Fri,21:00,40,59,30,4",
+      "Verge,A,3,50,Wed Sat,05:00,42,46,30,5",
+      "Hedge,A,4,50,Mon Thu,05:00,39,42,30,5",
+    ],
+    hours: ["04:00-04:48"],
+  )
+  plan = plan_for(park)
+  expect plan.left_out_count() == 0
+  for at, zone in park.controllers[0].zones {
+    program = plan.programs[0].first_where(program => program.waters(at)) else panic("it's placed")
+    missing = zone.before.weekly_minutes() - program.minutes[at] * program.weekly_cycles()
+    expect 2 * missing <= program.weekly_cycles()
+  }
+}
