@@ -117,6 +117,11 @@ def run_lengths(park, zone, runs):
             if abs(minutes * runs - wanted) * 100 <= wanted * park.tolerance]
 
 
+def closest_length(park, zone, runs):
+    return min(run_lengths(park, zone, runs), default=None,
+               key=lambda length: abs(length * runs - weekly_minutes(zone)))
+
+
 def watch_week(park, settings):
     """Checks that the settings keep every rule, and returns the valves and the peak flow."""
     permitted = permitted_minutes(park)
@@ -249,8 +254,7 @@ def check(park):
 
         days, minutes, opens = valves[zone.controller][zone.valve]
         check_change(zone, change, days, minutes, opens)
-        closest = min(run_lengths(park, zone, len(opens)),
-                      key=lambda length: abs(length * len(opens) - wanted))
+        closest = closest_length(park, zone, len(opens))
         assert minutes == closest or (minutes < closest and not could_run_longer(park, settings, zone))
 
     assert f"Peak flow: {peak:,} of" in report
