@@ -1,6 +1,6 @@
 // Searches for the programs that place the most zones, and then change them least. It starts with
 // a greedy plan, and keeps rebuilding a few controllers' programs around the rest. If that leaves
-// zones out, it tries again with shorter runs.
+// zones out, it tries bigger changes, and then shorter runs.
 import random { Rng }
 import ./choices { Menu }
 import ./grouping { Recipe }
@@ -18,7 +18,7 @@ const rounds_per_zone = 100
 const seed = 1
 
 // Even two zones may have just one fit among hundreds of rhythms.
-const min_rounds_with_shorter_runs = 5_000
+const min_rounds_when_crowded = 5_000
 
 // One controller's programs, in a slot for each of the recipe's outlines.
 data Proposal {
@@ -35,7 +35,7 @@ type Draft { timetable: Timetable, proposals: List<Proposal> }
 // Placing more zones comes first at every stage of the search.
 type Stage =
   | full_length  // Every run has its closest length, and the least change wins.
-  | making_room  // Runs stay at their shortest, so that the time they save can add up.
+  | making_room  // Any change will do. Runs stay at the menu's shortest, so that savings add up.
   | giving_back  // Runs grow where there's room. The least cut wins, and then the least change.
 
 pub fn plan_for(site: Site) -> Plan {
@@ -45,6 +45,7 @@ pub fn plan_for(site: Site) -> Plan {
   menus = choices.menus(site)
   var rng = random.new(seed), draft = Draft(site, menus, :old_times)
   draft.refine(menus, :full_length, draft.rounds(), edit rng)
+  draft.rearrange(menus)
   if draft.with_shorter_runs(site, edit rng) is some(fuller) { draft = fuller }
 
   programs = draft.proposals.map(proposal => proposal.programs())
@@ -57,6 +58,17 @@ pub fn plan_for(site: Site) -> Plan {
   }
 
   plan
+}
+
+// Moves zones about at any cost, and keeps the result only if that places more. It has its own
+// generator, so that finding nothing has no effect on the rest of the search.
+fn Draft.rearrange(edit self, menus: [Menu]) {
+  var rng = random.new(seed)
+  placed = @placed()
+  @place_more(menus, min_rounds_when_crowded, edit rng)
+  if @placed() > placed {
+    @refine(menus, :full_length, max(@rounds(), min_rounds_when_crowded), edit rng)
+  }
 }
 
 // Cuts every run to its shortest, places what it can, and then gives back the minutes that fit.
@@ -72,7 +84,7 @@ fn Draft.with_shorter_runs(self, site: Site, edit rng: Rng) -> Draft? {
   packed = Draft(site, menus, :packed_near(site.hours[0].opens))
   if packed.placed() > draft.placed() { draft = packed }
 
-  rounds = max(draft.rounds(), min_rounds_with_shorter_runs)
+  rounds = max(draft.rounds(), min_rounds_when_crowded)
   draft.place_more(menus, rounds, edit rng)
   if draft.placed() <= @placed() { return none }
 

@@ -162,12 +162,12 @@ test "zones move to make room for another before any run is shortened" {
   park = site_of(
     ["A,4,1,240"],
     [
-      "Bed,A,1,50,Wed Sat,04:00,26,32,30,5",
+      "Bed,A,1,50,Mon Thu,04:00,30,34,30,5",
       "Lawn,A,2,50,Mon Wed Fri,21:00,40,59,30,4",
-      "Verge,A,3,50,Wed Sat,05:00,42,46,30,5",
-      "Hedge,A,4,50,Mon Thu,05:00,39,42,30,5",
+      "Verge,A,3,50,Mon Wed Fri,05:00,39,44,30,4",
+      "Hedge,A,4,50,Tue Fri,21:00,37,42,30,5",
     ],
-    hours: ["04:00-04:48"],
+    hours: ["04:00-04:57"],
   )
   plan = plan_for(park)
   expect plan.left_out_count() == 0
