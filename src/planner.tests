@@ -177,3 +177,13 @@ test "zones move to make room for another before any run is shortened" {
     expect 2 * missing <= program.weekly_cycles()
   }
 }
+
+test "zones that follow each other across midnight keep their times" {
+  park = site_of(
+    ["A,1,4,240"],
+    ["Lawn,A,1,50,daily,23:30,40,40,30,1", "Bed,A,2,20,daily,00:10,20,40,30,1"],
+    hours: ["18:00-07:00"],
+  )
+  expect plan_for(park).programs[0]
+    == [Program { days: week.daily, starts: times("23:30"), minutes: [40, 20] }]
+}

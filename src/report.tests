@@ -98,3 +98,10 @@ test "each reason has its own words, and the zone's own numbers" {
   controller = park.controllers[0]
   expect explanation(reason, controller.zones[0], controller, park) == words
 }
+
+test "a zone that keeps its time after midnight isn't said to move" {
+  (old_days, cycle_days) = each(("daily", "daily"), ("Mon", "Sun"))
+  before = Schedule { days: days(old_days), starts: times("00:10"), minutes: 20 }
+  after = Schedule { days: days(cycle_days), starts: times("23:30"), minutes: 20 }
+  expect timing_change(before, after, 40) == "same times"
+}
