@@ -187,3 +187,18 @@ test "zones that follow each other across midnight keep their times" {
   expect plan_for(park).programs[0]
     == [Program { days: week.daily, starts: times("23:30"), minutes: [40, 20] }]
 }
+
+type LateStart = Int where 1380 <= it < 1440
+
+test "daily zones that already follow each other are left alone, wherever midnight falls" (
+  start: LateStart,
+  lengths: [ShortRun; 3],
+) {
+  rows = List.filled_by(lengths.size, at => {
+    opens = (start + lengths[..at].sum()) % week.day_minutes
+    "Zone,A,{at + 1},50,daily,{week.clock_text(opens)},{lengths[at]},60,30,1"
+  })
+
+  program = plan_for(site_of(["A,1,4,240"], rows.map(row => row[..]))).programs[0][0]
+  expect program.starts == [start]
+}

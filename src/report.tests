@@ -105,3 +105,32 @@ test "a zone that keeps its time after midnight isn't said to move" {
   after = Schedule { days: days(cycle_days), starts: times("23:30"), minutes: 20 }
   expect timing_change(before, after, 40) == "same times"
 }
+
+type Hour = Int where 0 <= it < 24
+type Hours = List<Hour> where 1 <= it.size <= 3
+
+// The minutes of the week at which the valve opens.
+fn openings(schedule: Schedule, delay: Int) -> Set<Int> {
+  Set.of(schedule.days.list().flat_map(day => {
+    schedule.starts.map(start => (day * day_minutes + start + delay) % week.week_minutes)
+  }))
+}
+
+test "a zone has the same times exactly when its valve opens when it used to" (
+  some_days: week.Days,
+  hours: Hours,
+  delay: Hour,
+) {
+  on = each(week.daily, some_days)
+  starts = Set.of(hours).keys().sorted().map(hour => week.ClockTime(hour * 60))
+  after = Schedule { days: on, starts, minutes: 5 }
+  opens = openings(after, delay * 60)
+
+  // The old schedule has the new times of day, on any days.
+  clock = starts.map(start => week.ClockTime((start + delay * 60) % day_minutes)).sorted()
+  for old_days in week.all_day_sets() {
+    before = Schedule { days: old_days, starts: clock, minutes: 5 }
+    expect (timing_change(before, after, delay * 60) == "same times")
+      == (openings(before, 0) == opens)
+  }
+}
