@@ -39,6 +39,8 @@ None.
 - A zone stays on the controller and valve that it's wired to.
 - A start belongs to its calendar day, so Monday's 00:30 comes before Monday's 23:30. A cycle that
   is running at midnight carries on, and ends by the midnight after.
+- A zone's turn after midnight is compared with its old times as late on the day that its cycle
+  began, unless the day on which it falls puts it on its old days and nearer to its old times.
 - A soak is a minimum: a new pause may be longer. If `soak` is given, it replaces the old pause.
 - An old schedule may break the supply, the hours or its runoff limit, but its own runs can't overlap.
 - Run lengths and soaks are whole minutes, from 1 to 1,440. A zone that's turned off has no row.

@@ -6,6 +6,7 @@ import ./program { Program }
 import ./rules
 import ./settings
 import ./site { Controller, Hundredths, Schedule, Site, Zone }
+import ./timing
 import ./week { day_minutes }
 
 pub fn text(plan: Plan) -> Text {
@@ -167,6 +168,13 @@ fn water_change(zone: Zone, after: Schedule) -> Text {
 }
 
 fn timing_change(before: Schedule, after: Schedule, delay: Int) -> Text {
+  match timing.on_old_days(before, after.days, after.starts, delay) {
+    some(starts) => differences(before, Schedule { ..after, days: before.days, starts }, 0)
+    none => differences(before, after, delay)
+  }
+}
+
+fn differences(before: Schedule, after: Schedule, delay: Int) -> Text {
   var parts = List<Text>()
   if after.days != before.days { parts.push("other days") }
   if after.starts.size != before.starts.size {

@@ -62,7 +62,7 @@ fn own_program(timetable: Timetable, zone: Size, controller: Controller, site: S
       program = timing.schedule(room, rhythm, zones, minutes, :old_times) else panic("it fits")
 
       cut = (choice.minutes - minutes[zone]) * program.weekly_cycles()
-      rank = (cut, choice.cost + timing.drift(zones, minutes, program.starts))
+      rank = (cut, choice.cost + timing.drift(zones, minutes, days, program.starts))
       if best is none or rank < best_rank {
         best = program
         best_rank = rank

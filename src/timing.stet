@@ -1,6 +1,6 @@
 // Chooses a program's start times, far enough apart that every zone gets its soaking pause.
 import ./program { Program, RunLength }
-import ./site { StartCount, Zone }
+import ./site { Schedule, StartCount, Zone }
 import ./timetable { Headroom, Span, in_order, within }
 import ./week { ClockTime, Days, day_minutes }
 
@@ -276,25 +276,54 @@ pub fn schedule(
         }
       }
 
-      program.starts = try choices.min_by(starts => drift(zones, minutes, starts))
+      program.starts = try choices.min_by(starts => drift(zones, minutes, rhythm.days, starts))
     }
   }
 
   program
 }
 
-// How many minutes the zones' runs have moved, added up over the zones. It looks both ways, so that
-// losing an evening run counts as well as gaining one.
-pub fn drift(zones: [Zone], minutes: [RunLength], starts: [ClockTime]) -> Int {
+// How many minutes the zones' runs have moved, added up over the zones.
+pub fn drift(zones: [Zone], minutes: [RunLength], days: Days, starts: [ClockTime]) -> Int {
   var total = 0, delay = 0
   for at, length in minutes {
     if length == 0 { continue }
-    old_starts = zones[at].before.starts
-    total += mean_distance(starts, delay, old_starts) + mean_distance(old_starts, -delay, starts)
+    before = zones[at].before
+    total += match on_old_days(before, days, starts, delay) {
+      some(times) => distance(times, 0, before.starts)
+      none => distance(starts, delay, before.starts)
+    }
+
     delay += length
   }
 
   total.ceil_div(2)
+}
+
+// A turn after midnight usually counts as late on the day that its cycle began. But Sunday's 24:10
+// is also Monday's 00:10. If reading the turns that way puts a zone on its old days, and nearer to
+// its old times, this returns their times on those days.
+pub fn on_old_days(
+  before: Schedule,
+  days: Days,
+  starts: [ClockTime],
+  delay: Int,
+) -> List<ClockTime>? {
+  if starts[starts.size - 1] + delay < day_minutes or days.later_by(1) != before.days {
+    return none
+  }
+
+  // If only some turns are after midnight, the days only have the same times if they're daily.
+  if starts[0] + delay < day_minutes and days != week.daily { return none }
+
+  times = starts.map(start => ClockTime((start + delay) % day_minutes)).sorted()
+  is_nearer = distance(times, 0, before.starts) < distance(starts, delay, before.starts)
+  if is_nearer { times } else { none }
+}
+
+// It looks both ways, so that losing an evening run counts as well as gaining one.
+fn distance(times: [ClockTime], shift: Int, others: [ClockTime]) -> Int {
+  mean_distance(times, shift, others) + mean_distance(others, -shift, times)
 }
 
 // How far it is on average from one of `times`, moved by `shift`, to the nearest of `others`.

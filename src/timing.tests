@@ -48,9 +48,9 @@ test "a packed program touches the nearest edge" {
 
 test "drift is how far the runs have moved" {
   zones = site_of(["A,3,4,240"], [slope]).controllers[0].zones
-  expect drift(zones, [10], times("05:00 05:40 06:20")) == 0
-  expect drift(zones, [10], times("05:07 05:47 06:27")) == 7
-  expect drift(zones, [10], times("05:00")) == 20
+  expect drift(zones, [10], week.daily, times("05:00 05:40 06:20")) == 0
+  expect drift(zones, [10], week.daily, times("05:07 05:47 06:27")) == 7
+  expect drift(zones, [10], week.daily, times("05:00")) == 20
 }
 
 test "three runs fit exactly when some three hours are far enough apart" (seed: u64) {

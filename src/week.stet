@@ -74,11 +74,12 @@ pub fn Days.differences(self, other: Days) -> Int { u8(@bits ^ other.bits).count
 // The sets with one day more or fewer, and those with every day moved along by the same number.
 pub fn Days.neighbours(self) -> List<Days> {
   var sets = all_day_sets().filter(other => @differences(other) == 1)
-  for shift in 1..7 {
-    sets.push(Days { bits: ((@bits << shift) | (@bits >> (7 - shift))) & daily.bits })
-  }
-
+  for shift in 1..7 { sets.push(@later_by(shift)) }
   sets
+}
+
+pub fn Days.later_by(self, shift: Weekday) -> Days {
+  Days { bits: ((@bits << shift) | (@bits >> (7 - shift))) & daily.bits }
 }
 
 // How many days it is from each of these days to the next one.
