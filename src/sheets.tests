@@ -103,3 +103,8 @@ test "every row reaches its own controller, in any order, unless a valve is used
     })
   }
 }
+
+test "other columns are ignored, even if they share a heading" {
+  text = "controller,Checked,programs,Checked,starts,max_minutes\nA,yes,3,no,4,240\n"
+  expect read_controllers(text) == read_controllers(controller_header + "A,3,4,240")
+}
