@@ -108,3 +108,27 @@ test "other columns are ignored, even if they share a heading" {
   text = "controller,Checked,programs,Checked,starts,max_minutes\nA,yes,3,no,4,240\n"
   expect read_controllers(text) == read_controllers(controller_header + "A,3,4,240")
 }
+
+const headings: [Str; 6] = ["Notes", " notes", "", "\"Checked, by\"", "starts", "Starts "]
+
+type Heading = Int where 0 <= it < 6
+type ExtraColumns = List<(u8, Heading)> where it.size <= 5
+
+test "extra columns change nothing, unless one repeats a column that's read" (
+  extras: ExtraColumns,
+) {
+  var header: List<Str> = ["controller", "programs", "starts", "max_minutes"]
+  var row: List<Str> = ["A", "3", "4", "240"]
+  for (position, choice) in extras {
+    at = Int(position) % (header.size + 1)
+    header.insert(at, headings[choice])
+    row.insert(at, "9")
+  }
+
+  text = "{each("", "\u{feff}", "\r\n")}{header.join(",")}\r\n{row.join(",")}\r\n"
+  if extras.any(((_, choice)) => headings[choice].contains("tarts")) {
+    expect read_controllers(text) fails SheetError { .. }
+  } else {
+    expect read_controllers(text) == read_controllers(controller_header + "A,3,4,240")
+  }
+}
