@@ -108,8 +108,9 @@ fn read_starts(text: Str) -> List<ClockTime>? {
 fn read_rows<Row: csv.Csv + Owned>(text: Str) -> List<(Int, Row)> {
   var rows = List<(Int, Row)>()
   {
-    var reader = csv.named_reader(text, ',')
-    reader.rename_columns(name => name.trim().lower_ascii())
+    sheet = without_repeated_extras(text, csv.column_names<Row>())
+    var reader = csv.named_reader(sheet, ',')
+    reader.rename_columns(heading => column_name(heading))
     while reader.next() {
       if reader.row.all(cell => cell.is_blank()) { continue }
       rows.push((reader.line, reader.decode<Row>(csv.RecordOptions { trim_cells: true })))
@@ -126,6 +127,23 @@ fn read_rows<Row: csv.Csv + Owned>(text: Str) -> List<(Int, Row)> {
 
   if rows.is_empty() { fail SheetError { message: "there are no rows" } }
   rows
+}
+
+fn column_name(heading: Str) -> Text { heading.trim().lower_ascii() }
+
+// The reader refuses any heading that's repeated, so this blanks the repeats that won't be read.
+fn without_repeated_extras(text: Str, wanted: [Text]) -> Text {
+  var header = csv.reader(text, ','), seen = Set<Text>(), changes = List<csv.Change>()
+  if not header.next() { return text }
+
+  for at, heading in header.row {
+    name = column_name(heading)
+    if not wanted.has(name) and not seen.add(name) { changes.push(:set(header.row_number, at, "")) }
+  }
+
+  csv.with_changes(text, csv.Writer.for_programs(','), changes) catch csv.MissingRow(_) {
+    panic("the header is a row")
+  }
 }
 
 fn error_at(line: Int, problem: Str) -> SheetError {
