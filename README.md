@@ -92,7 +92,8 @@ week, across midnight and from Sunday into Monday. No plan exists without them (
 - The SETTINGS sections are those of a checked plan for the site that was read. Every controller,
   program, day, start, valve and run length is there, letter for letter, and no others.
 - Every zone that's in no program is listed as not fitting, and no other zone is. The exit code is
-  never 0 if one is left out, or if the output couldn't be written.
+  never 0 if one is left out, or if the output couldn't be written. Once the output is written, it's
+  0 if every zone is placed, and 1 if not.
 - A listed zone is ruled out for its flow, its minutes, the hours or its `max_gap` exactly when no
   program of its own could water it, with any days, starts and run length. A `max_gap` that it's
   told would do for such a program, and no smaller one would. That covers which reason is chosen,

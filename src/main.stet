@@ -64,6 +64,16 @@ fn main() -> u8 {
 
   claim if result == 0 { cli.report called or io.write_stdout returned _ }
 
+  // Nor can it pass those by giving up. Input that's read gets its report, and if that's written,
+  // the exit code says just whether a zone was left out.
+  claim cli.report called or read_site called
+  claim after read_site(_) returned _ { io.write_stdout called }
+  claim every planner.plan_for(_) returned checked {
+    if io.write_stdout returned _ {
+      result == if checked.places_every_zone() { 0 } else { 1 }
+    }
+  }
+
   options = cli.read<Options>("rewater", reject_repeats: true) catch e { return cli.report(e) }
   site = read_site(options) catch e {
     return io.report(exit_bad_input, "rewater: {system.unquoted_line(e.message)}")
