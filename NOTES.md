@@ -1,7 +1,18 @@
 # Notes
 
 ## Open questions about the spec
-None.
+- **Should a move across midnight count as a small one?** A day's times run from 00:00 to 23:59. So
+  a daily zone at 23:50, under hours of 00:00-06:00, moves to 05:50 and "begins 1080 min earlier".
+  Measuring round the clock would put it at 00:00, 10 minutes later, but would change the plans of
+  most parks that water both in the evening and at dawn.
+- **May two reasons that can mislead be changed?** The owner asked that zones keep these reasons.
+  - A zone that both its `max_gap` and the hours rule out can be told "Its 10 min a week can't be
+    matched in runs of 1 to 70 min", which is only true within its `max_gap`. It could be given the
+    reason about the hours.
+  - A zone can be told that no program "has days and starts that suit it" when one would with
+    shorter runs, but has no room. It could be told "No time was found".
+- **Should files that aren't UTF-8 be read?** Excel's plain "CSV" is refused if a name has an accent.
+  The encoding could be guessed, at the risk of a wrong letter in a name.
 
 ## Rules that must always hold
 1. Valves that are open together never draw more than the supply gives, whichever controllers they
@@ -44,5 +55,6 @@ None.
 - A soak is a minimum: a new pause may be longer. If `soak` is given, it replaces the old pause.
 - An old schedule may break the supply, the hours or its runoff limit, but its own runs can't overlap.
 - Run lengths and soaks are whole minutes, from 1 to 1,440. A zone that's turned off has no row.
+- A column that's read can't be in a file twice. Other headings may repeat.
 - A controller's name matches whatever its capitals. Zones may share a name.
 - If two run lengths are equally close to the weekly minutes, the shorter is used.

@@ -43,15 +43,15 @@ leave any seasonal adjustment at 100%.**
 
 Each run gets the length that comes closest to its zone's weekly minutes. If that would leave a zone
 out, runs on any controller are shortened within the tolerance, but only when that places more
-zones, and only as far as needed. A zone that's ruled out by its `max_gap` is told the least that
-would do.
+zones than the search could at full length, and only as far as needed. A zone that's ruled out by
+its `max_gap` is told the least that would do.
 
 The exit code is 0 if every zone is placed, 1 if some don't fit, 2 for a mistake in the input, and 3
 if the output couldn't be written.
 
 ## The two files
 
-Both are CSV with a header, as a spreadsheet saves them. Other columns are ignored.
+Both are CSV with a header, in UTF-8. In Excel, save them as "CSV UTF-8". Other columns are ignored.
 
 | Zones | |
 |-|-|
@@ -123,7 +123,7 @@ generated parks into simulated controllers, check every rule again, compare each
 what its valve did, and try every schedule for each zone that's left out.
 
 The search places as many zones as it can, and then shortens and changes them as little as it can.
-It doesn't try everything, so when the hours are almost full it may leave out a zone that could have
-fitted, or shorten a run that other days would have spared. It takes 5 to 10 seconds for 240 zones.
-If they don't fit at full length it takes about 30, or a minute with a very wide tolerance. The same
-input always gives the same plan.
+It doesn't try everything. When time is short, even among three or four zones, it may leave out one
+that could have fitted if others had moved, or shorten a run that other days would have spared. It
+takes 5 to 10 seconds for 240 zones. If they don't fit at full length it takes 30 to 45, or more
+with a very wide tolerance. The same input always gives the same plan.
