@@ -322,3 +322,25 @@ test "the reason is max_gap if the minutes can only be matched on fewer days" wi
   zones: List<Str> = ["Bed,Gate,1,20,Mon,05:00,10,70,30,1"]
   expect_report(["Gate,3,4,240"], zones, "00:00-24:00", 1, expected)
 }
+
+test "the reason is the hours if the minutes can be matched, even beyond max_gap" with scenarios {
+  expected = """
+    Placed 0 of 1 zone, each within 10% of its weekly minutes.
+    Peak flow: 0 of 100 L/min.
+    Permitted hours: Mon 05:00-05:05.
+
+    ZONES THAT DON'T FIT, AND WILL GET NO WATER
+      Bed (Gate, valve 1)
+        Even a program of its own couldn't fit its runs and pauses into the permitted hours.
+
+    SETTINGS FOR Gate
+      Turn off every program, start and valve that isn't listed.
+
+    CHANGES ON Gate
+      Valve 1, Bed: doesn't fit, so gets no water
+        was  10 min a week  Mon  10 min at 05:00
+
+    """
+  zones: List<Str> = ["Bed,Gate,1,20,Mon,05:00,10,70,30,1"]
+  expect_report(["Gate,3,4,240"], zones, "Mon 05:00-05:05", 1, expected)
+}
