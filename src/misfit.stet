@@ -36,7 +36,7 @@ spec fn is_least_gap(gap: Int, zone: Zone, controller: Controller, site: Site) -
     and not rules.fits_alone(zone, gap - 1, controller, site)
 }
 
-// If it weren't for the hours and its pauses, some runs would match the zone's weekly minutes.
+// Some runs would match the zone's weekly minutes, whatever the hours, its pauses and its max_gap.
 spec fn can_match(zone: Zone, controller: Controller, tolerance: Percent) -> Bool {
   any rhythm: Rhythm {
     rhythm.starts <= controller.max_starts and matches_in(rhythm, zone, controller, tolerance)
@@ -44,7 +44,7 @@ spec fn can_match(zone: Zone, controller: Controller, tolerance: Percent) -> Boo
 }
 
 spec fn matches_in(rhythm: Rhythm, zone: Zone, controller: Controller, tolerance: Percent) -> Bool {
-  rules.waits_at_most(rhythm.days, zone.max_gap) and any length in 1..=week.day_minutes {
+  any length in 1..=week.day_minutes {
     alone.is_length(length, rhythm, zone, controller, tolerance)
   }
 }

@@ -201,8 +201,8 @@ def check_reason(park, zone, reason):
         expected = f"It draws {zone.flow} L/min"
     elif needed is None:
         counts = range(1, park.controllers[zone.controller][1] + 1)
-        can_match = any(run_lengths(park, zone, len(days) * count) for count in counts
-                        for days in DAY_SETS if max(gaps(days, 7)) <= zone.max_gap)
+        can_match = any(run_lengths(park, zone, days * count) for count in counts
+                        for days in range(1, 8))
         expected = ("Even a program of its own couldn't fit" if can_match
                     else f"Its {weekly_minutes(zone)} min a week can't be matched")
     elif needed > zone.max_gap:
