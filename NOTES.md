@@ -6,9 +6,6 @@
   Measuring round the clock would put it at 00:00, 10 minutes later, but would change the plans of
   most parks that water both in the evening and at dawn.
 - **May two reasons that can mislead be changed?** The owner asked that zones keep these reasons.
-  - A zone that both its `max_gap` and the hours rule out can be told "Its 10 min a week can't be
-    matched in runs of 1 to 70 min", which is only true within its `max_gap`. It could be given the
-    reason about the hours.
   - A zone can be told that no program "has days and starts that suit it" when one would with
     shorter runs, but has no room. It could be told "No time was found".
 - **Should files that aren't UTF-8 be read?** Excel's plain "CSV" is refused if a name has an accent.
@@ -45,6 +42,8 @@
 - Zones in one program get their minutes back in turn. Between programs, a cut may fall unevenly.
 - A zone that can't fit alone, but would with a larger `max_gap`, is told the limit in force and the
   least that would do, allowing for shorter runs.
+- A zone is told that its minutes "can't be matched" only if that's so on any days, whatever its
+  `max_gap`. If they can be, but no `max_gap` would let it fit, it's given the reason about the hours.
 - Whether a taken program "suits" a zone that's left out goes by the zone's closest run lengths,
   unless it only fits alone with shorter ones.
 - A zone stays on the controller and valve that it's wired to.

@@ -167,6 +167,7 @@ fn rhythms_on(
 fn has_run_length(zone: Zone, controller: Controller, tolerance: Percent) -> Bool {
   claim result == can_match(zone, controller, tolerance)
 
+  on_any_days = Zone { ..zone, max_gap: 7 }
   for at, days in week.all_day_sets() {
     invariant every done: Rhythm {
       if done.days.bits <= at and done.starts <= controller.max_starts {
@@ -182,7 +183,8 @@ fn has_run_length(zone: Zone, controller: Controller, tolerance: Percent) -> Boo
       }
 
       rhythm = Rhythm { days, starts }
-      if choices.choice_in(rhythm, zone, controller, tolerance, :closest) is not none {
+      if choices.choice_in(rhythm, on_any_days, controller, tolerance, :closest) is some(choice) {
+        prove alone.is_length(choice.shortest, rhythm, zone, controller, tolerance)
         return true
       }
     }
