@@ -344,3 +344,42 @@ test "the reason is the hours if the minutes can be matched, even beyond max_gap
   zones: List<Str> = ["Bed,Gate,1,20,Mon,05:00,10,70,30,1"]
   expect_report(["Gate,3,4,240"], zones, "Mon 05:00-05:05", 1, expected)
 }
+
+test "the reason is time if a taken program would suit a zone's shorter runs" with scenarios {
+  expected = """
+    Placed 2 of 3 zones, each within 10% of its weekly minutes.
+    Peak flow: 10 of 100 L/min.
+    Permitted hours: daily 05:00-05:50.
+
+    ZONES THAT DON'T FIT, AND WILL GET NO WATER
+      Slope (Gate, valve 3)
+        No time was found for it among the other zones, within the hours and the supply.
+
+    SETTINGS FOR Gate
+      Program A
+        Days: daily
+        Starts: 05:00 05:40
+        Valve 1  5 min  Pots
+        Valve 2  5 min  Ferns
+      Turn off every program, start and valve that isn't listed.
+
+    CHANGES ON Gate
+      Valve 1, Pots: same water
+        same times
+        was  70 min a week  daily  5 min at 05:00 05:40, soak 35 min
+        now  70 min a week  daily  5 min at 05:00 05:40, soak 35 min
+      Valve 2, Ferns: same water
+        same times
+        was  70 min a week  daily  5 min at 05:05 05:45, soak 35 min
+        now  70 min a week  daily  5 min at 05:05 05:45, soak 35 min
+      Valve 3, Slope: doesn't fit, so gets no water
+        was  154 min a week  daily  22 min at 05:00
+
+    """
+  zones: List<Str> = [
+    "Pots,Gate,1,10,daily,05:00 05:40,5,5,35,1",
+    "Ferns,Gate,2,10,daily,05:05 05:45,5,5,35,1",
+    "Slope,Gate,3,50,daily,05:00,22,22,30,1",
+  ]
+  expect_report(["Gate,1,2,240"], zones, "05:00-05:50", 1, expected)
+}
