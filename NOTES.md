@@ -24,6 +24,7 @@
 8. A zone is never told that it can't fit alone when it can, at any run length within the tolerance.
 9. A zone is never left out if a spare program on its controller could water it, with the other
    settings as printed.
+10. The reason that a dry zone is given is true as it's worded.
 
 ## Other rules
 - A zone may take any days that keep its longest wait within its `max_gap`. A blank one allows one

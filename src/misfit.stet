@@ -17,8 +17,14 @@ pub type Misfit =
   | no_program
   | no_room
 
-// Rule 8. What each reason says about how the zone would do alone.
-pub spec fn Misfit.is_true(self, zone: Zone, controller: Controller, site: Site) -> Bool {
+// Rules 8 and 10. What each reason says, of a zone whose controller has been given these programs.
+pub spec fn Misfit.is_true(
+  self,
+  zone: Zone,
+  controller: Controller,
+  programs: [Program],
+  site: Site,
+) -> Bool {
   match self {
     :too_much_flow => zone.flow > site.supply
     :needs_gap(gap) => gap > zone.max_gap and is_least_gap(gap, zone, controller, site)
@@ -27,7 +33,22 @@ pub spec fn Misfit.is_true(self, zone: Zone, controller: Controller, site: Site)
     :hours_too_short => not rules.fits_alone(zone, 7, controller, site)
       and can_match(zone, controller, site.tolerance)
       and zone.flow <= site.supply
-    :no_program | :no_room => rules.fits_alone(zone, zone.max_gap, controller, site)
+    :no_program => rules.fits_alone(zone, zone.max_gap, controller, site)
+      and not has_program(zone, controller, programs, site)
+    :no_room => rules.fits_alone(zone, zone.max_gap, controller, site)
+      and has_program(zone, controller, programs, site)
+  }
+}
+
+// A program is spare, or has days and a number of starts that would suit the zone alone.
+spec fn has_program(zone: Zone, controller: Controller, programs: [Program], site: Site) -> Bool {
+  programs.size < controller.max_programs or any program in programs {
+    any own: Program {
+      own.days == program.days
+        and own.starts.size == program.starts.size
+        and rules.waters_alone(own, zone, controller, site)
+        and rules.waits_at_most(own.days, zone.max_gap)
+    }
   }
 }
 
@@ -51,8 +72,7 @@ spec fn matches_in(rhythm: Rhythm, zone: Zone, controller: Controller, tolerance
 
 // `programs` are the ones that the zone's controller has been given.
 pub fn Misfit.of(zone: Zone, controller: Controller, programs: [Program], site: Site) -> Misfit {
-  claim result.is_true(zone, controller, site)
-  claim if result is :no_program { programs.size >= controller.max_programs }
+  claim result.is_true(zone, controller, programs, site)
 
   if zone.flow > site.supply { return :too_much_flow }
 

@@ -177,11 +177,11 @@ def taken_minutes(park, valves, zone):
     return {minute for minute in flow if flow[minute] + zone.flow > park.supply}
 
 
-def least_gap(park, zone, taken=frozenset()):
-    """The least max_gap with which a program of its own could water the zone, if any would do. It
-    tries every set of days, number of starts and run length."""
+def rhythms_alone(park, zone, taken=frozenset()):
+    """Every set of days and number of starts with which a program of its own could water the zone,
+    at any run length and whatever its max_gap. Those with the shortest waits come first."""
     if zone.flow > park.supply:
-        return None
+        return
     permitted, time_left = permitted_minutes(park) - taken, [0] * (WEEK + DAY + 1)
     for minute in reversed(range(WEEK + DAY)):
         time_left[minute] = time_left[minute + 1] + 1 if minute % WEEK in permitted else 0
@@ -191,11 +191,16 @@ def least_gap(park, zone, taken=frozenset()):
             for minutes in run_lengths(park, zone, len(days) * count):
                 free = [start for start in range(DAY) if room[start] >= minutes]
                 if has_starts(free, count, minutes + zone.soak, min(gaps(days, 7)) * DAY):
-                    return max(gaps(days, 7))
-    return None
+                    yield days, count
+                    break
 
 
-def check_reason(park, zone, reason):
+def least_gap(park, zone, taken=frozenset()):
+    """The least max_gap with which a program of its own could water the zone, if any would do."""
+    return next((max(gaps(days, 7)) for days, _ in rhythms_alone(park, zone, taken)), None)
+
+
+def check_reason(park, zone, programs, reason):
     needed = least_gap(park, zone)
     if zone.flow > park.supply:
         expected = f"It draws {zone.flow} L/min"
@@ -209,7 +214,11 @@ def check_reason(park, zone, reason):
         expected = (f"Its max_gap of {zone.max_gap} rules it out. "
                     f"A program of its own would need a max_gap of {needed}.")
     else:
-        expected = ("No time was found", "All the programs are taken")
+        in_use = [(days, len(starts)) for days, starts, _ in programs
+                  if max(gaps(days, 7)) <= zone.max_gap]
+        has_program = (len(programs) < park.controllers[zone.controller][0]
+                       or any(rhythm in in_use for rhythm in rhythms_alone(park, zone)))
+        expected = "No time was found" if has_program else "All the programs are taken"
     assert reason.startswith(expected), (reason, expected)
 
 
@@ -245,7 +254,7 @@ def check(park):
         misfit = re.search(rf"  Z{number} \(C{zone.controller}, valve {zone.valve}\)\n +(.*)", report)
         assert (zone.valve in valves[zone.controller]) != bool(misfit)
         if misfit:
-            check_reason(park, zone, misfit[1])
+            check_reason(park, zone, settings[zone.controller], misfit[1])
             if len(settings[zone.controller]) < park.controllers[zone.controller][0]:
                 needed = least_gap(park, zone, taken_minutes(park, valves, zone))
                 assert needed is None or needed > zone.max_gap, "a spare program could water it"
