@@ -5,9 +5,6 @@
   a daily zone at 23:50, under hours of 00:00-06:00, moves to 05:50 and "begins 1080 min earlier".
   Measuring round the clock would put it at 00:00, 10 minutes later, but would change the plans of
   most parks that water both in the evening and at dawn.
-- **May two reasons that can mislead be changed?** The owner asked that zones keep these reasons.
-  - A zone can be told that no program "has days and starts that suit it" when one would with
-    shorter runs, but has no room. It could be told "No time was found".
 - **Should files that aren't UTF-8 be read?** Excel's plain "CSV" is refused if a name has an accent.
   The encoding could be guessed, at the risk of a wrong letter in a name.
 
@@ -45,8 +42,8 @@
   least that would do, allowing for shorter runs.
 - A zone is told that its minutes "can't be matched" only if that's so on any days, whatever its
   `max_gap`. If they can be, but no `max_gap` would let it fit, it's given the reason about the hours.
-- Whether a taken program "suits" a zone that's left out goes by the zone's closest run lengths,
-  unless it only fits alone with shorter ones.
+- A taken program "suits" a zone that's left out if its days and number of starts could water the
+  zone alone, at any run length within the tolerance. That zone is told "No time was found".
 - A zone stays on the controller and valve that it's wired to.
 - A start belongs to its calendar day, so Monday's 00:30 comes before Monday's 23:30. A cycle that
   is running at midnight carries on, and ends by the midnight after.

@@ -96,8 +96,11 @@ week, across midnight and from Sunday into Monday. No plan exists without them (
   0 if every zone is placed, and 1 if not.
 - A listed zone is ruled out for its flow, its minutes, the hours or its `max_gap` exactly when no
   program of its own could water it, with any days, starts and run length. A `max_gap` that it's
-  told would do for such a program, and no smaller one would. That covers which reason is chosen,
-  and not its words.
+  told would do for such a program, and no smaller one would. It's ruled out for its minutes only if
+  they can't be matched on any days.
+- Any other listed zone is told that no program suits it exactly when none is spare, and none has
+  days and a number of starts that could water it alone, at any run length. Otherwise it's told that
+  no time was found. These two points cover which reason is chosen, and not its words.
 - No run is left short if one more minute, with the same starts, would come closer to its weekly
   minutes and keep every rule.
 
@@ -115,7 +118,7 @@ another, with no delay, on a clock that agrees with the others.
 - That the search finds a plan, how many zones it places, how little it changes them, and that it
   shortens runs only to place more.
 - That no zone is left out if a spare program could water it, with the other settings as printed.
-- The choice between "All the programs are taken" and "No time was found", and every reason's words.
+- Every reason's words.
 - The three lines at the top of the output, and the CHANGES sections.
 
 The scripts in test/ and slow/ share no code with the program. They key the printed settings for

@@ -1,5 +1,5 @@
 // Works out why a zone is in no program.
-import ./choices { Lengths }
+import ./choices
 import ./program { Program }
 import ./proofs/alone
 import ./rules
@@ -76,11 +76,7 @@ pub fn Misfit.of(zone: Zone, controller: Controller, programs: [Program], site: 
 
   if zone.flow > site.supply { return :too_much_flow }
 
-  var rhythms = rhythms_alone(zone, controller, site, :closest)
-  if rhythms.is_empty() {
-    rhythms = rhythms_alone(zone, controller, site, :closest_or_shorter)
-  }
-
+  rhythms = rhythms_alone(zone, controller, site)
   if rhythms.is_empty() {
     if least_gap(zone, controller, site) is some(gap) { return :needs_gap(gap) }
     return if has_run_length(zone, controller, site.tolerance) {
@@ -98,18 +94,17 @@ fn least_gap(zone: Zone, controller: Controller, site: Site) -> DayCount? {
   claim if result is some(gap) { is_least_gap(gap, zone, controller, site) }
   claim if result is none { not rules.fits_alone(zone, 7, controller, site) }
 
-  rhythms = rhythms_alone(Zone { ..zone, max_gap: 7 }, controller, site, :closest_or_shorter)
+  rhythms = rhythms_alone(Zone { ..zone, max_gap: 7 }, controller, site)
   try rhythms.map(rhythm => rhythm.days.longest_gap()).min()
 }
 
-// Every rhythm in which a program of its own could water the zone.
-fn rhythms_alone(zone: Zone, controller: Controller, site: Site, lengths: Lengths) -> List<Rhythm> {
+// Every rhythm in which a program of its own could water the zone, at any run length.
+fn rhythms_alone(zone: Zone, controller: Controller, site: Site) -> List<Rhythm> {
   claim every rhythm in result { alone.can_water(rhythm, zone, controller, site) }
   claim every program: Program {
-    if lengths is :closest_or_shorter
-        and rules.waters_alone(program, zone, controller, site)
+    if rules.waters_alone(program, zone, controller, site)
         and rules.waits_at_most(program.days, zone.max_gap) {
-      any rhythm in result { rhythm.days == program.days }
+      any rhythm in result { alone.has_rhythm(program, rhythm) }
     }
   }
 
@@ -119,7 +114,7 @@ fn rhythms_alone(zone: Zone, controller: Controller, site: Site, lengths: Length
   for at, days in sets {
     invariant every rhythm in rhythms { alone.can_water(rhythm, zone, controller, site) }
     invariant every rhythm: Rhythm {
-      if rhythm.days.bits <= at and is_wanted(rhythm, zone, controller, site, lengths) {
+      if rhythm.days.bits <= at and is_wanted(rhythm, zone, controller, site) {
         rhythms.has(rhythm)
       }
     }
@@ -127,34 +122,25 @@ fn rhythms_alone(zone: Zone, controller: Controller, site: Site, lengths: Length
     room = empty.headroom(days)
     prove days.bits == at + 1
     prove alone.is_whole(room, days, site)
-    rhythms.append(rhythms_on(days, room, zone, controller, site, lengths))
+    rhythms.append(rhythms_on(days, room, zone, controller, site))
   }
 
   prove every program: Program {
-    if lengths is :closest_or_shorter
-        and rules.waters_alone(program, zone, controller, site)
+    if rules.waters_alone(program, zone, controller, site)
         and rules.waits_at_most(program.days, zone.max_gap) {
-      any rhythm in rhythms { rhythm.days == program.days }
+      any rhythm in rhythms { alone.has_rhythm(program, rhythm) }
     }
   } by {
     rhythm = Rhythm { days: program.days, starts: program.starts.size }
-    prove alone.has_rhythm(program, rhythm) and is_wanted(rhythm, zone, controller, site, lengths)
+    prove alone.has_rhythm(program, rhythm) and is_wanted(rhythm, zone, controller, site)
     prove rhythms.has(rhythm)
   }
 
   rhythms
 }
 
-spec fn is_wanted(
-  rhythm: Rhythm,
-  zone: Zone,
-  controller: Controller,
-  site: Site,
-  lengths: Lengths,
-) -> Bool {
-  lengths is :closest_or_shorter
-    and rhythm.starts <= controller.max_starts
-    and alone.can_water(rhythm, zone, controller, site)
+spec fn is_wanted(rhythm: Rhythm, zone: Zone, controller: Controller, site: Site) -> Bool {
+  rhythm.starts <= controller.max_starts and alone.can_water(rhythm, zone, controller, site)
 }
 
 fn rhythms_on(
@@ -163,20 +149,17 @@ fn rhythms_on(
   zone: Zone,
   controller: Controller,
   site: Site,
-  lengths: Lengths,
 ) -> List<Rhythm> {
   proved require alone.is_whole(room, days, site)
   claim every rhythm in result { alone.can_water(rhythm, zone, controller, site) }
   claim every rhythm: Rhythm {
-    if rhythm.days == days and is_wanted(rhythm, zone, controller, site, lengths) {
-      result.has(rhythm)
-    }
+    if rhythm.days == days and is_wanted(rhythm, zone, controller, site) { result.has(rhythm) }
   }
 
   var rhythms = List<Rhythm>()
   for starts in 1..controller.max_starts + 1 {
     rhythm = Rhythm { days, starts }
-    if choices.choice_alone(room, rhythm, zone, controller, site, lengths) is not none {
+    if choices.choice_alone(room, rhythm, zone, controller, site, :closest_or_shorter) is not none {
       rhythms.push(rhythm)
     }
   }
