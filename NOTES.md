@@ -5,8 +5,6 @@
   a daily zone at 23:50, under hours of 00:00-06:00, moves to 05:50 and "begins 1080 min earlier".
   Measuring round the clock would put it at 00:00, 10 minutes later, but would change the plans of
   most parks that water both in the evening and at dawn.
-- **Should files that aren't UTF-8 be read?** Excel's plain "CSV" is refused if a name has an accent.
-  The encoding could be guessed, at the risk of a wrong letter in a name.
 
 ## Rules that must always hold
 1. Valves that are open together never draw more than the supply gives, whichever controllers they
@@ -52,6 +50,7 @@
 - A soak is a minimum: a new pause may be longer. If `soak` is given, it replaces the old pause.
 - An old schedule may break the supply, the hours or its runoff limit, but its own runs can't overlap.
 - Run lengths and soaks are whole minutes, from 1 to 1,440. A zone that's turned off has no row.
+- A file that isn't UTF-8 is refused, with advice on saving it from Excel. No encoding is guessed.
 - A column that's read can't be in a file twice. Other headings may repeat.
 - A controller's name matches whatever its capitals. Zones may share a name.
 - If two run lengths are equally close to the weekly minutes, the shorter is used.

@@ -35,7 +35,11 @@ Options is cli.Cli {
 data BadInput { message: Text }
 
 fn read_sheet<T: Owned>(file: cli.File, parse: fn(Str) -> T fails SheetError) -> T {
-  text = io.read_text(file.path()) catch e { fail BadInput { message: "{e.unquoted()}" } }
+  text = io.read_text(file.path()) catch e {
+    hint = if e.reason is :not_utf8 { `. In Excel, save it as "CSV UTF-8".` } else { "" }
+    fail BadInput { message: "{e.unquoted()}{hint}" }
+  }
+
   parse(text) catch e { fail BadInput { message: "{file.text()}: {e.message}" } }
 }
 

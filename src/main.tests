@@ -58,6 +58,18 @@ test "a bad file is named, and no settings are printed" with scenarios {
   })
 }
 
+test "a file that isn't UTF-8 is refused, with advice on saving it" with scenarios {
+  file = each("zones.csv", "controllers.csv")
+  with_tool(() => {
+    latin_1: List<u8> = ['C', 'a', 'f', 0xe9]
+    write_file(file, latin_1)
+    expect run_command("{usual} --supply 50") == CommandResult {
+      exit_code: 2,
+      stderr: "rewater: {file}: it isn't UTF-8 text. In Excel, save it as \"CSV UTF-8\".\n",
+    }
+  })
+}
+
 test "the supply, the hours and the tolerance all have to be stated" with scenarios {
   (option, arguments) = each(
     ("--supply", "--hours 18:00-08:00 --tolerance 5"),
