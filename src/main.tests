@@ -94,11 +94,20 @@ test "output that's lost makes the exit code 3" with scenarios {
   })
 }
 
-fn expect_report(controllers: [Str], zones: [Str], hours: Str, exit_code: Int, expected: Str) {
+fn expect_report(
+  controllers: [Str],
+  zones: [Str],
+  hours: Str,
+  exit_code: Int,
+  expected: Str,
+  tolerance: Int = 10,
+) {
   with_tool(() => {
     write_file("controllers.csv", controller_header + controllers.join("\n"))
     write_file("zones.csv", zone_header + zones.join("\n"))
-    outcome = run_command("zones.csv controllers.csv --supply 100 --tolerance 10 --hours '{hours}'")
+    outcome = run_command(
+      "zones.csv controllers.csv --supply 100 --tolerance {tolerance} --hours '{hours}'"
+    )
     expect outcome.stdout == expected
     expect outcome.exit_code == exit_code
   })
@@ -394,4 +403,148 @@ test "the reason is time if a taken program would suit a zone's shorter runs" wi
     "Slope,Gate,3,50,daily,05:00,22,22,30,1",
   ]
   expect_report(["Gate,1,2,240"], zones, "05:00-05:50", 1, expected)
+}
+
+test "a daily lawn goes over midnight to the nearest time" with scenarios {
+  expected = """
+    Placed 1 of 1 zone, each within 10% of its weekly minutes.
+    Peak flow: 50 of 100 L/min.
+    Permitted hours: daily 00:00-06:00.
+
+    SETTINGS FOR Gate
+      Program A
+        Days: daily
+        Starts: 00:00
+        Valve 1  10 min  Lawn
+      Turn off every program, start and valve that isn't listed.
+
+    CHANGES ON Gate
+      Valve 1, Lawn: same water
+        begins 10 min later
+        was  70 min a week  daily  10 min at 23:50
+        now  70 min a week  daily  10 min at 00:00
+
+    """
+  zones: List<Str> = ["Lawn,Gate,1,50,daily,23:50,10,10,30,1"]
+  expect_report(["Gate,3,4,240"], zones, "00:00-06:00", 0, expected)
+}
+
+test "a move over midnight takes a zone's days with it" with scenarios {
+  expected = """
+    Placed 1 of 1 zone, each within 10% of its weekly minutes.
+    Peak flow: 50 of 100 L/min.
+    Permitted hours: daily 00:00-06:00.
+
+    SETTINGS FOR Gate
+      Program A
+        Days: Tue Fri
+        Starts: 00:00
+        Valve 1  10 min  Lawn
+      Turn off every program, start and valve that isn't listed.
+
+    CHANGES ON Gate
+      Valve 1, Lawn: same water
+        begins 10 min later
+        was  20 min a week  Mon Thu  10 min at 23:50
+        now  20 min a week  Tue Fri  10 min at 00:00
+
+    """
+  zones: List<Str> = ["Lawn,Gate,1,50,Mon Thu,23:50,10,10,30,"]
+  expect_report(["Gate,3,4,240"], zones, "00:00-06:00", 0, expected)
+}
+
+test "a move back over the start of the week is a small one" with scenarios {
+  expected = """
+    Placed 1 of 1 zone, each within 10% of its weekly minutes.
+    Peak flow: 50 of 100 L/min.
+    Permitted hours: daily 18:00-24:00.
+
+    SETTINGS FOR Gate
+      Program A
+        Days: Sun
+        Starts: 23:40
+        Valve 1  20 min  Lawn
+      Turn off every program, start and valve that isn't listed.
+
+    CHANGES ON Gate
+      Valve 1, Lawn: same water
+        begins 30 min earlier
+        was  20 min a week  Mon  20 min at 00:10
+        now  20 min a week  Sun  20 min at 23:40
+
+    """
+  zones: List<Str> = ["Lawn,Gate,1,50,Mon,00:10,20,20,30,"]
+  expect_report(["Gate,3,4,240"], zones, "18:00-24:00", 0, expected)
+}
+
+test "runs on both sides of midnight that move together are told one amount" with scenarios {
+  expected = """
+    Placed 1 of 1 zone, each within 0% of its weekly minutes.
+    Peak flow: 50 of 100 L/min.
+    Permitted hours: daily 00:00-00:50.
+
+    SETTINGS FOR Gate
+      Program A
+        Days: daily
+        Starts: 00:00 00:40
+        Valve 1  10 min  Lawn
+      Turn off every program, start and valve that isn't listed.
+
+    CHANGES ON Gate
+      Valve 1, Lawn: same water
+        begins 30 min later
+        was  140 min a week  daily  10 min at 00:10 23:30, soak 30 min
+        now  140 min a week  daily  10 min at 00:00 00:40, soak 30 min
+
+    """
+  zones: List<Str> = ["Lawn,Gate,1,50,daily,23:30 00:10,10,10,30,1"]
+  expect_report(["Gate,3,4,240"], zones, "00:00-00:50", 0, expected, tolerance: 0)
+}
+
+test "a zone that stays on its old days is told the whole of a long move" with scenarios {
+  expected = """
+    Placed 1 of 1 zone, each within 10% of its weekly minutes.
+    Peak flow: 50 of 100 L/min.
+    Permitted hours: Mon Thu 05:00-05:10.
+
+    SETTINGS FOR Gate
+      Program A
+        Days: Mon Thu
+        Starts: 05:00
+        Valve 1  10 min  Lawn
+      Turn off every program, start and valve that isn't listed.
+
+    CHANGES ON Gate
+      Valve 1, Lawn: same water
+        begins 840 min earlier
+        was  20 min a week  Mon Thu  10 min at 19:00
+        now  20 min a week  Mon Thu  10 min at 05:00
+
+    """
+  zones: List<Str> = ["Lawn,Gate,1,50,Mon Thu,19:00,10,10,30,"]
+  expect_report(["Gate,3,4,240"], zones, "Mon Thu 05:00-05:10", 0, expected)
+}
+
+test "a zone on other days is told the nearest move" with scenarios {
+  expected = """
+    Placed 1 of 1 zone, each within 10% of its weekly minutes.
+    Peak flow: 50 of 100 L/min.
+    Permitted hours: Wed Sat 00:00-06:00.
+
+    SETTINGS FOR Gate
+      Program A
+        Days: Wed Sat
+        Starts: 00:00
+        Valve 1  10 min  Lawn
+      Turn off every program, start and valve that isn't listed.
+
+    CHANGES ON Gate
+      Valve 1, Lawn: same water
+        other days, begins 10 min later
+        was  20 min a week  Mon Thu  10 min at 23:50
+        now  20 min a week  Wed Sat  10 min at 00:00
+
+    """
+  zones: List<Str> = ["Lawn,Gate,1,50,Mon Thu,23:50,10,10,30,"]
+  expect_report(["Gate,3,4,240"], zones, "Wed Sat 00:00-06:00", 0, expected)
 }

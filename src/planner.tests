@@ -202,3 +202,13 @@ test "daily zones that already follow each other are left alone, wherever midnig
   program = plan_for(site_of(["A,1,4,240"], rows.map(row => row[..]))).programs[0][0]
   expect program.starts == [start]
 }
+
+test "an evening run goes on to midnight, and not back to just after the morning's" {
+  park = site_of(
+    ["A,1,4,240"],
+    ["Ferns,A,1,12,daily,06:30 18:30,4,6,20,1", "Herbs,A,2,8,Mon-Sat,06:45,10,10,20,"],
+    hours: ["00:00-07:30"],
+  )
+  expect plan_for(park).programs[0]
+    == [Program { days: week.daily, starts: times("00:00 06:30"), minutes: [4, 4] }]
+}
