@@ -20,6 +20,8 @@
 9. A zone is never left out if a spare program on its controller could water it, with the other
    settings as printed.
 10. The reason that a dry zone is given is true as it's worded.
+11. A zone whose runs all move by the same amount, under 12 hours, is told that amount and no other
+    change of timing, wherever midnight or the end of the week falls.
 
 ## Other rules
 - A zone may take any days that keep its longest wait within its `max_gap`. A blank one allows one

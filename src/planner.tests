@@ -212,3 +212,27 @@ test "an evening run goes on to midnight, and not back to just after the morning
   expect plan_for(park).programs[0]
     == [Program { days: week.daily, starts: times("00:00 06:30"), minutes: [4, 4] }]
 }
+
+type WindowLength = Int where 10 <= it < 1440
+
+test "a lone zone's week moves by the least that the hours allow, wherever midnight falls" (
+  some_days: Days,
+  start: week.ClockTime,
+  opens: week.ClockTime,
+  length: WindowLength,
+) {
+  on = each(week.daily, some_days)
+  park = site_of(["A,1,2,240"], ["Lawn,A,1,50,{on},{week.clock_text(start)},10,10,30,"], hours: [
+    "{week.clock_text(opens)}-{week.clock_text((opens + length) % week.day_minutes)}",
+  ])
+  moves = List
+    .filled_by(week.day_minutes + 1, at => at - 720)
+    .filter(move => (start + move - opens).floor_mod(week.day_minutes) + 10 <= length)
+  least = moves.map(move => move.abs()).min()
+
+  runs = plan_for(park).programs[0][0].runs(park.controllers[0].zones)
+  expect moves.filter(move => move.abs() == least).any(move => {
+    runs.map(run => (run.start - move).floor_mod(week.week_minutes)).sorted()
+      == on.list().map(day => day * week.day_minutes + start)
+  })
+}

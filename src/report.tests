@@ -134,3 +134,64 @@ test "a zone has the same times exactly when its valve opens when it used to" (
       == (openings(before, 0) == opens)
   }
 }
+
+type TurnHour = Int where 0 <= it < 48
+type Minute = Int where 0 <= it < 60
+type Move = Int where -720 < it < 720
+
+fn begins(move: Int) -> Text {
+  if move == 0 { return "same times" }
+  if move > 0 { "begins {move} min later" } else { "begins {-move} min earlier" }
+}
+
+test "runs that all move by one amount are told the smallest that fits, and nothing else" (
+  some_days: week.Days,
+  hours: Hours,
+  minute: Minute,
+  delay: TurnHour,
+  move: Move,
+) {
+  // Evenly spaced runs fit several amounts.
+  start_hours = each(Set.of(hours).keys().sorted(), [0, 12], [1, 9, 17])
+  starts = start_hours.map(hour => week.ClockTime(hour * 60 + minute))
+  after = Schedule { days: each(week.daily, some_days), starts, minutes: 5 }
+  wait = 60 * (delay % (48 - start_hours[starts.size - 1]))  // A cycle ends by the second midnight.
+  opens = openings(after, wait)
+
+  clock = starts.map(start => week.ClockTime((start + wait - move).floor_mod(day_minutes))).sorted()
+  for shift in 0..7 {
+    before = Schedule { days: after.days.later_by(shift), starts: clock, minutes: 5 }
+    moves = clock
+      .map(time => (starts[0] + wait - time + 720).floor_mod(day_minutes) - 720)
+      .filter(each => each > -720 and openings(before, each + week.week_minutes) == opens)
+    least = moves.map(each => each.abs()).min() else continue
+    told = timing_change(before, after, wait)
+    expect moves.any(each => each.abs() == least and told == begins(each))
+  }
+}
+
+test "a run is read on its old days if a day either way allows, and then nearest its old time" (
+  some_days: week.Days,
+  old_start: week.ClockTime,
+  start: week.ClockTime,
+  delay: Minute,
+) {
+  after = Schedule { days: each(week.daily, some_days), starts: [start], minutes: 5 }
+  move = start + delay - old_start
+  readings = [
+    (after.days, move),
+    (after.days.later_by(1), move - day_minutes),
+    (after.days.later_by(6), move + day_minutes),
+  ]
+  for old_days in week.all_day_sets() {
+    (on, nearest) = readings.sorted_by(each => (each.0 != old_days, each.1.abs()))[0]
+    expected = if on == old_days {
+      begins(nearest)
+    } else {
+      "other days, {begins(nearest)}".replace(", same times", "")
+    }
+
+    before = Schedule { days: old_days, starts: [old_start], minutes: 5 }
+    expect timing_change(before, after, delay) == expected
+  }
+}
