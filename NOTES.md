@@ -47,8 +47,13 @@
 - A zone stays on the controller and valve that it's wired to.
 - A start belongs to its calendar day, so Monday's 00:30 comes before Monday's 23:30. A cycle that
   is running at midnight carries on, and ends by the midnight after.
-- A zone's turn after midnight is compared with its old times as late on the day that its cycle
-  began, unless the day on which it falls puts it on its old days and nearer to its old times.
+- A zone's new runs are read as belonging to their own day (their cycle's), the day before or the day
+  after: whichever puts it on its old days, and then is nearest its old times. It has "other days" if
+  none does. A tie goes to their own day. The settings, the rows and `max_gap` go by their own day.
+- If several amounts under 12 hours would describe a move of all of a zone's runs, it's told the
+  smallest.
+- Otherwise, a daily zone that stays daily has its runs lined up so that the first and last of its
+  "was" row move least. If that leaves a move of over 12 hours, its old day may count from noon.
 - A soak is a minimum: a new pause may be longer. If `soak` is given, it replaces the old pause.
 - An old schedule may break the supply, the hours or its runoff limit, but its own runs can't overlap.
 - Run lengths and soaks are whole minutes, from 1 to 1,440. A zone that's turned off has no row.

@@ -3,10 +3,10 @@ import unicode
 import ./misfit { Misfit }
 import ./plan { Plan }
 import ./program { Program }
+import ./reading { Reading }
 import ./rules
 import ./settings
 import ./site { Controller, Hundredths, Schedule, Site, Zone }
-import ./timing
 import ./week { day_minutes }
 
 pub fn text(plan: Plan) -> Text {
@@ -168,29 +168,22 @@ fn water_change(zone: Zone, after: Schedule) -> Text {
 }
 
 fn timing_change(before: Schedule, after: Schedule, delay: Int) -> Text {
-  match timing.on_old_days(before, after.days, after.starts, delay) {
-    some(starts) => differences(before, Schedule { ..after, days: before.days, starts }, 0)
-    none => differences(before, after, delay)
-  }
-}
-
-fn differences(before: Schedule, after: Schedule, delay: Int) -> Text {
+  lined_up = Reading.of(before, after, delay)
   var parts = List<Text>()
-  if after.days != before.days { parts.push("other days") }
+  if not lined_up.is_on_old_days { parts.push("other days") }
   if after.starts.size != before.starts.size {
     parts.push("{if after.starts.size > before.starts.size { "more" } else { "fewer" }} runs a day")
   }
 
-  first_shift = after.starts[0] + delay - before.starts[0]
-  last_shift = after.starts[after.starts.size - 1] + delay - before.starts[before.starts.size - 1]
+  first_shift = lined_up.first_move()
+  last_shift = lined_up.last_move()
   if first_shift != 0 { parts.push("begins {shift_text(first_shift)}") }
   if last_shift != 0 and last_shift != first_shift {
     parts.push("last run {shift_text(last_shift)}")
   }
 
   if not parts.is_empty() { return parts.join(", ") }
-  is_same = every at, start in after.starts { start + delay == before.starts[at] }
-  if is_same { "same times" } else { "middle runs move" }
+  if lined_up.now == lined_up.was { "same times" } else { "middle runs move" }
 }
 
 fn shift_text(shift: Int) -> Text {

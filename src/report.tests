@@ -106,6 +106,35 @@ test "a zone that keeps its time after midnight isn't said to move" {
   expect timing_change(before, after, 40) == "same times"
 }
 
+test "a daily zone's runs are lined up round the clock" {
+  (old_starts, starts, change) = each(
+    ("06:30 18:30", "00:00 06:30", "last run 330 min later"),
+    ("06:30 18:30", "05:00 06:30", "last run 630 min later"),
+    ("05:00 05:40 18:00", "04:00 05:40 18:00", "begins 60 min earlier"),
+    ("23:50", "00:00 00:40", "more runs a day, begins 10 min later, last run 50 min later"),
+    ("23:50", "00:30 23:50", "more runs a day, last run 40 min later"),
+    ("00:10 23:30", "00:00", "fewer runs a day, begins 30 min later, last run 10 min earlier"),
+  )
+  before = Schedule { days: week.daily, starts: times(old_starts), minutes: 5 }
+  expect timing_change(before, Schedule { ..before, starts: times(starts) }, 0) == change
+}
+
+test "a tie goes to the program's own day, and then to the calendar's" {
+  (old_days, old_starts, starts, delay, change) = each(
+    ("daily", "06:00", "18:00", 0, "begins 720 min later"),
+    ("daily", "18:00", "06:00", 0, "begins 720 min earlier"),
+    ("daily", "12:10", "23:30", 40, "begins 720 min later"),
+    ("daily", "06:00 18:00", "00:00 12:00", 0, "begins 360 min earlier"),
+    ("daily", "06:00 18:00", "11:00 23:00", 60, "begins 360 min later"),
+    ("daily", "00:00 12:00", "11:00 23:00", 420, "begins 360 min later"),
+    ("Mon", "06:00", "18:00", 0, "other days, begins 720 min later"),
+    ("Mon", "18:00", "06:00", 0, "other days, begins 720 min earlier"),
+  )
+  before = Schedule { days: days(old_days), starts: times(old_starts), minutes: 5 }
+  after = Schedule { days: week.daily, starts: times(starts), minutes: 5 }
+  expect timing_change(before, after, delay) == change
+}
+
 type Hour = Int where 0 <= it < 24
 type Hours = List<Hour> where 1 <= it.size <= 3
 

@@ -1,5 +1,6 @@
 // Chooses a program's start times, far enough apart that every zone gets its soaking pause.
 import ./program { Program, RunLength }
+import ./reading
 import ./site { Schedule, StartCount, Zone }
 import ./timetable { Headroom, Span, in_order, within }
 import ./week { ClockTime, Days, day_minutes }
@@ -290,8 +291,8 @@ pub fn drift(zones: [Zone], minutes: [RunLength], days: Days, starts: [ClockTime
     if length == 0 { continue }
     before = zones[at].before
     total += match on_old_days(before, days, starts, delay) {
-      some(times) => distance(times, 0, before.starts)
-      none => distance(starts, delay, before.starts)
+      some(times) => reading.distance(times, 0, before.starts)
+      none => reading.distance(starts, delay, before.starts)
     }
 
     delay += length
@@ -303,12 +304,7 @@ pub fn drift(zones: [Zone], minutes: [RunLength], days: Days, starts: [ClockTime
 // A turn after midnight usually counts as late on the day that its cycle began. But Sunday's 24:10
 // is also Monday's 00:10. If reading the turns that way puts a zone on its old days, and nearer to
 // its old times, this returns their times on those days.
-pub fn on_old_days(
-  before: Schedule,
-  days: Days,
-  starts: [ClockTime],
-  delay: Int,
-) -> List<ClockTime>? {
+fn on_old_days(before: Schedule, days: Days, starts: [ClockTime], delay: Int) -> List<ClockTime>? {
   if starts[starts.size - 1] + delay < day_minutes or days.later_by(1) != before.days {
     return none
   }
@@ -317,26 +313,7 @@ pub fn on_old_days(
   if starts[0] + delay < day_minutes and days != week.daily { return none }
 
   times = starts.map(start => ClockTime((start + delay) % day_minutes)).sorted()
-  is_nearer = distance(times, 0, before.starts) < distance(starts, delay, before.starts)
+  is_nearer =
+    reading.distance(times, 0, before.starts) < reading.distance(starts, delay, before.starts)
   if is_nearer { times } else { none }
-}
-
-// It looks both ways, so that losing an evening run counts as well as gaining one.
-fn distance(times: [ClockTime], shift: Int, others: [ClockTime]) -> Int {
-  mean_distance(times, shift, others) + mean_distance(others, -shift, times)
-}
-
-// How far it is on average from one of `times`, moved by `shift`, to the nearest of `others`.
-fn mean_distance(times: [ClockTime], shift: Int, others: [ClockTime]) -> Int {
-  var total = 0, nearest = 0
-  for time in times {
-    moved = time + shift
-    while others.get(nearest + 1) is some(next) and next - moved < moved - others[nearest] {
-      nearest += 1
-    }
-
-    total += (others[nearest] - moved).abs()
-  }
-
-  total.ceil_div(times.size)
 }

@@ -78,7 +78,8 @@ pub fn Days.neighbours(self) -> List<Days> {
   sets
 }
 
-pub fn Days.later_by(self, shift: Weekday) -> Days {
+pub fn Days.later_by(self, days: Int) -> Days {
+  shift = days.floor_mod(7)
   Days { bits: ((@bits << shift) | (@bits >> (7 - shift))) & daily.bits }
 }
 
