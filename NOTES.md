@@ -34,7 +34,8 @@
 - Placing a zone comes before keeping the others' days and times. All zones count the same, so when
   time is short, several small ones may be placed in preference to one large one.
 - Among plans that place as many zones, even spacing of days counts for more than keeping the same
-  weekdays. The weights are at the top of src/choices.stet.
+  weekdays. But a move is measured as it's reported, so moving all of a zone's days along by one
+  counts as 1,440 minutes. The weights are at the top of src/choices.stet and src/reading.stet.
 - A run has the length that comes closest to its weekly minutes, unless shorter runs, on any
   controller, place more zones. No run stays short if one more minute would keep every rule.
 - Zones in one program get their minutes back in turn. Between programs, a cut may fall unevenly.

@@ -6,10 +6,9 @@ import ./run_length
 import ./site { Controller, DayCount, Minutes, Percent, Site, Zone }
 import ./timetable { Headroom, Timetable }
 import ./timing { Rhythm }
-import ./week { Days, day_minutes }
+import ./week { ClockTime, Days, day_minutes }
 
 // How much each kind of change counts, where moving a zone's runs by one minute counts 1.
-const cost_of_day_swapped = 60   // For each day that's gained or lost.
 const cost_of_day_count = 120    // For each day more or fewer in the week.
 const cost_of_longer_wait = 300  // For each day that's added to the longest wait.
 const cost_of_bunching = 150     // For each day by which the waits become less even.
@@ -23,15 +22,19 @@ pub type Lengths = closest | closest_or_shorter
 // the run may be cut as far as `shortest`.
 pub data Choice { minutes: Minutes, shortest: Minutes, cost: Int }
 
+// Where a zone would go on some days if it had the site to itself, and how far a move that is.
+pub data Spot { start: ClockTime, drift: Int }
+
 // For each rhythm that suits any of a controller's zones, what it would mean for each of them.
 pub type Menu {
   pub readonly controller: Controller,
   pub readonly choices: Map<Rhythm, List<Choice?>>,
+  pub readonly spots: Map<Days, List<Spot?>>,  // A zone has one on any days that give it a choice.
 }
 
 // Returns a menu for each controller. A zone has a choice if it would fit with the site to itself.
 pub fn menus(site: Site, lengths: Lengths = :closest) -> List<Menu> {
-  var all = site.controllers.map(controller => Menu { controller, choices: Map() })
+  var all = site.controllers.map(controller => Menu { controller, choices: Map(), spots: Map() })
   empty = Timetable(site)
   for days in week.all_day_sets() {
     room = empty.headroom(days)
@@ -44,10 +47,23 @@ pub fn menus(site: Site, lengths: Lengths = :closest) -> List<Menu> {
 
         if row.any(choice => choice is not none) { menu.choices[rhythm] = row }
       }
+
+      spots = List.filled_by(menu.controller.zones.size, zone => menu.find_spot(room, days, zone))
+      menu.spots[days] = spots
     }
   }
 
   all
+}
+
+// It goes by the zone's cheapest choice on these days.
+fn Menu.find_spot(self, room: Headroom, days: Days, zone: Size) -> Spot? {
+  rhythms = List.filled_by(@controller.max_starts, at => Rhythm { days, starts: at + 1 })
+  options = rhythms.filter_map(rhythm => @choice(rhythm, zone).map(choice => (rhythm, choice)))
+  (rhythm, choice) = try options.min_by(option => option.1.cost)
+  zones = @controller.zones[zone..zone + 1]
+  own = timing.schedule(room, rhythm, zones, [choice.shortest], :old_times) else panic("it fits")
+  Spot { start: own.starts[0], drift: timing.drift(zones, own.minutes, days, own.starts) }
 }
 
 // The zone's choice in this rhythm, if it would fit with the room to itself.
@@ -108,10 +124,10 @@ pub fn choice_in(
   Choice { minutes, shortest, cost }
 }
 
-// Plants notice how their days are spaced more than which days they are.
+// Plants notice how their days are spaced more than which days they are. Which they are depends on
+// the times too, so timing.drift counts that.
 fn cost_of_days(before: Days, after: Days) -> Int {
-  cost_of_day_swapped * after.differences(before)
-    + cost_of_day_count * (after.count() - before.count()).abs()
+  cost_of_day_count * (after.count() - before.count()).abs()
     + cost_of_longer_wait * max(after.longest_gap() - before.longest_gap(), 0)
     + cost_of_bunching * max(bunching(after) - bunching(before), 0)
 }

@@ -7,7 +7,7 @@ test "a zone's own rhythm costs nothing, and others cost more the more they chan
   expect menu.choice(Rhythm { days: days("Mon Wed Fri"), starts: 2 }, 0)
     == Choice { minutes: 10, shortest: 10, cost: 90 }
   expect menu.choice(Rhythm { days: days("Mon Fri"), starts: 1 }, 0)
-    == Choice { minutes: 30, shortest: 30, cost: 480 }
+    == Choice { minutes: 30, shortest: 30, cost: 420 }
 
   // Five days would be too long to wait.
   expect menu.choice(Rhythm { days: days("Mon Wed"), starts: 1 }, 0) is none

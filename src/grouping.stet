@@ -1,22 +1,17 @@
 // Groups one controller's zones into programs, around what the other controllers have booked.
-import ./choices { Menu }
+import ./choices { Choice, Menu, Spot }
 import ./program { Program, RunLength }
 import ./site { Zone }
 import ./timetable { Headroom, Timetable }
 import ./timing { Aim, Rhythm }
-import ./week { ClockTime, Days }
+import ./week { ClockTime, Days, day_minutes }
 
 // More than any one zone's change can cost, so that taking in a zone always comes first.
 const cost_of_leaving_out = 1_000_000_000
 
-// The outline of a program. It attracts the zones that used to start near `time`. If
+// The outline of a program. It attracts the zones that would start near its `lead` zone. If
 // `is_squeezed`, it takes them in at their shortest, and otherwise only those that fit in full.
-pub data Outline {
-  rhythm: Rhythm,
-  time: ClockTime,
-  aim: Aim = :old_times,
-  is_squeezed: Bool = true,
-}
+pub data Outline { rhythm: Rhythm, lead: Size, aim: Aim = :old_times, is_squeezed: Bool = true }
 
 // Earlier outlines get the first pick of times, and earlier zones in `order` the first pick of
 // places.
@@ -48,16 +43,16 @@ pub fn first_recipe(menu: Menu) -> Recipe {
 // Of the outlines that suit the `lead` zone, returns the one that does most for all the zones.
 pub fn best_outline(menu: Menu, others: [Outline], lead: Size) -> Outline {
   zones = menu.controller.zones
-  time = zones[lead].before.starts[0]
   costs = List.filled_by(zones.size, zone => best_estimate(menu, others, zone))
-  shifts = zones.map(zone => (zone.before.starts[0] - time).abs())
 
   var best: Rhythm? = none, best_rank = (0, 0)
   for rhythm, row in menu.choices {
     lead_choice = row[lead] else continue
+    spots = menu.spots[rhythm.days]
+    start = lead_start(spots, zones, lead)
     var total = 0
     for zone, cost in costs {
-      total += if row[zone] is some(choice) { min(cost, choice.cost + shifts[zone]) } else { cost }
+      total += min(cost, cost_at(start, rhythm.days, row[zone], spots[zone]))
     }
 
     if best is none or (total, lead_choice.cost) < best_rank {
@@ -66,13 +61,26 @@ pub fn best_outline(menu: Menu, others: [Outline], lead: Size) -> Outline {
     }
   }
 
-  Outline { rhythm: best else panic("the lead zone has a choice"), time }
+  Outline { rhythm: best else panic("the lead zone has a choice"), lead }
 }
 
 // Roughly what it would cost to put a zone in this program, whose times aren't known yet.
 fn estimate(menu: Menu, outline: Outline, zone: Size) -> Int {
-  choice = menu.choice(outline.rhythm, zone) else return cost_of_leaving_out
-  choice.cost + (menu.controller.zones[zone].before.starts[0] - outline.time).abs()
+  spots = menu.spots[outline.rhythm.days]
+  start = lead_start(spots, menu.controller.zones, outline.lead)
+  cost_at(start, outline.rhythm.days, menu.choice(outline.rhythm, zone), spots[zone])
+}
+
+// An outline that has been varied may have days that don't suit its lead.
+fn lead_start(spots: [Spot?], zones: [Zone], lead: Size) -> ClockTime {
+  spots[lead]?.start else zones[lead].before.starts[0]
+}
+
+// Roughly what a zone's choice would cost, if it had to move on from its own spot to this start.
+fn cost_at(start: ClockTime, days: Days, choice: Choice?, spot: Spot?) -> Int {
+  (some(chosen), some(own)) = (choice, spot) else return cost_of_leaving_out
+  apart = (own.start - start).abs()
+  chosen.cost + own.drift + if days == week.daily { min(apart, day_minutes - apart) } else { apart }
 }
 
 fn best_estimate(menu: Menu, outlines: [Outline], zone: Size) -> Int {

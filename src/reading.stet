@@ -5,6 +5,9 @@ import ./week { ClockTime, Days, day_minutes }
 
 const half_day = day_minutes / 2
 
+// What each day that's gained or lost counts, where moving a zone's runs by one minute counts 1.
+const cost_of_day_swapped = 60
+
 // The times are in order, and count from the midnight that begins an old watering day.
 pub data Reading { is_on_old_days: Bool, was: List<Int>, now: List<Int> }
 
@@ -85,8 +88,21 @@ fn day_from(from: Int, starts: [ClockTime], delay: Int) -> List<Int> {
   starts.map(start => from + (start + delay - from).floor_mod(day_minutes)).sorted()
 }
 
+// How far a zone's runs have moved, and off how many days. It counts from the old runs to the new
+// and back, so moving them all by one minute counts 2.
+pub fn round_trip(before: Schedule, days: Days, starts: [ClockTime], delay: Int) -> Int {
+  if stays_daily(before, days) {
+    return clock_distance(before.starts, -delay, starts)
+      + clock_distance(starts, delay, before.starts)
+  }
+
+  offset = day_offset(before, days, starts, delay)
+  distance(starts, delay - offset * day_minutes, before.starts)
+    + 2 * cost_of_day_swapped * days.later_by(offset).differences(before.days)
+}
+
 // It looks both ways, so that losing an evening run counts as well as gaining one.
-pub fn distance(times: [ClockTime], shift: Int, others: [ClockTime]) -> Int {
+fn distance(times: [ClockTime], shift: Int, others: [ClockTime]) -> Int {
   mean_distance(times, shift, others) + mean_distance(others, -shift, times)
 }
 
@@ -100,6 +116,20 @@ fn mean_distance(times: [ClockTime], shift: Int, others: [ClockTime]) -> Int {
     }
 
     total += (others[nearest] - moved).abs()
+  }
+
+  total.ceil_div(times.size)
+}
+
+// The same for runs that come every day, so that the nearest may be on the other side of midnight.
+fn clock_distance(times: [ClockTime], shift: Int, others: [ClockTime]) -> Int {
+  var total = 0
+  for time in times {
+    moved = (time + shift).floor_mod(day_minutes)
+    next = others.partition_point(other => other < moved)
+    earlier = others.get(next - 1) else (others[others.size - 1] - day_minutes)
+    later = others.get(next) else (others[0] + day_minutes)
+    total += min(moved - earlier, later - moved)
   }
 
   total.ceil_div(times.size)

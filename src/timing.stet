@@ -267,7 +267,7 @@ pub fn schedule(
       for at, zone in zones {
         if not program.waters(at) { continue }
         old_starts = zone.before.starts
-        on_time = old_starts[0] - program.delay(at)
+        on_time = (old_starts[0] - program.delay(at)).floor_mod(day_minutes)
         if openings.starts_from(on_time) is some(starts) { _ = choices.push_unique(starts) }
         if old_starts.size != rhythm.starts { continue }
         for first in [on_time] + copy edges {
@@ -284,36 +284,14 @@ pub fn schedule(
   program
 }
 
-// How many minutes the zones' runs have moved, added up over the zones.
+// How many minutes the zones' runs have moved, with more for any days swapped, added up.
 pub fn drift(zones: [Zone], minutes: [RunLength], days: Days, starts: [ClockTime]) -> Int {
   var total = 0, delay = 0
   for at, length in minutes {
     if length == 0 { continue }
-    before = zones[at].before
-    total += match on_old_days(before, days, starts, delay) {
-      some(times) => reading.distance(times, 0, before.starts)
-      none => reading.distance(starts, delay, before.starts)
-    }
-
+    total += reading.round_trip(zones[at].before, days, starts, delay)
     delay += length
   }
 
   total.ceil_div(2)
-}
-
-// A turn after midnight usually counts as late on the day that its cycle began. But Sunday's 24:10
-// is also Monday's 00:10. If reading the turns that way puts a zone on its old days, and nearer to
-// its old times, this returns their times on those days.
-fn on_old_days(before: Schedule, days: Days, starts: [ClockTime], delay: Int) -> List<ClockTime>? {
-  if starts[starts.size - 1] + delay < day_minutes or days.later_by(1) != before.days {
-    return none
-  }
-
-  // If only some turns are after midnight, the days only have the same times if they're daily.
-  if starts[0] + delay < day_minutes and days != week.daily { return none }
-
-  times = starts.map(start => ClockTime((start + delay) % day_minutes)).sorted()
-  is_nearer =
-    reading.distance(times, 0, before.starts) < reading.distance(starts, delay, before.starts)
-  if is_nearer { times } else { none }
 }

@@ -1,5 +1,5 @@
 import random
-import ./fixtures { site_of, times }
+import ./fixtures { days, site_of, times }
 import ./timetable { Timetable }
 
 fn daily_starts(
@@ -51,6 +51,18 @@ test "drift is how far the runs have moved" {
   expect drift(zones, [10], week.daily, times("05:00 05:40 06:20")) == 0
   expect drift(zones, [10], week.daily, times("05:07 05:47 06:27")) == 7
   expect drift(zones, [10], week.daily, times("05:00")) == 20
+}
+
+test "drift counts the days that are swapped once the runs are read on their nearest day" {
+  zones = site_of(["A,3,4,240"], ["Lawn,A,1,40,Mon Wed Fri,23:50,20,30,30,"]).controllers[0].zones
+  (on, start, expected) = each(
+    ("Mon Fri", "23:50", 60),
+    ("Tue Sat", "00:00", 70),
+    ("Mon Fri", "00:00", 310),
+    ("Tue Thu Sat", "00:00", 10),
+    ("Mon Wed Fri", "00:00", 1430),
+  )
+  expect drift(zones, [20], days(on), times(start)) == expected
 }
 
 test "three runs fit exactly when some three hours are far enough apart" (seed: u64) {
