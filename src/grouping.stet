@@ -4,7 +4,7 @@ import ./program { Program, RunLength }
 import ./site { Zone }
 import ./timetable { Headroom, Timetable }
 import ./timing { Aim, Rhythm }
-import ./week { ClockTime, Days, day_minutes }
+import ./week { ClockTime, Days }
 
 // More than any one zone's change can cost, so that taking in a zone always comes first.
 const cost_of_leaving_out = 1_000_000_000
@@ -79,8 +79,13 @@ fn lead_start(spots: [Spot?], zones: [Zone], lead: Size) -> ClockTime {
 // Roughly what a zone's choice would cost, if it had to move on from its own spot to this start.
 fn cost_at(start: ClockTime, days: Days, choice: Choice?, spot: Spot?) -> Int {
   (some(chosen), some(own)) = (choice, spot) else return cost_of_leaving_out
-  apart = (own.start - start).abs()
-  chosen.cost + own.drift + if days == week.daily { min(apart, day_minutes - apart) } else { apart }
+  apart = if days == week.daily {
+    week.apart_on_clock(own.start, start)
+  } else {
+    (own.start - start).abs()
+  }
+
+  chosen.cost + own.drift + apart
 }
 
 fn best_estimate(menu: Menu, outlines: [Outline], zone: Size) -> Int {

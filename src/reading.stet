@@ -92,8 +92,10 @@ fn day_from(from: Int, starts: [ClockTime], delay: Int) -> List<Int> {
 // and back, so moving them all by one minute counts 2.
 pub fn round_trip(before: Schedule, days: Days, starts: [ClockTime], delay: Int) -> Int {
   if stays_daily(before, days) {
-    return clock_distance(before.starts, -delay, starts)
-      + clock_distance(starts, delay, before.starts)
+    from_old = clock_distance(before.starts, -delay, starts)
+
+    // A run that has gone far is no nearer for landing beside another of the old ones.
+    return from_old + max(from_old, clock_distance(starts, delay, before.starts))
   }
 
   offset = day_offset(before, days, starts, delay)

@@ -128,6 +128,31 @@ fn Openings.starts_from(self, first: Int, pattern: [ClockTime] = []) -> List<Clo
   if @can_repeat(starts) { starts } else { none }
 }
 
+// Puts a turn that comes `delay` after each start near each of these times, going either way round
+// the clock. Starts that land too close together are spread out.
+fn Openings.starts_near(self, times: [ClockTime], delay: Int) -> List<ClockTime>? {
+  var wanted = List<Int>()
+  for time in times {
+    wanted.push(try @nearest_free((time - delay).floor_mod(day_minutes)))
+  }
+
+  wanted.sort()
+  for at in reverse 1..wanted.size { wanted[at - 1] = min(wanted[at - 1], wanted[at] - @spacing) }
+
+  var starts: List<ClockTime> = [try @next_free(wanted[0])]
+  for at in 1..wanted.size {
+    starts.push(try @next_free(max(wanted[at], starts[at - 1] + @spacing)))
+  }
+
+  if @can_repeat(starts) { starts } else { none }
+}
+
+fn Openings.nearest_free(self, time: ClockTime) -> Int? {
+  if @next_free(time) == time { return time }
+  ends = @free.flat_map(span => [span.first, span.last])
+  try ends.min_by(end => week.apart_on_clock(end, time))
+}
+
 // The first starts that would put one of the cycles against something else. If any first start
 // works, one of these does.
 fn Openings.edges(self) -> List<Int> {
@@ -274,6 +299,11 @@ pub fn schedule(
           if openings.starts_from(first, old_starts) is some(starts) {
             _ = choices.push_unique(starts)
           }
+        }
+
+        if reading.stays_daily(zone.before, rhythm.days)
+            and openings.starts_near(old_starts, program.delay(at)) is some(starts) {
+          _ = choices.push_unique(starts)
         }
       }
 

@@ -36,6 +36,17 @@ test "starts move into the permitted hours" {
     == times("05:00 05:40 19:00")
 }
 
+test "each of a daily zone's runs moves the short way round the clock" {
+  (old_starts, hours, starts) = each(
+    ("06:30 18:30", "00:00-07:30", "00:00 06:30"),
+    ("06:30 19:00 20:00", "00:00-06:40", "00:00 00:40 06:30"),
+    ("02:00 03:00 19:00", "18:00-24:00", "19:00 23:10 23:50"),
+    ("07:00 08:00 22:00", "00:00-06:00", "00:00 05:10 05:50"),
+  )
+  row = "Ferns,A,1,40,daily,{old_starts},10,10,30,"
+  expect daily_starts([row], [10], times(starts).size, [hours]) == times(starts)
+}
+
 test "the pause before the next day's first run counts too" {
   expect daily_starts(["Clay,A,1,40,daily,05:00,10,10,710,"], [10], 2) is not none
   expect daily_starts(["Clay,A,1,40,daily,05:00,10,10,711,"], [10], 2) is none
@@ -50,7 +61,7 @@ test "drift is how far the runs have moved" {
   zones = site_of(["A,3,4,240"], [slope]).controllers[0].zones
   expect drift(zones, [10], week.daily, times("05:00 05:40 06:20")) == 0
   expect drift(zones, [10], week.daily, times("05:07 05:47 06:27")) == 7
-  expect drift(zones, [10], week.daily, times("05:00")) == 20
+  expect drift(zones, [10], week.daily, times("05:00")) == 40
 }
 
 test "drift counts the days that are swapped once the runs are read on their nearest day" {

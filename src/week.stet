@@ -122,6 +122,12 @@ pub fn Days.shortest_gap(self) -> Int {
   @gaps().min() else panic("there's at least one day")
 }
 
+// How far apart two times of day are, the short way round.
+pub fn apart_on_clock(time: ClockTime, other: ClockTime) -> Int {
+  apart = (time - other).abs()
+  min(apart, day_minutes - apart)
+}
+
 // The fewest minutes from one start to the next, which may be on the next watering day.
 pub fn shortest_interval(days: Days, starts: [ClockTime]) -> Int {
   var shortest = starts[0] + days.shortest_gap() * day_minutes - starts[starts.size - 1]
