@@ -236,3 +236,18 @@ test "a lone zone's week moves by the least that the hours allow, wherever midni
       == on.list().map(day => day * week.day_minutes + start)
   })
 }
+
+test "zones that follow each other into the next day are left alone, on any days" (
+  on: Days,
+  start: LateStart,
+  lengths: [ShortRun; 3],
+) {
+  rows = List.filled_by(lengths.size, at => {
+    opens = start + lengths[..at].sum()
+    own_days = on.later_by(opens / week.day_minutes)
+    "Zone,A,{at + 1},50,{own_days},{week.clock_text(opens % week.day_minutes)},{lengths[at]},60,30,"
+  })
+
+  program = plan_for(site_of(["A,1,4,240"], rows.map(row => row[..]))).programs[0][0]
+  expect program.days == on and program.starts == [start]
+}

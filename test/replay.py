@@ -236,6 +236,13 @@ def check_change(zone, change, days, minutes, opens):
              f"({moved * zone.flow:,} L a week)")
     assert change.splitlines()[0] == (water if moved else "same water")
 
+    old = [day * DAY + start for day in zone.days for start in zone.starts]
+    moves = [move for move in ((time - old[0] + DAY) % WEEK - DAY for time in opens)
+             if abs(move) < DAY // 2 and sorted((time + move) % WEEK for time in old) == opens]
+    smallest = [f"begins {abs(move)} min {'later' if move > 0 else 'earlier'}" if move
+                else "same times" for move in moves if abs(move) == min(map(abs, moves))]
+    assert not moves or change.splitlines()[1].strip() in smallest, (change, smallest)
+
 
 def check(park):
     """Checks every rule in NOTES.md, and returns how many zones were left out."""
