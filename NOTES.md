@@ -1,10 +1,12 @@
 # Notes
 
 ## Open questions about the spec
-- **Should a move across midnight count as a small one?** A day's times run from 00:00 to 23:59. So
-  a daily zone at 23:50, under hours of 00:00-06:00, moves to 05:50 and "begins 1080 min earlier".
-  Measuring round the clock would put it at 00:00, 10 minutes later, but would change the plans of
-  most parks that water both in the evening and at dawn.
+- **Should moving all of a zone's days along by one count for so much?** Mon Wed Fri at 05:00 to Tue
+  Thu Sat at 05:00 has a reading on the old days, so it "begins 1440 min later". The search weighs it
+  as that, and would sooner change the number of days or lengthen a wait, within the `max_gap`.
+- **Which is the "own day" of a turn after midnight?** It's taken to be the day that its cycle began,
+  as in its "now" row. So Saturday's 23:50 moved to "Sun 00:10 (next day)" "begins 1460 min later".
+  Counting from Monday would make that "other days, begins 20 min later".
 
 ## Rules that must always hold
 1. Valves that are open together never draw more than the supply gives, whichever controllers they

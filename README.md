@@ -46,6 +46,12 @@ out, runs on any controller are shortened within the tolerance, but only when th
 zones than the search could at full length, and only as far as needed. A zone that's ruled out by
 its `max_gap` is told the least that would do.
 
+A move across midnight is measured the short way, both in choosing the plan and in reporting it. A
+zone's new runs are read as their own day's, the day before's or the day after's: whichever puts it
+on its old days, and then is nearest its old times. So Mon Thu at 23:50 to Tue Fri at 00:00 "begins
+10 min later", but Mon Thu at 19:00 to Mon Thu at 05:00 "begins 840 min earlier". **Key in the days
+that the settings give,** even for a zone that isn't said to have "other days".
+
 The exit code is 0 if every zone is placed, 1 if some don't fit, 2 for a mistake in the input, and 3
 if the output couldn't be written.
 
@@ -119,7 +125,8 @@ another, with no delay, on a clock that agrees with the others.
   shortens runs only to place more.
 - That no zone is left out if a spare program could water it, with the other settings as printed.
 - Every reason's words.
-- The three lines at the top of the output, and the CHANGES sections.
+- The three lines at the top of the output, and the CHANGES sections, including that a zone whose
+  runs all move by one amount, under 12 hours, is told just that.
 
 The scripts in test/ and slow/ share no code with the program. They key the printed settings for
 generated parks into simulated controllers, check every rule again, compare each zone's changes with
@@ -128,5 +135,5 @@ what its valve did, and try every schedule for each zone that's left out.
 The search places as many zones as it can, and then shortens and changes them as little as it can.
 It doesn't try everything. When time is short, even among three or four zones, it may leave out one
 that could have fitted if others had moved, or shorten a run that other days would have spared. It
-takes 5 to 10 seconds for 240 zones. If they don't fit at full length it takes 30 to 45, or more
+takes about 10 seconds for 240 zones. If they don't fit at full length it takes 30 to 60, or more
 with a very wide tolerance. The same input always gives the same plan.
