@@ -44,7 +44,6 @@ proof fn shut_while_soaking(program: Program, at: Int, soak: Int, day: Int, star
 
   if program.times_open(at, now) > 0 {
     (other_day, other) = cause(program, at, now)
-    prove rules.apart_across(program.starts, other_day - day, program.minutes[at] + soak)
 
     // The two starts are too far apart for that one's run to be under way.
     prove since_opening(program, at, other_day, other, now) >= program.minutes[at]

@@ -165,11 +165,6 @@ proof fn search_agrees(room: Headroom, rhythm: Rhythm, program: Program, zone: Z
 
   length = program.minutes[0]
 
-  prove every start in program.starts {
-    room.can_start([zone], program.minutes, start)
-      == room.has_flow(zone.flow, start, start + length)
-  }
-
   if timing.can_use(room, rhythm, [zone], program.minutes, program.starts) {
     prove room.spare_at(program.starts[0]) >= zone.flow.units
     runs_keep_hours(program, site)
@@ -180,7 +175,6 @@ proof fn search_agrees(room: Headroom, rhythm: Rhythm, program: Program, zone: Z
       and rules.starts_apart(program, length + zone.soak) {
     hours_cover_runs(program, site)
     apart_is_spaced(program, length + zone.soak)
-    prove every start in program.starts { room.has_flow(zone.flow, start, start + length) }
   }
 }
 

@@ -57,8 +57,6 @@ pub proof fn opened_once(program: Program, at: Int, soak: Int, now: Int) {
     prove every other in 0..7 {
       if program.days.includes(other) { program.open_from(other, at, now) <= Int(other == day) }
     } by {
-      prove rules.apart_across(program.starts, day - other, program.minutes[at] + soak)
-
       only_start(program, at, other, if other == day { start } else { -1 }, now)
     }
   }
