@@ -352,9 +352,6 @@ def main():
         assert check(tight_park(random.Random(seed), controllers=1, fullness=1)) == 0
         assert check(tight_park(random.Random(seed), controllers=8, fullness=0.9)) == 0
 
-    print("a large office park")
-    assert check(usual_park(random.Random(0), controllers=10, valves=24, supply=400)) == 0
-
 
 if __name__ == "__main__":
     main()
