@@ -548,3 +548,27 @@ test "a zone on other days is told the nearest move" with scenarios {
   zones: List<Str> = ["Lawn,Gate,1,50,Mon Thu,23:50,10,10,30,"]
   expect_report(["Gate,3,4,240"], zones, "Wed Sat 00:00-06:00", 0, expected)
 }
+
+test "a zone whose days all move along by one keeps its time" with scenarios {
+  expected = """
+    Placed 1 of 1 zone, each within 10% of its weekly minutes.
+    Peak flow: 50 of 100 L/min.
+    Permitted hours: Tue Fri 04:00-07:00.
+
+    SETTINGS FOR Gate
+      Program A
+        Days: Tue Fri
+        Starts: 05:00
+        Valve 1  20 min  Lawn
+      Turn off every program, start and valve that isn't listed.
+
+    CHANGES ON Gate
+      Valve 1, Lawn: same water
+        other days
+        was  40 min a week  Mon Thu  20 min at 05:00
+        now  40 min a week  Tue Fri  20 min at 05:00
+
+    """
+  zones: List<Str> = ["Lawn,Gate,1,50,Mon Thu,05:00,20,30,30,"]
+  expect_report(["Gate,1,1,240"], zones, "Tue Fri 04:00-07:00", 0, expected)
+}

@@ -44,15 +44,20 @@ fn on_day(offset: Int, before: Schedule, after: Schedule, delay: Int) -> Reading
 }
 
 // Which day the runs are read as belonging to: -1 for the day before their program's own, and 1 for
-// the day after.
+// the day after. Those two only count if the zone would then begin under 12 hours from its old
+// time.
 fn day_offset(before: Schedule, days: Days, starts: [ClockTime], delay: Int) -> Int {
-  offsets = [0, 1, -1]
+  move = starts[0] + delay - before.starts[0]
+  other = move.sign()
+  if (move - other * day_minutes).abs() >= half_day { return 0 }
+
+  offsets = [0, other]
   if offsets.first_where(each => days.later_by(each) == before.days) is some(offset) {
     return offset
   }
 
   offsets.min_by(each => distance(starts, delay - each * day_minutes, before.starts))
-    else panic("there are three")
+    else panic("there are two")
 }
 
 // Any reading leaves a daily zone on its old days, so any new run can stand for its old first one.

@@ -199,6 +199,26 @@ test "runs that all move by one amount are told the smallest that fits, and noth
   }
 }
 
+test "the day before or after is only a reading if the zone then begins under 12 hours away" {
+  (old_starts, on, starts, change) = each(
+    ("18:00", "Tue", "05:59", "begins 719 min later"),
+    ("18:00", "Tue", "06:00", "other days, begins 720 min earlier"),
+    ("06:00", "Sun", "18:01", "begins 719 min earlier"),
+    ("06:00", "Sun", "18:00", "other days, begins 720 min later"),
+    // It goes by the first run, however far or near the others are.
+    ("18:00 19:00", "Tue", "05:00 20:00", "begins 660 min later, last run 1500 min later"),
+    (
+      "11:00 23:00 23:30",
+      "Wed",
+      "00:00",
+      "other days, fewer runs a day, begins 660 min earlier, last run 1410 min earlier",
+    ),
+  )
+  before = Schedule { days: days("Mon"), starts: times(old_starts), minutes: 5 }
+  after = Schedule { days: days(on), starts: times(starts), minutes: 5 }
+  expect timing_change(before, after, 0) == change
+}
+
 test "a run is read on its old days if a day either way allows, and then nearest its old time" (
   some_days: week.Days,
   old_start: week.ClockTime,
@@ -207,11 +227,11 @@ test "a run is read on its old days if a day either way allows, and then nearest
 ) {
   after = Schedule { days: each(week.daily, some_days), starts: [start], minutes: 5 }
   move = start + delay - old_start
-  readings = [
-    (after.days, move),
+  neighbours = [
     (after.days.later_by(1), move - day_minutes),
     (after.days.later_by(6), move + day_minutes),
   ]
+  readings = [(after.days, move)] + neighbours.filter(each => each.1.abs() < 720)
   for old_days in week.all_day_sets() {
     (on, nearest) = readings.sorted_by(each => (each.0 != old_days, each.1.abs()))[0]
     expected = if on == old_days {

@@ -72,6 +72,7 @@ test "drift counts the days that are swapped once the runs are read on their nea
     ("Mon Fri", "00:00", 310),
     ("Tue Thu Sat", "00:00", 10),
     ("Mon Wed Fri", "00:00", 1430),
+    ("Tue Thu Sat", "23:50", 360),
   )
   expect drift(zones, [20], days(on), times(start)) == expected
 }
