@@ -96,7 +96,7 @@ test "a lawful schedule is left alone if there's a program for each zone" (
   for at, zone in park.controllers[0].zones {
     program = programs.first_where(program => program.waters(at)) else panic("it's left out")
     expect program.days == zone.before.days and program.minutes[at] == zone.before.minutes
-    expect program.starts.map(start => start + program.delay(at))
+    expect program.starts.map(start => start + program.lag(at))
       == zone.before.starts.map(start => Int(start))
   }
 }

@@ -52,10 +52,10 @@ pub fn Program.waters(self, zone: Size) -> Bool { @minutes[zone] > 0 }
 pub fn Program.zone_count(self) -> Int { @minutes.count(length => length > 0) }
 
 // How long after a start this zone's turn comes.
-pub fn Program.delay(self, zone: Size) -> Int { @minutes[..zone].sum(length => Int(length)) }
+pub fn Program.lag(self, zone: Size) -> Int { @minutes[..zone].sum(length => Int(length)) }
 
 // How long it takes to run all the valves once.
-pub fn Program.cycle_minutes(self) -> Int { @delay(@minutes.size) }
+pub fn Program.cycle_minutes(self) -> Int { @lag(@minutes.size) }
 
 pub fn Program.weekly_cycles(self) -> Int { @days.count() * @starts.size }
 
@@ -67,9 +67,9 @@ fn Program.day_runs(self, day: Weekday, zone: Size, flow: Flow) -> List<Run> {
     drawn_by(result, minute) == open_in(result, minute) * flow.units
   }
 
-  delay = @delay(zone)
+  lag = @lag(zone)
   @starts.map(start => Run {
-    start: (day * day_minutes + start + delay) % week_minutes,
+    start: (day * day_minutes + start + lag) % week_minutes,
     minutes: @minutes[zone],
     flow,
   })

@@ -128,9 +128,9 @@ fn changes(controller: Controller, programs: [Program]) -> Text {
         minutes: program.minutes[index],
       }
 
-      delay = program.delay(index)
-      rows.push(schedule_row("now", after, delay))
-      change = "{water_change(zone, after)}\n    {timing_change(zone.before, after, delay)}"
+      lag = program.lag(index)
+      rows.push(schedule_row("now", after, lag))
+      change = "{water_change(zone, after)}\n    {timing_change(zone.before, after, lag)}"
     }
 
     out.add("  Valve {zone.valve}, {zone.name}: {change}\n")
@@ -140,9 +140,9 @@ fn changes(controller: Controller, programs: [Program]) -> Text {
   out
 }
 
-// The zone's runs begin `delay` minutes after the schedule's starts.
-fn schedule_row(label: Str, schedule: Schedule, delay: Int) -> List<Text> {
-  times = schedule.starts.map(start => run_time(start + delay))
+// The zone's runs begin `lag` minutes after the schedule's starts.
+fn schedule_row(label: Str, schedule: Schedule, lag: Int) -> List<Text> {
+  times = schedule.starts.map(start => run_time(start + lag))
   var runs = "{schedule.minutes} min at {times.join(" ")}"
   if schedule.starts.size > 1 {
     soak = week.shortest_interval(schedule.days, schedule.starts) - schedule.minutes
@@ -167,8 +167,8 @@ fn water_change(zone: Zone, after: Schedule) -> Text {
   "{number(percent)}% {if extra > 0 { "more" } else { "less" }} water ({litres} L a week)"
 }
 
-fn timing_change(before: Schedule, after: Schedule, delay: Int) -> Text {
-  lined_up = Reading.of(before, after, delay)
+fn timing_change(before: Schedule, after: Schedule, lag: Int) -> Text {
+  lined_up = Reading.of(before, after, lag)
   var parts = List<Text>()
   if not lined_up.is_on_old_days { parts.push("other days") }
   if after.starts.size != before.starts.size {

@@ -120,7 +120,7 @@ test "a daily zone's runs are lined up round the clock" {
 }
 
 test "a tie goes to the program's own day, and then to the calendar's" {
-  (old_days, old_starts, starts, delay, change) = each(
+  (old_days, old_starts, starts, lag, change) = each(
     ("daily", "06:00", "18:00", 0, "begins 720 min later"),
     ("daily", "18:00", "06:00", 0, "begins 720 min earlier"),
     ("daily", "12:10", "23:30", 40, "begins 720 min later"),
@@ -132,34 +132,34 @@ test "a tie goes to the program's own day, and then to the calendar's" {
   )
   before = Schedule { days: days(old_days), starts: times(old_starts), minutes: 5 }
   after = Schedule { days: week.daily, starts: times(starts), minutes: 5 }
-  expect timing_change(before, after, delay) == change
+  expect timing_change(before, after, lag) == change
 }
 
 type Hour = Int where 0 <= it < 24
 type Hours = List<Hour> where 1 <= it.size <= 3
 
 // The minutes of the week at which the valve opens.
-fn openings(schedule: Schedule, delay: Int) -> Set<Int> {
+fn openings(schedule: Schedule, lag: Int) -> Set<Int> {
   Set.of(schedule.days.list().flat_map(day => {
-    schedule.starts.map(start => (day * day_minutes + start + delay) % week.week_minutes)
+    schedule.starts.map(start => (day * day_minutes + start + lag) % week.week_minutes)
   }))
 }
 
 test "a zone has the same times exactly when its valve opens when it used to" (
   some_days: week.Days,
   hours: Hours,
-  delay: Hour,
+  lag: Hour,
 ) {
   on = each(week.daily, some_days)
   starts = Set.of(hours).keys().sorted().map(hour => week.ClockTime(hour * 60))
   after = Schedule { days: on, starts, minutes: 5 }
-  opens = openings(after, delay * 60)
+  opens = openings(after, lag * 60)
 
   // The old schedule has the new times of day, on any days.
-  clock = starts.map(start => week.ClockTime((start + delay * 60) % day_minutes)).sorted()
+  clock = starts.map(start => week.ClockTime((start + lag * 60) % day_minutes)).sorted()
   for old_days in week.all_day_sets() {
     before = Schedule { days: old_days, starts: clock, minutes: 5 }
-    expect (timing_change(before, after, delay * 60) == "same times")
+    expect (timing_change(before, after, lag * 60) == "same times")
       == (openings(before, 0) == opens)
   }
 }
@@ -177,14 +177,14 @@ test "runs that all move by one amount are told the smallest that fits, and noth
   some_days: week.Days,
   hours: Hours,
   minute: Minute,
-  delay: TurnHour,
+  lag: TurnHour,
   move: Move,
 ) {
   // Evenly spaced runs fit several amounts.
   start_hours = each(Set.of(hours).keys().sorted(), [0, 12], [1, 9, 17])
   starts = start_hours.map(hour => week.ClockTime(hour * 60 + minute))
   after = Schedule { days: each(week.daily, some_days), starts, minutes: 5 }
-  wait = 60 * (delay % (48 - start_hours[starts.size - 1]))  // A cycle ends by the second midnight.
+  wait = 60 * (lag % (48 - start_hours[starts.size - 1]))  // A cycle ends by the second midnight.
   opens = openings(after, wait)
 
   clock = starts.map(start => week.ClockTime((start + wait - move).floor_mod(day_minutes))).sorted()
@@ -223,10 +223,10 @@ test "a run is read on its old days if a day either way allows, and then nearest
   some_days: week.Days,
   old_start: week.ClockTime,
   start: week.ClockTime,
-  delay: Minute,
+  lag: Minute,
 ) {
   after = Schedule { days: each(week.daily, some_days), starts: [start], minutes: 5 }
-  move = start + delay - old_start
+  move = start + lag - old_start
   neighbours = [
     (after.days.later_by(1), move - day_minutes),
     (after.days.later_by(6), move + day_minutes),
@@ -241,6 +241,6 @@ test "a run is read on its old days if a day either way allows, and then nearest
     }
 
     before = Schedule { days: old_days, starts: [old_start], minutes: 5 }
-    expect timing_change(before, after, delay) == expected
+    expect timing_change(before, after, lag) == expected
   }
 }

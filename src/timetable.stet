@@ -200,9 +200,9 @@ pub fn Headroom.free_starts(self, zones: [Zone], minutes: [RunLength]) -> List<S
   claim in_order(result)
   claim every time: Int { within(result, time) == @can_start(zones, minutes, time) }
 
-  var free: List<Span> = [Span { first: 0, last: day_minutes - 1 }], delay = 0
+  var free: List<Span> = [Span { first: 0, last: day_minutes - 1 }], lag = 0
   for at, length in minutes {
-    invariant in_order(free), delay == minutes[..at].sum()
+    invariant in_order(free), lag == minutes[..at].sum()
     invariant every time: Int {
       within(free, time)
         == (0 <= time < day_minutes
@@ -210,20 +210,20 @@ pub fn Headroom.free_starts(self, zones: [Zone], minutes: [RunLength]) -> List<S
     }
 
     if length == 0 { continue }
-    free = intersection(free, @starts_that_suit(zones[at].flow, delay, length))
+    free = intersection(free, @starts_that_suit(zones[at].flow, lag, length))
     if free.is_empty() { break }
-    delay += length
+    lag += length
   }
 
   free
 }
 
-// The starts that give enough flow to a valve that opens `delay` minutes later.
-fn Headroom.starts_that_suit(self, flow: Flow, delay: Int, length: Int) -> List<Span> {
+// The starts that give enough flow to a valve that opens `lag` minutes later.
+fn Headroom.starts_that_suit(self, flow: Flow, lag: Int, length: Int) -> List<Span> {
   require length > 0
   claim in_order(result)
   claim every time: Int {
-    within(result, time) == @has_flow(flow, time + delay, time + delay + length)
+    within(result, time) == @has_flow(flow, time + lag, time + lag + length)
   }
 
   var starts = List<Span>(), enough_since = 0
@@ -235,11 +235,10 @@ fn Headroom.starts_that_suit(self, flow: Flow, delay: Int, length: Int) -> List<
 
     invariant 0 <= enough_since <= reached
     invariant @has_flow(flow, enough_since, reached), @spare_at(enough_since - 1) < flow.units
-    invariant in_order(starts), every span in starts { span.last + delay + length <= settled }
+    invariant in_order(starts), every span in starts { span.last + lag + length <= settled }
     invariant every time: Int {
       within(starts, time)
-        == (time + delay + length <= settled
-          and @has_flow(flow, time + delay, time + delay + length))
+        == (time + lag + length <= settled and @has_flow(flow, time + lag, time + lag + length))
     }
 
     end = level.span.last + 1
@@ -250,7 +249,7 @@ fn Headroom.starts_that_suit(self, flow: Flow, delay: Int, length: Int) -> List<
 
     carries_on = @levels.get(at + 1) is some(next) and next.spare >= flow
     if not carries_on and end - enough_since >= length {
-      starts.push(Span { first: enough_since - delay, last: end - length - delay })
+      starts.push(Span { first: enough_since - lag, last: end - length - lag })
     }
   }
 

@@ -128,12 +128,12 @@ fn Openings.starts_from(self, first: Int, pattern: [ClockTime] = []) -> List<Clo
   if @can_repeat(starts) { starts } else { none }
 }
 
-// Puts a turn that comes `delay` after each start near each of these times, going either way round
+// Puts a turn that comes `lag` after each start near each of these times, going either way round
 // the clock. Starts that land too close together are spread out.
-fn Openings.starts_near(self, times: [ClockTime], delay: Int) -> List<ClockTime>? {
+fn Openings.starts_near(self, times: [ClockTime], lag: Int) -> List<ClockTime>? {
   var wanted = List<Int>()
   for time in times {
-    wanted.push(try @nearest_free((time - delay).floor_mod(day_minutes)))
+    wanted.push(try @nearest_free((time - lag).floor_mod(day_minutes)))
   }
 
   wanted.sort()
@@ -292,7 +292,7 @@ pub fn schedule(
       for at, zone in zones {
         if not program.waters(at) { continue }
         old_starts = zone.before.starts
-        on_time = (old_starts[0] - program.delay(at)).floor_mod(day_minutes)
+        on_time = (old_starts[0] - program.lag(at)).floor_mod(day_minutes)
         if openings.starts_from(on_time) is some(starts) { _ = choices.push_unique(starts) }
         if old_starts.size != rhythm.starts { continue }
         for first in [on_time] + copy edges {
@@ -302,7 +302,7 @@ pub fn schedule(
         }
 
         if reading.stays_daily(zone.before, rhythm.days)
-            and openings.starts_near(old_starts, program.delay(at)) is some(starts) {
+            and openings.starts_near(old_starts, program.lag(at)) is some(starts) {
           _ = choices.push_unique(starts)
         }
       }
@@ -316,11 +316,11 @@ pub fn schedule(
 
 // How many minutes the zones' runs have moved, with more for any days swapped, added up.
 pub fn drift(zones: [Zone], minutes: [RunLength], days: Days, starts: [ClockTime]) -> Int {
-  var total = 0, delay = 0
+  var total = 0, lag = 0
   for at, length in minutes {
     if length == 0 { continue }
-    total += reading.round_trip(zones[at].before, days, starts, delay)
-    delay += length
+    total += reading.round_trip(zones[at].before, days, starts, lag)
+    lag += length
   }
 
   total.ceil_div(2)
