@@ -109,13 +109,14 @@ pub fn choice_in(
 
   wanted = zone.before.weekly_minutes()
   runs = rhythm.days.count() * rhythm.starts
-  limit = min(zone.max_run, controller.max_minutes)
-  minutes = try run_length.closest(wanted, runs, limit, tolerance)
+  longest = min(zone.max_run, controller.max_minutes)
+  minutes = try run_length.closest(wanted, runs, longest, tolerance, controller.limits)
   if rhythm.days.longest_gap() > zone.max_gap { return none }
 
   shortest = match lengths {
     :closest => minutes
-    :closest_or_shorter => try run_length.shortest(wanted, runs, limit, tolerance)
+    :closest_or_shorter =>
+      try run_length.shortest(wanted, runs, longest, tolerance, controller.limits)
   }
 
   cost = cost_of_days(zone.before.days, rhythm.days)

@@ -7,6 +7,11 @@ import ./week { ClockTime, Days }
 pub const controller_header = "controller,programs,starts,max_minutes\n"
 pub const zone_header = "zone,controller,valve,flow,days,starts,minutes,max_run,soak,max_gap\n"
 
+// The controllers' header, with these optional columns at the end.
+pub fn header_with(columns: [Str]) -> Text {
+  "{controller_header.trim_end()}{columns.map(column => ",{column}").join("")}\n"
+}
+
 pub fn days(text: Str) -> Days { Days.read(text) else panic("those are days") }
 
 pub fn times(text: Str) -> List<ClockTime> {
@@ -19,8 +24,9 @@ pub fn site_of(
   supply: Flow = 100,
   hours: [Str] = ["00:00-24:00"],
   tolerance: Percent = 10,
+  columns: [Str] = [],
 ) -> Site {
-  var filled = sheets.read_controllers(controller_header + controllers.join("\n"))
+  var filled = sheets.read_controllers(header_with(columns) + controllers.join("\n"))
   sheets.add_zones(edit filled, zone_header + zones.join("\n"))
   windows = hours.map(text => Window.read(text) else panic("that's a window"))
   Site { supply, hours: windows, tolerance, controllers: filled }

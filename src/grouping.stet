@@ -194,7 +194,9 @@ pub fn Recipe.lengthen(self, edit slots: List<Program?>, menu: Menu, others: Tim
     if program.minutes == closest { continue }
 
     room = room_for(slots, slot, program.days, zones, others)
-    minutes = timing.lengthened(room, outline.rhythm, zones, program.minutes, closest)
+    minutes = timing.lengthened(
+      room, outline.rhythm, zones, program.minutes, closest, menu.controller.limits,
+    )
     if minutes == program.minutes { continue }
 
     slots[slot] = timing.schedule(room, outline.rhythm, zones, minutes, outline.aim)

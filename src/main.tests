@@ -1,6 +1,6 @@
 // These tests run the real main on a simulated machine.
 import server/scenarios { CommandResult, run_command, start_command, write_file }
-import ./fixtures { controller_header, zone_header }
+import ./fixtures { controller_header, header_with, zone_header }
 
 const usual = "zones.csv controllers.csv --hours 18:00-08:00 --tolerance 5"
 
@@ -101,9 +101,10 @@ fn expect_report(
   exit_code: Int,
   expected: Str,
   tolerance: Int = 10,
+  columns: [Str] = [],
 ) {
   with_tool(() => {
-    write_file("controllers.csv", controller_header + controllers.join("\n"))
+    write_file("controllers.csv", header_with(columns) + controllers.join("\n"))
     write_file("zones.csv", zone_header + zones.join("\n"))
     outcome = run_command(
       "zones.csv controllers.csv --supply 100 --tolerance {tolerance} --hours '{hours}'"
@@ -571,4 +572,29 @@ test "a zone whose days all move along by one keeps its time" with scenarios {
     """
   zones: List<Str> = ["Lawn,Gate,1,50,Mon Thu,05:00,20,30,30,"]
   expect_report(["Gate,1,1,240"], zones, "Tue Fri 04:00-07:00", 0, expected)
+}
+
+test "a long run takes the closest length on its step, and a tie goes to the shorter"
+    with scenarios {
+  expected = """
+    Placed 1 of 1 zone, each within 10% of its weekly minutes.
+    Peak flow: 20 of 100 L/min.
+    Permitted hours: Sun 20:00-23:00.
+
+    SETTINGS FOR Gate
+      Program A
+        Days: Sun
+        Starts: 20:00
+        Valve 1  70 min  Trees
+      Turn off every program, start and valve that isn't listed.
+
+    CHANGES ON Gate
+      Valve 1, Trees: 6.67% less water (100 L a week)
+        same times
+        was  75 min a week  Sun  75 min at 20:00
+        now  70 min a week  Sun  70 min at 20:00
+
+    """
+  zones: List<Str> = ["Trees,Gate,1,20,Sun,20:00,75,120,60,7"]
+  expect_report(["Gate,1,1,240,10"], zones, "Sun 20:00-23:00", 0, expected, columns: ["long_step"])
 }

@@ -170,10 +170,12 @@ fn broken_by_controller(controller: Controller, programs: [Program], site: Site)
 fn is_accepted_by(controller: Controller, program: Program) -> Bool {
   claim result == rules.can_be_keyed_in(program, controller)
 
+  limits = controller.limits
   cycle = program.cycle_minutes()
   1 <= program.starts.size <= controller.max_starts
     and program.starts.is_sorted()
     and program.minutes.all(length => length <= controller.max_minutes)
+    and program.minutes.all(length => length == 0 or limits.length_at_most(length) == length)
     and program.starts.all(start => start + cycle <= 2 * day_minutes)
 }
 

@@ -83,3 +83,9 @@ test "every controller and every valve has to be accounted for" {
   expect broken_rule(park, []) == :beyond_controller
   expect broken_rule(park, [[on("Mon", "05:00", [20, 20])]]) == :beyond_controller
 }
+
+test "a run of over an hour has to be on the long step" {
+  park = site_of(["A,1,1,240,10"], ["Trees,A,1,9,Mon,05:00,65,90,30,"], columns: ["long_step"])
+  expect broken_rule(park, [[on("Mon", "05:00", [each(59, 60, 70)])]]) is none
+  expect broken_rule(park, [[on("Mon", "05:00", [each(61, 65, 71)])]]) == :beyond_controller
+}

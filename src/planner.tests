@@ -251,3 +251,14 @@ test "zones that follow each other into the next day are left alone, on any days
   program = plan_for(site_of(["A,1,4,240"], rows.map(row => row[..]))).programs[0][0]
   expect program.days == on and program.starts == [start]
 }
+
+test "long runs are cut and given back by whole steps" {
+  park = site_of(
+    ["A,1,1,240,10"],
+    ["East,A,1,50,daily,05:00,100,100,5,1", "West,A,2,50,daily,06:40,100,100,5,1"],
+    hours: ["05:00-07:59"],
+    tolerance: 50,
+    columns: ["long_step"],
+  )
+  expect plan_for(park).programs[0][0].minutes == [90, 80]
+}

@@ -1,7 +1,9 @@
 // Reads the two CSV files: one of controllers, and one of zones.
 import csv
 import unicode
-import ./site { Controller, DayCount, Flow, Minutes, Positive, Schedule, StartCount, Zone }
+import ./site {
+  Controller, DayCount, Flow, Limits, Minutes, Positive, Schedule, StartCount, Step, Zone,
+}
 import ./week { ClockTime, Days }
 
 pub data SheetError { message: Text }
@@ -17,7 +19,10 @@ data ControllerRow {
   programs: Positive,
   starts: StartCount,
   max_minutes: Minutes,
+  long_step: Step?,
 }
+
+const optional_columns: [Str; 1] = ["long_step"]
 
 data ZoneRow {
   zone: Name,
@@ -48,6 +53,7 @@ pub fn read_controllers(text: Str) -> List<Controller> {
       max_programs: row.programs,
       max_starts: row.starts,
       max_minutes: row.max_minutes,
+      limits: Limits { long_step: row.long_step else 1 },
       zones: [],
     })
   }
@@ -113,7 +119,8 @@ fn read_rows<Row: csv.Csv + Owned>(text: Str) -> List<(Int, Row)> {
     reader.rename_columns(heading => column_name(heading))
     while reader.next() {
       if reader.row.all(cell => cell.is_blank()) { continue }
-      rows.push((reader.line, reader.decode<Row>(csv.RecordOptions { trim_cells: true })))
+      options = csv.RecordOptions { allow_missing: optional_columns, trim_cells: true }
+      rows.push((reader.line, reader.decode<Row>(options)))
     }
   } catch e {
     fail match e {

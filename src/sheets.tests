@@ -1,4 +1,4 @@
-import ./fixtures { controller_header, days, site_of, times, zone_header }
+import ./fixtures { controller_header, days, header_with, site_of, times, zone_header }
 
 fn zone_of(row: Str) -> Zone { site_of(["A,3,4,240"], [row]).controllers[0].zones[0] }
 
@@ -131,4 +131,27 @@ test "extra columns change nothing, unless one repeats a column that's read" (
   } else {
     expect read_controllers(text) == read_controllers(controller_header + "A,3,4,240")
   }
+}
+
+fn limits_of(column: Str, cell: Str) -> Limits {
+  read_controllers(header_with([column]) + "A,3,4,240,{cell}")[0].limits
+}
+
+test "a limit that's blank or missing has its default" {
+  expect limits_of(each("long_step", "notes"), each("", " ")) == Limits { long_step: 1 }
+}
+
+test "a step has to divide 60" {
+  step = each(-1..=121)
+  if [1, 2, 3, 4, 5, 6, 10, 12, 15, 20, 30, 60].has(step) {
+    expect limits_of("Long_Step", "{step}") == Limits { long_step: step }
+  } else {
+    expect limits_of("long_step", "{step}") fails SheetError { .. }
+  }
+}
+
+test "a bad limit is reported with its line and column" {
+  column = "long_step"
+  cell = each("-1", "61", "2.5", "ten", "99999999999999999999")
+  expect limits_of(column, cell) fails e and e.message.starts_with("line 2: {column}: ")
 }

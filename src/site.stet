@@ -25,12 +25,41 @@ pub data Zone {
   max_gap: DayCount,  // The most days from one watering day to the next.
 }
 
+// A run that's longer than this has to be a multiple of its controller's `long_step`.
+const max_short_run = 60
+
+pub type Step = Int where 1 <= it <= 60 and 60 % it == 0, "must be a whole number that divides 60"
+
+// What a controller demands of its settings. The defaults demand nothing.
+pub data Limits { long_step: Step = 1 }
+
+pub spec fn Limits.accepts_length(self, length: Int) -> Bool {
+  length <= 60 or length % @long_step == 0
+}
+
+// The nearest run length that's accepted, going down.
+pub fn Limits.length_at_most(self, length: Minutes) -> Minutes {
+  claim result <= length and @accepts_length(result)
+  claim every other in result + 1..length + 1 { not @accepts_length(other) }
+
+  if length <= max_short_run { length } else { length - length % @long_step }
+}
+
+// The nearest run length that's accepted, going up.
+pub fn Limits.length_at_least(self, length: Minutes) -> Minutes {
+  claim result >= length and @accepts_length(result)
+  claim every other in length..result { not @accepts_length(other) }
+
+  if length <= max_short_run { length } else { length.round_up(@long_step) }
+}
+
 pub data Controller {
   name: Text,
   max_programs: Positive,
   max_starts: StartCount,  // In each program.
   max_minutes: Minutes,    // The longest run that can be keyed in.
-  zones: List<Zone>,       // In the order that a program runs them.
+  limits: Limits = Limits {},
+  zones: List<Zone>,  // In the order that a program runs them.
 } where every at in 1..zones.size { zones[at - 1].valve < zones[at].valve }
 
 pub data Site {

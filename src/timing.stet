@@ -1,7 +1,7 @@
 // Chooses a program's start times, far enough apart that every zone gets its soaking pause.
 import ./program { Program, RunLength }
 import ./reading
-import ./site { Schedule, StartCount, Zone }
+import ./site { Limits, Schedule, StartCount, Zone }
 import ./timetable { Headroom, Span, in_order, within }
 import ./week { ClockTime, Days, day_minutes }
 
@@ -250,14 +250,15 @@ pub fn fits(room: Headroom, rhythm: Rhythm, zones: [Zone], minutes: [RunLength])
     or openings.edges().any(first => openings.starts_from(first) is not none)
 }
 
-// Adds a minute to each run in turn, for as long as it's below its `wanted` length and they all
-// fit.
+// Takes each run in turn to the next length that's accepted, for as long as it's below its `wanted`
+// length and they all fit.
 pub fn lengthened(
   room: Headroom,
   rhythm: Rhythm,
   zones: [Zone],
   minutes: [RunLength],
   wanted: [RunLength],
+  limits: Limits,
 ) -> List<RunLength> {
   if fits(room, rhythm, zones, wanted) { return wanted }
 
@@ -265,9 +266,10 @@ pub fn lengthened(
   while has_grown {
     has_grown = false
     for at, length in wanted {
-      if longer[at] == length { continue }
-      longer[at] += 1
-      if fits(room, rhythm, zones, longer) { has_grown = true } else { longer[at] -= 1 }
+      had = longer[at]
+      if had == length { continue }
+      longer[at] = limits.length_at_least(had + 1)
+      if fits(room, rhythm, zones, longer) { has_grown = true } else { longer[at] = had }
     }
   }
 

@@ -1,12 +1,13 @@
-// Makes sure that no run stays short if one more minute would keep every rule. The search gives
-// minutes back itself, and shares them out more fairly, so this only gets any that it missed.
+// Makes sure that no run stays short if the next length that its controller accepts would keep
+// every rule. The search gives minutes back itself, and shares them out more fairly, so this only
+// gets any that it missed.
 import ./plan { Plan }
 import ./program { Program }
 import ./rules
 import ./site { Site, Zone }
 import ./week { day_minutes }
 
-// One more minute for any short run would break a rule.
+// The next length for any short run would break a rule.
 pub spec fn is_full(site: Site, programs: [List<Program>]) -> Bool {
   programs.size == site.controllers.size and every at in 0..programs.size {
     every slot in 0..programs[at].size { not has_room(site, programs, at, slot) }
@@ -32,16 +33,17 @@ spec fn could_grow(site: Site, programs: [List<Program>], at: Int, slot: Int, zo
   length = program.minutes.get(zone) else 0
   if length == 0 or length == day_minutes { return false }
 
-  longer = Program { ..program, minutes: program.minutes.with_item_at(zone, length + 1) }
-  falls_short(program, length, site.controllers[at].zones[zone])
+  next = site.controllers[at].limits.length_at_least(length + 1)
+  longer = Program { ..program, minutes: program.minutes.with_item_at(zone, next) }
+  falls_short(program, length, next, site.controllers[at].zones[zone])
     and rules.all_kept(site, programs.with_item_at(at, programs[at].with_item_at(slot, longer)))
 }
 
-// One more minute would come closer to the zone's old weekly minutes.
-spec fn falls_short(program: Program, length: Int, zone: Zone) -> Bool {
+// The `next` length would come closer to the zone's old weekly minutes.
+spec fn falls_short(program: Program, length: Int, next: Int, zone: Zone) -> Bool {
   runs = rules.day_count(program.days) * program.starts.size
   had = rules.old_minutes(zone)
-  (runs * (length + 1) - had).abs() < (runs * length - had).abs()
+  (runs * next - had).abs() < (runs * length - had).abs()
 }
 
 pub fn topped_up(take plan: Plan) -> Plan {
@@ -49,11 +51,11 @@ pub fn topped_up(take plan: Plan) -> Plan {
   claim is_full(result.site, result.programs)
   claim if is_full(old plan.site, old plan.programs) { result == old plan }
 
-  while with_another_minute(plan) is some(fuller) { plan = fuller }
+  while with_a_longer_run(plan) is some(fuller) { plan = fuller }
   plan
 }
 
-fn with_another_minute(plan: Plan) -> Plan? {
+fn with_a_longer_run(plan: Plan) -> Plan? {
   claim (result is none) == is_full(plan.site, plan.programs)
   claim if result is some(fuller) { fuller.site == plan.site }
 
@@ -87,17 +89,18 @@ fn grown_run(plan: Plan, at: Size, slot: Size, zone: Size) -> Plan? {
   program = plan.programs[at][slot]
   length = program.minutes[zone]
   if length == 0 or length == day_minutes { return none }
-  if not is_short(program, length, plan.site.controllers[at].zones[zone]) { return none }
+  next = plan.site.controllers[at].limits.length_at_least(length + 1)
+  if not is_short(program, length, next, plan.site.controllers[at].zones[zone]) { return none }
 
   var programs = plan.programs
-  programs[at][slot].minutes[zone] = length + 1
+  programs[at][slot].minutes[zone] = next
   Plan.checked(plan.site, programs) catch _ { return none }
 }
 
-fn is_short(program: Program, length: Int, zone: Zone) -> Bool {
-  claim result == falls_short(program, length, zone)
+fn is_short(program: Program, length: Int, next: Int, zone: Zone) -> Bool {
+  claim result == falls_short(program, length, next, zone)
 
   runs = program.weekly_cycles()
-  missing = zone.before.weekly_minutes() - runs * length
-  0 < runs < 2 * missing
+  wanted = zone.before.weekly_minutes()
+  (wanted - runs * next).abs() < (wanted - runs * length).abs()
 }

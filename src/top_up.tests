@@ -25,3 +25,17 @@ test "short runs grow until they match their weekly minutes, or would break a ru
 test "a long run, and a zone that's left out, stay as they are" {
   expect lengths_after([35, 0], "05:00-08:00") == [35, 0]
 }
+
+test "a long run grows a whole step at a time, while that comes closer" {
+  (had, hours, length) =
+    each((96, "05:00-08:00", 100), (95, "05:00-08:00", 90), (96, "05:00-06:19", 70))
+  park = site_of(
+    ["A,1,1,240,10"],
+    ["Trees,A,1,20,daily,05:00,{had},120,30,1"],
+    hours: [hours],
+    tolerance: 50,
+    columns: ["long_step"],
+  )
+  short = Program { days: week.daily, starts: times("05:00"), minutes: [58] }
+  expect topped_up(Plan.checked(park, [[short]])).programs[0][0].minutes[0] == length
+}

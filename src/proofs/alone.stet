@@ -72,7 +72,7 @@ pub spec fn has_rhythm(program: Program, rhythm: Rhythm) -> Bool {
   program.days == rhythm.days and program.starts.size == rhythm.starts
 }
 
-// In this rhythm, runs of this length give the zone its water, and aren't too long.
+// In this rhythm, runs of this length give the zone its water, aren't too long and can be keyed in.
 pub spec fn is_length(
   length: Int,
   rhythm: Rhythm,
@@ -81,6 +81,7 @@ pub spec fn is_length(
   tolerance: Percent,
 ) -> Bool {
   1 <= length <= min(zone.max_run, controller.max_minutes)
+    and controller.limits.accepts_length(length)
     and rules.is_same_water(rules.day_count(rhythm.days) * rhythm.starts * length, zone, tolerance)
 }
 
