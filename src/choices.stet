@@ -62,7 +62,8 @@ fn Menu.find_spot(self, room: Headroom, days: Days, zone: Size) -> Spot? {
   options = rhythms.filter_map(rhythm => @choice(rhythm, zone).map(choice => (rhythm, choice)))
   (rhythm, choice) = try options.min_by(option => option.1.cost)
   zones = @controller.zones[zone..zone + 1]
-  own = timing.schedule(room, rhythm, zones, [choice.shortest], :old_times) else panic("it fits")
+  own = timing.schedule(room, rhythm, zones, [choice.shortest], @controller.limits, :old_times)
+    else panic("it fits")
   Spot { start: own.starts[0], drift: timing.drift(zones, own.minutes, days, own.starts) }
 }
 
@@ -85,7 +86,11 @@ pub fn choice_alone(
   proof alone.watering_has_a_length(rhythm, zone, controller, site)
   choice = try choice_in(rhythm, zone, controller, site.tolerance, lengths)
   proof alone.fitting_is_watering(room, rhythm, choice.shortest, zone, controller, site)
-  if timing.fits(room, rhythm, [zone], [choice.shortest]) { choice } else { none }
+  if timing.fits(room, rhythm, [zone], [choice.shortest], controller.limits) {
+    choice
+  } else {
+    none
+  }
 }
 
 // The same, whatever the hours and the supply.

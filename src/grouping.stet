@@ -140,6 +140,7 @@ fn fill(
   others: Timetable,
 ) {
   zones = menu.controller.zones
+  limits = menu.controller.limits
   joiners =
     waiting.filter_map(zone => menu.choice(outline.rhythm, zone).map(choice => (zone, choice)))
   if joiners.is_empty() { return }
@@ -149,7 +150,7 @@ fn fill(
   var has_grown = false
   for (zone, choice) in joiners {
     minutes[zone] = if outline.is_squeezed { choice.shortest } else { choice.minutes }
-    if timing.fits(room, outline.rhythm, zones, minutes) {
+    if timing.fits(room, outline.rhythm, zones, minutes, limits) {
       has_grown = true
     } else {
       minutes[zone] = 0
@@ -157,7 +158,7 @@ fn fill(
   }
 
   if has_grown {
-    slots[slot] = timing.schedule(room, outline.rhythm, zones, minutes, outline.aim)
+    slots[slot] = timing.schedule(room, outline.rhythm, zones, minutes, limits, outline.aim)
       else panic("these zones fit")
   }
 }
@@ -170,13 +171,15 @@ pub fn Recipe.squeezed(
   others: Timetable,
 ) -> List<Program?> {
   zones = menu.controller.zones
+  limits = menu.controller.limits
   for slot, outline in @outlines {
     program = slots[slot] else continue
     room = room_for(slots, slot, program.days, zones, others)
     shortest = menu.run_lengths(program, choice => choice.shortest)
 
     // This may not fit, since it brings later valves forward to where the flow could be taken.
-    if timing.schedule(room, outline.rhythm, zones, shortest, outline.aim) is some(shorter) {
+    if timing.schedule(room, outline.rhythm, zones, shortest, limits, outline.aim)
+        is some(shorter) {
       slots[slot] = shorter
     }
   }
@@ -187,6 +190,7 @@ pub fn Recipe.squeezed(
 // Gives shortened runs back the minutes that there's room for, and returns whether there were any.
 pub fn Recipe.lengthen(self, edit slots: List<Program?>, menu: Menu, others: Timetable) -> Bool {
   zones = menu.controller.zones
+  limits = menu.controller.limits
   var has_grown = false
   for slot, outline in @outlines {
     program = slots[slot] else continue
@@ -194,12 +198,10 @@ pub fn Recipe.lengthen(self, edit slots: List<Program?>, menu: Menu, others: Tim
     if program.minutes == closest { continue }
 
     room = room_for(slots, slot, program.days, zones, others)
-    minutes = timing.lengthened(
-      room, outline.rhythm, zones, program.minutes, closest, menu.controller.limits,
-    )
+    minutes = timing.lengthened(room, outline.rhythm, zones, program.minutes, closest, limits)
     if minutes == program.minutes { continue }
 
-    slots[slot] = timing.schedule(room, outline.rhythm, zones, minutes, outline.aim)
+    slots[slot] = timing.schedule(room, outline.rhythm, zones, minutes, limits, outline.aim)
       else panic("these lengths fit")
     has_grown = true
   }

@@ -598,3 +598,80 @@ test "a long run takes the closest length on its step, and a tie goes to the sho
   zones: List<Str> = ["Trees,Gate,1,20,Sun,20:00,75,120,60,7"]
   expect_report(["Gate,1,1,240,10"], zones, "Sun 20:00-23:00", 0, expected, columns: ["long_step"])
 }
+
+test "a controller with no step makes way for one that has" with scenarios {
+  expected = """
+    Placed 2 of 2 zones, each within 10% of its weekly minutes.
+    Peak flow: 60 of 100 L/min.
+    Permitted hours: daily 05:00-05:30.
+
+    SETTINGS FOR Gate
+      Program A
+        Days: daily
+        Starts: 05:00
+        Valve 1  10 min  Lawn
+      Turn off every program, start and valve that isn't listed.
+
+    SETTINGS FOR Yard
+      Program A
+        Days: daily
+        Starts: 05:10
+        Valve 1  20 min  Bed
+      Turn off every program, start and valve that isn't listed.
+
+    CHANGES ON Gate
+      Valve 1, Lawn: same water
+        begins 20 min earlier
+        was  70 min a week  daily  10 min at 05:20
+        now  70 min a week  daily  10 min at 05:00
+
+    CHANGES ON Yard
+      Valve 1, Bed: same water
+        begins 10 min later
+        was  140 min a week  daily  20 min at 05:00
+        now  140 min a week  daily  20 min at 05:10
+
+    """
+  zones: List<Str> = [
+    "Lawn,Gate,1,60,daily,05:20,10,10,30,1", "Bed,Yard,1,60,daily,05:00,20,20,30,1",
+  ]
+  expect_report(["Gate,1,1,240,15", "Yard,1,1,240,"], zones, "05:00-05:30", 0, expected, columns: [
+    "start_step",
+  ])
+}
+
+test "a long run is shortened by a whole step, to start on a step" with scenarios {
+  expected = """
+    Placed 1 of 1 zone, each within 10% of its weekly minutes.
+    Peak flow: 20 of 100 L/min.
+    Permitted hours: Sun 20:05-22:12.
+
+    SETTINGS FOR Gate
+      Program A
+        Days: Sun
+        Starts: 20:15
+        Valve 1  110 min  Trees
+      Turn off every program, start and valve that isn't listed.
+
+    CHANGES ON Gate
+      Valve 1, Trees: 8.33% less water (200 L a week)
+        begins 10 min later
+        was  120 min a week  Sun  120 min at 20:05
+        now  110 min a week  Sun  110 min at 20:15
+
+    """
+  zones: List<Str> = ["Trees,Gate,1,20,Sun,20:05,120,125,60,7"]
+  expect_report(["Gate,1,1,240,15,,10"], zones, "Sun 20:05-22:12", 0, expected, columns: [
+    "start_step", "delay", "long_step",
+  ])
+}
+
+test "a step that doesn't divide 60 is refused" with scenarios {
+  with_tool(() => {
+    write_file("controllers.csv", header_with(["start_step"]) + "Gate,1,1,240,7\n")
+    expect run_command("{usual} --supply 100") == CommandResult {
+      exit_code: 2,
+      stderr: "rewater: controllers.csv: line 2: start_step: must be a whole number that divides 60\n",
+    }
+  })
+}

@@ -174,6 +174,7 @@ fn is_accepted_by(controller: Controller, program: Program) -> Bool {
   cycle = program.cycle_minutes()
   1 <= program.starts.size <= controller.max_starts
     and program.starts.is_sorted()
+    and program.starts.all(start => start % limits.start_step == 0)
     and program.minutes.all(length => length <= controller.max_minutes)
     and program.minutes.all(length => length == 0 or limits.length_at_most(length) == length)
     and program.starts.all(start => start + cycle <= 2 * day_minutes)

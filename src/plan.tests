@@ -89,3 +89,14 @@ test "a run of over an hour has to be on the long step" {
   expect broken_rule(park, [[on("Mon", "05:00", [each(59, 60, 70)])]]) is none
   expect broken_rule(park, [[on("Mon", "05:00", [each(61, 65, 71)])]]) == :beyond_controller
 }
+
+test "every start has to be on the step, but a later valve needn't be" {
+  park = site_of(
+    ["A,1,2,240,15"],
+    ["East,A,1,9,Mon,05:00,14,9,5,", "West,A,2,9,Mon,05:00,14,9,5,"],
+    columns: ["start_step"],
+  )
+  expect broken_rule(park, [[on("Mon", "05:00 05:45", [7, 7])]]) is none
+  expect broken_rule(park, [[on("Mon", each("05:01 05:45", "05:00 05:40"), [7, 7])]])
+    == :beyond_controller
+}

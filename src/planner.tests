@@ -220,15 +220,22 @@ test "a lone zone's week moves by the least that the hours allow, wherever midni
   start: week.ClockTime,
   opens: week.ClockTime,
   length: WindowLength,
+  some_step: site.Step,
 ) {
+  step = each(1, Int(some_step))
   on = each(week.daily, some_days)
-  park = site_of(["A,1,2,240"], ["Lawn,A,1,50,{on},{week.clock_text(start)},10,10,30,"], hours: [
-    "{week.clock_text(opens)}-{week.clock_text((opens + length) % week.day_minutes)}",
-  ])
+  park = site_of(
+    ["A,1,2,240,{step}"],
+    ["Lawn,A,1,50,{on},{week.clock_text(start)},10,10,30,"],
+    hours: ["{week.clock_text(opens)}-{week.clock_text((opens + length) % week.day_minutes)}"],
+    columns: ["start_step"],
+  )
   moves = List
     .filled_by(week.day_minutes + 1, at => at - 720)
     .filter(move => (start + move - opens).floor_mod(week.day_minutes) + 10 <= length)
+    .filter(move => (start + move) % step == 0)
   least = moves.map(move => move.abs()).min()
+  if least is none and step > 1 { return }  // No step leaves time for the whole run.
 
   runs = plan_for(park).programs[0][0].runs(park.controllers[0].zones)
   expect moves.filter(move => move.abs() == least).any(move => {
@@ -261,4 +268,12 @@ test "long runs are cut and given back by whole steps" {
     columns: ["long_step"],
   )
   expect plan_for(park).programs[0][0].minutes == [90, 80]
+}
+
+test "each of a zone's starts goes to its nearest step, on any days" (on: Days) {
+  park = site_of(["A,1,3,240,15"], ["Lawn,A,1,50,{on},05:00 05:50 06:50,10,10,30,"], columns: [
+    "start_step",
+  ])
+  expect plan_for(park).programs[0]
+    == [Program { days: on, starts: times("05:00 05:45 06:45"), minutes: [10] }]
 }

@@ -104,6 +104,7 @@ pub spec fn waits_at_most(days: Days, max_gap: Int) -> Bool {
 pub spec fn can_be_keyed_in(program: Program, controller: Controller) -> Bool {
   1 <= program.starts.size <= controller.max_starts
     and in_order(program.starts)
+    and (every start in program.starts { start % controller.limits.start_step == 0 })
     and (every length in program.minutes { length <= controller.max_minutes })
     and (every length in program.minutes { controller.limits.accepts_length(length) })
     and every start in program.starts { start + program.minutes.sum() <= 2 * day_minutes }

@@ -19,10 +19,11 @@ data ControllerRow {
   programs: Positive,
   starts: StartCount,
   max_minutes: Minutes,
+  start_step: Step?,
   long_step: Step?,
 }
 
-const optional_columns: [Str; 1] = ["long_step"]
+const optional_columns: [Str; 2] = ["start_step", "long_step"]
 
 data ZoneRow {
   zone: Name,
@@ -53,7 +54,7 @@ pub fn read_controllers(text: Str) -> List<Controller> {
       max_programs: row.programs,
       max_starts: row.starts,
       max_minutes: row.max_minutes,
-      limits: Limits { long_step: row.long_step else 1 },
+      limits: Limits { start_step: row.start_step else 1, long_step: row.long_step else 1 },
       zones: [],
     })
   }

@@ -138,20 +138,22 @@ fn limits_of(column: Str, cell: Str) -> Limits {
 }
 
 test "a limit that's blank or missing has its default" {
-  expect limits_of(each("long_step", "notes"), each("", " ")) == Limits { long_step: 1 }
+  expect limits_of(each("start_step", "long_step", "notes"), each("", " "))
+    == Limits { start_step: 1, long_step: 1 }
 }
 
 test "a step has to divide 60" {
   step = each(-1..=121)
   if [1, 2, 3, 4, 5, 6, 10, 12, 15, 20, 30, 60].has(step) {
+    expect limits_of("start_step", "{step}") == Limits { start_step: step }
     expect limits_of("Long_Step", "{step}") == Limits { long_step: step }
   } else {
-    expect limits_of("long_step", "{step}") fails SheetError { .. }
+    expect limits_of(each("start_step", "long_step"), "{step}") fails SheetError { .. }
   }
 }
 
 test "a bad limit is reported with its line and column" {
-  column = "long_step"
+  column = each("start_step", "long_step")
   cell = each("-1", "61", "2.5", "ten", "99999999999999999999")
   expect limits_of(column, cell) fails e and e.message.starts_with("line 2: {column}: ")
 }

@@ -31,7 +31,10 @@ const max_short_run = 60
 pub type Step = Int where 1 <= it <= 60 and 60 % it == 0, "must be a whole number that divides 60"
 
 // What a controller demands of its settings. The defaults demand nothing.
-pub data Limits { long_step: Step = 1 }
+pub data Limits {
+  start_step: Step = 1,  // Every start is a multiple of this, from midnight.
+  long_step: Step = 1,   // Every long run is a multiple of this.
+}
 
 pub spec fn Limits.accepts_length(self, length: Int) -> Bool {
   length <= 60 or length % @long_step == 0

@@ -59,7 +59,8 @@ fn own_program(timetable: Timetable, zone: Size, controller: Controller, site: S
       shortest = only(zone, choice.shortest, zones.size)
       closest = only(zone, choice.minutes, zones.size)
       minutes = timing.lengthened(room, rhythm, zones, shortest, closest, controller.limits)
-      program = timing.schedule(room, rhythm, zones, minutes, :old_times) else panic("it fits")
+      program = timing.schedule(room, rhythm, zones, minutes, controller.limits, :old_times)
+        else panic("it fits")
 
       cut = (choice.minutes - minutes[zone]) * program.weekly_cycles()
       rank = (cut, choice.cost + timing.drift(zones, minutes, days, program.starts))

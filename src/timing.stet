@@ -1,7 +1,7 @@
 // Chooses a program's start times, far enough apart that every zone gets its soaking pause.
 import ./program { Program, RunLength }
 import ./reading
-import ./site { Limits, Schedule, StartCount, Zone }
+import ./site { Limits, Schedule, StartCount, Step, Zone }
 import ./timetable { Headroom, Span, in_order, within }
 import ./week { ClockTime, Days, day_minutes }
 
@@ -23,9 +23,11 @@ pub spec fn can_use(
   rhythm: Rhythm,
   zones: [Zone],
   minutes: [RunLength],
+  limits: Limits,
   starts: [ClockTime],
 ) -> Bool {
   starts.size == rhythm.starts
+    and (every start in starts { start % limits.start_step == 0 })
     and (every start in starts { room.can_start(zones, minutes, start) })
     and (every at in 1..starts.size { is_enough(starts[at] - starts[at - 1], zones, minutes) })
     and is_enough(
@@ -42,14 +44,18 @@ pub spec fn is_enough(wait: Int, zones: [Zone], minutes: [RunLength]) -> Bool {
     and every at, length in minutes { length == 0 or wait >= length + zones[at].soak }
 }
 
-// Where one program's starts may go.
-type Openings { rhythm: Rhythm, free: List<Span>, spacing: Int, repeats_after: Int }
-  claim in_order(@free), @spacing >= 0
-  claim every span in @free { 0 <= span.first and span.last < day_minutes }
+// Where one program's starts may go, which is on the multiples of `step` in the free spans.
+type Openings { rhythm: Rhythm, step: Step, free: List<Span>, spacing: Int, repeats_after: Int }
+  claim in_order(@free), @spacing >= 0, @spacing % @step == 0
+  claim every span in @free {
+    0 <= span.first and span.last < day_minutes and span.last % @step == 0
+  }
+
+spec fn Openings.is_free(self, time: Int) -> Bool { within(@free, time) and time % @step == 0 }
 
 spec fn Openings.fit_in_a_day(self, starts: [ClockTime]) -> Bool {
   starts.size == @rhythm.starts
-    and (every start in starts { within(@free, start) })
+    and (every start in starts { @is_free(start) })
     and every at in 1..starts.size { starts[at - 1] + @spacing <= starts[at] }
 }
 
@@ -57,10 +63,16 @@ spec fn Openings.allow(self, starts: [ClockTime]) -> Bool {
   @fit_in_a_day(starts) and starts[starts.size - 1] + @spacing <= starts[0] + @repeats_after
 }
 
-fn Openings.new(room: Headroom, rhythm: Rhythm, zones: [Zone], minutes: [RunLength]) -> Openings {
+fn Openings.new(
+  room: Headroom,
+  rhythm: Rhythm,
+  zones: [Zone],
+  minutes: [RunLength],
+  limits: Limits,
+) -> Openings {
   require minutes.size == zones.size
   claim every starts: List<ClockTime> {
-    result.allow(starts) == can_use(room, rhythm, zones, minutes, starts)
+    result.allow(starts) == can_use(room, rhythm, zones, minutes, limits, starts)
   }
 
   // A zone soaks while the others take their turns, so the pause needn't be added to the cycle.
@@ -72,18 +84,47 @@ fn Openings.new(room: Headroom, rhythm: Rhythm, zones: [Zone], minutes: [RunLeng
   prove every wait: Int { is_enough(wait, zones, minutes) == (wait >= spacing) }
   free = room.free_starts(zones, minutes)
   prove every span in free { within(free, span.first) and within(free, span.last) }
+  step = limits.start_step
   repeats_after = rhythm.days.shortest_gap() * day_minutes
-  Openings { rhythm, free, spacing, repeats_after }
+  Openings {
+    rhythm,
+    step,
+    free: trimmed(free, step),
+    spacing: spacing.round_up(step),
+    repeats_after,
+  }
+}
+
+// Cuts each span back to its first and last multiples of `step`, and drops any that has none.
+fn trimmed(spans: [Span], step: Step) -> List<Span> {
+  proved require in_order(spans)
+  proved require every span in spans { 0 <= span.first and span.last < day_minutes }
+  claim in_order(result)
+  claim every span in result {
+    0 <= span.first and span.last < day_minutes and span.last % step == 0
+  }
+
+  claim every time: Int {
+    if time % step == 0 { within(result, time) == within(spans, time) }
+  }
+
+  var kept = List<Span>()
+  for span in spans {
+    cut = Span { first: span.first.round_up(step), last: span.last - span.last % step }
+    if cut.first <= cut.last { kept.push(cut) }
+  }
+
+  kept
 }
 
 fn Openings.next_free(self, earliest: Int) -> ClockTime? {
-  claim if result is some(time) { time >= earliest and within(@free, time) }
+  claim if result is some(time) { time >= earliest and @is_free(time) }
   claim every other in 0..day_minutes {
-    if other >= earliest and within(@free, other) { result is some(time) and time <= other }
+    if other >= earliest and @is_free(other) { result is some(time) and time <= other }
   }
 
   span = try @free.first_where(span => span.last >= earliest)
-  max(span.first, earliest)
+  max(span.first, earliest).round_up(@step)
 }
 
 // Takes each start as soon as it's free. If `pattern` isn't empty, the starts are also kept as far
@@ -150,14 +191,20 @@ fn Openings.starts_near(self, times: [ClockTime], lag: Int) -> List<ClockTime>? 
 fn Openings.nearest_free(self, time: ClockTime) -> Int? {
   if @next_free(time) == time { return time }
   ends = @free.flat_map(span => [span.first, span.last])
-  try ends.min_by(end => week.apart_on_clock(end, time))
+  beside = @steps_around(time).filter_map(step => @next_free(step).map(free => Int(free)))
+  try (ends + beside).min_by(free => week.apart_on_clock(free, time))
+}
+
+// The time itself if it's on the step, or else the steps before and after it.
+fn Openings.steps_around(self, time: ClockTime) -> List<Int> {
+  if time % @step == 0 { [time] } else { [time - time % @step, time.round_up(@step)] }
 }
 
 // The first starts that would put one of the cycles against something else. If any first start
 // works, one of these does.
 fn Openings.edges(self) -> List<Int> {
   claim every first in 0..day_minutes {
-    if within(@free, first) and @is_edge(first) { result.has(first) }
+    if @is_free(first) and @is_edge(first) { result.has(first) }
   }
 
   var edges = @free.map(span => span.first)
@@ -181,7 +228,7 @@ fn Openings.edges(self) -> List<Int> {
 spec fn Openings.lists_edges(self, edges: [Int], cycles: Int, count: Int) -> Bool {
   every at, span in @free {
     first = span.last - cycles * @spacing
-    if at < count and within(@free, first) { edges.has(first) }
+    if at < count and @is_free(first) { edges.has(first) }
   }
 }
 
@@ -192,7 +239,7 @@ spec fn Openings.is_edge(self, first: Int) -> Bool {
   }
 }
 
-// Why the edges are enough. Delay the first start a minute at a time, and let it push the others
+// Why the edges are enough. Delay the first start a step at a time, and let it push the others
 // along. They're all still allowed, until one of them reaches the end of its span.
 spec fn Openings.slid_to_edge(self, starts: List<ClockTime>) -> List<ClockTime> {
   opaque
@@ -209,11 +256,11 @@ spec fn Openings.delayed(self, starts: List<ClockTime>) -> List<ClockTime> {
   opaque
 
   require @allow(starts), not @is_edge(starts[0])
-  claim @allow(result) and result[0] == starts[0] + 1
+  claim @allow(result) and result[0] == starts[0] + @step
 
   prove every at in 0..starts.size { starts[at] >= starts[0] + at * @spacing }
-  prove every at in 0..starts.size { within(@free, @pushed(starts, at)) } by {
-    prove within(@free, starts[at])
+  prove every at in 0..starts.size { @is_free(@pushed(starts, at)) } by {
+    prove @is_free(starts[at])
     prove every span in @free { span.last != starts[0] + at * @spacing }
   }
 
@@ -229,13 +276,20 @@ spec fn Openings.delayed(self, starts: List<ClockTime>) -> List<ClockTime> {
 spec fn Openings.pushed(self, starts: [ClockTime], at: Int) -> Int {
   require 0 <= at < starts.size
 
-  max(Int(starts[at]), starts[0] + 1 + at * @spacing)
+  max(Int(starts[at]), starts[0] + @step + at * @spacing)
 }
 
-pub fn fits(room: Headroom, rhythm: Rhythm, zones: [Zone], minutes: [RunLength]) -> Bool {
-  claim result == any starts: List<ClockTime> { can_use(room, rhythm, zones, minutes, starts) }
+pub fn fits(
+  room: Headroom,
+  rhythm: Rhythm,
+  zones: [Zone],
+  minutes: [RunLength],
+  limits: Limits,
+) -> Bool {
+  claim result
+    == any starts: List<ClockTime> { can_use(room, rhythm, zones, minutes, limits, starts) }
 
-  openings = Openings(room, rhythm, zones, minutes)
+  openings = Openings(room, rhythm, zones, minutes, limits)
   prove every starts: List<ClockTime> {
     if openings.allow(starts) {
       any others: List<ClockTime> { openings.allow(others) and openings.is_edge(others[0]) }
@@ -260,7 +314,7 @@ pub fn lengthened(
   wanted: [RunLength],
   limits: Limits,
 ) -> List<RunLength> {
-  if fits(room, rhythm, zones, wanted) { return wanted }
+  if fits(room, rhythm, zones, wanted, limits) { return wanted }
 
   var longer = copy minutes, has_grown = true
   while has_grown {
@@ -269,7 +323,7 @@ pub fn lengthened(
       had = longer[at]
       if had == length { continue }
       longer[at] = limits.length_at_least(had + 1)
-      if fits(room, rhythm, zones, longer) { has_grown = true } else { longer[at] = had }
+      if fits(room, rhythm, zones, longer, limits) { has_grown = true } else { longer[at] = had }
     }
   }
 
@@ -282,9 +336,10 @@ pub fn schedule(
   rhythm: Rhythm,
   zones: [Zone],
   minutes: [RunLength],
+  limits: Limits,
   aim: Aim,
 ) -> Program? {
-  openings = Openings(room, rhythm, zones, minutes)
+  openings = Openings(room, rhythm, zones, minutes, limits)
   edges = openings.edges()
   var program = Program { days: rhythm.days, starts: [], minutes }
   var choices = edges.filter_map(first => openings.starts_from(first))
@@ -294,16 +349,19 @@ pub fn schedule(
       for at, zone in zones {
         if not program.waters(at) { continue }
         old_starts = zone.before.starts
-        on_time = (old_starts[0] - program.lag(at)).floor_mod(day_minutes)
-        if openings.starts_from(on_time) is some(starts) { _ = choices.push_unique(starts) }
+        on_time = openings.steps_around((old_starts[0] - program.lag(at)).floor_mod(day_minutes))
+        for first in on_time {
+          if openings.starts_from(first) is some(starts) { _ = choices.push_unique(starts) }
+        }
+
         if old_starts.size != rhythm.starts { continue }
-        for first in [on_time] + copy edges {
+        for first in on_time + copy edges {
           if openings.starts_from(first, old_starts) is some(starts) {
             _ = choices.push_unique(starts)
           }
         }
 
-        if reading.stays_daily(zone.before, rhythm.days)
+        if (reading.stays_daily(zone.before, rhythm.days) or limits.start_step > 1)
             and openings.starts_near(old_starts, program.lag(at)) is some(starts) {
           _ = choices.push_unique(starts)
         }

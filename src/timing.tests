@@ -8,11 +8,12 @@ fn daily_starts(
   starts: StartCount,
   hours: [Str] = ["00:00-24:00"],
   aim: Aim = :old_times,
+  limits: Limits = Limits {},
 ) -> List<ClockTime>? {
   park = site_of(["A,3,4,240"], rows, hours: hours)
   room = Timetable(park).headroom(week.daily)
   rhythm = Rhythm { days: week.daily, starts }
-  schedule(room, rhythm, park.controllers[0].zones, minutes, aim)?.starts
+  schedule(room, rhythm, park.controllers[0].zones, minutes, limits, aim)?.starts
 }
 
 const slope = "Slope,A,1,40,daily,05:00 05:40 06:20,10,10,,"
@@ -96,4 +97,23 @@ test "the first run waits if last night's is still soaking" {
   windows: [Str; 3] = ["00:00-05:00", "10:00-11:00", "20:00-23:00"]
   expect daily_starts(["Clay,A,1,40,daily,12:00,60,60,360,"], [60], 3, windows)
     == times("03:00 10:00 20:00")
+}
+
+const quarters = Limits { start_step: 15 }
+
+test "starts go to their nearest steps, and no soak is cut short for it" {
+  (old_starts, starts) = each(
+    ("05:07", "05:00"),
+    ("05:08", "05:15"),
+    ("23:55", "00:00"),
+    ("05:00 05:50 06:50", "05:00 05:45 06:45"),
+    ("04:38 05:20", "04:30 05:15"),
+  )
+  row = "Lawn,A,1,40,daily,{old_starts},12,12,30,"
+  expect daily_starts([row], [12], times(starts).size, limits: quarters) == times(starts)
+}
+
+test "hours that are long enough are no use without a step in the right place" {
+  expect daily_starts([slope], [10], 1, ["05:01-05:24"], limits: quarters) is none
+  expect daily_starts([slope], [10], 1, ["05:01-05:25"], limits: quarters) == times("05:15")
 }

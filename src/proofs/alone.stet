@@ -3,7 +3,7 @@
 import /src/hours
 import /src/program { Program, RunLength }
 import /src/rules
-import /src/site { Controller, Minutes, Percent, Site, Zone }
+import /src/site { Controller, Limits, Minutes, Percent, Site, Zone }
 import /src/timetable { Headroom, Timetable }
 import /src/timing { Rhythm }
 import /src/week { ClockTime, Days, day_minutes, week_minutes }
@@ -109,7 +109,11 @@ pub proof fn fitting_is_watering(
   require is_length(length, rhythm, zone, controller, site.tolerance)
   require rules.waits_at_most(rhythm.days, zone.max_gap), rhythm.starts <= controller.max_starts
 
-  spec fits = any starts: List<ClockTime> { timing.can_use(room, rhythm, [zone], [length], starts) }
+  spec limits = controller.limits
+  spec fits = any starts: List<ClockTime> {
+    timing.can_use(room, rhythm, [zone], [length], limits, starts)
+  }
+
   spec is_shortest = every shorter in 1..length {
     not is_length(shorter, rhythm, zone, controller, site.tolerance)
   }
@@ -121,12 +125,12 @@ pub proof fn fitting_is_watering(
 
   if is_whole(room, rhythm.days, site) {
     prove every starts: List<ClockTime> {
-      if timing.can_use(room, rhythm, [zone], [length], starts) {
+      if timing.can_use(room, rhythm, [zone], [length], limits, starts) {
         can_water(rhythm, zone, controller, site)
       }
     } by {
       program = Program { days: rhythm.days, starts, minutes: [length] }
-      search_agrees(room, rhythm, program, zone, site)
+      search_agrees(room, rhythm, program, zone, limits, site)
     }
 
     prove every program: Program {
@@ -136,8 +140,8 @@ pub proof fn fitting_is_watering(
         fits
       }
     } by {
-      search_agrees(room, rhythm, program, zone, site)
-      shorter_fits(room, rhythm, zone, program.minutes[0], length, program.starts)
+      search_agrees(room, rhythm, program, zone, limits, site)
+      shorter_fits(room, rhythm, zone, program.minutes[0], length, limits, program.starts)
     }
   }
 }
@@ -148,31 +152,41 @@ proof fn shorter_fits(
   zone: Zone,
   longer: RunLength,
   length: RunLength,
+  limits: Limits,
   starts: [ClockTime],
 ) {
-  require timing.can_use(room, rhythm, [zone], [longer], starts), length <= longer
-  claim timing.can_use(room, rhythm, [zone], [length], starts)
+  require timing.can_use(room, rhythm, [zone], [longer], limits, starts), length <= longer
+  claim timing.can_use(room, rhythm, [zone], [length], limits, starts)
 }
 
-proof fn search_agrees(room: Headroom, rhythm: Rhythm, program: Program, zone: Zone, site: Site) {
+proof fn search_agrees(
+  room: Headroom,
+  rhythm: Rhythm,
+  program: Program,
+  zone: Zone,
+  limits: Limits,
+  site: Site,
+) {
   require is_whole(room, program.days, site)
   require rhythm.days == program.days, rhythm.starts == program.starts.size
   require program.minutes.size == 1, program.minutes[0] > 0
-  claim timing.can_use(room, rhythm, [zone], program.minutes, program.starts)
+  claim timing.can_use(room, rhythm, [zone], program.minutes, limits, program.starts)
     == (zone.flow <= site.supply
       and rules.within_hours(site, [program])
       and rules.in_order(program.starts)
+      and (every start in program.starts { start % limits.start_step == 0 })
       and rules.starts_apart(program, program.minutes[0] + zone.soak))
 
   length = program.minutes[0]
 
-  if timing.can_use(room, rhythm, [zone], program.minutes, program.starts) {
+  if timing.can_use(room, rhythm, [zone], program.minutes, limits, program.starts) {
     prove room.spare_at(program.starts[0]) >= zone.flow.units
     runs_keep_hours(program, site)
     spaced_is_apart(program, length + zone.soak)
   } else if zone.flow <= site.supply
       and rules.within_hours(site, [program])
       and rules.in_order(program.starts)
+      and (every start in program.starts { start % limits.start_step == 0 })
       and rules.starts_apart(program, length + zone.soak) {
     hours_cover_runs(program, site)
     apart_is_spaced(program, length + zone.soak)
