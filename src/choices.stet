@@ -64,7 +64,10 @@ fn Menu.find_spot(self, room: Headroom, days: Days, zone: Size) -> Spot? {
   zones = @controller.zones[zone..zone + 1]
   own = timing.schedule(room, rhythm, zones, [choice.shortest], @controller.limits, :old_times)
     else panic("it fits")
-  Spot { start: own.starts[0], drift: timing.drift(zones, own.minutes, days, own.starts) }
+  Spot {
+    start: own.starts[0],
+    drift: timing.drift(zones, own.minutes, own.delay, days, own.starts),
+  }
 }
 
 // The zone's choice in this rhythm, if it would fit with the room to itself.

@@ -1,7 +1,7 @@
 // Groups one controller's zones into programs, around what the other controllers have booked.
 import ./choices { Choice, Menu, Spot }
 import ./program { Program, RunLength }
-import ./site { Zone }
+import ./site { Controller, Zone }
 import ./timetable { Headroom, Timetable }
 import ./timing { Aim, Rhythm }
 import ./week { ClockTime, Days }
@@ -145,7 +145,7 @@ fn fill(
     waiting.filter_map(zone => menu.choice(outline.rhythm, zone).map(choice => (zone, choice)))
   if joiners.is_empty() { return }
 
-  room = room_for(slots, slot, outline.rhythm.days, zones, others)
+  room = room_for(slots, slot, outline.rhythm.days, menu.controller, others)
   var minutes: List<RunLength> = copy slots[slot]?.minutes else List.filled(zones.size, 0)
   var has_grown = false
   for (zone, choice) in joiners {
@@ -174,7 +174,7 @@ pub fn Recipe.squeezed(
   limits = menu.controller.limits
   for slot, outline in @outlines {
     program = slots[slot] else continue
-    room = room_for(slots, slot, program.days, zones, others)
+    room = room_for(slots, slot, program.days, menu.controller, others)
     shortest = menu.run_lengths(program, choice => choice.shortest)
 
     // This may not fit, since it brings later valves forward to where the flow could be taken.
@@ -197,7 +197,7 @@ pub fn Recipe.lengthen(self, edit slots: List<Program?>, menu: Menu, others: Tim
     closest = menu.run_lengths(program, choice => choice.minutes)
     if program.minutes == closest { continue }
 
-    room = room_for(slots, slot, program.days, zones, others)
+    room = room_for(slots, slot, program.days, menu.controller, others)
     minutes = timing.lengthened(room, outline.rhythm, zones, program.minutes, closest, limits)
     if minutes == program.minutes { continue }
 
@@ -214,12 +214,14 @@ fn room_for(
   slots: [Program?],
   slot: Size,
   days: Days,
-  zones: [Zone],
+  controller: Controller,
   others: Timetable,
 ) -> Headroom {
   var timetable = copy others
   for at, each in slots {
-    if at != slot and each is some(program) { timetable.close(program.runs(zones)) }
+    if at != slot and each is some(program) {
+      timetable.close(program.runs(controller.zones), controller.limits.delay)
+    }
   }
 
   timetable.headroom(days)

@@ -675,3 +675,78 @@ test "a step that doesn't divide 60 is refused" with scenarios {
     }
   })
 }
+
+test "a program's next start waits for the delay, and then for its step" with scenarios {
+  expected = """
+    Placed 1 of 1 zone, each within 10% of its weekly minutes.
+    Peak flow: 50 of 100 L/min.
+    Permitted hours: daily 05:00-05:42.
+
+    SETTINGS FOR Gate
+      Delay between valves: 5 min
+      Program A
+        Days: daily
+        Starts: 05:00 05:30
+        Valve 1  12 min  Lawn
+      Turn off every program, start and valve that isn't listed.
+
+    CHANGES ON Gate
+      Valve 1, Lawn: same water
+        last run 15 min later
+        was  168 min a week  daily  12 min at 05:00 05:15, soak 3 min
+        now  168 min a week  daily  12 min at 05:00 05:30, soak 18 min
+
+    """
+  zones: List<Str> = ["Lawn,Gate,1,50,daily,05:00 05:15,12,12,,1"]
+  expect_report(["Gate,1,2,240,15,5"], zones, "05:00-05:42", 0, expected, columns: [
+    "start_step", "delay",
+  ])
+}
+
+test "another controller uses the supply during a pause" with scenarios {
+  expected = """
+    Placed 3 of 3 zones, each within 10% of its weekly minutes.
+    Peak flow: 80 of 100 L/min.
+    Permitted hours: daily 05:00-05:25.
+
+    SETTINGS FOR Gate
+      Delay between valves: 5 min
+      Program A
+        Days: daily
+        Starts: 05:00
+        Valve 1  10 min  Lawn
+        Valve 2  10 min  Verge
+      Turn off every program, start and valve that isn't listed.
+
+    SETTINGS FOR Yard
+      Program A
+        Days: daily
+        Starts: 05:10
+        Valve 1  5 min  Bed
+      Turn off every program, start and valve that isn't listed.
+
+    CHANGES ON Gate
+      Valve 1, Lawn: same water
+        same times
+        was  70 min a week  daily  10 min at 05:00
+        now  70 min a week  daily  10 min at 05:00
+      Valve 2, Verge: same water
+        begins 5 min later
+        was  70 min a week  daily  10 min at 05:10
+        now  70 min a week  daily  10 min at 05:15
+
+    CHANGES ON Yard
+      Valve 1, Bed: same water
+        begins 10 min earlier
+        was  35 min a week  daily  5 min at 05:20
+        now  35 min a week  daily  5 min at 05:10
+
+    """
+  zones: List<Str> = [
+    "Lawn,Gate,1,80,daily,05:00,10,10,30,1", "Verge,Gate,2,80,daily,05:10,10,10,30,1",
+    "Bed,Yard,1,70,daily,05:20,5,5,30,1",
+  ]
+  expect_report(["Gate,1,1,240,5", "Yard,1,1,240,0"], zones, "05:00-05:25", 0, expected, columns: [
+    "delay",
+  ])
+}

@@ -1,7 +1,7 @@
 // Checks the rules that every plan keeps. The search only proposes programs, and this module
 // decides whether they make a Plan. It's plain on purpose, and doesn't use the search's timetable.
 import ./hours
-import ./program { Program, Run, drawn_by, open_in, runs_of }
+import ./program { Program, Run, busy_minutes, drawn_by, open_in, runs_of }
 import ./rules
 import ./site { Controller, Hundredths, Percent, Site, Zone }
 import ./week { ClockTime, day_minutes, week_minutes }
@@ -19,6 +19,7 @@ pub type BrokenRule =
   | long_gap
   | beyond_controller
   | valves_overlap
+  | short_delay
   | two_programs
 
 pub fn Plan.checked(take site: Site, take programs: List<List<Program>>) -> Plan {
@@ -164,7 +165,7 @@ fn broken_by_controller(controller: Controller, programs: [Program], site: Site)
     if load.valves > 0 and not hours.is_permitted(site.hours, minute) { return :outside_hours }
   }
 
-  none
+  if has_cycles_apart(programs) { none } else { :short_delay }
 }
 
 fn is_accepted_by(controller: Controller, program: Program) -> Bool {
@@ -177,6 +178,7 @@ fn is_accepted_by(controller: Controller, program: Program) -> Bool {
     and program.starts.all(start => start % limits.start_step == 0)
     and program.minutes.all(length => length <= controller.max_minutes)
     and program.minutes.all(length => length == 0 or limits.length_at_most(length) == length)
+    and program.delay == limits.delay
     and program.starts.all(start => start + cycle <= 2 * day_minutes)
 }
 
@@ -228,4 +230,42 @@ fn are_apart(starts: [ClockTime], days_later: Int, least: Int) -> Bool {
   }
 
   true
+}
+
+fn has_cycles_apart(programs: [Program]) -> Bool {
+  claim result == rules.cycles_apart(programs)
+
+  for at, program in programs {
+    if not has_starts_apart(program, busy_minutes(program.minutes, program.delay)) { return false }
+    for other_at, other in programs {
+      if other_at != at and interrupts(other, program) { return false }
+    }
+  }
+
+  true
+}
+
+fn interrupts(other: Program, program: Program) -> Bool {
+  claim result == not rules.waits_for(other, program)
+
+  any day in 0..7 {
+    any other_day in 0..7 {
+      program.days.has(day)
+        and other.days.has(other_day)
+        and interrupts_across(other, program, other_day - day)
+    }
+  }
+}
+
+fn interrupts_across(other: Program, program: Program, days_later: Int) -> Bool {
+  claim result == not rules.waits_across(other, program, days_later)
+
+  busy = busy_minutes(program.minutes, program.delay)
+  for start in program.starts {
+    for next in other.starts {
+      if (next + days_later * day_minutes - start).floor_mod(week_minutes) < busy { return true }
+    }
+  }
+
+  false
 }

@@ -1,8 +1,13 @@
 import ./fixtures { days, site_of, times }
 import ./program { RunLength }
 
-fn on(day_names: Str, starts: Str, take minutes: List<RunLength>) -> Program {
-  Program { days: days(day_names), starts: times(starts), minutes }
+fn on(
+  day_names: Str,
+  starts: Str,
+  take minutes: List<RunLength>,
+  delay: site.Delay = 0,
+) -> Program {
+  Program { days: days(day_names), starts: times(starts), minutes, delay }
 }
 
 // Each zone had 40 minutes a week. The hedge can share the supply with the bed, but not the lawn.
@@ -99,4 +104,53 @@ test "every start has to be on the step, but a later valve needn't be" {
   expect broken_rule(park, [[on("Mon", "05:00 05:45", [7, 7])]]) is none
   expect broken_rule(park, [[on("Mon", each("05:01 05:45", "05:00 05:40"), [7, 7])]])
     == :beyond_controller
+}
+
+// The controller has a delay of 5, and each zone can have up to 40 minutes a week.
+fn verdict_with_delay(take programs: List<Program>, hours: [Str] = ["00:00-24:00"]) -> BrokenRule? {
+  park = site_of(
+    ["A,2,2,240,5"],
+    ["East,A,1,9,Mon,05:00,20,20,1,", "West,A,2,9,Mon,05:00,20,20,1,"],
+    hours: hours,
+    tolerance: 100,
+    columns: ["delay"],
+  )
+  broken_rule(park, [programs])
+}
+
+test "a program has to have its controller's delay" {
+  expect verdict_with_delay([on("Mon", "05:00", [10, 10], each(0, 6))]) == :beyond_controller
+}
+
+test "a program's next start waits for the delay" {
+  expect verdict_with_delay([on("Mon", "05:00 05:30", [10, 10], 5)]) is none
+  expect verdict_with_delay([on("Mon", "05:00 05:29", [10, 10], 5)]) == :short_delay
+  expect verdict_with_delay([on("Sun Mon", "00:00 23:30", [10, 10], 5)]) is none
+  expect verdict_with_delay([on("Sun Mon", "00:00 23:31", [10, 10], 5)]) == :short_delay
+}
+
+test "another program's start waits for the delay, even over the end of the week" {
+  (day, next_day) = each(("Mon", "Tue"), ("Sun", "Mon"))
+  east = on(day, "23:48", [10, 0], 5)
+  expect verdict_with_delay([east, on(next_day, "00:03", [0, 10], 5)]) is none
+
+  early = on(next_day, "00:02", [0, 10], 5)
+  expect verdict_with_delay([east, early]) == :short_delay
+  expect verdict_with_delay([early, east]) == :short_delay
+}
+
+test "a pause may fall outside the hours, but the valve after it may not" {
+  program = on("Mon", "05:00", [10, 10], 5)
+  expect verdict_with_delay([program], ["05:00-05:10", "05:15-05:25"]) is none
+  expect verdict_with_delay([program], ["05:00-05:24"]) == :outside_hours
+}
+
+test "the pauses between valves count toward a cycle's length" {
+  park = site_of(
+    ["A,1,1,1440,60"],
+    ["East,A,1,9,Mon,05:00,750,800,30,", "West,A,2,9,Mon,05:00,750,800,30,"],
+    columns: ["delay"],
+  )
+  expect broken_rule(park, [[on("Mon", "22:00", [750, 750], 60)]]) is none
+  expect broken_rule(park, [[on("Mon", "22:01", [750, 750], 60)]]) == :beyond_controller
 }

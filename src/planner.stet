@@ -132,7 +132,9 @@ fn Proposal.new(take recipe: Recipe, take slots: List<Program?>, menu: Menu) -> 
   for slot in slots {
     program = slot else continue
     left_out -= program.zone_count()
-    change += timing.drift(menu.controller.zones, program.minutes, program.days, program.starts)
+    change += timing.drift(
+      menu.controller.zones, program.minutes, program.delay, program.days, program.starts,
+    )
     for zone in recipe.order.filter(zone => program.waters(zone)) {
       choice = menu.choice(Rhythm.of(program), zone) else panic("it came from the menu")
       cut += (choice.minutes - program.minutes[zone]) * program.weekly_cycles()
@@ -148,7 +150,7 @@ fn Proposal.programs(self) -> List<Program> { @slots.filter_map(slot => slot) }
 fn Proposal.runs(self, menu: Menu) -> List<Run> { runs_of(@programs(), menu.controller.zones) }
 
 fn Proposal.weekly_minutes(self) -> Int {
-  @programs().sum(program => program.cycle_minutes() * program.weekly_cycles())
+  @programs().sum(program => program.minutes.sum(length => Int(length)) * program.weekly_cycles())
 }
 
 fn Draft.candidates(self) -> Int { @proposals.sum(proposal => proposal.recipe.order.size) }

@@ -277,3 +277,17 @@ test "each of a zone's starts goes to its nearest step, on any days" (on: Days) 
   expect plan_for(park).programs[0]
     == [Program { days: on, starts: times("05:00 05:45 06:45"), minutes: [10] }]
 }
+
+test "zones that already follow each other by the delay are left alone" (
+  start: LateStart,
+  delay: site.Delay,
+) {
+  rows = List.filled_by(3, at => {
+    opens = (start + at * (10 + delay)) % week.day_minutes
+    "Zone,A,{at + 1},50,daily,{week.clock_text(opens)},10,60,30,1"
+  })
+
+  park = site_of(["A,1,4,240,{delay}"], rows.map(row => row[..]), columns: ["delay"])
+  expect plan_for(park).programs[0]
+    == [Program { days: week.daily, starts: [start], minutes: [10, 10, 10], delay }]
+}

@@ -1,15 +1,21 @@
 // A program on a new controller, and when it opens each valve.
-import ./site { Flow, Zone }
+import ./site { Delay, Flow, Zone }
 import ./week { ClockTime, Days, WeekMinute, Weekday, day_minutes, week_minutes }
 
 pub type RunLength = Int where 0 <= it <= day_minutes
 
-// At each start on each of the days, the valves run one after another. `minutes` has an item for
-// each of the controller's zones, which is 0 if this program skips that zone.
-pub data Program { days: Days, starts: List<ClockTime>, minutes: List<RunLength> }
+// At each start on each of the days, the valves run one after another, with the controller's
+// `delay` between them. `minutes` has an item for each of the controller's zones, which is 0 if
+// this program skips that zone.
+pub data Program { days: Days, starts: List<ClockTime>, minutes: List<RunLength>, delay: Delay = 0 }
 
 // One opening of one valve.
 pub data Run { start: WeekMinute, minutes: RunLength, flow: Flow }
+
+// How long these runs take, each with the pause after it. A valve that's skipped has no pause.
+pub spec fn turns(minutes: [RunLength], delay: Delay) -> Int {
+  minutes.sum(length => if length > 0 { length + delay } else { 0 })
+}
 
 // How many of the week's starts have this zone's valve open at this minute. This is what a
 // controller is taken to do with its settings, and the claims about flow and hours all rest on it.
@@ -23,7 +29,7 @@ pub spec fn Program.times_open(self, zone: Int, minute: Int) -> Int {
 pub spec fn Program.open_from(self, day: Int, zone: Int, minute: Int) -> Int {
   if not (0 <= zone < @minutes.size) { return 0 }
   @starts.count(start => {
-    opens = day * day_minutes + start + @minutes[..zone].sum()
+    opens = day * day_minutes + start + turns(@minutes[..zone], @delay)
     (minute - opens).floor_mod(week_minutes) < @minutes[zone]
   })
 }
@@ -51,11 +57,23 @@ pub fn Program.waters(self, zone: Size) -> Bool { @minutes[zone] > 0 }
 
 pub fn Program.zone_count(self) -> Int { @minutes.count(length => length > 0) }
 
-// How long after a start this zone's turn comes.
-pub fn Program.lag(self, zone: Size) -> Int { @minutes[..zone].sum(length => Int(length)) }
+// How long after the first of these runs begins the controller could open another valve.
+pub fn busy_minutes(minutes: [RunLength], delay: Delay) -> Int {
+  claim result == turns(minutes, delay)
 
-// How long it takes to run all the valves once.
-pub fn Program.cycle_minutes(self) -> Int { @lag(@minutes.size) }
+  var total = 0
+  for length in minutes {
+    if length > 0 { total += length + delay }
+  }
+
+  total
+}
+
+// How long after a start this zone's turn comes.
+pub fn Program.lag(self, zone: Size) -> Int { busy_minutes(@minutes[..zone], @delay) }
+
+// How long it is from a start until the last valve closes.
+pub fn Program.cycle_minutes(self) -> Int { max(busy_minutes(@minutes, @delay) - @delay, 0) }
 
 pub fn Program.weekly_cycles(self) -> Int { @days.count() * @starts.size }
 

@@ -14,3 +14,15 @@ test "valves take turns, and Sunday's cycle ends on Monday" {
     Run { start: 5, minutes: 5, flow: 30 },
   ]
 }
+
+test "there's a pause between valves, but none before the first or for one that's skipped" {
+  program = Program {
+    days: days("Mon"),
+    starts: times("05:00"),
+    minutes: [0, 15, 0, 5, 0],
+    delay: 2,
+  }
+
+  expect program.lag(1) == 0 and program.lag(3) == 17
+  expect program.cycle_minutes() == 22
+}

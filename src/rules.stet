@@ -1,7 +1,7 @@
 // The rules in NOTES.md, for claims to use. They speak only of the settings that get keyed in, and
 // call none of the code that they judge.
 import ./hours
-import ./program { Program }
+import ./program { Program, turns }
 import ./site { Controller, Percent, Site, Zone }
 import ./week { ClockTime, Days, day_minutes, week_minutes }
 
@@ -18,6 +18,7 @@ pub spec fn kept_by(controller: Controller, programs: [Program], site: Site) -> 
     and (every program in programs { suits_zones(program, controller.zones, site.tolerance) })
     and (every zone in 0..controller.zones.size { programs_with(programs, zone) <= 1 })
     and one_valve_at_a_time(programs)
+    and cycles_apart(programs)
     and within_hours(site, programs)
 }
 
@@ -107,7 +108,10 @@ pub spec fn can_be_keyed_in(program: Program, controller: Controller) -> Bool {
     and (every start in program.starts { start % controller.limits.start_step == 0 })
     and (every length in program.minutes { length <= controller.max_minutes })
     and (every length in program.minutes { controller.limits.accepts_length(length) })
-    and every start in program.starts { start + program.minutes.sum() <= 2 * day_minutes }
+    and program.delay == controller.limits.delay
+    and every start in program.starts {
+      start + busy_for(program) - program.delay <= 2 * day_minutes
+    }
 }
 
 pub spec fn in_order(starts: [ClockTime]) -> Bool {
@@ -116,6 +120,37 @@ pub spec fn in_order(starts: [ClockTime]) -> Bool {
 
 pub spec fn one_valve_at_a_time(programs: [Program]) -> Bool {
   every minute in 0..week_minutes { valves_open(programs, minute) <= 1 }
+}
+
+// Rule 12. After each start, no other comes until the cycle has ended and the delay has passed.
+pub spec fn cycles_apart(programs: [Program]) -> Bool {
+  every at, program in programs {
+    starts_apart(program, busy_for(program))
+      and every other_at, other in programs { other_at == at or waits_for(other, program) }
+  }
+}
+
+// From a start until the delay after its last valve has passed.
+pub spec fn busy_for(program: Program) -> Int { turns(program.minutes, program.delay) }
+
+// `other` never starts while `program` has the controller busy.
+pub spec fn waits_for(other: Program, program: Program) -> Bool {
+  every day in 0..7 {
+    every other_day in 0..7 {
+      if program.days.includes(day) and other.days.includes(other_day) {
+        waits_across(other, program, other_day - day)
+      }
+    }
+  }
+}
+
+// The same, from one day's cycles to the other's starts so many days later.
+pub spec fn waits_across(other: Program, program: Program, days_later: Int) -> Bool {
+  every start in program.starts {
+    every next in other.starts {
+      (days_later * day_minutes + next - start).floor_mod(week_minutes) >= busy_for(program)
+    }
+  }
 }
 
 // For rule 7, how many of the programs water this zone.
@@ -145,5 +180,6 @@ pub spec fn waters_alone(program: Program, zone: Zone, controller: Controller, s
     and zone.flow <= site.supply
     and within_hours(site, [program])
     and suits(program, program.minutes[0], zone, site.tolerance)
+    and starts_apart(program, program.minutes[0] + program.delay)
     and can_be_keyed_in(program, controller)
 }

@@ -1,14 +1,20 @@
 // Writes the settings that get keyed in. The spec functions say exactly what has to be printed.
 import ./program { Program }
-import ./site { Controller, Zone }
+import ./site { Controller, Delay, Zone }
 import ./week
 
-// Every one of the controller's programs, earliest first.
+// The controller's delay, if it has one, and every one of its programs, earliest first.
 pub spec fn sheet(controller: Controller, programs: [Program]) -> [u8] {
   in_order = earliest_first(programs)
   "SETTINGS FOR {controller.name}\n".bytes
+    + delay_line(controller.limits.delay)
     + range_list(0, in_order.size).flat_map(at => entry(at, in_order[at], controller.zones))
     + "  Turn off every program, start and valve that isn't listed.\n".bytes
+}
+
+spec fn delay_line(delay: Int) -> [u8] {
+  if delay == 0 { return [] }
+  "  Delay between valves: ".bytes + signed_decimal(delay) + " min\n".bytes
 }
 
 // Its days, all its starts, and a line for each valve that it opens.
@@ -55,8 +61,14 @@ pub fn text(controller: Controller, programs: [Program]) -> Text {
     entries.add(program_text(at, program, controller.zones))
   }
 
-  "SETTINGS FOR {controller.name}\n{entries}"
+  "SETTINGS FOR {controller.name}\n{delay_text(controller.limits.delay)}{entries}"
     + "  Turn off every program, start and valve that isn't listed.\n"
+}
+
+fn delay_text(delay: Delay) -> Text {
+  claim result == delay_line(delay)
+
+  if delay == 0 { "" } else { "  Delay between valves: {delay} min\n" }
 }
 
 fn earliest_first(programs: [Program]) -> List<Program> {

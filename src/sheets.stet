@@ -2,7 +2,7 @@
 import csv
 import unicode
 import ./site {
-  Controller, DayCount, Flow, Limits, Minutes, Positive, Schedule, StartCount, Step, Zone,
+  Controller, DayCount, Delay, Flow, Limits, Minutes, Positive, Schedule, StartCount, Step, Zone,
 }
 import ./week { ClockTime, Days }
 
@@ -20,10 +20,11 @@ data ControllerRow {
   starts: StartCount,
   max_minutes: Minutes,
   start_step: Step?,
+  delay: Delay?,
   long_step: Step?,
 }
 
-const optional_columns: [Str; 2] = ["start_step", "long_step"]
+const optional_columns: [Str; 3] = ["start_step", "delay", "long_step"]
 
 data ZoneRow {
   zone: Name,
@@ -54,7 +55,11 @@ pub fn read_controllers(text: Str) -> List<Controller> {
       max_programs: row.programs,
       max_starts: row.starts,
       max_minutes: row.max_minutes,
-      limits: Limits { start_step: row.start_step else 1, long_step: row.long_step else 1 },
+      limits: Limits {
+        start_step: row.start_step else 1,
+        delay: row.delay else 0,
+        long_step: row.long_step else 1,
+      },
       zones: [],
     })
   }

@@ -138,8 +138,8 @@ fn limits_of(column: Str, cell: Str) -> Limits {
 }
 
 test "a limit that's blank or missing has its default" {
-  expect limits_of(each("start_step", "long_step", "notes"), each("", " "))
-    == Limits { start_step: 1, long_step: 1 }
+  expect limits_of(each("start_step", "delay", "long_step", "notes"), each("", " "))
+    == Limits { start_step: 1, delay: 0, long_step: 1 }
 }
 
 test "a step has to divide 60" {
@@ -152,8 +152,13 @@ test "a step has to divide 60" {
   }
 }
 
+test "a delay is any whole number of minutes up to 60" {
+  delay = each(0, 7, 60)
+  expect limits_of("delay", "{delay}") == Limits { delay }
+}
+
 test "a bad limit is reported with its line and column" {
-  column = each("start_step", "long_step")
+  column = each("start_step", "delay", "long_step")
   cell = each("-1", "61", "2.5", "ten", "99999999999999999999")
   expect limits_of(column, cell) fails e and e.message.starts_with("line 2: {column}: ")
 }

@@ -29,10 +29,12 @@ pub data Zone {
 const max_short_run = 60
 
 pub type Step = Int where 1 <= it <= 60 and 60 % it == 0, "must be a whole number that divides 60"
+pub type Delay = Int where 0 <= it <= 60
 
 // What a controller demands of its settings. The defaults demand nothing.
 pub data Limits {
   start_step: Step = 1,  // Every start is a multiple of this, from midnight.
+  delay: Delay = 0,      // The pause after a valve closes, before any other opens.
   long_step: Step = 1,   // Every long run is a multiple of this.
 }
 

@@ -36,7 +36,8 @@ fn time_left(plan: Plan, at: Size) -> Timetable {
     timetable.book(runs_of(plan.programs[other], controller.zones))
   }
 
-  timetable.close(runs_of(plan.programs[at], plan.site.controllers[at].zones))
+  own = plan.site.controllers[at]
+  timetable.close(runs_of(plan.programs[at], own.zones), own.limits.delay)
   timetable
 }
 
@@ -63,7 +64,7 @@ fn own_program(timetable: Timetable, zone: Size, controller: Controller, site: S
         else panic("it fits")
 
       cut = (choice.minutes - minutes[zone]) * program.weekly_cycles()
-      rank = (cut, choice.cost + timing.drift(zones, minutes, days, program.starts))
+      rank = (cut, choice.cost + timing.drift(zones, minutes, program.delay, days, program.starts))
       if best is none or rank < best_rank {
         best = program
         best_rank = rank

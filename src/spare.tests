@@ -39,3 +39,16 @@ test "its runs are shortened only if no days would spare them, and only as far a
   bed = beds_program(days(taken), ["A,2,1,240"], "Bed,A,2,20,Mon,05:00,64,70,30,7")
   expect bed?.minutes == [0, length]
 }
+
+test "a spare program keeps the delay on either side of its controller's other runs" {
+  (lawn_start, bed_start) = each(("05:00", "05:35"), ("05:30", "05:05"))
+  park = site_of(
+    ["A,2,1,240,5"],
+    ["Lawn,A,1,60,daily,05:00,30,30,30,1", "Bed,A,2,20,daily,05:20,20,20,30,1"],
+    hours: ["05:00-06:00"],
+    columns: ["delay"],
+  )
+  lawn = Program { days: week.daily, starts: times(lawn_start), minutes: [30, 0], delay: 5 }
+  fuller = with_another_zone(Plan.checked(park, [[lawn]])) else panic("there's time for the bed")
+  expect fuller.programs[0][1].starts == times(bed_start)
+}

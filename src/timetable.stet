@@ -1,8 +1,8 @@
 // How much of the supply is free at each minute of the week, and so when a cycle could start.
 import ./hours
-import ./program { Run, RunLength }
-import ./site { Flow, Hundredths, Site, Zone }
-import ./week { Days, Weekday, day_minutes, week_minutes }
+import ./program { Run, RunLength, turns }
+import ./site { Delay, Flow, Hundredths, Site, Zone }
+import ./week { Days, WeekMinute, Weekday, day_minutes, week_minutes }
 
 // Nothing is spare outside the permitted hours.
 pub type Timetable { spare: List<Hundredths> }
@@ -73,19 +73,27 @@ pub spec fn Headroom.has_flow(self, flow: Flow, from: Int, until: Int) -> Bool {
 }
 
 // A cycle that began at this time would have enough flow for each valve in its turn.
-pub spec fn Headroom.can_start(self, zones: [Zone], minutes: [RunLength], time: Int) -> Bool {
-  0 <= time < day_minutes and every at in 0..minutes.size { @has_turn(zones, minutes, at, time) }
+pub spec fn Headroom.can_start(
+  self,
+  zones: [Zone],
+  minutes: [RunLength],
+  delay: Delay,
+  time: Int,
+) -> Bool {
+  0 <= time < day_minutes
+    and every at in 0..minutes.size { @has_turn(zones, minutes, delay, at, time) }
 }
 
 pub spec fn Headroom.has_turn(
   self,
   zones: [Zone],
   minutes: [RunLength],
+  delay: Delay,
   at: Int,
   time: Int,
 ) -> Bool {
   if not (0 <= at < minutes.size and at < zones.size) { return false }
-  opens = time + minutes[..at].sum()
+  opens = time + turns(minutes[..at], delay)
   @has_flow(zones[at].flow, opens, opens + minutes[at])
 }
 
@@ -101,22 +109,33 @@ pub fn Timetable.new(site: Site) -> Timetable {
 }
 
 pub fn Timetable.book(edit self, runs: [Run]) {
-  for run in runs { @change_during(run, spare => spare - run.flow) }
+  for run in runs {
+    @change_during(run.start, run.minutes, spare => spare - run.flow)
+  }
 }
 
 pub fn Timetable.release(edit self, runs: [Run]) {
-  for run in runs { @change_during(run, spare => spare + run.flow) }
+  for run in runs {
+    @change_during(run.start, run.minutes, spare => spare + run.flow)
+  }
 }
 
-// Leaves nothing spare during these runs, which is how it looks to the controller that's busy with
-// them.
-pub fn Timetable.close(edit self, runs: [Run]) {
-  for run in runs { @change_during(run, _ => 0) }
+// Leaves nothing spare during these runs, or for the delay before and after each, which is how it
+// looks to the controller that's busy with them.
+pub fn Timetable.close(edit self, runs: [Run], delay: Delay) {
+  for run in runs {
+    @change_during((run.start - delay).floor_mod(week_minutes), run.minutes + 2 * delay, _ => 0)
+  }
 }
 
-fn Timetable.change_during(edit self, run: Run, change: fn(Hundredths) -> Hundredths) {
-  end = run.start + run.minutes
-  for edit spare in @spare[run.start..min(end, week_minutes)] { spare = change(spare) }
+fn Timetable.change_during(
+  edit self,
+  start: WeekMinute,
+  minutes: Size,
+  change: fn(Hundredths) -> Hundredths,
+) {
+  end = start + minutes
+  for edit spare in @spare[start..min(end, week_minutes)] { spare = change(spare) }
   for edit spare in @spare[..max(end - week_minutes, 0)] { spare = change(spare) }
 }
 
@@ -195,24 +214,26 @@ fn lower(edit least: [Hundredths], spares: [Hundredths]) {
 }
 
 // The times of day at which a cycle could start, with enough flow for each valve in its turn.
-pub fn Headroom.free_starts(self, zones: [Zone], minutes: [RunLength]) -> List<Span> {
+pub fn Headroom.free_starts(self, zones: [Zone], minutes: [RunLength], delay: Delay) -> List<Span> {
   require minutes.size == zones.size
   claim in_order(result)
-  claim every time: Int { within(result, time) == @can_start(zones, minutes, time) }
+  claim every time: Int {
+    within(result, time) == @can_start(zones, minutes, delay, time)
+  }
 
   var free: List<Span> = [Span { first: 0, last: day_minutes - 1 }], lag = 0
   for at, length in minutes {
-    invariant in_order(free), lag == minutes[..at].sum()
+    invariant in_order(free), lag == turns(minutes[..at], delay)
     invariant every time: Int {
       within(free, time)
         == (0 <= time < day_minutes
-          and every done in 0..at { @has_turn(zones, minutes, done, time) })
+          and every done in 0..at { @has_turn(zones, minutes, delay, done, time) })
     }
 
     if length == 0 { continue }
     free = intersection(free, @starts_that_suit(zones[at].flow, lag, length))
     if free.is_empty() { break }
-    lag += length
+    lag += length + delay
   }
 
   free

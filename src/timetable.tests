@@ -14,15 +14,23 @@ test "a small valve can share the supply, but a large one waits" {
   timetable.book(others)
 
   evening = Span { first: 1200, last: 1439 }
-  expect timetable.headroom(days("Mon Tue")).free_starts(zones, [10, 20])
+  expect timetable.headroom(days("Mon Tue")).free_starts(zones, [10, 20], 0)
     == [Span { first: 0, last: 70 }, Span { first: 140, last: 450 }, evening]
 
   timetable.release(others)
   expect timetable == Timetable(park())
 
-  timetable.close(others)
-  expect timetable.headroom(days("Mon")).free_starts(zones, [10, 0])
+  timetable.close(others, 0)
+  expect timetable.headroom(days("Mon")).free_starts(zones, [10, 0], 0)
     == [Span { first: 0, last: 90 }, Span { first: 150, last: 470 }, evening]
+}
+
+test "a controller is busy for its delay on both sides of a run, even over the end of the week" {
+  zones = park().controllers[0].zones
+  var timetable = Timetable(park())
+  timetable.close([Run { start: 2, minutes: 50, flow: 30 }], 5)
+  expect timetable.headroom(days("Sun")).free_starts(zones, [10, 0], 5)[1].last == 1427
+  expect timetable.headroom(days("Mon")).free_starts(zones, [10, 0], 5)[0].first == 57
 }
 
 fn Run.is_open(self, minute: Int) -> Bool { (minute - @start).floor_mod(week_minutes) < @minutes }
@@ -35,6 +43,7 @@ test "the free starts are those found by trying each minute" (
   on: Days,
   small: Short,
   large: Short,
+  delay: Delay,
 ) {
   place = park()
   zones = place.controllers[0].zones
@@ -46,7 +55,7 @@ test "the free starts are those found by trying each minute" (
 
   var timetable = Timetable(place)
   timetable.book(others)
-  free = timetable.headroom(on).free_starts(zones, [small, large])
+  free = timetable.headroom(on).free_starts(zones, [small, large], delay)
 
   drawn = List.filled_by(week_minutes, minute => others.sum(other => if other.is_open(minute) {
     other.flow.units
@@ -55,7 +64,7 @@ test "the free starts are those found by trying each minute" (
   }))
 
   for start in 0..day_minutes {
-    runs = Program { days: on, starts: [start], minutes: [small, large] }.runs(zones)
+    runs = Program { days: on, starts: [start], minutes: [small, large], delay }.runs(zones)
     fits = runs.all(run => Int(run.minutes).all_below(step => {
       minute = (run.start + step) % week_minutes
       not (480 <= minute % day_minutes < 1200) and drawn[minute] + run.flow.units <= 10_000

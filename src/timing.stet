@@ -1,7 +1,7 @@
 // Chooses a program's start times, far enough apart that every zone gets its soaking pause.
-import ./program { Program, RunLength }
+import ./program { Program, RunLength, busy_minutes, turns }
 import ./reading
-import ./site { Limits, Schedule, StartCount, Step, Zone }
+import ./site { Delay, Limits, Schedule, StartCount, Step, Zone }
 import ./timetable { Headroom, Span, in_order, within }
 import ./week { ClockTime, Days, day_minutes }
 
@@ -28,19 +28,23 @@ pub spec fn can_use(
 ) -> Bool {
   starts.size == rhythm.starts
     and (every start in starts { start % limits.start_step == 0 })
-    and (every start in starts { room.can_start(zones, minutes, start) })
-    and (every at in 1..starts.size { is_enough(starts[at] - starts[at - 1], zones, minutes) })
+    and (every start in starts { room.can_start(zones, minutes, limits.delay, start) })
+    and (every at in 1..starts.size {
+      is_enough(starts[at] - starts[at - 1], zones, minutes, limits.delay)
+    })
     and is_enough(
       starts[0] + rhythm.days.shortest_gap() * day_minutes - starts[starts.size - 1],
       zones,
       minutes,
+      limits.delay,
     )
 }
 
-// So long after a start, the cycle has ended and every zone will have soaked by its turn.
-pub spec fn is_enough(wait: Int, zones: [Zone], minutes: [RunLength]) -> Bool {
+// So long after a start, the cycle and the delay after it have ended, and every zone will have
+// soaked by its turn.
+pub spec fn is_enough(wait: Int, zones: [Zone], minutes: [RunLength], delay: Delay) -> Bool {
   minutes.size == zones.size
-    and wait >= minutes.sum()
+    and wait >= turns(minutes, delay)
     and every at, length in minutes { length == 0 or wait >= length + zones[at].soak }
 }
 
@@ -75,14 +79,17 @@ fn Openings.new(
     result.allow(starts) == can_use(room, rhythm, zones, minutes, limits, starts)
   }
 
-  // A zone soaks while the others take their turns, so the pause needn't be added to the cycle.
-  var spacing = minutes.sum(length => Int(length))
+  // A zone soaks while the others take their turns, so the soak needn't be added to the cycle.
+  var spacing = busy_minutes(minutes, limits.delay)
   for at, length in minutes {
     if length > 0 { spacing = max(spacing, length + zones[at].soak) }
   }
 
-  prove every wait: Int { is_enough(wait, zones, minutes) == (wait >= spacing) }
-  free = room.free_starts(zones, minutes)
+  prove every wait: Int {
+    is_enough(wait, zones, minutes, limits.delay) == (wait >= spacing)
+  }
+
+  free = room.free_starts(zones, minutes, limits.delay)
   prove every span in free { within(free, span.first) and within(free, span.last) }
   step = limits.start_step
   repeats_after = rhythm.days.shortest_gap() * day_minutes
@@ -341,7 +348,7 @@ pub fn schedule(
 ) -> Program? {
   openings = Openings(room, rhythm, zones, minutes, limits)
   edges = openings.edges()
-  var program = Program { days: rhythm.days, starts: [], minutes }
+  var program = Program { days: rhythm.days, starts: [], minutes, delay: limits.delay }
   var choices = edges.filter_map(first => openings.starts_from(first))
   match aim {
     :packed_near(time) => program.starts = try choices.min_by(starts => (starts[0] - time).abs())
@@ -367,7 +374,8 @@ pub fn schedule(
         }
       }
 
-      program.starts = try choices.min_by(starts => drift(zones, minutes, rhythm.days, starts))
+      program.starts =
+        try choices.min_by(starts => drift(zones, minutes, limits.delay, rhythm.days, starts))
     }
   }
 
@@ -375,12 +383,18 @@ pub fn schedule(
 }
 
 // How many minutes the zones' runs have moved, with more for any days swapped, added up.
-pub fn drift(zones: [Zone], minutes: [RunLength], days: Days, starts: [ClockTime]) -> Int {
+pub fn drift(
+  zones: [Zone],
+  minutes: [RunLength],
+  delay: Delay,
+  days: Days,
+  starts: [ClockTime],
+) -> Int {
   var total = 0, lag = 0
   for at, length in minutes {
     if length == 0 { continue }
     total += reading.round_trip(zones[at].before, days, starts, lag)
-    lag += length
+    lag += length + delay
   }
 
   total.ceil_div(2)

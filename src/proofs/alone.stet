@@ -129,7 +129,7 @@ pub proof fn fitting_is_watering(
         can_water(rhythm, zone, controller, site)
       }
     } by {
-      program = Program { days: rhythm.days, starts, minutes: [length] }
+      program = Program { days: rhythm.days, starts, minutes: [length], delay: limits.delay }
       search_agrees(room, rhythm, program, zone, limits, site)
     }
 
@@ -168,28 +168,31 @@ proof fn search_agrees(
   site: Site,
 ) {
   require is_whole(room, program.days, site)
-  require rhythm.days == program.days, rhythm.starts == program.starts.size
+  require rhythm.days == program.days,
+    rhythm.starts == program.starts.size,
+    program.delay == limits.delay
   require program.minutes.size == 1, program.minutes[0] > 0
   claim timing.can_use(room, rhythm, [zone], program.minutes, limits, program.starts)
     == (zone.flow <= site.supply
       and rules.within_hours(site, [program])
       and rules.in_order(program.starts)
       and (every start in program.starts { start % limits.start_step == 0 })
-      and rules.starts_apart(program, program.minutes[0] + zone.soak))
+      and rules.starts_apart(program, program.minutes[0] + zone.soak)
+      and rules.starts_apart(program, program.minutes[0] + program.delay))
 
-  length = program.minutes[0]
+  least = program.minutes[0] + max(Int(zone.soak), Int(program.delay))
 
   if timing.can_use(room, rhythm, [zone], program.minutes, limits, program.starts) {
     prove room.spare_at(program.starts[0]) >= zone.flow.units
     runs_keep_hours(program, site)
-    spaced_is_apart(program, length + zone.soak)
+    spaced_is_apart(program, least)
   } else if zone.flow <= site.supply
       and rules.within_hours(site, [program])
       and rules.in_order(program.starts)
       and (every start in program.starts { start % limits.start_step == 0 })
-      and rules.starts_apart(program, length + zone.soak) {
+      and rules.starts_apart(program, least) {
     hours_cover_runs(program, site)
-    apart_is_spaced(program, length + zone.soak)
+    apart_is_spaced(program, least)
   }
 }
 

@@ -1,6 +1,6 @@
 // Lemmas that lead from an open valve to the start that opened it, and back. `at` is a position
 // among the program's zones, and `start` is one among its starts.
-import /src/program { Program }
+import /src/program { Program, turns }
 import /src/rules
 import /src/week { day_minutes, week_minutes }
 
@@ -8,7 +8,7 @@ import /src/week { day_minutes, week_minutes }
 pub spec fn since_opening(program: Program, at: Int, day: Int, start: Int, now: Int) -> Int {
   require 0 <= at < program.minutes.size, 0 <= start < program.starts.size
 
-  opens = day * day_minutes + program.starts[start] + program.minutes[..at].sum()
+  opens = day * day_minutes + program.starts[start] + turns(program.minutes[..at], program.delay)
   (now - opens).floor_mod(week_minutes)
 }
 
@@ -29,8 +29,9 @@ pub spec fn cause(program: Program, at: Int, now: Int) -> (Int, Int) {
     else 0
   prove 0 <= day < 7 and program.days.includes(day) and program.open_from(day, at, now) > 0
   start = program.starts.find_where(each => {
-    (now - (day * day_minutes + each + program.minutes[..at].sum())).floor_mod(week_minutes)
-      < program.minutes[at]
+    (now - (day * day_minutes + each + turns(program.minutes[..at], program.delay))).floor_mod(
+      week_minutes
+    ) < program.minutes[at]
   })
 
   (day, start else 0)
