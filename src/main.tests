@@ -750,3 +750,44 @@ test "another controller uses the supply during a pause" with scenarios {
     "delay",
   ])
 }
+
+test "a zone that only its controller's limits rule out is told so" with scenarios {
+  expected = """
+    Placed 2 of 3 zones, each within 10% of its weekly minutes.
+    Peak flow: 20 of 100 L/min.
+    Permitted hours: daily 05:05-05:27.
+
+    ZONES THAT DON'T FIT, AND WILL GET NO WATER
+      Lawn (Gate, valve 2)
+        Its controller's limits rule it out (start_step 15, delay 2).
+
+    SETTINGS FOR Gate
+      Delay between valves: 2 min
+      Program A
+        Days: daily
+        Starts: 05:15
+        Valve 1  5 min  Pots
+        Valve 4  5 min  Herbs
+      Turn off every program, start and valve that isn't listed.
+
+    CHANGES ON Gate
+      Valve 1, Pots: same water
+        same times
+        was  35 min a week  daily  5 min at 05:15
+        now  35 min a week  daily  5 min at 05:15
+      Valve 2, Lawn: doesn't fit, so gets no water
+        was  140 min a week  daily  20 min at 05:05
+      Valve 4, Herbs: same water
+        begins 2 min later
+        was  35 min a week  daily  5 min at 05:20
+        now  35 min a week  daily  5 min at 05:22
+
+    """
+  zones: List<Str> = [
+    "Pots,Gate,1,10,daily,05:15,5,5,30,1", "Lawn,Gate,2,50,daily,05:05,20,20,30,1",
+    "Herbs,Gate,4,20,daily,05:20,5,5,30,1",
+  ]
+  expect_report(["Gate,1,1,240,1,2,15"], zones, "05:05-05:27", 1, expected, columns: [
+    "long_step", "delay", "start_step",
+  ])
+}

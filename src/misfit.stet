@@ -3,15 +3,16 @@ import ./choices
 import ./program { Program }
 import ./proofs/alone
 import ./rules
-import ./site { Controller, DayCount, Percent, Site, Zone }
+import ./site { Controller, DayCount, Limits, Percent, Site, Zone }
 import ./timetable { Headroom, Timetable }
 import ./timing { Rhythm }
 import ./week { Days }
 
-// The first four would hold even if it were the only zone.
+// The first five would hold even if it were the only zone.
 pub type Misfit =
   | too_much_flow
   | needs_gap(DayCount)  // The least max_gap with which it would fit alone.
+  | controller_limits    // With the default limits, some max_gap would let it fit alone.
   | no_run_length
   | hours_too_short
   | no_program
@@ -25,13 +26,18 @@ pub spec fn Misfit.is_true(
   programs: [Program],
   site: Site,
 ) -> Bool {
+  unlimited = Controller { ..controller, limits: Limits { start_step: 1, delay: 0, long_step: 1 } }
   match self {
     :too_much_flow => zone.flow > site.supply
     :needs_gap(gap) => gap > zone.max_gap and is_least_gap(gap, zone, controller, site)
+    :controller_limits =>
+      not rules.fits_alone(zone, 7, controller, site) and rules.fits_alone(zone, 7, unlimited, site)
     :no_run_length => not rules.fits_alone(zone, 7, controller, site)
-      and not can_match(zone, controller, site.tolerance)
+      and not rules.fits_alone(zone, 7, unlimited, site)
+      and not can_match(zone, unlimited, site.tolerance)
     :hours_too_short => not rules.fits_alone(zone, 7, controller, site)
-      and can_match(zone, controller, site.tolerance)
+      and not rules.fits_alone(zone, 7, unlimited, site)
+      and can_match(zone, unlimited, site.tolerance)
       and zone.flow <= site.supply
     :no_program => rules.fits_alone(zone, zone.max_gap, controller, site)
       and not has_program(zone, controller, programs, site)
@@ -79,7 +85,13 @@ pub fn Misfit.of(zone: Zone, controller: Controller, programs: [Program], site: 
   rhythms = rhythms_alone(zone, controller, site)
   if rhythms.is_empty() {
     if least_gap(zone, controller, site) is some(gap) { return :needs_gap(gap) }
-    return if has_run_length(zone, controller, site.tolerance) {
+
+    unlimited = Controller { ..controller, limits: Limits {} }
+    if controller != unlimited and least_gap(zone, unlimited, site) is not none {
+      return :controller_limits
+    }
+
+    return if has_run_length(zone, unlimited, site.tolerance) {
       :hours_too_short
     } else {
       :no_run_length

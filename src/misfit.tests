@@ -32,3 +32,37 @@ test "the max_gap that's needed allows for shorter runs" {
   )
   expect first_zones_misfit(park, []) == :needs_gap(gap)
 }
+
+test "a reason is judged within the controller's limits" {
+  (limits, row, hours, reason) = each(
+    ("15,,", "Mon,05:00,20,20,30,", "Mon 05:05-05:27", Misfit.controller_limits),
+    (",6,", "Mon,05:00,20,10,5,", "Mon 05:00-05:25", Misfit.controller_limits),
+    (",,10", "Mon,05:00,75,90,30,", "Mon 05:00-06:30", Misfit.controller_limits),
+    // With the default limits it would need a larger max_gap, but with these none would do.
+    ("15,,", "Mon,05:00,20,20,30,1", "Mon 05:05-05:27", Misfit.controller_limits),
+    // These wouldn't fit with the default limits either.
+    (",,10", "Mon,05:00,421,500,30,", "Mon 05:00-05:30", Misfit.hours_too_short),
+    ("15,2,10", "daily,05:00,30,10,30,", "00:00-24:00", Misfit.no_run_length),
+  )
+  park = site_of(
+    ["A,1,2,500,{limits}"],
+    ["Zone,A,1,50,{row}"],
+    hours: [hours],
+    tolerance: 0,
+    columns: ["start_step", "delay", "long_step"],
+  )
+  expect first_zones_misfit(park, []) == reason
+}
+
+test "the max_gap that's needed, and whether a program suits, go by the start step" {
+  (step, max_gap, reason) =
+    each((1, 1, Misfit.no_room), (15, 1, Misfit.needs_gap(2)), (15, 2, Misfit.no_program))
+  park = site_of(
+    ["A,1,1,240,{step}"],
+    ["Lawn,A,1,50,daily,05:00,20,30,30,{max_gap}", "Pots,A,2,9,daily,05:15,5,5,30,1"],
+    hours: ["Mon-Sat 05:00-05:27", "Sun 05:05-05:27"],
+    columns: ["start_step"],
+  )
+  pots = Program { days: week.daily, starts: times("05:15"), minutes: [0, 5] }
+  expect first_zones_misfit(park, [pots]) == reason
+}

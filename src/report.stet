@@ -6,7 +6,7 @@ import ./program { Program }
 import ./reading { Reading }
 import ./rules
 import ./settings
-import ./site { Controller, Hundredths, Schedule, Site, Zone }
+import ./site { Controller, Hundredths, Limits, Schedule, Site, Zone }
 import ./week { day_minutes }
 
 pub fn text(plan: Plan) -> Text {
@@ -84,6 +84,7 @@ fn explanation(reason: Misfit, zone: Zone, controller: Controller, site: Site) -
       "It draws {number(zone.flow)} L/min, and the supply gives {number(site.supply)}."
     :needs_gap(gap) => "Its max_gap of {zone.max_gap} rules it out. "
       + "A program of its own would need a max_gap of {gap}."
+    :controller_limits => "Its controller's limits rule it out ({limits_text(controller.limits)})."
     :no_run_length => {
       limit = min(zone.max_run, controller.max_minutes)
       "Its {zone.before.weekly_minutes()} min a week can't be matched in runs of 1 to {limit} min, "
@@ -94,6 +95,15 @@ fn explanation(reason: Misfit, zone: Zone, controller: Controller, site: Site) -
     :no_program => "All the programs are taken, and none has days and starts that suit it."
     :no_room => "No time was found for it among the other zones, within the hours and the supply."
   }
+}
+
+// Those that aren't at their defaults, by their columns' names.
+fn limits_text(limits: Limits) -> Text {
+  var parts = List<Text>()
+  if limits.start_step != 1 { parts.push("start_step {limits.start_step}") }
+  if limits.delay != 0 { parts.push("delay {limits.delay}") }
+  if limits.long_step != 1 { parts.push("long_step {limits.long_step}") }
+  parts.join(", ")
 }
 
 fn all_settings(plan: Plan) -> Text {

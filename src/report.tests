@@ -244,3 +244,9 @@ test "a run is read on its old days if a day either way allows, and then nearest
     expect timing_change(before, after, lag) == expected
   }
 }
+
+test limits_text {
+  Limits { start_step: 15, delay: 1, long_step: 10 } => "start_step 15, delay 1, long_step 10"
+  Limits { start_step: 2 }                           => "start_step 2"
+  Limits { delay: 60, long_step: 2 }                 => "delay 60, long_step 2"
+}
