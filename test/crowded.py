@@ -3,7 +3,8 @@
 import random
 from functools import cache
 
-from replay import DAY_SETS, EVERY_DAY, USUAL_DAYS, Park, Zone, check, closest_length, gaps
+from replay import (DAY_SETS, EVERY_DAY, USUAL_DAYS, Controller, Park, Zone, check, closest_length,
+                    gaps)
 
 
 def crowded_park(rng, count):
@@ -14,7 +15,7 @@ def crowded_park(rng, count):
         zones.append(Zone(0, valve, 50, days, [rng.choice([240, 300, 1260])], minutes,
                           minutes + rng.randint(0, 20), 30, min(max(gaps(days, 7)) + 1, 7)))
     hours = [(EVERY_DAY, 240, 240 + rng.randint(45, 60))]
-    return Park([(4, 1, 240)], zones, 100, hours, rng.choice([0, 0, 2, 10]))
+    return Park([Controller(4, 1, 240)], zones, 100, hours, rng.choice([0, 0, 2, 10]))
 
 
 def all_fit(park):

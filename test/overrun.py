@@ -4,7 +4,7 @@ argument says how many."""
 import random
 import sys
 
-from replay import DAY, EVERY_DAY, Park, Zone, check
+from replay import DAY, EVERY_DAY, Controller, Park, Zone, check
 
 
 def overrun_park(rng, controllers, valves):
@@ -19,7 +19,7 @@ def overrun_park(rng, controllers, valves):
     zones = [Zone(at % controllers, at + 1, rng.randint(51, 100), EVERY_DAY,
                   [(opens + rng.randrange(night)) % DAY], length, length + rng.randint(0, 10), 30,
                   max_gap) for at, length in enumerate(lengths)]
-    return Park([(rng.randint(1, 4), 4, 240)] * controllers, zones, 100,
+    return Park([Controller(rng.randint(1, 4), 4, 240)] * controllers, zones, 100,
                 [(EVERY_DAY, opens, (opens + night) % DAY)], 10)
 
 

@@ -7,12 +7,13 @@ import re
 import subprocess
 from bisect import bisect_left
 from collections import Counter
-from dataclasses import dataclass
+from dataclasses import astuple, dataclass, replace
 
 DAY, WEEK = 1440, 7 * 1440
 DAY_NAMES = "Mon Tue Wed Thu Fri Sat Sun".split()
 EVERY_DAY = list(range(7))
 DAY_SETS = [[day for day in EVERY_DAY if bits >> day & 1] for bits in range(1, 128)]
+DEFAULT_LIMITS = {"start_step": 1, "delay": 0, "long_step": 1}
 USUAL_DAYS = [EVERY_DAY, [0, 2, 4], [1, 3, 5], [0, 3], [1, 4], [2, 5], [6]]
 
 
@@ -30,8 +31,21 @@ class Zone:
 
 
 @dataclass
+class Controller:
+    programs: int
+    starts: int
+    max_minutes: int
+    start_step: int = 1
+    delay: int = 0
+    long_step: int = 1
+
+    def accepts(self, minutes):
+        return 1 <= minutes <= self.max_minutes and (minutes <= 60 or minutes % self.long_step == 0)
+
+
+@dataclass
 class Park:
-    controllers: list  # (programs, starts, max_minutes)
+    controllers: list
     zones: list
     supply: int
     hours: list  # (days, opens, closes)
@@ -56,9 +70,9 @@ def gaps(times, period):
 
 def convert(park):
     with open("controllers.csv", "w") as file:
-        print("controller,programs,starts,max_minutes", file=file)
-        for number, limits in enumerate(park.controllers):
-            print(f"C{number}", *limits, sep=",", file=file)
+        print("controller,programs,starts,max_minutes,start_step,delay,long_step", file=file)
+        for number, controller in enumerate(park.controllers):
+            print(f"C{number}", *astuple(controller), sep=",", file=file)
     with open("zones.csv", "w") as file:
         print("zone,controller,valve,flow,days,starts,minutes,max_run,soak,max_gap", file=file)
         for number, zone in enumerate(park.zones):
@@ -86,18 +100,23 @@ def read_programs(settings):
     return programs
 
 
-def run_controller(programs, limits):
+def run_controller(programs, controller):
     """Returns each valve's days, run length and opening times."""
-    max_programs, max_starts, max_minutes = limits
-    assert len(programs) <= max_programs
+    assert len(programs) <= controller.programs
     valves = {}
     for days, starts, lengths in programs:
-        assert 1 <= len(starts) <= max_starts
+        assert 1 <= len(starts) <= controller.starts
+        assert all(start % controller.start_step == 0 for start in starts)
         opens = [day * DAY + start for day in days for start in starts]
         for valve, minutes in sorted(lengths):
-            assert valve not in valves and 1 <= minutes <= max_minutes
+            assert valve not in valves and controller.accepts(minutes)
             valves[valve] = (days, minutes, sorted(opens))
-            opens = [(time + minutes) % WEEK for time in opens]
+            opens = [(time + minutes + controller.delay) % WEEK for time in opens]
+
+    runs = sorted((time, minutes) for _, minutes, opens in valves.values() for time in opens)
+    next_opens = [time for time, _ in runs[1:]] + [time + WEEK for time, _ in runs[:1]]
+    for (time, minutes), following in zip(runs, next_opens):
+        assert time + minutes + controller.delay <= following
     return valves
 
 
@@ -112,9 +131,10 @@ def weekly_minutes(zone):
 
 def run_lengths(park, zone, runs):
     """Every length that the zone could have in so many runs a week."""
-    wanted, limit = weekly_minutes(zone), min(zone.max_run, park.controllers[zone.controller][2])
-    return [minutes for minutes in range(1, limit + 1)
-            if abs(minutes * runs - wanted) * 100 <= wanted * park.tolerance]
+    wanted, controller = weekly_minutes(zone), park.controllers[zone.controller]
+    return [minutes for minutes in range(1, zone.max_run + 1)
+            if abs(minutes * runs - wanted) * 100 <= wanted * park.tolerance
+            and controller.accepts(minutes)]
 
 
 def closest_length(park, zone, runs):
@@ -142,10 +162,10 @@ def watch_week(park, settings):
     return valves, max(flow.values(), default=0)
 
 
-def could_run_longer(park, settings, zone):
+def could_run_for(park, settings, zone, length):
     longer = list(settings)
     longer[zone.controller] = [
-        (days, starts, [(valve, minutes + (valve == zone.valve)) for valve, minutes in lengths])
+        (days, starts, [(valve, length if valve == zone.valve else had) for valve, had in lengths])
         for days, starts, lengths in settings[zone.controller]]
     try:
         watch_week(park, longer)
@@ -172,8 +192,11 @@ def taken_minutes(park, valves, zone):
     flow = Counter()
     for other in park.zones:
         _, minutes, opens = valves[other.controller].get(other.valve, ([], 0, []))
-        for minute in ((time + step) % WEEK for time in opens for step in range(minutes)):
-            flow[minute] += park.supply if other.controller == zone.controller else other.flow
+        is_own = other.controller == zone.controller
+        pause = park.controllers[zone.controller].delay if is_own else 0
+        for time in opens:
+            for minute in range(time - pause, time + minutes + pause):
+                flow[minute % WEEK] += park.supply if is_own else other.flow
     return {minute for minute in flow if flow[minute] + zone.flow > park.supply}
 
 
@@ -182,15 +205,18 @@ def rhythms_alone(park, zone, taken=frozenset()):
     at any run length and whatever its max_gap. Those with the shortest waits come first."""
     if zone.flow > park.supply:
         return
+    controller = park.controllers[zone.controller]
     permitted, time_left = permitted_minutes(park) - taken, [0] * (WEEK + DAY + 1)
     for minute in reversed(range(WEEK + DAY)):
         time_left[minute] = time_left[minute + 1] + 1 if minute % WEEK in permitted else 0
     for days in sorted(DAY_SETS, key=lambda days: max(gaps(days, 7))):
         room = list(map(min, zip(*(time_left[day * DAY:(day + 1) * DAY] for day in days))))
-        for count in range(1, park.controllers[zone.controller][1] + 1):
+        for count in range(1, controller.starts + 1):
             for minutes in run_lengths(park, zone, len(days) * count):
-                free = [start for start in range(DAY) if room[start] >= minutes]
-                if has_starts(free, count, minutes + zone.soak, min(gaps(days, 7)) * DAY):
+                free = [start for start in range(0, DAY, controller.start_step)
+                        if room[start] >= minutes]
+                apart = minutes + max(zone.soak, controller.delay)
+                if has_starts(free, count, apart, min(gaps(days, 7)) * DAY):
                     yield days, count
                     break
 
@@ -201,13 +227,17 @@ def least_gap(park, zone, taken=frozenset()):
 
 
 def check_reason(park, zone, programs, reason):
-    needed = least_gap(park, zone)
+    needed, controller = least_gap(park, zone), park.controllers[zone.controller]
+    unlimited = [replace(each, **DEFAULT_LIMITS) for each in park.controllers]
     if zone.flow > park.supply:
         expected = f"It draws {zone.flow} L/min"
+    elif needed is None and least_gap(replace(park, controllers=unlimited), zone):
+        limits = [f"{name} {getattr(controller, name)}" for name, default in DEFAULT_LIMITS.items()
+                  if getattr(controller, name) != default]
+        expected = f"Its controller's limits rule it out ({', '.join(limits)})."
     elif needed is None:
-        counts = range(1, park.controllers[zone.controller][1] + 1)
-        can_match = any(run_lengths(park, zone, days * count) for count in counts
-                        for days in range(1, 8))
+        can_match = any(run_lengths(replace(park, controllers=unlimited), zone, days * count)
+                        for count in range(1, controller.starts + 1) for days in range(1, 8))
         expected = ("Even a program of its own couldn't fit" if can_match
                     else f"Its {weekly_minutes(zone)} min a week can't be matched")
     elif needed > zone.max_gap:
@@ -216,7 +246,7 @@ def check_reason(park, zone, programs, reason):
     else:
         in_use = [(days, len(starts)) for days, starts, _ in programs
                   if max(gaps(days, 7)) <= zone.max_gap]
-        has_program = (len(programs) < park.controllers[zone.controller][0]
+        has_program = (len(programs) < controller.programs
                        or any(rhythm in in_use for rhythm in rhythms_alone(park, zone)))
         expected = "No time was found" if has_program else "All the programs are taken"
     assert reason.startswith(expected), (reason, expected)
@@ -251,6 +281,10 @@ def check(park):
     assert report, outcome.stderr
     settings = [read_programs(section(report, f"SETTINGS FOR C{number}"))
                 for number in range(len(park.controllers))]
+    for number, controller in enumerate(park.controllers):
+        delays = re.findall(r"^  Delay between valves: (\d+) min\n",
+                            section(report, f"SETTINGS FOR C{number}"))
+        assert delays == ([str(controller.delay)] if controller.delay else [])
     valves, peak = watch_week(park, settings)
     left_out = 0
     for number, zone in enumerate(park.zones):
@@ -262,7 +296,7 @@ def check(park):
         assert (zone.valve in valves[zone.controller]) != bool(misfit)
         if misfit:
             check_reason(park, zone, settings[zone.controller], misfit[1])
-            if len(settings[zone.controller]) < park.controllers[zone.controller][0]:
+            if len(settings[zone.controller]) < park.controllers[zone.controller].programs:
                 needed = least_gap(park, zone, taken_minutes(park, valves, zone))
                 assert needed is None or needed > zone.max_gap, "a spare program could water it"
             left_out += 1
@@ -271,7 +305,10 @@ def check(park):
         days, minutes, opens = valves[zone.controller][zone.valve]
         check_change(zone, change, days, minutes, opens)
         closest = closest_length(park, zone, len(opens))
-        assert minutes == closest or (minutes < closest and not could_run_longer(park, settings, zone))
+        assert minutes <= closest
+        if minutes < closest:
+            longer = min(each for each in run_lengths(park, zone, len(opens)) if each > minutes)
+            assert not could_run_for(park, settings, zone, longer)
 
     assert f"Peak flow: {peak:,} of" in report
     assert sum(map(len, valves)) == len(park.zones) - left_out, "a valve with no zone was given water"
@@ -284,7 +321,7 @@ def odd_park(rng):
     def any_days():
         return sorted(rng.sample(EVERY_DAY, rng.randint(1, 7)))
 
-    controllers = [(rng.randint(1, 3), rng.randint(1, 6), rng.choice([20, 240]))
+    controllers = [Controller(rng.randint(1, 3), rng.randint(1, 6), rng.choice([20, 240]))
                    for _ in range(rng.randint(1, 3))]
     zones = [Zone(controller, valve, rng.randint(1, 105), any_days(),
                   rng.sample(range(59, DAY, 60), rng.randint(1, 3)), rng.randint(1, 60),
@@ -305,7 +342,7 @@ def usual_park(rng, controllers, valves, supply):
             starts = [first + 60 * at for at in range(rng.randint(1, 3))]
             zones.append(Zone(controller, valve, rng.randint(5, 70), days, starts, minutes,
                               minutes + rng.randint(0, 10), 30, min(max(gaps(days, 7)) + 1, 7)))
-    return Park([(4, 6, 240)] * controllers, zones, supply, [(EVERY_DAY, 1080, 480)], 10)
+    return Park([Controller(4, 6, 240)] * controllers, zones, supply, [(EVERY_DAY, 1080, 480)], 10)
 
 
 def tight_park(rng, controllers, fullness):
@@ -323,7 +360,8 @@ def tight_park(rng, controllers, fullness):
                                   [rng.randrange(0, 400, 10)], weekly // len(old_days),
                                   length + rng.randint(0, 2), 40 - length, max(gaps(days, 7))))
     night = 120 * ((controllers + 1) // 2)
-    return Park([(3, 3, 240)] * controllers, zones, 100, [(EVERY_DAY, 0, int(night / fullness))], 2)
+    return Park([Controller(3, 3, 240)] * controllers, zones, 100,
+                [(EVERY_DAY, 0, int(night / fullness))], 2)
 
 
 def lone_park(rng):
@@ -333,7 +371,8 @@ def lone_park(rng):
                 minutes + rng.randint(0, 30), soak, rng.randint(1, 7))
     opens, night = rng.randrange(DAY), int(count * minutes * rng.uniform(0.7, 1)) + (count - 1) * soak
     hours = [(rng.choice([EVERY_DAY, zone.days]), opens, (opens + night) % DAY)]
-    return Park([(1, rng.randint(count, 4), 240)], [zone], 100, hours, rng.choice([0, 10, 25, 100]))
+    return Park([Controller(1, rng.randint(count, 4), 240)], [zone], 100, hours,
+                rng.choice([0, 10, 25, 100]))
 
 
 def main():
