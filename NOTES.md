@@ -50,6 +50,8 @@ They go by when valves really open and close, delays included.
   programs, a cut may fall unevenly.
 - Whether a zone fits alone, the `max_gap` that it needs and whether a program suits it are judged
   within its controller's `start_step`, `delay` and `long_step`.
+- A zone that can't fit alone may still be placed, as a later valve whose pause spans a break in the
+  hours.
 - A zone that no `max_gap` would let fit alone, though some would with those three at their defaults,
   is told that its controller's limits rule it out. Each that isn't at its default is listed, even if
   it isn't to blame.

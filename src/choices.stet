@@ -3,7 +3,7 @@ import ./program { Program, RunLength }
 import ./proofs/alone
 import ./rules
 import ./run_length
-import ./site { Controller, DayCount, Minutes, Percent, Site, Zone }
+import ./site { Controller, DayCount, Limits, Minutes, Percent, Site, Zone }
 import ./timetable { Headroom, Timetable }
 import ./timing { Rhythm }
 import ./week { ClockTime, Days, day_minutes }
@@ -32,37 +32,48 @@ pub type Menu {
   pub readonly spots: Map<Days, List<Spot?>>,  // A zone has one on any days that give it a choice.
 }
 
-// Returns a menu for each controller. A zone has a choice if it would fit with the site to itself.
+// Returns a menu for each controller. A zone has a choice if it would fit with the site to itself,
+// or might by following another valve.
 pub fn menus(site: Site, lengths: Lengths = :closest) -> List<Menu> {
   var all = site.controllers.map(controller => Menu { controller, choices: Map(), spots: Map() })
   empty = Timetable(site)
   for days in week.all_day_sets() {
     room = empty.headroom(days)
-    for edit menu in all {
-      for starts in 1..=menu.controller.max_starts {
-        rhythm = Rhythm { days, starts }
-        row = menu.controller.zones.map(zone => {
-          choice_alone(room, rhythm, zone, menu.controller, site, lengths)
-        })
-
-        if row.any(choice => choice is not none) { menu.choices[rhythm] = row }
-      }
-
-      spots = List.filled_by(menu.controller.zones.size, zone => menu.find_spot(room, days, zone))
-      menu.spots[days] = spots
-    }
+    for edit menu in all { menu.add_days(days, room, site, lengths) }
   }
 
   all
 }
 
+fn Menu.add_days(edit self, days: Days, room: Headroom, site: Site, lengths: Lengths) {
+  // If a pause can span a break in the hours, the valve after it needs no step of its own.
+  var for_followers = copy @controller
+  if room.has_break_within(@controller.limits.delay) { for_followers.limits.start_step = 1 }
+
+  for starts in 1..=@controller.max_starts {
+    rhythm = Rhythm { days, starts }
+    has_first_valve = @controller.zones.any(zone => {
+      choice_alone(room, rhythm, zone, @controller, site, lengths) is not none
+    })
+
+    if not has_first_valve { continue }
+    @choices[rhythm] = @controller.zones.map(zone => {
+      choice_alone(room, rhythm, zone, for_followers, site, lengths)
+    })
+  }
+
+  @spots[days] = List.filled_by(@controller.zones.size, zone => {
+    @find_spot(room, days, zone, for_followers.limits)
+  })
+}
+
 // It goes by the zone's cheapest choice on these days.
-fn Menu.find_spot(self, room: Headroom, days: Days, zone: Size) -> Spot? {
+fn Menu.find_spot(self, room: Headroom, days: Days, zone: Size, limits: Limits) -> Spot? {
   rhythms = List.filled_by(@controller.max_starts, at => Rhythm { days, starts: at + 1 })
   options = rhythms.filter_map(rhythm => @choice(rhythm, zone).map(choice => (rhythm, choice)))
   (rhythm, choice) = try options.min_by(option => option.1.cost)
   zones = @controller.zones[zone..zone + 1]
-  own = timing.schedule(room, rhythm, zones, [choice.shortest], @controller.limits, :old_times)
+  own = timing.schedule(room, rhythm, zones, [choice.shortest], limits, :old_times)
     else panic("it fits")
   Spot {
     start: own.starts[0],

@@ -291,3 +291,16 @@ test "zones that already follow each other by the delay are left alone" (
   expect plan_for(park).programs[0]
     == [Program { days: week.daily, starts: [start], minutes: [10, 10, 10], delay }]
 }
+
+test "a zone with no step of its own follows another, if the pause spans the break in the hours" {
+  (delay, minutes) = each((5, 20), (4, 0))
+  park = site_of(
+    ["A,2,1,240,30,{delay}"],
+    ["Pots,A,1,10,daily,05:00,10,10,30,1", "Lawn,A,2,50,daily,05:15,20,20,30,1"],
+    hours: ["05:00-05:10", "05:15-05:35"],
+    tolerance: 0,
+    columns: ["start_step", "delay"],
+  )
+  expect plan_for(park).programs[0]
+    == [Program { days: week.daily, starts: times("05:00"), minutes: [10, minutes], delay }]
+}

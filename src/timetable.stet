@@ -213,6 +213,14 @@ fn lower(edit least: [Hundredths], spares: [Hundredths]) {
   for time, spare in spares { least[time] = min(least[time], spare) }
 }
 
+// Whether the flow ever stops, and comes back within so many minutes.
+pub fn Headroom.has_break_within(self, minutes: Int) -> Bool {
+  any at in 1..@levels.size - 1 {
+    level = @levels[at]
+    level.spare == 0 and level.span.last - level.span.first < minutes
+  }
+}
+
 // The times of day at which a cycle could start, with enough flow for each valve in its turn.
 pub fn Headroom.free_starts(self, zones: [Zone], minutes: [RunLength], delay: Delay) -> List<Span> {
   require minutes.size == zones.size
