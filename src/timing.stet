@@ -1,5 +1,6 @@
 // Chooses a program's start times, far enough apart that every zone gets its soaking pause.
 import ./program { Program, RunLength, busy_minutes, turns }
+import ./proofs/steps
 import ./reading
 import ./site { Delay, Limits, Schedule, StartCount, Step, Zone }
 import ./timetable { Headroom, Span, in_order, within }
@@ -92,14 +93,18 @@ fn Openings.new(
   free = room.free_starts(zones, minutes, limits.delay)
   prove every span in free { within(free, span.first) and within(free, span.last) }
   step = limits.start_step
+  rounded = spacing.round_up(step)
   repeats_after = rhythm.days.shortest_gap() * day_minutes
-  Openings {
-    rhythm,
-    step,
-    free: trimmed(free, step),
-    spacing: spacing.round_up(step),
-    repeats_after,
+  prove every starts: List<ClockTime> {
+    if starts.size > 0 and every start in starts { start % step == 0 } {
+      steps.are_spaced(starts, spacing, repeats_after)
+        == steps.are_spaced(starts, rounded, repeats_after)
+    }
+  } by {
+    steps.spacing_rounds_up(starts, spacing, rounded, rhythm.days.shortest_gap(), step)
   }
+
+  Openings { rhythm, step, free: trimmed(free, step), spacing: rounded, repeats_after }
 }
 
 // Cuts each span back to its first and last multiples of `step`, and drops any that has none.
@@ -268,6 +273,13 @@ spec fn Openings.delayed(self, starts: List<ClockTime>) -> List<ClockTime> {
   prove every at in 0..starts.size { starts[at] >= starts[0] + at * @spacing }
   prove every at in 0..starts.size { @is_free(@pushed(starts, at)) } by {
     prove @is_free(starts[at])
+    steps.stays_on_step(starts[0], at, @spacing, @step)
+    steps.stays_on_step(starts[at], 1, @step, @step)
+    steps.a_step_apart(starts[0] + at * @spacing, starts[at], @step)
+    prove every span in @free { span.last <= starts[at] or span.last >= starts[at] + @step } by {
+      steps.a_step_apart(starts[at], span.last, @step)
+    }
+
     prove every span in @free { span.last != starts[0] + at * @spacing }
   }
 
