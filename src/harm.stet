@@ -1,9 +1,10 @@
-// What the rules mean for someone who watches one valve, minute by minute. The rules speak of run
+// What the rules mean for someone who watches a valve, minute by minute. The rules speak of run
 // lengths and starts, so these would fail if, say, two runs could join up into one long one.
-import ./program { Program }
+import ./program { Program, turns }
 import ./proofs/valves { cause, is_start, open_if_started, since_opening }
 import ./rules
-import ./site { Percent, Zone }
+import ./site { Controller, Percent, Site, Zone }
+import ./week { day_minutes, week_minutes }
 
 // Whenever you look, the valve is shut or will be within the zone's runoff limit.
 pub proof fn no_runoff(program: Program, zones: [Zone], tolerance: Percent, at: Size, now: Int) {
@@ -34,6 +35,59 @@ pub proof fn no_short_soak(
   (day, start) = cause(program, at, now - 1)
   open_if_started(program, at, day, start, now)
   shut_while_soaking(program, at, zones[at].soak, day, start, now + wait)
+}
+
+// Once any valve shuts, none on that controller opens until the delay has passed, in any program.
+pub proof fn no_short_delay(
+  controller: Controller,
+  programs: [Program],
+  site: Site,
+  slot: Size,
+  at: Size,
+  other_slot: Size,
+  other_at: Size,
+  now: Int,
+  wait: Size,
+) {
+  require rules.kept_by(controller, programs, site)
+  require slot < programs.size, at < programs[slot].minutes.size
+  require other_slot < programs.size, other_at < programs[other_slot].minutes.size
+  require programs[slot].times_open(at, now - 1) > 0, programs[slot].times_open(at, now) == 0
+  require wait < controller.limits.delay
+  claim programs[other_slot].times_open(other_at, now + wait) == 0
+
+  program = programs[slot]
+  other = programs[other_slot]
+  prove program.delay == controller.limits.delay and other.delay == controller.limits.delay
+  (day, start) = cause(program, at, now - 1)
+  open_if_started(program, at, day, start, now)
+  prove since_opening(program, at, day, start, now) == program.minutes[at]
+
+  if other.times_open(other_at, now + wait) > 0 {
+    (other_day, other_start) = cause(other, other_at, now + wait)
+    if slot == other_slot and day == other_day and start == other_start {
+      // Within a cycle, each valve's turn includes the pause after it.
+      prove rules.busy_for(program) <= 2 * day_minutes + program.delay
+      turn_ends_before(program, at, other_at)
+      turn_ends_before(program, other_at, at)
+    } else {
+      // Each of two cycles waits for the other.
+      apart = (other_day - day) * day_minutes + other.starts[other_start] - program.starts[start]
+      prove apart.floor_mod(week_minutes) >= rules.busy_for(program)
+      prove (-apart).floor_mod(week_minutes) >= rules.busy_for(other)
+    }
+
+    turn_ends_before(program, at, program.minutes.size)
+    turn_ends_before(other, other_at, other.minutes.size)
+  }
+}
+
+proof fn turn_ends_before(program: Program, at: Int, later: Int) {
+  require 0 <= at < program.minutes.size, later <= program.minutes.size, program.minutes[at] > 0
+  claim if at < later {
+    turns(program.minutes[..at], program.delay) + program.minutes[at] + program.delay
+      <= turns(program.minutes[..later], program.delay)
+  }
 }
 
 proof fn shut_while_soaking(program: Program, at: Int, soak: Int, day: Int, start: Int, now: Int) {
