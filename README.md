@@ -37,20 +37,24 @@ Add `> plan.txt` to keep the output. It includes:
         was  60 min a week  Tue Thu Sat  20 min at 05:00
         now  60 min a week  Mon Thu Sat  10 min at 04:50 05:32, soak 32 min
 
-At each start, a program runs its valves one after another, lowest number first. The controllers
+At each start, a program runs its valves one after another, lowest number first. If the controller
+has a `delay`, its settings begin with a line like `Delay between valves: 2 min`. The controllers
 take turns with the supply, so **key them all in from the same plan, keep their clocks together, and
 leave any seasonal adjustment at 100%.**
 
-Each run gets the length that comes closest to its zone's weekly minutes. If that would leave a zone
-out, runs on any controller are shortened within the tolerance, but only when that places more
-zones than the search could at full length, and only as far as needed. A zone that's ruled out by
-its `max_gap` is told the least that would do.
+Of the lengths that its controller accepts, each run gets the one that comes closest to its zone's
+weekly minutes. If that would leave a zone out, runs on any controller are shortened within the
+tolerance, but only when that places more zones than the search could at full length, and only as
+far as needed. A zone that's ruled out by its `max_gap` is told the least that would do. If none
+would, but only because of its controller's steps or delay, it's told that.
 
 A move across midnight is measured the short way, both in choosing the plan and in reporting it. A
 zone's new runs are read as their own day's, the day before's or the day after's: whichever puts it
-on its old days, and then is nearest its old times. So Mon Thu at 23:50 to Tue Fri at 00:00 "begins
-10 min later", but Mon Thu at 19:00 to Mon Thu at 05:00 "begins 840 min earlier". **Key in the days
-that the settings give,** even for a zone that isn't said to have "other days".
+on its old days, and then is nearest its old times. The day before or after only counts if the zone
+then begins under 720 minutes earlier or later. So Mon Thu at 23:50 to Tue Fri at 00:00 "begins 10
+min later", Mon Thu at 05:00 to Tue Fri at 05:00 has "other days", and Mon Thu at 19:00 to Mon Thu at
+05:00 "begins 840 min earlier". **Key in the days that the settings give,** even for a zone that
+isn't said to have "other days".
 
 The exit code is 0 if every zone is placed, 1 if some don't fit, 2 for a mistake in the input, and 3
 if the output couldn't be written.
@@ -77,6 +81,18 @@ Both are CSV with a header, in UTF-8. In Excel, save them as "CSV UTF-8". Other 
 | `programs` | How many programs it has |
 | `starts` | How many start times each program has |
 | `max_minutes` | The longest run length that it accepts |
+| `start_step` | Optional. Every start is a multiple of this many minutes from midnight, so 15 means the quarter hours. It has to divide 60, and the default is 1 |
+| `delay` | Optional. The minutes that it pauses between valves, from 0 to 60. The default is 0 |
+| `long_step` | Optional. A run of over 60 minutes is a multiple of this, though `max_run` and `max_minutes` needn't be. It has to divide 60, and the default is 1 |
+
+For those last three, a missing column or a blank cell means the default, so check their headings'
+spelling.
+
+In a cycle, each valve opens exactly `delay` minutes after the one before closes, whatever the
+`start_step`. There's no pause before the first valve, or for one that isn't in the program. The
+controller's next start, of any program, is at least `delay` minutes after the last valve closes. A
+pause draws no water, so other controllers may use the supply during it, and it may fall outside the
+permitted hours. It counts toward soaks.
 
 ## How far to trust it
 
@@ -93,34 +109,41 @@ week, across midnight and from Sunday into Monday. No plan exists without them (
 - No controller is given more programs, starts or minutes than it has, two valves at once, or a zone
   in two programs. Each program has a start, its starts are in order, and its cycles end by the end
   of the next day.
+- Every start is on its controller's `start_step`, and every run of over 60 minutes is a multiple of
+  its `long_step`.
+- No valve opens sooner than its controller's `delay` after any of that controller's valves closes.
 
 **Proved of the output.**
 - The SETTINGS sections are those of a checked plan for the site that was read. Every controller,
-  program, day, start, valve and run length is there, letter for letter, and no others.
+  delay, program, day, start, valve and run length is there, letter for letter, and no others.
 - Every zone that's in no program is listed as not fitting, and no other zone is. The exit code is
   never 0 if one is left out, or if the output couldn't be written. Once the output is written, it's
   0 if every zone is placed, and 1 if not.
-- A listed zone is ruled out for its flow, its minutes, the hours or its `max_gap` exactly when no
-  program of its own could water it, with any days, starts and run length. A `max_gap` that it's
-  told would do for such a program, and no smaller one would. It's ruled out for its minutes only if
-  they can't be matched on any days.
+- A listed zone is ruled out for its flow, its minutes, the hours, its `max_gap` or its controller's
+  limits exactly when no program of its own could water it, with any days, starts and run length
+  that its controller accepts. A `max_gap` that it's told would do for such a program, and no smaller
+  one would. Its controller's limits are blamed exactly when no `max_gap` would do, but some would
+  with the default limits. It's ruled out for its minutes only if they can't be matched on any days,
+  even with no `long_step`.
 - Any other listed zone is told that no program suits it exactly when none is spare, and none has
   days and a number of starts that could water it alone, at any run length. Otherwise it's told that
   no time was found. These two points cover which reason is chosen, and not its words.
-- No run is left short if one more minute, with the same starts, would come closer to its weekly
-  minutes and keep every rule.
+- No run is left short if the next length that its controller accepts, with the same starts, would
+  come closer to its weekly minutes and keep every rule.
 
 **Proved of the search's parts.**
 - For a given number of runs, the full run length comes closest to the weekly minutes of all those
-  within the limit, and one is found whenever any would do.
-- The floor for shortening a run is the shortest length that the tolerance allows.
+  that the zone and its controller accept. A tie goes to the shorter, and one is found whenever any
+  would do.
+- The floor for shortening a run is the shortest of those lengths that the tolerance allows.
 
 **Where the proofs stop.** They begin once the files and options have been read, and they're about
 runs of the command that finish. They take a controller to work as described above: one valve after
-another, with no delay, on a clock that agrees with the others.
+another, with exactly its `delay` between them, on a clock that agrees with the others.
 
 **Only tested:**
-- Reading the files and the options, including the defaults for a blank `soak` or `max_gap`.
+- Reading the files and the options, including the defaults for a blank `soak`, `max_gap`, step or
+  `delay`.
 - That the search finds a plan, how many zones it places, how little it changes them, and that it
   shortens runs only to place more.
 - That no zone is left out if a spare program could water it, with the other settings as printed.
@@ -135,5 +158,5 @@ what its valve did, and try every schedule for each zone that's left out.
 The search places as many zones as it can, and then shortens and changes them as little as it can.
 It doesn't try everything. When time is short, even among three or four zones, it may leave out one
 that could have fitted if others had moved, or shorten a run that other days would have spared. It
-takes about 10 seconds for 240 zones. If they don't fit at full length it takes 30 to 60, or more
+takes 10 to 15 seconds for 240 zones. If they don't fit at full length it takes 30 to 90, or more
 with a very wide tolerance. The same input always gives the same plan.

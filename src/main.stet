@@ -16,6 +16,11 @@ type Windows = List<Window> where it.size > 0
 
 // Converts each zone's own watering schedule into the shared programs of new controllers. Prints
 // the settings, every zone's changes, and any zones that don't fit.
+//
+// CONTROLLERS may also have these columns. A blank cell means the default.
+// - start_step: every start is a multiple of this many minutes (it divides 60; default 1)
+// - delay: minutes from one valve closing to the next opening (0 to 60; default 0)
+// - long_step: a run of over 60 minutes is a multiple of this (it divides 60; default 1)
 data Options {
   zones: cli.File,  // CSV of zone,controller,valve,flow,days,starts,minutes,max_run,soak,max_gap
   controllers: cli.File,  // CSV of controller,programs,starts,max_minutes
