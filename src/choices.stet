@@ -97,6 +97,7 @@ pub fn choice_alone(
     not alone.can_water(rhythm, zone, controller, site)
   }
 
+  // Any program that could water the zone has a length that this would find.
   proof alone.watering_has_a_length(rhythm, zone, controller, site)
   choice = try choice_in(rhythm, zone, controller, site.tolerance, lengths)
   proof alone.fitting_is_watering(room, rhythm, choice.shortest, zone, controller, site)

@@ -77,8 +77,9 @@ pub proof fn no_short_delay(
       prove (-apart).floor_mod(week_minutes) >= rules.busy_for(other)
     }
 
-    turn_ends_before(program, at, program.minutes.size)
+    // And each valve's turn ends within its own cycle.
     turn_ends_before(other, other_at, other.minutes.size)
+    turn_ends_before(program, at, program.minutes.size)
   }
 }
 

@@ -232,6 +232,8 @@ pub fn Headroom.free_starts(self, zones: [Zone], minutes: [RunLength], delay: De
   var free: List<Span> = [Span { first: 0, last: day_minutes - 1 }], lag = 0
   for at, length in minutes {
     invariant in_order(free), lag == turns(minutes[..at], delay)
+
+    // The starts that are left are those that suit every valve so far.
     invariant every time: Int {
       within(free, time)
         == (0 <= time < day_minutes

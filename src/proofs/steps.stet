@@ -18,9 +18,6 @@ proof fn rounding_loses_nothing(earlier: Int, later: Int, least: Int, rounded: I
   require earlier % step == 0, later % step == 0
   require least <= rounded < least + step, rounded % step == 0
   claim (later - earlier >= least) == (later - earlier >= rounded)
-
-  a_step_apart(earlier, later, step)
-  a_step_apart(later - earlier, rounded, step)
 }
 
 // Each start is this far from the next, and the last is from the first one's repeat.
@@ -49,6 +46,8 @@ pub proof fn spacing_rounds_up(
   }
 
   stays_on_step(starts[0], days * 24, 60, step)
+
+  // The same goes for the wait until the next watering day.
   rounding_loses_nothing(
     starts[starts.size - 1],
     starts[0] + days * day_minutes,
