@@ -1,9 +1,7 @@
 # Notes
 
 ## Open questions about the spec
-- **Does "can't be matched" go by `long_step`?** It's taken not to, since its words are "in runs of 1
-  to 120 min" (rule 10). So a zone whose minutes only `long_step` spoils, and that wouldn't fit the
-  hours with the default limits either, is given the reason about the hours.
+None.
 
 ## Rules that must always hold
 They go by when valves really open and close, delays included.
@@ -26,6 +24,7 @@ They go by when valves really open and close, delays included.
     change of timing, wherever midnight or the end of the week falls.
 12. No valve opens sooner than its controller's `delay` after any of that controller's valves has
     closed, whichever programs they're in, and across midnight and the end of the week.
+13. A zone's valve is never open outside its own hours, if it has any.
 
 ## Other rules
 - A zone may take any days that keep its longest wait within its `max_gap`. A blank one allows one
@@ -35,6 +34,10 @@ They go by when valves really open and close, delays included.
   first, or for a valve that's skipped.
 - A pause between valves draws no water, and may fall outside the permitted hours. It counts toward
   soaks and the cycle's length. The wait after the last valve isn't part of the cycle.
+- A zone's own hours never widen the permitted hours: it's watered only where both allow. If they
+  never do, the input is still accepted, and the zone is reported as not fitting.
+- In `own_hours`, a semicolon always ends a window, so it can't separate a window's days.
+- Own hours are shown as they were given, without joining windows, even for a zone that doesn't fit.
 - A valve is in one program at most.
 - Schedules are weekly. "Every second day" has to be given as weekdays.
 - All the controllers share one supply, whose flow never varies.
@@ -49,17 +52,19 @@ They go by when valves really open and close, delays included.
 - Zones in one program get their minutes back in turn, a minute or a `long_step` at a time. Between
   programs, a cut may fall unevenly.
 - Whether a zone fits alone, the `max_gap` that it needs and whether a program suits it are judged
-  within its controller's `start_step`, `delay` and `long_step`.
-- A zone that can't fit alone may still be placed, as a later valve whose pause spans a break in the
-  hours.
+  within its own hours, and its controller's `start_step`, `delay` and `long_step`.
+- A zone that can't fit alone may still be placed as a later valve: if its pause spans a break in the
+  hours, or if the valves ahead of it bring its turn into its own hours. Their runs may be shortened
+  for that, but are never made longer than their closest lengths.
 - A zone that no `max_gap` would let fit alone, though some would with those three at their defaults,
   is told that its controller's limits rule it out. Each that isn't at its default is listed, even if
   it isn't to blame.
 - A zone that can't fit alone, but would with a larger `max_gap`, is told the limit in force and the
   least that would do, allowing for shorter runs.
 - A zone is told that its minutes "can't be matched" only if that's so on any days, whatever its
-  `max_gap`. If they can be, but no `max_gap` would let it fit even with the default limits, it's
-  given the reason about the hours.
+  `max_gap` and `long_step`. If they can be, but no `max_gap` would let it fit even with the default
+  limits, it's given a reason about the hours. That names its own hours only if it would then fit
+  without them.
 - A taken program "suits" a zone that's left out if its days and number of starts could water the
   zone alone, at any run length within the tolerance. That zone is told "No time was found".
 - A zone stays on the controller and valve that it's wired to.
@@ -75,7 +80,8 @@ They go by when valves really open and close, delays included.
 - Otherwise, a daily zone that stays daily has its runs lined up so that the first and last of its
   "was" row move least. If that leaves a move of over 12 hours, its old day may count from noon.
 - A soak is a minimum: a new pause may be longer. If `soak` is given, it replaces the old pause.
-- An old schedule may break the supply, the hours or its runoff limit, but its own runs can't overlap.
+- An old schedule may break the supply, the permitted hours, its own hours or its runoff limit, but
+  its own runs can't overlap.
 - Run lengths and soaks are whole minutes, from 1 to 1,440. A zone that's turned off has no row.
 - A file that isn't UTF-8 is refused, with advice on saving it from Excel. No encoding is guessed.
 - A column that's read can't be in a file twice. Other headings may repeat.
