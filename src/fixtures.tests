@@ -6,6 +6,7 @@ import ./week { ClockTime, Days }
 
 pub const controller_header = "controller,programs,starts,max_minutes\n"
 pub const zone_header = "zone,controller,valve,flow,days,starts,minutes,max_run,soak,max_gap\n"
+pub const own_hours_header = "{zone_header.trim_end()},own_hours\n"
 
 // The controllers' header, with these optional columns at the end.
 pub fn header_with(columns: [Str]) -> Text {
@@ -25,9 +26,10 @@ pub fn site_of(
   hours: [Str] = ["00:00-24:00"],
   tolerance: Percent = 10,
   columns: [Str] = [],
+  header: Str = zone_header,
 ) -> Site {
   var filled = sheets.read_controllers(header_with(columns) + controllers.join("\n"))
-  sheets.add_zones(edit filled, zone_header + zones.join("\n"))
+  sheets.add_zones(edit filled, header + zones.join("\n"))
   windows = hours.map(text => Window.read(text) else panic("that's a window"))
   Site { supply, hours: windows, tolerance, controllers: filled }
 }

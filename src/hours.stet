@@ -36,6 +36,8 @@ pub Window is Shown {
   }
 }
 
+pub fn list_text(windows: [Window]) -> Text { windows.map(window => "{window}").join(", ") }
+
 pub Window is FromText {
   misfit = "must be hours such as 18:00-08:00 or \"Sat Sun 00:00-24:00\""
 

@@ -1,6 +1,6 @@
 // These tests run the real main on a simulated machine.
 import server/scenarios { CommandResult, run_command, start_command, write_file }
-import ./fixtures { controller_header, header_with, zone_header }
+import ./fixtures { controller_header, header_with, own_hours_header, zone_header }
 
 const usual = "zones.csv controllers.csv --hours 18:00-08:00 --tolerance 5"
 
@@ -796,5 +796,18 @@ test "the help describes the optional columns" with scenarios {
   with_tool(() => {
     help = run_command("--help").stdout
     for column in ["start_step", "delay", "long_step"] { expect help.contains("\n- {column}: ") }
+  })
+}
+
+test "own hours that can't be read are refused" with scenarios {
+  zones = """
+    Verge,Gate,1,40,daily,05:00,10,10,30,1,
+    Cafe lawn,Gate,2,50,daily,19:00,20,30,30,1,22:00-05:00; after closing
+    """
+  with_tool(() => {
+    write_file("zones.csv", own_hours_header + zones)
+    outcome = run_command("{usual} --supply 100")
+    expect outcome.exit_code == 2 and outcome.stdout == ""
+    expect outcome.stderr.starts_with("rewater: zones.csv: line 3: own_hours: must be hours")
   })
 }

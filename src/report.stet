@@ -1,5 +1,6 @@
 // Writes a plan out for the gardeners: what doesn't fit, what to key in, and what changes.
 import unicode
+import ./hours
 import ./misfit { Misfit }
 import ./plan { Plan }
 import ./program { Program }
@@ -44,7 +45,18 @@ fn summary(plan: Plan) -> Text {
   "Placed {(total - plan.left_out_count()).with_commas()} of {total.with_noun("zone")}, "
     + "each within {number(plan.site.tolerance)}% of its weekly minutes.\n"
     + "Peak flow: {number(plan.peak_flow())} of {number(plan.site.supply)} L/min.\n"
-    + "Permitted hours: {plan.site.hours.map(window => "{window}").join(", ")}.\n"
+    + "Permitted hours: {hours.list_text(plan.site.hours)}.\n"
+    + plan.site.controllers.map(controller => own_hours_lines(controller)).join("")
+}
+
+fn own_hours_lines(controller: Controller) -> Text {
+  var out = ""
+  for zone in controller.zones {
+    own = zone.own_hours else continue
+    out.add("Own hours for {zone.name} ({controller.name}, valve {zone.valve}): {own}.\n")
+  }
+
+  out
 }
 
 fn misfits(plan: Plan) -> Text {

@@ -250,3 +250,22 @@ test limits_text {
   Limits { start_step: 2 }                           => "start_step 2"
   Limits { delay: 60, long_step: 2 }                 => "delay 60, long_step 2"
 }
+
+test "own hours follow the permitted ones, in the order of the changes, even for a dry zone" {
+  park = site_of(
+    ["Yard,1,1,240", "Gate,1,1,240"],
+    [
+      "Cafe,Gate,2,50,daily,05:00,10,10,30,1,22:00-05:00",
+      "Verge,Gate,1,50,daily,05:00,10,10,30,1,",
+      "Bed,yard,10,50,daily,05:00,10,10,30,1,Sun 03:00-05:00; 02:00-04:00",
+      "Pots,Yard,9,50,daily,05:00,10,10,30,1,00:00-24:00",
+    ],
+    header: fixtures.own_hours_header,
+  )
+  expect summary(Plan.checked(park, [[], []])).lines()[2..] == [
+    "Permitted hours: daily 00:00-24:00.",
+    "Own hours for Pots (Yard, valve 9): daily 00:00-24:00.",
+    "Own hours for Bed (Yard, valve 10): Sun 03:00-05:00, daily 02:00-04:00.",
+    "Own hours for Cafe (Gate, valve 2): daily 22:00-05:00.",
+  ]
+}

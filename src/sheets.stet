@@ -1,6 +1,7 @@
 // Reads the two CSV files: one of controllers, and one of zones.
 import csv
 import unicode
+import ./own_hours { OwnHours }
 import ./site {
   Controller, DayCount, Delay, Flow, Limits, Minutes, Positive, Schedule, StartCount, Step, Zone,
 }
@@ -24,7 +25,7 @@ data ControllerRow {
   long_step: Step?,
 }
 
-const optional_columns: [Str; 3] = ["start_step", "delay", "long_step"]
+const optional_columns: [Str; 4] = ["start_step", "delay", "long_step", "own_hours"]
 
 data ZoneRow {
   zone: Name,
@@ -37,6 +38,7 @@ data ZoneRow {
   max_run: Minutes,
   soak: Minutes?,
   max_gap: DayCount?,
+  own_hours: OwnHours?,
 }
 
 ControllerRow is csv.Csv
@@ -107,6 +109,7 @@ fn read_zone(row: ZoneRow, line: Int) -> Zone {
     max_run: row.max_run,
     soak,
     max_gap: row.max_gap else min(row.days.longest_gap() + 1, 7),
+    own_hours: row.own_hours,
   }
 }
 

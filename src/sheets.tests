@@ -1,4 +1,6 @@
-import ./fixtures { controller_header, days, header_with, site_of, times, zone_header }
+import ./fixtures {
+  controller_header, days, header_with, own_hours_header, site_of, times, zone_header,
+}
 
 fn zone_of(row: Str) -> Zone { site_of(["A,3,4,240"], [row]).controllers[0].zones[0] }
 
@@ -161,4 +163,37 @@ test "a bad limit is reported with its line and column" {
   column = each("start_step", "delay", "long_step")
   cell = each("-1", "61", "2.5", "ten", "99999999999999999999")
   expect limits_of(column, cell) fails e and e.message.starts_with("line 2: {column}: ")
+}
+
+fn own_hours_of(cell: Str) -> OwnHours? {
+  row = "Lawn,A,1,40,Mon,12:00,10,12,30,,\"{cell}\""
+  site_of(["A,3,4,240"], [row], header: own_hours_header).controllers[0].zones[0].own_hours
+}
+
+test "a zone has no hours of its own if the cell is blank or the column is missing" {
+  expect own_hours_of(each("", "  ")) is none
+  expect zone_of("Lawn,A,1,40,Mon,12:00,10,12,30,").own_hours is none
+}
+
+test "own hours are windows between semicolons, which the old schedule needn't have kept" {
+  (cell, shown) = each(
+    ("22:00-05:00", "daily 22:00-05:00"),
+    (" 6:00-06:05 ;19:00-24:00 ", "daily 06:00-06:05, daily 19:00-24:00"),
+    ("Mon-Wed 22:00-05:00;  sat,sun 19:00-07:00", "Mon Tue Wed 22:00-05:00, Sat Sun 19:00-07:00"),
+  )
+  expect own_hours_of(cell)?.text() == shown
+}
+
+test "own hours that can't be read, or have an empty window, are refused by line and column" {
+  cell = each(
+    "night",
+    "06:00-06:00",
+    "22:00-23:00 04:00-05:00",
+    "Sat;Sun 19:00-07:00",
+    ";",
+    "22:00-05:00;",
+    ";22:00-05:00",
+    "22:00-23:00; ;04:00-05:00",
+  )
+  expect own_hours_of(cell) fails e and e.message.starts_with("line 2: own_hours: must be hours")
 }

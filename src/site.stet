@@ -1,5 +1,6 @@
 // What the gardeners have, and the limits that a plan has to keep.
 import ./hours { Window }
+import ./own_hours { OwnHours }
 import ./week { ClockTime, Days, day_minutes }
 
 pub type Hundredths = Decimal(2)
@@ -23,6 +24,7 @@ pub data Zone {
   max_run: Minutes,   // A longer run would cause runoff.
   soak: Minutes,      // The shortest pause from the end of one run to the start of the next.
   max_gap: DayCount,  // The most days from one watering day to the next.
+  own_hours: OwnHours? = none,
 }
 
 // A run that's longer than this has to be a multiple of its controller's `long_step`.
