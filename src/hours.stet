@@ -16,6 +16,15 @@ pub spec fn permit(windows: [Window], minute: Int) -> Bool {
   any window in windows { window.is_open(minute) }
 }
 
+// The same, so many minutes after each of these days begins.
+pub spec fn permit_on(windows: [Window], days: Days, minute: Int) -> Bool {
+  every day in 0..7 {
+    if days.includes(day) {
+      permit(windows, (day * day_minutes + minute).floor_mod(week_minutes))
+    }
+  }
+}
+
 pub fn Window.covers(self, minute: WeekMinute) -> Bool {
   claim result == @is_open(minute)
 

@@ -1,6 +1,6 @@
 // Checks the rules that every plan keeps. The search only proposes programs, and this module
 // decides whether they make a Plan. It's plain on purpose, and doesn't use the search's timetable.
-import ./hours
+import ./hours { Window }
 import ./program { Program, Run, busy_minutes, drawn_by, open_in, runs_of }
 import ./rules
 import ./site { Controller, Hundredths, Percent, Site, Zone }
@@ -13,6 +13,7 @@ pub type Plan { pub readonly site: Site, pub readonly programs: List<List<Progra
 pub type BrokenRule =
   | over_supply
   | outside_hours
+  | outside_own_hours
   | weekly_minutes
   | runoff
   | short_soak
@@ -165,7 +166,40 @@ fn broken_by_controller(controller: Controller, programs: [Program], site: Site)
     if load.valves > 0 and not hours.is_permitted(site.hours, minute) { return :outside_hours }
   }
 
+  for program in programs {
+    if not has_own_hours_kept(program, controller.zones) { return :outside_own_hours }
+  }
+
   if has_cycles_apart(programs) { none } else { :short_delay }
+}
+
+fn has_own_hours_kept(program: Program, zones: [Zone]) -> Bool {
+  claim result == rules.keeps_own_hours(program, zones)
+
+  for at, zone in zones {
+    if not is_within_own_hours(program, at, zone) { return false }
+  }
+
+  true
+}
+
+fn is_within_own_hours(program: Program, at: Size, zone: Zone) -> Bool {
+  claim result == rules.within_own_hours(program, at, zone)
+
+  own = zone.own_hours else return true
+  program.zone_runs(at, zone.flow).all(run => is_within(run, own.windows))
+}
+
+fn is_within(run: Run, windows: [Window]) -> Bool {
+  claim result == every minute in 0..week_minutes {
+    if run.covers(minute) { hours.permit(windows, minute) }
+  }
+
+  for step in 0..run.minutes {
+    if not hours.is_permitted(windows, (run.start + step) % week_minutes) { return false }
+  }
+
+  true
 }
 
 fn is_accepted_by(controller: Controller, program: Program) -> Bool {

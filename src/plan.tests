@@ -1,4 +1,4 @@
-import ./fixtures { days, site_of, times }
+import ./fixtures { days, own_hours_header, site_of, times }
 import ./program { RunLength }
 
 fn on(
@@ -153,4 +153,28 @@ test "the pauses between valves count toward a cycle's length" {
   )
   expect broken_rule(park, [[on("Mon", "22:00", [750, 750], 60)]]) is none
   expect broken_rule(park, [[on("Mon", "22:01", [750, 750], 60)]]) == :beyond_controller
+}
+
+test "every minute of a zone's own turn has to be within its own hours, and the permitted ones" {
+  park = site_of(
+    ["A,1,2,240,5"],
+    [
+      "East,A,1,9,Mon,05:00,20,20,1,,",
+      "West,A,2,9,Mon,05:00,20,20,1,,Mon 00:05-00:30; 12:00-13:00",
+    ],
+    hours: ["18:00-08:00"],
+    tolerance: 100,
+    columns: ["delay"],
+    header: own_hours_header,
+  )
+  (day_names, starts, broken) = each(
+    ("Sun", "23:50", none),
+    ("Mon", "00:05", none),
+    ("Sun", "23:49", some(BrokenRule.outside_own_hours)),
+    ("Mon", "00:06", some(BrokenRule.outside_own_hours)),
+    ("Mon Tue", "00:05", some(BrokenRule.outside_own_hours)),
+    ("Mon", "00:05 01:00", some(BrokenRule.outside_own_hours)),
+    ("Mon", "12:00", some(BrokenRule.outside_hours)),
+  )
+  expect broken_rule(park, [[on(day_names, starts, [10, 10], 5)]]) == broken
 }

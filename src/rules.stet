@@ -20,6 +20,7 @@ pub spec fn kept_by(controller: Controller, programs: [Program], site: Site) -> 
     and one_valve_at_a_time(programs)
     and cycles_apart(programs)
     and within_hours(site, programs)
+    and every program in programs { keeps_own_hours(program, controller.zones) }
 }
 
 // Rule 1.
@@ -44,6 +45,18 @@ pub spec fn within_hours(site: Site, programs: [Program]) -> Bool {
 
 pub spec fn valves_open(programs: [Program], minute: Int) -> Int {
   programs.sum(program => program.valves_open(minute))
+}
+
+// Rule 13.
+pub spec fn keeps_own_hours(program: Program, zones: [Zone]) -> Bool {
+  every at, zone in zones { within_own_hours(program, at, zone) }
+}
+
+pub spec fn within_own_hours(program: Program, at: Int, zone: Zone) -> Bool {
+  own = zone.own_hours else return true
+  every minute in 0..week_minutes {
+    program.times_open(at, minute) == 0 or hours.permit(own.windows, minute)
+  }
 }
 
 // Rules 3 to 5, for each zone that the program waters.
@@ -179,6 +192,7 @@ pub spec fn waters_alone(program: Program, zone: Zone, controller: Controller, s
     and program.minutes[0] > 0
     and zone.flow <= site.supply
     and within_hours(site, [program])
+    and within_own_hours(program, 0, zone)
     and suits(program, program.minutes[0], zone, site.tolerance)
     and starts_apart(program, program.minutes[0] + program.delay)
     and can_be_keyed_in(program, controller)

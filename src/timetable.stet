@@ -11,6 +11,7 @@ pub type Timetable { spare: List<Hundredths> }
 // The flow that's spare on every one of a program's days. It covers two days from midnight, since a
 // cycle may carry on into the next day.
 pub type Headroom {
+  pub readonly days: Days,
   levels: List<Level> = [],
   by_minute: ProofOnly<List<Hundredths>> = proof_only([]),
 }
@@ -72,7 +73,13 @@ pub spec fn Headroom.has_flow(self, flow: Flow, from: Int, until: Int) -> Bool {
   every minute in from..until { @spare_at(minute) >= flow.units }
 }
 
-// A cycle that began at this time would have enough flow for each valve in its turn.
+// Those minutes have enough flow for the zone, and are within any hours of its own.
+pub spec fn Headroom.suits(self, zone: Zone, from: Int, until: Int) -> Bool {
+  @has_flow(zone.flow, from, until)
+    and if zone.own_hours is some(own) { own.cover(@days, from, until) }
+}
+
+// A cycle that began at this time would give each valve a turn that suits its zone.
 pub spec fn Headroom.can_start(
   self,
   zones: [Zone],
@@ -94,7 +101,7 @@ pub spec fn Headroom.has_turn(
 ) -> Bool {
   if not (0 <= at < minutes.size and at < zones.size) { return false }
   opens = time + turns(minutes[..at], delay)
-  @has_flow(zones[at].flow, opens, opens + minutes[at])
+  @suits(zones[at], opens, opens + minutes[at])
 }
 
 pub fn Timetable.new(site: Site) -> Timetable {
@@ -141,8 +148,9 @@ fn Timetable.change_during(
 
 pub fn Timetable.headroom(self, days: Days) -> Headroom {
   claim every minute in 0..2 * day_minutes { @is_least(result.spare_at(minute), days, minute) }
+  claim result.days == days
 
-  var room = Headroom {}
+  var room = Headroom { days }
   room.extend(@least_spare(days, 0))
   room.extend(@least_spare(days, 1))
   room
@@ -221,7 +229,7 @@ pub fn Headroom.has_break_within(self, minutes: Int) -> Bool {
   }
 }
 
-// The times of day at which a cycle could start, with enough flow for each valve in its turn.
+// The times of day at which a cycle could start, so that each valve's turn suits its zone.
 pub fn Headroom.free_starts(self, zones: [Zone], minutes: [RunLength], delay: Delay) -> List<Span> {
   require minutes.size == zones.size
   claim in_order(result)
@@ -241,7 +249,7 @@ pub fn Headroom.free_starts(self, zones: [Zone], minutes: [RunLength], delay: De
     }
 
     if length == 0 { continue }
-    free = intersection(free, @starts_that_suit(zones[at].flow, lag, length))
+    free = intersection(free, @starts_that_suit(zones[at], lag, length))
     if free.is_empty() { break }
     lag += length + delay
   }
@@ -249,8 +257,21 @@ pub fn Headroom.free_starts(self, zones: [Zone], minutes: [RunLength], delay: De
   free
 }
 
+// The starts that give a zone enough flow, within any hours of its own, `lag` minutes later.
+fn Headroom.starts_that_suit(self, zone: Zone, lag: Int, length: Int) -> List<Span> {
+  require length > 0
+  claim in_order(result)
+  claim every time: Int {
+    within(result, time) == @suits(zone, time + lag, time + lag + length)
+  }
+
+  with_flow = @starts_with_flow(zone.flow, lag, length)
+  own = zone.own_hours else return with_flow
+  intersection(with_flow, own.starts_that_suit(@days, lag, length))
+}
+
 // The starts that give enough flow to a valve that opens `lag` minutes later.
-fn Headroom.starts_that_suit(self, flow: Flow, lag: Int, length: Int) -> List<Span> {
+fn Headroom.starts_with_flow(self, flow: Flow, lag: Int, length: Int) -> List<Span> {
   require length > 0
   claim in_order(result)
   claim every time: Int {

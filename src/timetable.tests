@@ -1,4 +1,4 @@
-import ./fixtures { days, site_of }
+import ./fixtures { days, own_hours_header, site_of }
 import ./program { Program }
 
 fn park() -> Site {
@@ -70,6 +70,41 @@ test "the free starts are those found by trying each minute" (
       not (480 <= minute % day_minutes < 1200) and drawn[minute] + run.flow.units <= 10_000
     }))
 
+    expect free.any(span => span.first <= start <= span.last) == fits
+  }
+}
+
+type Hour = Int where 0 <= it < 24
+type HourCount = Int where 1 <= it < 24
+
+// The windows are in whole hours, so that they often touch.
+test "the starts that keep to a zone's own hours are those found by trying each minute" (
+  windows: [(Days, Hour, HourCount); 3],
+  on: Days,
+  ahead: RunLength,
+  length: u8,
+) {
+  var is_open = List.filled(week_minutes, false)
+  for (window_days, opens, count) in windows {
+    for day in window_days.list() {
+      for step in 0..count * 60 {
+        is_open[(day * day_minutes + opens * 60 + step) % week_minutes] = true
+      }
+    }
+  }
+
+  cell = windows.map(((named, opens, count)) => "{named} {opens}:00-{(opens + count) % 24}:00")
+  place = site_of(
+    ["A,3,4,240"],
+    ["Verge,A,1,30,Mon,5:00,1,1,1,,", "Cafe,A,2,80,Mon,5:00,1,1,1,,{cell.join(";")}"],
+    header: own_hours_header,
+  )
+  zones = place.controllers[0].zones
+  free = Timetable(place).headroom(on).free_starts(zones, [ahead, length], 0)
+  for start in 0..day_minutes {
+    runs = Program { days: on, starts: [start], minutes: [ahead, length] }.zone_runs(1, 80)
+    fits = start + ahead + length <= 2 * day_minutes
+      and runs.all(run => Int(length).all_below(step => is_open[(run.start + step) % week_minutes]))
     expect free.any(span => span.first <= start <= span.last) == fits
   }
 }
