@@ -1036,3 +1036,17 @@ test "zones whose own hours are far apart get a program each" with scenarios {
   ]
   expect_own_hours_report(["Gate,2,1,240,,"], zones, "18:00-07:30", expected)
 }
+
+test "a zone whose own hours are never permitted is listed, and told that they rule it out"
+    with scenarios {
+  entry = """
+      Lawn (Gate, valve 1)
+        Its own hours rule it out. Even a program of its own couldn't fit its runs and pauses into the part of them that's permitted.
+
+    """
+  with_tool(() => {
+    write_file("zones.csv", own_hours_header + "Lawn,Gate,1,40,Mon,12:00,20,20,30,,12:00-14:00")
+    outcome = run_command("{usual} --supply 100")
+    expect outcome.exit_code == 1 and outcome.stdout.contains(entry)
+  })
+}

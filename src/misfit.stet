@@ -8,11 +8,12 @@ import ./timetable { Headroom, Timetable }
 import ./timing { Rhythm }
 import ./week { Days }
 
-// The first five would hold even if it were the only zone.
+// The first six would hold even if it were the only zone.
 pub type Misfit =
   | too_much_flow
   | needs_gap(DayCount)  // The least max_gap with which it would fit alone.
   | controller_limits    // With the default limits, some max_gap would let it fit alone.
+  | own_hours            // Even then it wouldn't, unless it also had no hours of its own.
   | no_run_length
   | hours_too_short
   | no_program
@@ -27,16 +28,21 @@ pub spec fn Misfit.is_true(
   site: Site,
 ) -> Bool {
   unlimited = Controller { ..controller, limits: Limits { start_step: 1, delay: 0, long_step: 1 } }
+  at_any_hour = Zone { ..zone, own_hours: none }
   match self {
     :too_much_flow => zone.flow > site.supply
     :needs_gap(gap) => gap > zone.max_gap and is_least_gap(gap, zone, controller, site)
     :controller_limits =>
       not rules.fits_alone(zone, 7, controller, site) and rules.fits_alone(zone, 7, unlimited, site)
+    :own_hours => not rules.fits_alone(zone, 7, controller, site)
+      and not rules.fits_alone(zone, 7, unlimited, site)
+      and rules.fits_alone(at_any_hour, 7, unlimited, site)
     :no_run_length => not rules.fits_alone(zone, 7, controller, site)
       and not rules.fits_alone(zone, 7, unlimited, site)
       and not can_match(zone, unlimited, site.tolerance)
     :hours_too_short => not rules.fits_alone(zone, 7, controller, site)
       and not rules.fits_alone(zone, 7, unlimited, site)
+      and not rules.fits_alone(at_any_hour, 7, unlimited, site)
       and can_match(zone, unlimited, site.tolerance)
       and zone.flow <= site.supply
     :no_program => rules.fits_alone(zone, zone.max_gap, controller, site)
@@ -89,6 +95,11 @@ pub fn Misfit.of(zone: Zone, controller: Controller, programs: [Program], site: 
     unlimited = Controller { ..controller, limits: Limits {} }
     if controller != unlimited and least_gap(zone, unlimited, site) is not none {
       return :controller_limits
+    }
+
+    at_any_hour = Zone { ..zone, own_hours: none }
+    if zone != at_any_hour and least_gap(at_any_hour, unlimited, site) is not none {
+      return :own_hours
     }
 
     return if has_run_length(zone, unlimited, site.tolerance) {

@@ -1,4 +1,4 @@
-import ./fixtures { days, site_of, times }
+import ./fixtures { days, own_hours_header, site_of, times }
 
 fn first_zones_misfit(park: Site, programs: [Program]) -> Misfit {
   controller = park.controllers[0]
@@ -64,5 +64,29 @@ test "the max_gap that's needed, and whether a program suits, go by the start st
     columns: ["start_step"],
   )
   pots = Program { days: week.daily, starts: times("05:15"), minutes: [0, 5] }
+  expect first_zones_misfit(park, [pots]) == reason
+}
+
+test "a reason is judged within a zone's own hours, and blames them only if they're the cause" {
+  (step, row, reason) = each(
+    (1, "daily,05:00,20,20,30,1,05:00-05:17", Misfit.own_hours),
+    (1, "daily,05:00,20,20,30,1,12:00-14:00", Misfit.own_hours),
+    (15, "daily,05:00,20,20,30,1,05:45-09:00", Misfit.own_hours),
+    (15, "daily,05:00,20,20,30,1,05:05-05:25", Misfit.controller_limits),
+    (1, "daily,05:00,20,30,30,1,Mon-Fri 05:00-06:00", Misfit.needs_gap(3)),
+    (1, "daily,05:00,20,30,30,3,Mon-Fri 05:00-06:00", Misfit.no_program),
+    (1, "daily,05:00,20,20,30,1,05:00-05:18", Misfit.no_room),
+    // These wouldn't fit without their own hours either.
+    (1, "daily,05:00,90,90,30,1,05:00-05:10", Misfit.hours_too_short),
+    (1, "daily,05:00,30,10,30,1,05:00-05:10", Misfit.no_run_length),
+  )
+  park = site_of(
+    ["A,1,1,240,{step}"],
+    ["Zone,A,1,50,{row}", "Pots,A,2,9,daily,05:00,60,60,30,1,"],
+    hours: ["05:00-06:00"],
+    columns: ["start_step"],
+    header: own_hours_header,
+  )
+  pots = Program { days: week.daily, starts: times("05:00"), minutes: [0, 60] }
   expect first_zones_misfit(park, [pots]) == reason
 }

@@ -97,6 +97,8 @@ fn explanation(reason: Misfit, zone: Zone, controller: Controller, site: Site) -
     :needs_gap(gap) => "Its max_gap of {zone.max_gap} rules it out. "
       + "A program of its own would need a max_gap of {gap}."
     :controller_limits => "Its controller's limits rule it out ({limits_text(controller.limits)})."
+    :own_hours => "Its own hours rule it out. Even a program of its own couldn't fit its runs "
+      + "and pauses into the part of them that's permitted."
     :no_run_length => {
       limit = min(zone.max_run, controller.max_minutes)
       "Its {zone.before.weekly_minutes()} min a week can't be matched in runs of 1 to {limit} min, "
