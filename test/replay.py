@@ -28,6 +28,7 @@ class Zone:
     max_run: int
     soak: int
     max_gap: int
+    own_hours: list = ()  # As in Park.hours
 
 
 @dataclass
@@ -60,6 +61,11 @@ def day_text(days):
     return " ".join(DAY_NAMES[day] for day in days)
 
 
+def window_text(days, opens, closes):
+    names = "daily" if days == EVERY_DAY else day_text(days)
+    return f"{names} {clock(opens)}-{clock(closes or DAY)}"
+
+
 def times_in(text):
     return [int(hour) * 60 + int(minute) for hour, minute in re.findall(r"(\d\d):(\d\d)", text)]
 
@@ -74,11 +80,12 @@ def convert(park):
         for number, controller in enumerate(park.controllers):
             print(f"C{number}", *astuple(controller), sep=",", file=file)
     with open("zones.csv", "w") as file:
-        print("zone,controller,valve,flow,days,starts,minutes,max_run,soak,max_gap", file=file)
+        print("zone,controller,valve,flow,days,starts,minutes,max_run,soak,max_gap,own_hours", file=file)
         for number, zone in enumerate(park.zones):
             print(f"Z{number}", f"C{zone.controller}", zone.valve, zone.flow, day_text(zone.days),
                   " ".join(map(clock, zone.starts)), zone.minutes, zone.max_run, zone.soak,
-                  zone.max_gap, sep=",", file=file)
+                  zone.max_gap, "; ".join(window_text(*each) for each in zone.own_hours),
+                  sep=",", file=file)
     command = [os.environ["PROGRAM"], "zones.csv", "controllers.csv",
                "--supply", str(park.supply), "--tolerance", str(park.tolerance)]
     for days, opens, closes in park.hours:
@@ -120,9 +127,13 @@ def run_controller(programs, controller):
     return valves
 
 
-def permitted_minutes(park):
-    return {minute % WEEK for days, opens, closes in park.hours for day in days
+def minutes_in(hours):
+    return {minute % WEEK for days, opens, closes in hours for day in days
             for minute in range(day * DAY + opens, (day + (closes < opens)) * DAY + closes)}
+
+
+def own_minutes(zone, permitted):
+    return permitted & minutes_in(zone.own_hours) if zone.own_hours else permitted
 
 
 def weekly_minutes(zone):
@@ -144,7 +155,7 @@ def closest_length(park, zone, runs):
 
 def watch_week(park, settings):
     """Checks that the settings keep every rule, and returns the valves and the peak flow."""
-    permitted = permitted_minutes(park)
+    permitted = minutes_in(park.hours)
     valves = [run_controller(*each) for each in zip(settings, park.controllers)]
     flow, busy = Counter(), set()
     for zone in park.zones:
@@ -154,8 +165,9 @@ def watch_week(park, settings):
         assert minutes in run_lengths(park, zone, len(opens))
         assert min(gaps(opens, WEEK)) >= minutes + zone.soak
         assert max(gaps(days, 7)) <= zone.max_gap
+        allowed = own_minutes(zone, permitted)
         for minute in ((time + step) % WEEK for time in opens for step in range(minutes)):
-            assert minute in permitted and (zone.controller, minute) not in busy
+            assert minute in allowed and (zone.controller, minute) not in busy
             busy.add((zone.controller, minute))
             flow[minute] += zone.flow
             assert flow[minute] <= park.supply
@@ -206,7 +218,8 @@ def rhythms_alone(park, zone, taken=frozenset()):
     if zone.flow > park.supply:
         return
     controller = park.controllers[zone.controller]
-    permitted, time_left = permitted_minutes(park) - taken, [0] * (WEEK + DAY + 1)
+    permitted = own_minutes(zone, minutes_in(park.hours)) - taken
+    time_left = [0] * (WEEK + DAY + 1)
     for minute in reversed(range(WEEK + DAY)):
         time_left[minute] = time_left[minute + 1] + 1 if minute % WEEK in permitted else 0
     for days in sorted(DAY_SETS, key=lambda days: max(gaps(days, 7))):
@@ -235,6 +248,9 @@ def check_reason(park, zone, programs, reason):
         limits = [f"{name} {getattr(controller, name)}" for name, default in DEFAULT_LIMITS.items()
                   if getattr(controller, name) != default]
         expected = f"Its controller's limits rule it out ({', '.join(limits)})."
+    elif needed is None and zone.own_hours and least_gap(replace(park, controllers=unlimited),
+                                                         replace(zone, own_hours=())):
+        expected = "Its own hours rule it out."
     elif needed is None:
         can_match = any(run_lengths(replace(park, controllers=unlimited), zone, days * count)
                         for count in range(1, controller.starts + 1) for days in range(1, 8))
@@ -274,6 +290,13 @@ def check_change(zone, change, days, minutes, opens):
     assert not moves or change.splitlines()[1].strip() in smallest, (change, smallest)
 
 
+def own_hours_lines(park):
+    in_order = sorted(enumerate(park.zones), key=lambda each: (each[1].controller, each[1].valve))
+    return [f"Own hours for Z{number} (C{zone.controller}, valve {zone.valve}): "
+            f"{', '.join(window_text(*each) for each in zone.own_hours)}."
+            for number, zone in in_order if zone.own_hours]
+
+
 def check(park):
     """Checks every rule in NOTES.md, and returns how many zones were left out."""
     outcome = convert(park)
@@ -285,6 +308,7 @@ def check(park):
         delays = re.findall(r"^  Delay between valves: (\d+) min\n",
                             section(report, f"SETTINGS FOR C{number}"))
         assert delays == ([str(controller.delay)] if controller.delay else [])
+    assert report.split("\n\n")[0].splitlines()[3:] == own_hours_lines(park)
     valves, peak = watch_week(park, settings)
     left_out = 0
     for number, zone in enumerate(park.zones):
