@@ -1,4 +1,5 @@
 // Works out which rhythms each zone could live with. Zones that have one in common are compatible.
+import ./lead_in
 import ./program { Program, RunLength }
 import ./proofs/alone
 import ./rules
@@ -21,6 +22,16 @@ pub type Lengths = closest | closest_or_shorter
 // A zone's closest run length in some rhythm, and how much of a change that would be. To make room,
 // the run may be cut as far as `shortest`.
 pub data Choice { minutes: Minutes, shortest: Minutes, cost: Int }
+
+// Every length that the run may have, shortest first.
+pub fn Choice.lengths(self, limits: Limits) -> List<RunLength> {
+  var lengths = List<RunLength>()
+  for length in @shortest..=@minutes {
+    if limits.length_at_most(length) == length { lengths.push(length) }
+  }
+
+  lengths
+}
 
 // Where a zone would go on some days if it had the site to itself, and how far a move that is.
 pub data Spot { start: ClockTime, drift: Int }
@@ -50,34 +61,93 @@ fn Menu.add_days(edit self, days: Days, room: Headroom, site: Site, lengths: Len
   var for_followers = copy @controller
   if room.has_break_within(@controller.limits.delay) { for_followers.limits.start_step = 1 }
 
+  zones = @controller.zones
   for starts in 1..=@controller.max_starts {
     rhythm = Rhythm { days, starts }
-    has_first_valve = @controller.zones.any(zone => {
+    has_first_valve = zones.any(zone => {
       choice_alone(room, rhythm, zone, @controller, site, lengths) is not none
     })
 
     if not has_first_valve { continue }
-    @choices[rhythm] = @controller.zones.map(zone => {
-      choice_alone(room, rhythm, zone, for_followers, site, lengths)
+    @choices[rhythm] = List.filled_by(zones.size, zone => {
+      choice_alone(room, rhythm, zones[zone], for_followers, site, lengths)
+        else following(room, rhythm, zone, @controller, site, lengths)?.choice
     })
   }
 
-  @spots[days] = List.filled_by(@controller.zones.size, zone => {
-    @find_spot(room, days, zone, for_followers.limits)
+  @spots[days] = List.filled_by(zones.size, zone => {
+    @find_spot(room, zone, for_followers.limits, site, lengths)
   })
 }
 
 // It goes by the zone's cheapest choice on these days.
-fn Menu.find_spot(self, room: Headroom, days: Days, zone: Size, limits: Limits) -> Spot? {
+fn Menu.find_spot(
+  self,
+  room: Headroom,
+  zone: Size,
+  limits: Limits,
+  site: Site,
+  lengths: Lengths,
+) -> Spot? {
+  days = room.days
   rhythms = List.filled_by(@controller.max_starts, at => Rhythm { days, starts: at + 1 })
   options = rhythms.filter_map(rhythm => @choice(rhythm, zone).map(choice => (rhythm, choice)))
   (rhythm, choice) = try options.min_by(option => option.1.cost)
-  zones = @controller.zones[zone..zone + 1]
-  own = timing.schedule(room, rhythm, zones, [choice.shortest], limits, :old_times)
-    else panic("it fits")
+  zones = @controller.zones
+  if Spot.of(room, rhythm, zones[zone..zone + 1], [choice.shortest], limits) is some(spot) {
+    return spot
+  }
+
+  led = following(room, rhythm, zone, @controller, site, lengths) else panic("it has a choice")
+  Spot.of(room, rhythm, zones, led.minutes, @controller.limits) else panic("it fits")
+}
+
+fn Spot.of(
+  room: Headroom,
+  rhythm: Rhythm,
+  zones: [Zone],
+  minutes: [RunLength],
+  limits: Limits,
+) -> Spot? {
+  own = try timing.schedule(room, rhythm, zones, minutes, limits, :old_times)
   Spot {
     start: own.starts[0],
-    drift: timing.drift(zones, own.minutes, own.delay, days, own.starts),
+    drift: timing.drift(zones, own.minutes, own.delay, own.days, own.starts),
+  }
+}
+
+// A zone's choice, and the run lengths of a program in which earlier valves lead up to it.
+data Following { choice: Choice, minutes: List<RunLength> }
+
+// Looks for earlier valves that would bring this zone's turn into its own hours.
+fn following(
+  room: Headroom,
+  rhythm: Rhythm,
+  zone: Size,
+  controller: Controller,
+  site: Site,
+  lengths: Lengths,
+) -> Following? {
+  zones = controller.zones
+  if zones[zone].own_hours is none { return none }
+  choice = try choice_in(rhythm, zones[zone], controller, site.tolerance, lengths)
+
+  var options = List.filled(zones.size, List<RunLength>())
+  options[zone] = choice.lengths(controller.limits)
+  for at, earlier in zones[..zone] {
+    ahead = choice_in(rhythm, earlier, controller, site.tolerance, lengths) else continue
+    options[at] = [0] + ahead.lengths(controller.limits)
+  }
+
+  if lead_in.lengths_that_fit(room, rhythm, zones, options, controller.limits) is some(minutes) {
+    return Following { choice, minutes }
+  }
+
+  // That search can miss a fit, and allowing shorter runs must never take a choice away.
+  if lengths is :closest { return none }
+  Following {
+    choice,
+    minutes: (try following(room, rhythm, zone, controller, site, :closest)).minutes,
   }
 }
 

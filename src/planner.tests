@@ -1,4 +1,4 @@
-import ./fixtures { days, site_of, times }
+import ./fixtures { days, own_hours_header, site_of, times }
 import ./week { Days }
 
 type RunCount = Int where 1 <= it <= 4
@@ -303,4 +303,44 @@ test "a zone with no step of its own follows another, if the pause spans the bre
   )
   expect plan_for(park).programs[0]
     == [Program { days: week.daily, starts: times("05:00"), minutes: [10, minutes], delay }]
+}
+
+// The controller's row ends with a start_step, and the zones' with their own hours.
+fn programs_for(controller: Str, zones: [Str], tolerance: site.Percent = 10) -> List<Program> {
+  park = site_of(
+    [controller],
+    zones,
+    tolerance: tolerance,
+    columns: ["start_step"],
+    header: own_hours_header,
+  )
+  plan_for(park).programs[0]
+}
+
+test "a zone whose own hours have no step follows just the valves that lead up to them" {
+  programs = programs_for("A,2,1,240,30", [
+    "Pots,A,1,10,daily,05:00,7,10,30,1,",
+    "Bed,A,2,10,daily,05:07,9,10,30,1,",
+    "Verge,A,3,10,daily,05:16,5,10,30,1,",
+    "Cafe,A,4,50,daily,05:21,8,10,30,1,05:12-05:20",
+  ])
+  expect programs.size == 2
+  expect programs.has(Program { days: week.daily, starts: times("05:00"), minutes: [7, 0, 5, 8] })
+}
+
+test "a zone follows another into own hours that open on the day after its program's" (on: Days) {
+  next = on.later_by(1)
+  programs = programs_for("A,1,1,240,1", [
+    "Verge,A,1,10,{on},23:40,30,30,30,,",
+    "Cafe,A,2,50,{next},00:10,20,20,30,,{next} 00:00-05:00",
+  ])
+  expect programs == [Program { days: on, starts: times("23:40"), minutes: [30, 20] }]
+}
+
+test "a zone that nothing leads up to doesn't disturb the others" {
+  programs = programs_for("A,1,4,240,30", [
+    "Verge,A,1,10,Mon Thu,05:00,7,10,30,,",
+    "Cafe,A,2,50,daily,05:21,8,10,30,1,05:12-05:20",
+  ])
+  expect programs == [Program { days: days("Mon Thu"), starts: times("05:00"), minutes: [7, 0] }]
 }

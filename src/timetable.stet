@@ -257,6 +257,14 @@ pub fn Headroom.free_starts(self, zones: [Zone], minutes: [RunLength], delay: De
   free
 }
 
+// Those of these times at which the zone's valve could open. Any will do if it's skipped.
+pub fn Headroom.times_that_suit(self, zone: Zone, length: RunLength, times: [Span]) -> List<Span> {
+  proved require in_order(times)
+  claim in_order(result)
+
+  if length == 0 { times } else { intersection(times, @starts_that_suit(zone, 0, length)) }
+}
+
 // The starts that give a zone enough flow, within any hours of its own, `lag` minutes later.
 fn Headroom.starts_that_suit(self, zone: Zone, lag: Int, length: Int) -> List<Span> {
   require length > 0
