@@ -1,5 +1,6 @@
 // Groups one controller's zones into programs, around what the other controllers have booked.
 import ./choices { Choice, Menu, Spot }
+import ./lead_in
 import ./program { Program, RunLength }
 import ./site { Controller, Zone }
 import ./timetable { Headroom, Timetable }
@@ -152,6 +153,9 @@ fn fill(
     minutes[zone] = if outline.is_squeezed { choice.shortest } else { choice.minutes }
     if timing.fits(room, outline.rhythm, zones, minutes, limits) {
       has_grown = true
+    } else if outline.is_squeezed and refitted(minutes, room, outline.rhythm, menu) is some(other) {
+      minutes = other
+      has_grown = true
     } else {
       minutes[zone] = 0
     }
@@ -161,6 +165,25 @@ fn fill(
     slots[slot] = timing.schedule(room, outline.rhythm, zones, minutes, limits, outline.aim)
       else panic("these zones fit")
   }
+}
+
+// The shortest runs may bring a later valve's turn forward to before its own hours. This looks for
+// other lengths with which the same zones fit.
+fn refitted(minutes: [RunLength], room: Headroom, rhythm: Rhythm, menu: Menu) -> List<RunLength>? {
+  zones = menu.controller.zones
+  limits = menu.controller.limits
+  if not (any at in 0..zones.size { minutes[at] > 0 and zones[at].own_hours is not none }) {
+    return none
+  }
+
+  row = menu.choices[rhythm]
+  var options = List.filled(zones.size, List<RunLength>())
+  for at, each in row {
+    if minutes[at] > 0 and each is some(choice) { options[at] = choice.lengths(limits) }
+  }
+
+  if options.all(lengths => lengths.size <= 1) { return none }
+  lead_in.lengths_that_fit(room, rhythm, zones, options, limits)
 }
 
 // Cuts every run to its shortest, without losing a zone.

@@ -344,3 +344,31 @@ test "a zone that nothing leads up to doesn't disturb the others" {
   ])
   expect programs == [Program { days: days("Mon Thu"), starts: times("05:00"), minutes: [7, 0] }]
 }
+
+test "a run is cut to just the length that brings the next valve into its own hours" {
+  length = each(15..=21)
+  window = "05:{length}-05:{length + 1}"
+  programs = programs_for(
+    "A,1,1,240,30",
+    ["Verge,A,1,10,daily,05:00,20,30,30,1,", "Pots,A,2,5,daily,05:20,1,1,30,1,{window}"],
+    tolerance: 20,
+  )
+  expect programs[0].minutes == if 16 <= length <= 20 { [length, 1] } else { [20, 0] }
+}
+
+test "a run is cut to fill the time between two zones' own hours" {
+  programs = programs_for("A,1,1,240,1", [
+    "Entrance,A,1,10,daily,05:00,5,10,30,1,05:00-05:05",
+    "Verge,A,2,10,daily,05:05,40,40,30,1,",
+    "Cafe,A,3,50,daily,05:45,5,10,30,1,05:43-05:48",
+  ])
+  expect programs == [Program { days: week.daily, starts: times("05:00"), minutes: [5, 38, 5] }]
+}
+
+test "a run that leads up to a zone's own hours stays whole, while that zone's is cut" {
+  programs = programs_for("A,1,1,240,30", [
+    "Verge,A,1,10,daily,05:00,20,30,30,1,",
+    "Cafe,A,2,50,daily,05:20,20,30,30,1,05:20-05:38",
+  ])
+  expect programs == [Program { days: week.daily, starts: times("05:00"), minutes: [20, 18] }]
+}
