@@ -153,7 +153,8 @@ fn fill(
     minutes[zone] = if outline.is_squeezed { choice.shortest } else { choice.minutes }
     if timing.fits(room, outline.rhythm, zones, minutes, limits) {
       has_grown = true
-    } else if outline.is_squeezed and refitted(minutes, room, outline.rhythm, menu) is some(other) {
+    } else if outline.is_squeezed
+        and refitted(minutes, room, outline.rhythm, menu, (_, _) => true) is some(other) {
       minutes = other
       has_grown = true
     } else {
@@ -167,9 +168,15 @@ fn fill(
   }
 }
 
-// The shortest runs may bring a later valve's turn forward to before its own hours. This looks for
-// other lengths with which the same zones fit.
-fn refitted(minutes: [RunLength], room: Headroom, rhythm: Rhythm, menu: Menu) -> List<RunLength>? {
+// Changing a run's length may move a later valve out of its own hours. This looks for `allowed`
+// lengths with which all the same zones fit, if any of them has such hours.
+fn refitted(
+  minutes: [RunLength],
+  room: Headroom,
+  rhythm: Rhythm,
+  menu: Menu,
+  allowed: fn(Size, RunLength) -> Bool,
+) -> List<RunLength>? {
   zones = menu.controller.zones
   limits = menu.controller.limits
   if not (any at in 0..zones.size { minutes[at] > 0 and zones[at].own_hours is not none }) {
@@ -179,7 +186,9 @@ fn refitted(minutes: [RunLength], room: Headroom, rhythm: Rhythm, menu: Menu) ->
   row = menu.choices[rhythm]
   var options = List.filled(zones.size, List<RunLength>())
   for at, each in row {
-    if minutes[at] > 0 and each is some(choice) { options[at] = choice.lengths(limits) }
+    if minutes[at] > 0 and each is some(choice) {
+      options[at] = choice.lengths(limits).filter(length => allowed(at, length))
+    }
   }
 
   if options.all(lengths => lengths.size <= 1) { return none }
@@ -221,8 +230,8 @@ pub fn Recipe.lengthen(self, edit slots: List<Program?>, menu: Menu, others: Tim
     if program.minutes == closest { continue }
 
     room = room_for(slots, slot, program.days, menu.controller, others)
-    minutes = timing.lengthened(room, outline.rhythm, zones, program.minutes, closest, limits)
-    if minutes == program.minutes { continue }
+    var minutes = timing.lengthened(room, outline.rhythm, zones, program.minutes, closest, limits)
+    if minutes == program.minutes { minutes = grown_at_once(program, room, menu) else continue }
 
     slots[slot] = timing.schedule(room, outline.rhythm, zones, minutes, limits, outline.aim)
       else panic("these lengths fit")
@@ -230,6 +239,22 @@ pub fn Recipe.lengthen(self, edit slots: List<Program?>, menu: Menu, others: Tim
   }
 
   has_grown
+}
+
+// Runs ahead of a valve with its own hours may only be able to grow by a whole `start_step` between
+// them, and not a minute at a time.
+fn grown_at_once(program: Program, room: Headroom, menu: Menu) -> List<RunLength>? {
+  had = program.minutes
+  for zone, closest in menu.run_lengths(program, choice => choice.minutes) {
+    if had[zone] == closest { continue }
+    longer = refitted(had, room, Rhythm.of(program), menu, (at, length) => {
+      if at == zone { length > had[at] } else { length >= had[at] }
+    })
+
+    if longer is not none { return longer }
+  }
+
+  none
 }
 
 // What's left for one program by the other controllers, and by its own controller's other programs.

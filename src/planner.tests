@@ -372,3 +372,12 @@ test "a run that leads up to a zone's own hours stays whole, while that zone's i
   ])
   expect programs == [Program { days: week.daily, starts: times("05:00"), minutes: [20, 18] }]
 }
+
+test "runs ahead of a zone's own hours get their minutes back, if the start can move by a step" {
+  programs = programs_for("A,1,1,240,5", [
+    "Verge,A,1,10,daily,05:00,30,30,30,1,",
+    "Hedge,A,2,10,daily,05:30,30,30,30,1,",
+    "Cafe,A,3,50,daily,06:00,20,30,30,1,06:00-06:18",
+  ])
+  expect programs == [Program { days: week.daily, starts: times("05:00"), minutes: [30, 30, 18] }]
+}
