@@ -83,6 +83,41 @@ pub proof fn no_short_delay(
   }
 }
 
+// Whoever is in a zone while all its own windows are shut stays dry, in any week and from any
+// program.
+pub proof fn nobody_gets_wet(
+  controller: Controller,
+  programs: [Program],
+  site: Site,
+  slot: Size,
+  at: Size,
+  now: Int,
+) {
+  require rules.kept_by(controller, programs, site),
+    slot < programs.size,
+    at < controller.zones.size
+  require controller.zones[at].own_hours is some(own)
+    and every window in own.windows { not window.is_open(now.floor_mod(week_minutes)) }
+  claim programs[slot].times_open(at, now) == 0
+
+  prove rules.within_own_hours(programs[slot], at, controller.zones[at])
+
+  repeats_weekly(programs[slot], at, now)
+}
+
+proof fn repeats_weekly(program: Program, at: Size, now: Int) {
+  require at < program.minutes.size, program.times_open(at, now.floor_mod(week_minutes)) == 0
+  claim program.times_open(at, now) == 0
+
+  if program.times_open(at, now) > 0 {
+    (day, start) = cause(program, at, now)
+    minute = now.floor_mod(week_minutes)
+    prove since_opening(program, at, day, start, minute)
+      == since_opening(program, at, day, start, now)
+    open_if_started(program, at, day, start, minute)
+  }
+}
+
 proof fn turn_ends_before(program: Program, at: Int, later: Int) {
   require 0 <= at < program.minutes.size, later <= program.minutes.size, program.minutes[at] > 0
   claim if at < later {

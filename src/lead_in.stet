@@ -53,6 +53,7 @@ fn all_starts(step: Step) -> List<Span> {
 }
 
 fn joined(spans: [Span]) -> List<Span> {
+  proved require every span in spans { span.first <= span.last }
   claim in_order(result)
 
   var all = List<Span>()

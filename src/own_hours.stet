@@ -31,15 +31,36 @@ pub spec fn OwnHours.cover(self, days: Days, from: Int, until: Int) -> Bool {
 
 fn OwnHours.new(take windows: List<Window>) -> OwnHours {
   by_minute = List.filled_by(week_minutes, minute => hours.is_permitted(windows, minute))
-  by_days = week.all_day_sets().map(days => stretches(by_minute, days))
+  var by_days = List<List<Span>>()
+  for at, days in week.all_day_sets() {
+    invariant by_days.size == at,
+      every done: Days {
+        if done.bits <= at { are_stretches(by_days[done.bits - 1], windows, done) }
+      }
+
+    by_days.push(stretches(by_minute, proof_only(windows), days))
+  }
+
   OwnHours { windows, by_days: Frozen.of(by_days) }
 }
 
-// `by_minute` says which minutes of the week are open.
-fn stretches(by_minute: [Bool], days: Days) -> List<Span> {
+// `by_minute` says which minutes of the week the windows cover.
+fn stretches(by_minute: [Bool], windows: ProofOnly<List<Window>>, days: Days) -> List<Span> {
+  proved require by_minute.size == week_minutes
+  proved require every minute in 0..week_minutes {
+    by_minute[minute] == hours.permit(windows, minute)
+  }
+
+  claim are_stretches(result, windows, days)
+
   list = days.list()
   var spans = List<Span>()
   for minute in 0..2 * day_minutes {
+    invariant are_apart(spans), every span in spans { span.last < minute }
+    invariant every time: Int {
+      within(spans, time) == (time < minute and is_open(windows, days, time))
+    }
+
     if not list.all(day => by_minute[(day * day_minutes + minute) % week_minutes]) { continue }
     if spans.last() is some(span) and span.last == minute - 1 {
       spans[spans.size - 1].last = minute
@@ -59,13 +80,38 @@ pub fn OwnHours.starts_that_suit(self, days: Days, lag: Int, length: Int) -> Lis
     within(result, time) == @cover(days, time + lag, time + lag + length)
   }
 
+  open = @by_days.value[days.bits - 1]
   var starts = List<Span>()
-  for stretch in @by_days.value[days.bits - 1] {
+  for at, stretch in open {
+    invariant every time: Int {
+      within(starts, time) == in_one(open[..at], time + lag, time + lag + length)
+    }
+
     span = Span { first: stretch.first - lag, last: stretch.last + 1 - length - lag }
     if span.first <= span.last { starts.push(span) }
   }
 
+  prove every time: Int {
+    in_one(open, time + lag, time + lag + length) == @cover(days, time + lag, time + lag + length)
+  } by {
+    no_gap_is_crossed(open, time + lag, time + lag + length)
+  }
+
   starts
+}
+
+spec fn in_one(spans: [Span], from: Int, until: Int) -> Bool {
+  any span in spans { span.first <= from and until <= span.last + 1 }
+}
+
+// Since stretches don't touch, a run that's always in one of them is all in the same one.
+proof fn no_gap_is_crossed(spans: [Span], from: Int, until: Int) {
+  require are_apart(spans), from < until
+  claim in_one(spans, from, until) == every minute in from..until { within(spans, minute) }
+
+  prove every span in spans { not within(spans, span.last + 1) }
+
+  if every minute in from..until { within(spans, minute) } { prove within(spans, from) }
 }
 
 pub OwnHours is FromText {

@@ -154,30 +154,43 @@ fn broken_by_controller(controller: Controller, programs: [Program], site: Site)
   }
 
   for at in 0..controller.zones.size {
-    if programs.count(program => program.waters(at)) > 1 { return :two_programs }
+    count = programs.count(program => program.waters(at))
+    prove count == rules.programs_with(programs, at)
+    if count > 1 { return :two_programs }
   }
 
   for program in programs {
     if broken_by_program(program, controller.zones, site.tolerance) is some(rule) { return rule }
   }
 
-  for minute, load in loads_of(runs_of(programs, controller.zones)) {
+  prove every program in programs { rules.can_be_keyed_in(program, controller) }
+  prove every program in programs { rules.suits_zones(program, controller.zones, site.tolerance) }
+  broken_by_times(programs, controller.zones, site)
+}
+
+fn broken_by_times(programs: [Program], zones: [Zone], site: Site) -> BrokenRule? {
+  claim (result is none)
+    == (rules.one_valve_at_a_time(programs)
+      and rules.within_hours(site, programs)
+      and rules.keeps_own_hours(programs, zones)
+      and rules.cycles_apart(programs))
+
+  for minute, load in loads_of(runs_of(programs, zones)) {
     if load.valves > 1 { return :valves_overlap }
     if load.valves > 0 and not hours.is_permitted(site.hours, minute) { return :outside_hours }
   }
 
-  for program in programs {
-    if not has_own_hours_kept(program, controller.zones) { return :outside_own_hours }
-  }
-
+  if not has_own_hours_kept(programs, zones) { return :outside_own_hours }
   if has_cycles_apart(programs) { none } else { :short_delay }
 }
 
-fn has_own_hours_kept(program: Program, zones: [Zone]) -> Bool {
-  claim result == rules.keeps_own_hours(program, zones)
+fn has_own_hours_kept(programs: [Program], zones: [Zone]) -> Bool {
+  claim result == rules.keeps_own_hours(programs, zones)
 
-  for at, zone in zones {
-    if not is_within_own_hours(program, at, zone) { return false }
+  for program in programs {
+    for at, zone in zones {
+      if not is_within_own_hours(program, at, zone) { return false }
+    }
   }
 
   true

@@ -20,7 +20,7 @@ pub spec fn kept_by(controller: Controller, programs: [Program], site: Site) -> 
     and one_valve_at_a_time(programs)
     and cycles_apart(programs)
     and within_hours(site, programs)
-    and every program in programs { keeps_own_hours(program, controller.zones) }
+    and keeps_own_hours(programs, controller.zones)
 }
 
 // Rule 1.
@@ -48,8 +48,10 @@ pub spec fn valves_open(programs: [Program], minute: Int) -> Int {
 }
 
 // Rule 13.
-pub spec fn keeps_own_hours(program: Program, zones: [Zone]) -> Bool {
-  every at, zone in zones { within_own_hours(program, at, zone) }
+pub spec fn keeps_own_hours(programs: [Program], zones: [Zone]) -> Bool {
+  every program in programs {
+    every at, zone in zones { within_own_hours(program, at, zone) }
+  }
 }
 
 pub spec fn within_own_hours(program: Program, at: Int, zone: Zone) -> Bool {

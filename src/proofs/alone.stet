@@ -1,6 +1,6 @@
 // Shows that for a zone with the site to itself, the search allows just the starts that the rules
 // do.
-import /src/hours
+import /src/hours { Window }
 import /src/program { Program, RunLength }
 import /src/rules
 import /src/site { Controller, Limits, Minutes, Percent, Site, Zone }
@@ -48,16 +48,9 @@ pub proof fn agrees_with_the_check(
 
 // The room that these days have when nothing is booked.
 pub spec fn is_whole(room: Headroom, days: Days, site: Site) -> Bool {
-  every minute in 0..2 * day_minutes {
-    room.spare_at(minute) == if is_permitted_on(days, minute, site) { site.supply.units } else { 0 }
-  }
-}
-
-spec fn is_permitted_on(days: Days, minute: Int, site: Site) -> Bool {
-  every day in 0..7 {
-    if days.includes(day) {
-      hours.permit(site.hours, (day * day_minutes + minute).floor_mod(week_minutes))
-    }
+  room.days == days and every minute in 0..2 * day_minutes {
+    room.spare_at(minute)
+      == if hours.permit_on(site.hours, days, minute) { site.supply.units } else { 0 }
   }
 }
 
@@ -174,6 +167,7 @@ proof fn search_agrees(
   require program.minutes.size == 1, program.minutes[0] > 0
   claim timing.can_use(room, rhythm, [zone], program.minutes, limits, program.starts)
     == (zone.flow <= site.supply
+      and rules.within_own_hours(program, 0, zone)
       and rules.within_hours(site, [program])
       and rules.in_order(program.starts)
       and (every start in program.starts { start % limits.start_step == 0 })
@@ -181,65 +175,78 @@ proof fn search_agrees(
       and rules.starts_apart(program, program.minutes[0] + program.delay))
 
   least = program.minutes[0] + max(Int(zone.soak), Int(program.delay))
+  prove every now in 0..week_minutes {
+    rules.valves_open([program], now) == program.times_open(0, now)
+  }
 
   if timing.can_use(room, rhythm, [zone], program.minutes, limits, program.starts) {
     prove room.spare_at(program.starts[0]) >= zone.flow.units
-    runs_keep_hours(program, site)
+    runs_keep_hours(program, site.hours)
+    if zone.own_hours is some(own) { runs_keep_hours(program, own.windows) }
     spaced_is_apart(program, least)
   } else if zone.flow <= site.supply
+      and rules.within_own_hours(program, 0, zone)
       and rules.within_hours(site, [program])
       and rules.in_order(program.starts)
       and (every start in program.starts { start % limits.start_step == 0 })
       and rules.starts_apart(program, least) {
-    hours_cover_runs(program, site)
+    hours_cover_runs(program, site.hours)
+    if zone.own_hours is some(own) { hours_cover_runs(program, own.windows) }
     apart_is_spaced(program, least)
   }
 }
 
-spec fn runs_are_permitted(program: Program, site: Site) -> Bool {
+// The lemmas about windows serve for both the permitted hours and a zone's own.
+spec fn stays_within(program: Program, windows: [Window]) -> Bool {
+  every now in 0..week_minutes {
+    program.times_open(0, now) == 0 or hours.permit(windows, now)
+  }
+}
+
+spec fn runs_are_permitted(program: Program, windows: [Window]) -> Bool {
   program.minutes.size == 1 and every start in program.starts {
     every minute in start..start + program.minutes[0] {
-      is_permitted_on(program.days, minute, site)
+      hours.permit_on(windows, program.days, minute)
     }
   }
 }
 
-proof fn runs_keep_hours(program: Program, site: Site) {
-  require runs_are_permitted(program, site)
-  claim rules.within_hours(site, [program])
+proof fn runs_keep_hours(program: Program, windows: [Window]) {
+  require runs_are_permitted(program, windows)
+  claim stays_within(program, windows)
 
   prove every now in 0..week_minutes {
-    rules.valves_open([program], now) == 0 or hours.permit(site.hours, now)
+    program.times_open(0, now) == 0 or hours.permit(windows, now)
   } by {
     if program.times_open(0, now) > 0 {
       (day, start) = cause(program, 0, now)
       minute = program.starts[start] + since_opening(program, 0, day, start, now)
-      prove is_permitted_on(program.days, minute, site)
+      prove hours.permit_on(windows, program.days, minute)
     }
   }
 }
 
-proof fn hours_cover_runs(program: Program, site: Site) {
-  require program.minutes.size == 1, rules.within_hours(site, [program])
-  claim runs_are_permitted(program, site)
+proof fn hours_cover_runs(program: Program, windows: [Window]) {
+  require program.minutes.size == 1, stays_within(program, windows)
+  claim runs_are_permitted(program, windows)
 
   prove every at, start in program.starts {
     every minute in start..start + program.minutes[0] {
-      is_permitted_on(program.days, minute, site)
+      hours.permit_on(windows, program.days, minute)
     }
   } by {
-    hours_cover_minute(program, site, at, minute)
+    hours_cover_minute(program, windows, at, minute)
   }
 }
 
-proof fn hours_cover_minute(program: Program, site: Site, start: Int, minute: Int) {
-  require program.minutes.size == 1, rules.within_hours(site, [program])
+proof fn hours_cover_minute(program: Program, windows: [Window], start: Int, minute: Int) {
+  require program.minutes.size == 1, stays_within(program, windows)
   require 0 <= start < program.starts.size, 0 <= minute - program.starts[start] < program.minutes[0]
-  claim is_permitted_on(program.days, minute, site)
+  claim hours.permit_on(windows, program.days, minute)
 
   prove every day in 0..7 {
     if program.days.includes(day) {
-      hours.permit(site.hours, (day * day_minutes + minute).floor_mod(week_minutes))
+      hours.permit(windows, (day * day_minutes + minute).floor_mod(week_minutes))
     }
   } by {
     now = (day * day_minutes + minute).floor_mod(week_minutes)
