@@ -46,7 +46,7 @@ Of the lengths that its controller accepts, each run gets the one that comes clo
 weekly minutes. If that would leave a zone out, runs on any controller are shortened within the
 tolerance, but only when that places more zones than the search could at full length, and only as
 far as needed. A zone that's ruled out by its `max_gap` is told the least that would do. If none
-would, but only because of its controller's steps or delay, it's told that.
+would, but only because of its controller's steps or delay, or of its own hours, it's told that.
 
 A move across midnight is measured the short way, both in choosing the plan and in reporting it. A
 zone's new runs are read as their own day's, the day before's or the day after's: whichever puts it
@@ -74,6 +74,19 @@ Both are CSV with a header, in UTF-8. In Excel, save them as "CSV UTF-8". Other 
 | `max_run` | The longest run that avoids runoff, in minutes |
 | `soak` | The shortest pause between runs, in minutes. If it had several starts, blank keeps its shortest old pause |
 | `max_gap` | The most days from one watering day to the next, so 1 means daily. Blank allows one more than it had |
+| `own_hours` | Optional. The only times that it may be watered, such as `Mon-Fri 22:00-05:00; Sat Sun 19:00-07:00` |
+
+`own_hours` holds one or more windows with semicolons between them. Each is read as for `--hours`,
+so its days are those on which it opens. A missing column or a blank cell means that the zone has
+none. A cell that can't be read or has an empty window, as after a final semicolon, is refused.
+- The zone is watered only when both its own hours and `--hours` allow. A run may end just as a
+  window closes, and windows that touch or overlap count as one stretch.
+- They go by when the zone's own valve is open. Its program may start earlier, and the other valves
+  may run earlier or later. Its old schedule needn't have kept to them.
+- Each zone that has them gets a line after "Permitted hours". If there's none, check the heading's
+  spelling.
+
+      Own hours for Cafe lawn (Gate, valve 2): daily 22:00-05:00.
 
 | Controllers | |
 |-|-|
@@ -102,7 +115,7 @@ isn't proved to pass, and if it didn't, the command would stop with code 101 and
 **Proved of the check.** It passes exactly the settings that keep all these rules, for the whole
 week, across midnight and from Sunday into Monday. No plan exists without them (src/rules.stet).
 - The open valves on all the controllers together stay within the supply.
-- No valve is open outside the permitted hours.
+- No valve is open outside the permitted hours, or outside its zone's own hours if it has any.
 - Each placed zone gets its weekly minutes within the tolerance, and waits no longer than its
   `max_gap`.
 - No valve stays open past its runoff limit, or opens again before its soak is over.
@@ -119,12 +132,13 @@ week, across midnight and from Sunday into Monday. No plan exists without them (
 - Every zone that's in no program is listed as not fitting, and no other zone is. The exit code is
   never 0 if one is left out, or if the output couldn't be written. Once the output is written, it's
   0 if every zone is placed, and 1 if not.
-- A listed zone is ruled out for its flow, its minutes, the hours, its `max_gap` or its controller's
-  limits exactly when no program of its own could water it, with any days, starts and run length
-  that its controller accepts. A `max_gap` that it's told would do for such a program, and no smaller
-  one would. Its controller's limits are blamed exactly when no `max_gap` would do, but some would
-  with the default limits. It's ruled out for its minutes only if they can't be matched on any days,
-  even with no `long_step`.
+- A listed zone is ruled out for its flow, its minutes, the permitted hours, its own hours, its
+  `max_gap` or its controller's limits exactly when no program of its own could water it, with any
+  days, starts and run length that its controller accepts. A `max_gap` that it's told would do for
+  such a program, and no smaller one would. Its controller's limits are blamed exactly when no
+  `max_gap` would do, but some would with the default limits. If none would even then, its own hours
+  are blamed only if some would without them, and the permitted hours only if none would. It's ruled
+  out for its minutes only if they can't be matched on any days, even with no `long_step`.
 - Any other listed zone is told that no program suits it exactly when none is spare, and none has
   days and a number of starts that could water it alone, at any run length. Otherwise it's told that
   no time was found. These two points cover which reason is chosen, and not its words.
@@ -142,13 +156,13 @@ runs of the command that finish. They take a controller to work as described abo
 another, with exactly its `delay` between them, on a clock that agrees with the others.
 
 **Only tested:**
-- Reading the files and the options, including the defaults for a blank `soak`, `max_gap`, step or
-  `delay`.
+- Reading the files and the options, including `own_hours` and the defaults for a blank `soak`,
+  `max_gap`, step or `delay`.
 - That the search finds a plan, how many zones it places, how little it changes them, and that it
   shortens runs only to place more.
 - That no zone is left out if a spare program could water it, with the other settings as printed.
 - Every reason's words.
-- The three lines at the top of the output, and the CHANGES sections, including that a zone whose
+- The lines at the top of the output, and the CHANGES sections, including that a zone whose
   runs all move by one amount, under 12 hours, is told just that.
 
 The scripts in test/ and slow/ share no code with the program. They key the printed settings for
@@ -159,4 +173,4 @@ The search places as many zones as it can, and then shortens and changes them as
 It doesn't try everything. When time is short, even among three or four zones, it may leave out one
 that could have fitted if others had moved, or shorten a run that other days would have spared. It
 takes 10 to 15 seconds for 240 zones. If they don't fit at full length it takes 30 to 90, or more
-with a very wide tolerance. The same input always gives the same plan.
+with a very wide tolerance or many zones' own hours. The same input always gives the same plan.

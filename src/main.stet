@@ -17,6 +17,10 @@ type Windows = List<Window> where it.size > 0
 // Converts each zone's own watering schedule into the shared programs of new controllers. Prints
 // the settings, every zone's changes, and any zones that don't fit.
 //
+// ZONES may also have this column. A blank cell means that the zone has none.
+// - own_hours: the only windows in which the zone's valve may be open, each as for --hours, with
+//   semicolons between them, as in Mon-Fri 22:00-05:00; Sat Sun 19:00-07:00. --hours applies too
+//
 // CONTROLLERS may also have these columns. A blank cell means the default.
 // - start_step: every start is a multiple of this many minutes (it divides 60; default 1)
 // - delay: minutes from one valve closing to the next opening (0 to 60; default 0)

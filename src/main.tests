@@ -796,7 +796,9 @@ test "a zone that only its controller's limits rule out is told so" with scenari
 test "the help describes the optional columns" with scenarios {
   with_tool(() => {
     help = run_command("--help").stdout
-    for column in ["start_step", "delay", "long_step"] { expect help.contains("\n- {column}: ") }
+    for column in ["start_step", "delay", "long_step", "own_hours"] {
+      expect help.contains("\n- {column}: ")
+    }
   })
 }
 
