@@ -112,8 +112,6 @@ proof fn repeats_weekly(program: Program, at: Size, now: Int) {
   if program.times_open(at, now) > 0 {
     (day, start) = cause(program, at, now)
     minute = now.floor_mod(week_minutes)
-    prove since_opening(program, at, day, start, minute)
-      == since_opening(program, at, day, start, now)
     open_if_started(program, at, day, start, minute)
   }
 }

@@ -32,12 +32,7 @@ pub spec fn OwnHours.cover(self, days: Days, from: Int, until: Int) -> Bool {
 fn OwnHours.new(take windows: List<Window>) -> OwnHours {
   by_minute = List.filled_by(week_minutes, minute => hours.is_permitted(windows, minute))
   var by_days = List<List<Span>>()
-  for at, days in week.all_day_sets() {
-    invariant by_days.size == at,
-      every done: Days {
-        if done.bits <= at { are_stretches(by_days[done.bits - 1], windows, done) }
-      }
-
+  for days in week.all_day_sets() {
     by_days.push(stretches(by_minute, proof_only(windows), days))
   }
 
@@ -110,8 +105,6 @@ proof fn no_gap_is_crossed(spans: [Span], from: Int, until: Int) {
   claim in_one(spans, from, until) == every minute in from..until { within(spans, minute) }
 
   prove every span in spans { not within(spans, span.last + 1) }
-
-  if every minute in from..until { within(spans, minute) } { prove within(spans, from) }
 }
 
 pub OwnHours is FromText {

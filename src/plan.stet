@@ -164,7 +164,6 @@ fn broken_by_controller(controller: Controller, programs: [Program], site: Site)
   }
 
   prove every program in programs { rules.can_be_keyed_in(program, controller) }
-  prove every program in programs { rules.suits_zones(program, controller.zones, site.tolerance) }
   broken_by_times(programs, controller.zones, site)
 }
 

@@ -175,9 +175,6 @@ proof fn search_agrees(
       and rules.starts_apart(program, program.minutes[0] + program.delay))
 
   least = program.minutes[0] + max(Int(zone.soak), Int(program.delay))
-  prove every now in 0..week_minutes {
-    rules.valves_open([program], now) == program.times_open(0, now)
-  }
 
   if timing.can_use(room, rhythm, [zone], program.minutes, limits, program.starts) {
     prove room.spare_at(program.starts[0]) >= zone.flow.units
