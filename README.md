@@ -113,7 +113,7 @@ The search only proposes a plan. **A check on every run** decides whether it's p
 isn't proved to pass, and if it didn't, the command would stop with code 101 and print no settings.
 
 **Proved of the check.** It passes exactly the settings that keep all these rules, for the whole
-week, across midnight and from Sunday into Monday. No plan exists without them (src/rules.stet).
+week, across midnight and from Sunday into Monday (src/rules.stet).
 - The open valves on all the controllers together stay within the supply.
 - No valve is open outside the permitted hours, or outside its zone's own hours if it has any.
 - Each placed zone gets its weekly minutes within the tolerance, and waits no longer than its
@@ -129,27 +129,32 @@ week, across midnight and from Sunday into Monday. No plan exists without them (
 **Proved of the output.**
 - The SETTINGS sections are those of a checked plan for the site that was read. Every controller,
   delay, program, day, start, valve and run length is there, letter for letter, and no others.
-- Every zone that's in no program is listed as not fitting, and no other zone is. The exit code is
-  never 0 if one is left out, or if the output couldn't be written. Once the output is written, it's
-  0 if every zone is placed, and 1 if not.
-- A listed zone is ruled out for its flow, its minutes, the permitted hours, its own hours, its
-  `max_gap` or its controller's limits exactly when no program of its own could water it, with any
-  days, starts and run length that its controller accepts. A `max_gap` that it's told would do for
-  such a program, and no smaller one would. Its controller's limits are blamed exactly when no
-  `max_gap` would do, but some would with the default limits. If none would even then, its own hours
-  are blamed only if some would without them, and the permitted hours only if none would. It's ruled
-  out for its minutes only if they can't be matched on any days, even with no `long_step`.
-- Any other listed zone is told that no program suits it exactly when none is spare, and none has
-  days and a number of starts that could water it alone, at any run length. Otherwise it's told that
-  no time was found. These two points cover which reason is chosen, and not its words.
+- Every zone that's in no program is listed as not fitting, and no other zone is.
+- Once the output is written, the exit code is 0 if every zone is placed, and 1 if not. It's never 0
+  if the output couldn't be written.
 - No run is left short if the next length that its controller accepts, with the same starts, would
   come closer to its weekly minutes and keep every rule.
 
-**Proved of the search's parts.**
-- For a given number of runs, the full run length comes closest to the weekly minutes of all those
-  that the zone and its controller accept. A tie goes to the shorter, and one is found whenever any
-  would do.
-- The floor for shortening a run is the shortest of those lengths that the tolerance allows.
+**Proved of which reason a listed zone gets.** A zone *fits alone* if a program of its own could
+water it with no other zones in the park, on any settings that its controller accepts. The reasons
+go by that, so **a zone that's "ruled out" might still fit after other valves in a shared program.**
+The search looks for such a place, but can miss it.
+- A zone that doesn't fit alone is ruled out by its flow, its minutes, its `max_gap`, its
+  controller's limits, its own hours or the permitted hours. A zone that fits alone never is.
+- Its flow is blamed only if it's more than the supply. Its minutes are blamed only if they can't be
+  matched on any days, even with no `long_step`.
+- If it would fit alone with a larger `max_gap`, it's given the least that would do.
+- If no `max_gap` would do, but one would with the default steps and delay, its controller's limits
+  are blamed. They never are otherwise.
+- If even that wouldn't do, its own hours are blamed only if dropping them as well would let it fit
+  alone, and the permitted hours only if it wouldn't.
+- A zone that fits alone is told that no time was found if a program is spare, or has days and a
+  number of starts with which it would fit alone. Otherwise it's told that no program suits it.
+
+**Proved of working out run lengths,** for a given number of runs a week.
+- The full length comes closest to the weekly minutes, of those that the controller accepts up to a
+  given limit. A tie goes to the shorter, and one is found whenever any is within the tolerance.
+- The shortest length is the least that the zone, its controller and the tolerance allow.
 
 **Where the proofs stop.** They begin once the files and options have been read, and they're about
 runs of the command that finish. They take a controller to work as described above: one valve after
@@ -160,8 +165,10 @@ another, with exactly its `delay` between them, on a clock that agrees with the 
   `max_gap`, step or `delay`.
 - That the search finds a plan, how many zones it places, how little it changes them, and that it
   shortens runs only to place more.
+- That the search works out each full length from the zone's own minutes and limits, and gives no
+  run more than that.
 - That no zone is left out if a spare program could water it, with the other settings as printed.
-- Every reason's words.
+- Every reason's words, and the numbers printed in them.
 - The lines at the top of the output, and the CHANGES sections, including that a zone whose
   runs all move by one amount, under 12 hours, is told just that.
 
@@ -171,6 +178,6 @@ what its valve did, and try every schedule for each zone that's left out.
 
 The search places as many zones as it can, and then shortens and changes them as little as it can.
 It doesn't try everything. When time is short, even among three or four zones, it may leave out one
-that could have fitted if others had moved, or shorten a run that other days would have spared. It
-takes 10 to 15 seconds for 240 zones. If they don't fit at full length it takes 30 to 90, or more
-with a very wide tolerance or many zones' own hours. The same input always gives the same plan.
+that could have fitted, or shorten a run that other days or starts would have spared. It takes 10 to
+15 seconds for 240 zones. If they don't fit at full length it takes 30 to 90, or more with a very
+wide tolerance or many zones' own hours. The same input always gives the same plan.
