@@ -72,3 +72,49 @@ Each of these was seen, and is either described already or not ruled out.
 5. **Is it all right that an unrelated row can cost a zone water?** In 1 of the 1,950 parks, five
    zones fitted at full length until a second controller was listed. Even with no zones on that
    controller, two of the five were then cut, by 7.5% and 20%, at a tolerance of 20.
+
+## 2027-01-08, a second look, at 489f3cd
+
+No new bug was found. The code hasn't changed since the review above, so its bug and its questions
+still stand.
+
+### What was tried
+- 800 parks whose old schedules already make a lawful plan, with shared programs. All kept their
+  days and water, and just one had any times moved.
+- 800 parks with all day to water but few programs, against a search of every grouping. None lost a
+  zone that could have been placed.
+- 900 parks with short hours and no own hours. No dry zone could be added to a printed program, and
+  no shortened run could move to one at full length. Five placed one zone fewer when they were given
+  more programs or starts.
+- About 370 parks of up to 240 zones, each with one more zone added that has to be shortened. Two
+  came off worse: a crowded one lost a zone, and the other is in question 3.
+- 800 parks at the edges of the limits, with runs and soaks of up to 1,440 minutes, steps and delays
+  of 60, and tolerances of 0 to 100. All passed test/replay.py's check.
+- 300 sheets rewritten with decimal flows, a blank `soak` and `max_gap`, and shuffled rows and
+  columns. Each gave the same plan as before.
+- 10,000 damaged files, and about 55 odd cells and options. Nothing panicked.
+- Times, four parks at once. One controller with 99 valves and 32 programs took 83 seconds. Parks of
+  240 zones took 5 to 76, or about 120 when crowded, with long drip runs and 60 zones' own hours.
+
+### For the owner to decide
+Each of these was seen, and is either described already or not ruled out.
+1. **Should a note that swallows a zone's row be refused?** In a file typed by hand, with a last
+   column of `notes`, two ditto marks make one quoted cell, which is lawful CSV:
+
+       Lawn,Gate,1,50,Mon Thu,05:00,10,10,30,,sprays
+       Bed,Gate,2,50,Mon Thu,05:10,10,10,30,,"
+       Pots,Gate,3,50,Mon Thu,05:20,10,10,30,,"
+
+   It prints "Placed 2 of 2 zones" and exits with 0. Pots gets no water, and is never mentioned.
+2. **Should a zone be told when its blank `soak` is the obstacle?** Take a lawn with 10 min on Mon Thu
+   at `23:30 00:15`, and a `max_run` of 10. Both starts are read as the same calendar day's, so a blank
+   `soak` becomes 1,385 min, where the gardener would mean 35. With `--hours "Mon Thu 04:00-08:00"`
+   it's left dry, and the permitted hours are blamed. With `22:30 23:15` it's placed. The example's
+   Fern border is left dry in the same way by `--hours 19:00-06:00`, since its soak becomes 716 min.
+3. **Is it all right that one small zone can cost many others water?** This is question 5 above, on a
+   larger scale. Take `usual_park(random.Random(2), 10, 24, 200)` from test/replay.py, with
+   `Controller(4, 6, 240, 15, 2)` throughout and a tolerance of 20. All 240 zones fit at full length,
+   using 54% of what the supply could give in those hours. Add the controller `C10,1,1,240,1,0,1` and
+   the zone `Z240,C10,1,1,daily,07:00,32,32,30,1,07:00-07:30`, which draws 1 L/min. Then 16 of the
+   other zones' runs are cut, by up to 20%. Yet the first plan, with 30 min at 07:00 added for the new
+   zone, keeps every rule. README.md allows for such a miss "when time is short".
