@@ -1052,3 +1052,27 @@ test "a zone whose own hours are never permitted is listed, and told that they r
     expect outcome.exit_code == 1 and outcome.stdout.contains(entry)
   })
 }
+
+fn expect_refusal(file: Str, sheet: Str, problem: Str) {
+  with_tool(() => {
+    write_file(file, sheet)
+    expect run_command("{usual} --supply 100")
+      == CommandResult { exit_code: 2, stderr: "rewater: {file}: {problem}\n" }
+  })
+}
+
+test "a heading that's nearly own_hours is refused" with scenarios {
+  expect_refusal(
+    "zones.csv",
+    "{zone_header.trim_end()},own hours\nCafe lawn,Gate,1,50,daily,19:00,20,30,30,1,22:00-05:00\n",
+    `the heading "own hours" looks like the column own_hours. Spell it so, or give it another name`,
+  )
+}
+
+test "a heading that's nearly delay is refused" with scenarios {
+  expect_refusal(
+    "controllers.csv",
+    header_with(["start_step", "delay (min)"]) + "Gate,1,1,240,,5\n",
+    `the heading "delay (min)" looks like the column delay. Spell it so, or give it another name`,
+  )
+}
