@@ -197,3 +197,48 @@ test "own hours that can't be read, or have an empty window, are refused by line
   )
   expect own_hours_of(cell) fails e and e.message.starts_with("line 2: own_hours: must be hours")
 }
+
+// What's read from two sheets, if the one that `column` belongs to has these extra headings. Each
+// has a cell that would suit that column, and isn't its default.
+fn read_under(extras: [Str], column: Str) -> List<Controller> {
+  lawn = "Lawn,A,1,40,Mon,05:00,10,12,30,"
+  if column != "own_hours" {
+    return site_of(["A,3,4,240{",5".repeat(extras.size)}"], [lawn], columns: extras).controllers
+  }
+
+  header = "{zone_header.trim_end()}{extras.map(extra => ",{extra}").join("")}\n"
+  site_of(["A,3,4,240"], [lawn + ",22:00-05:00".repeat(extras.size)], header: header).controllers
+}
+
+const fillers: [Str; 8] = ["", "", " ", "_", "-", "2", "é", "\u{a0}"]
+
+test "an optional column is read or refused, however its heading is dressed up" (styles: [u8; 10]) {
+  column = each(optional_columns)
+  var heading = "{each("", "Valve ")}"
+  for at, letter in column.replace("_", "").char_list() {
+    heading.add(if styles[at] % 2 == 0 { "{letter}" } else { "{letter}".upper_ascii() })
+    heading.add(fillers[styles[at] / 2 % 8])
+  }
+
+  heading.add(each("", " (min)"))
+  meant = read_under([column], column)
+  if heading.trim().equals_no_case_ascii(column) {
+    expect read_under([heading], column) == meant
+  } else {
+    expect read_under([heading], column) fails e
+      and e.message.starts_with("the heading \"{heading}\" looks like the column {column}.")
+    expect read_under([heading, column.upper_ascii()], column) == meant
+  }
+}
+
+test "other misspellings are ignored, and so are the other sheet's columns" {
+  (heading, column) = each(
+    ("own hrs", "own_hours"),
+    ("hours (own)", "own_hours"),
+    ("dealy", "delay"),
+    ("step", "start_step"),
+    ("delay (min)", "own_hours"),
+    ("own hours", "delay"),
+  )
+  expect read_under([heading], column) == read_under([], column)
+}
