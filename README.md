@@ -63,6 +63,11 @@ if the output couldn't be written.
 
 Both are CSV with a header, in UTF-8. In Excel, save them as "CSV UTF-8". Other columns are ignored.
 
+If a sheet lacks one of its optional columns, a heading that contains that column's name is refused,
+such as `own hours` or `delay (min)`. Only the letters a to z are compared, whatever their capitals.
+If the real column is there, such a heading is ignored. **So are other misspellings,** such as
+`own hrs` or `dealy`, so check the optional headings.
+
 | Zones | |
 |-|-|
 | `zone` | Its name |

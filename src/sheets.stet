@@ -123,8 +123,10 @@ fn read_starts(text: Str) -> List<ClockTime>? {
 fn read_rows<Row: csv.Csv + Owned>(text: Str) -> List<(Int, Row)> {
   var rows = List<(Int, Row)>()
   {
-    sheet = without_repeated_extras(text, csv.column_names<Row>())
+    wanted = csv.column_names<Row>()
+    sheet = without_repeated_extras(text, wanted)
     var reader = csv.named_reader(sheet, ',')
+    refuse_near_misses(reader.names, wanted)
     reader.rename_columns(heading => column_name(heading))
     while reader.next() {
       if reader.row.all(cell => cell.is_blank()) { continue }
@@ -133,6 +135,7 @@ fn read_rows<Row: csv.Csv + Owned>(text: Str) -> List<(Int, Row)> {
     }
   } catch e {
     fail match e {
+      SheetError(bad) => bad
       csv.ParseError(bad) => error_at(bad.line, "{bad.kind.message()}")
       csv.RecordError(bad) => {
         hint = if bad.hint.is_empty() { "" } else { " ({bad.hint})" }
@@ -146,6 +149,21 @@ fn read_rows<Row: csv.Csv + Owned>(text: Str) -> List<(Int, Row)> {
 }
 
 fn column_name(heading: Str) -> Text { heading.trim().lower_ascii() }
+
+// An optional column under a heading that's nearly right would be skipped without a word.
+fn refuse_near_misses(headings: [Text], wanted: [Text]) {
+  for column in optional_columns {
+    if not wanted.has(column) or headings.any(each => column_name(each) == column) { continue }
+    heading = headings.first_where(each => letters(each).contains(letters(column))) else continue
+    fail SheetError {
+      message: "the heading \"{heading}\" looks like the column {column}. "
+        + "Spell it so, or give it another name",
+    }
+  }
+}
+
+// Just the letters a to z, without capitals.
+fn letters(text: Str) -> List<u8> { text.lower_ascii().bytes.filter(byte => byte is 'a'..='z') }
 
 // The reader refuses any heading that's repeated, so this blanks the repeats that won't be read.
 fn without_repeated_extras(text: Str, wanted: [Text]) -> Text {
