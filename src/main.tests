@@ -1076,3 +1076,43 @@ test "a heading that's nearly delay is refused" with scenarios {
     `the heading "delay (min)" looks like the column delay. Spell it so, or give it another name`,
   )
 }
+
+test "ditto marks that swallow a row are refused" with scenarios {
+  sheet = """
+    {zone_header.trim_end()},notes
+    Lawn,Gate,1,50,Mon Thu,05:00,10,10,30,,sprays
+    Bed,Gate,2,50,Mon Thu,05:10,10,10,30,,"
+    Pots,Gate,3,50,Mon Thu,05:20,10,10,30,,"
+
+    """
+  problem = "line 3: a quote mark may have swallowed a row, "
+    + "since a cell spans lines and holds at least 10 commas"
+  expect_refusal("zones.csv", sheet, problem)
+}
+
+test "a note of two lines is ignored, even under a heading like a real column's" with scenarios {
+  expected = """
+    Placed 1 of 1 zone, each within 10% of its weekly minutes.
+    Peak flow: 50 of 100 L/min.
+    Permitted hours: daily 18:00-07:30.
+    Own hours for Cafe lawn (Gate, valve 1): daily 22:00-05:00.
+
+    SETTINGS FOR Gate
+      Program A
+        Days: daily
+        Starts: 22:00
+        Valve 1  20 min  Cafe lawn
+      Turn off every program, start and valve that isn't listed.
+
+    CHANGES ON Gate
+      Valve 1, Cafe lawn: same water
+        begins 180 min later
+        was  140 min a week  daily  20 min at 19:00
+        now  140 min a week  daily  20 min at 22:00
+
+    """
+  note = "\"Tables, chairs and people until late.\nAsk the cafe, not the gate.\""
+  lawn = "Cafe lawn,Gate,1,50,daily,19:00,20,30,30,1,22:00-05:00,{note}"
+  header = "{own_hours_header.trim_end()},Own hours (why)\n"
+  expect_report(["Gate,1,1,240"], [lawn], "18:00-07:30", 0, expected, header: header)
+}
