@@ -242,3 +242,60 @@ test "other misspellings are ignored, and so are the other sheet's columns" {
   )
   expect read_under([heading], column) == read_under([], column)
 }
+
+type Sheet = controllers | zones
+
+// A header, and then four rows.
+fn Sheet.lines(self) -> List<Text> {
+  match self {
+    :controllers => [controller_header] + List.filled_by(4, at => "C{at},3,4,240")
+    :zones => [zone_header] + List.filled_by(4, at => "Z,A,{at + 1},40,Mon,05:00,10,12,30,")
+  }
+}
+
+// How many rows are read, with a column of notes at this position. The first note is its heading.
+fn Sheet.rows_read(self, notes: [Str], position: Int, line_end: Str = "\n") -> Int {
+  var text = ""
+  for at, line in @lines() {
+    var cells = line.trim_end().split(',').list()
+    cells.insert(position % (cells.size + 1), notes[at])
+    text.add(cells.join(",") + line_end)
+  }
+
+  if self is :controllers { return read_controllers(text).size }
+  site_of(["A,3,4,240"], [], header: text).controllers[0].zones.size
+}
+
+test "ditto marks never lose a row, in any column and on any lines" (
+  has_ditto: [Bool; 5],
+  position: u8,
+) {
+  notes = has_ditto.map(is_ditto => if is_ditto { "\""[..] } else { "sprays"[..] })
+  count = each(Sheet.all).rows_read(notes, position, each("\n", "\r\n")) catch e {
+    first = has_ditto.find(true) else panic("a sheet with no quote marks was refused")
+    expect e.message.starts_with("line {first + 1}: ") and e.message.contains("quote")
+    return
+  }
+
+  expect count == 4
+}
+
+test "a note is refused just if it spans lines, and has as many commas as separate the headings" {
+  (sheet, limit) = each((Sheet.controllers, 4), (Sheet.zones, 10))
+  commas = each(0..12)
+  gap = each(" ", "\n", "\r\n")
+  note = "\"a{",".repeat(commas / 2)}{gap}{",".repeat(commas - commas / 2)}\""
+  notes: List<Str> = ["\"Notes, if any\"", "\"two\nlines\"", note, "", ""]
+  if gap == " " or commas < limit {
+    expect sheet.rows_read(notes, limit) == 4
+  } else {
+    expect sheet.rows_read(notes, limit) fails e
+      and e.message.starts_with("line 4: a quote mark may have swallowed a row")
+  }
+}
+
+test "ditto marks in different columns are blamed, though their row also lacks a cell" {
+  expect read_controllers(
+    header_with(["make", "notes"]) + "A,3,4,240,\",new\nB,3,4,240,Rain,\"\n"
+  ) fails e and e.message.starts_with("line 2: a quote mark may have swallowed a row")
+}
