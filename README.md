@@ -68,6 +68,10 @@ such as `own hours` or `delay (min)`. Only the letters a to z are compared, what
 If the real column is there, such a heading is ignored. **So are other misspellings,** such as
 `own hrs` or `dealy`, so check the optional headings.
 
+A quoted cell, such as a note, may span lines only if it holds fewer commas than separate the
+headings: under 11 headings, at most 9. Otherwise the sheet is refused, since two ditto marks (`"`)
+make just such a cell, and swallow the rows between them.
+
 | Zones | |
 |-|-|
 | `zone` | Its name |

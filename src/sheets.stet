@@ -123,6 +123,7 @@ fn read_starts(text: Str) -> List<ClockTime>? {
 fn read_rows<Row: csv.Csv + Owned>(text: Str) -> List<(Int, Row)> {
   var rows = List<(Int, Row)>()
   {
+    refuse_swallowed_rows(text)
     wanted = csv.column_names<Row>()
     sheet = without_repeated_extras(text, wanted)
     var reader = csv.named_reader(sheet, ',')
@@ -149,6 +150,25 @@ fn read_rows<Row: csv.Csv + Owned>(text: Str) -> List<(Int, Row)> {
 }
 
 fn column_name(heading: Str) -> Text { heading.trim().lower_ascii() }
+
+// Two ditto marks make one quoted cell of all that's between them. One may be in the header.
+fn refuse_swallowed_rows(text: Str) {
+  var reader = csv.reader(text, ',')
+  if not reader.next() { return }
+
+  commas = reader.row.size - 1
+  loop {
+    if reader.row.any(cell => cell.has('\n') and cell.count(",") >= commas) {
+      fail error_at(
+        reader.line,
+        "a quote mark may have swallowed a row, "
+          + "since a cell spans lines and holds at least {commas.with_noun("comma")}",
+      )
+    }
+
+    if not reader.next() { return }
+  }
+}
 
 // An optional column under a heading that's nearly right would be skipped without a word.
 fn refuse_near_misses(headings: [Text], wanted: [Text]) {
