@@ -25,6 +25,9 @@ They go by when valves really open and close, delays included.
 12. No valve opens sooner than its controller's `delay` after any of that controller's valves has
     closed, whichever programs they're in, and across midnight and the end of the week.
 13. A zone's valve is never open outside its own hours, if it has any.
+14. A zone is never left out if it could join a printed program, at its closest length or a shorter
+    one within the tolerance, with all other days, starts and run lengths as printed. Later valves
+    may then open later, if every rule holds.
 
 ## Other rules
 - A zone may take any days that keep its longest wait within its `max_gap`. A blank one allows one

@@ -4,6 +4,7 @@
 import random { Rng }
 import ./choices { Menu }
 import ./grouping { Recipe }
+import ./join
 import ./plan { Plan }
 import ./program { Program, Run, runs_of }
 import ./site { Site }
@@ -41,6 +42,7 @@ type Stage =
 pub fn plan_for(site: Site) -> Plan {
   claim result.site == site
   claim top_up.is_full(site, result.programs)
+  claim join.is_complete(site, result.programs)
 
   menus = choices.menus(site)
   var rng = random.new(seed), draft = Draft(site, menus, :old_times)

@@ -174,16 +174,33 @@ def watch_week(park, settings):
     return valves, max(flow.values(), default=0)
 
 
+def keeps_rules(park, settings):
+    try:
+        watch_week(park, settings)
+    except AssertionError:
+        return False
+    return True
+
+
 def could_run_for(park, settings, zone, length):
     longer = list(settings)
     longer[zone.controller] = [
         (days, starts, [(valve, length if valve == zone.valve else had) for valve, had in lengths])
         for days, starts, lengths in settings[zone.controller]]
-    try:
-        watch_week(park, longer)
-    except AssertionError:
-        return False
-    return True
+    return keeps_rules(park, longer)
+
+
+def could_join(park, settings, zone):
+    """Whether a printed program could also water the zone, at its closest length or a shorter one."""
+    for slot, (days, starts, lengths) in enumerate(settings[zone.controller]):
+        runs = len(days) * len(starts)
+        closest = closest_length(park, zone, runs)
+        for length in run_lengths(park, zone, runs):
+            joined = [list(programs) for programs in settings]
+            joined[zone.controller][slot] = (days, starts, lengths + [(zone.valve, length)])
+            if length <= closest and keeps_rules(park, joined):
+                return True
+    return False
 
 
 def has_starts(free, count, apart, repeats_after):
@@ -323,6 +340,7 @@ def check(park):
             if len(settings[zone.controller]) < park.controllers[zone.controller].programs:
                 needed = least_gap(park, zone, taken_minutes(park, valves, zone))
                 assert needed is None or needed > zone.max_gap, "a spare program could water it"
+            assert not could_join(park, settings, zone), "it could join a printed program"
             left_out += 1
             continue
 
