@@ -143,6 +143,9 @@ week, across midnight and from Sunday into Monday (src/rules.stet).
   if the output couldn't be written.
 - No run is left short if the next length that its controller accepts, with the same starts, would
   come closer to its weekly minutes and keep every rule.
+- No zone is left out if it could join a printed program, at its closest length or a shorter one, and
+  keep every rule with all other days, starts and run lengths as printed. Later valves may then open
+  later.
 
 **Proved of which reason a listed zone gets.** A zone *fits alone* if a program of its own could
 water it with no other zones in the park, on any settings that its controller accepts. The reasons

@@ -197,6 +197,17 @@ pub fn choice_in(
     }
   }
 
+  // No length comes closer to the zone's old weekly minutes than the full one.
+  claim every length in 1..=day_minutes {
+    if result is some(choice) and alone.is_length(length, rhythm, zone, controller, tolerance) {
+      count = rules.day_count(rhythm.days) * rhythm.starts
+      had = rules.old_minutes(zone)
+      alone.is_length(choice.minutes, rhythm, zone, controller, tolerance)
+        and ((choice.minutes * count - had).abs(), choice.minutes)
+          <= ((length * count - had).abs(), length)
+    }
+  }
+
   wanted = zone.before.weekly_minutes()
   runs = rhythm.days.count() * rhythm.starts
   longest = min(zone.max_run, controller.max_minutes)

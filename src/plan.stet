@@ -75,6 +75,23 @@ pub fn Plan.peak_flow(self) -> Hundredths {
   Hundredths.units(loads.map(load => load.flow).max() else panic("a week has minutes"))
 }
 
+// For each minute of the week, `left` has the units of flow that the other controllers leave.
+pub spec fn Plan.leaves(self, at: Int, left: [Int]) -> Bool {
+  0 <= at < @programs.size and left.size == week_minutes and every minute in 0..week_minutes {
+    left[minute]
+      == @site.supply.units
+        - rules.total_draw(@site.controllers, @programs.with_item_at(at, []), minute)
+  }
+}
+
+pub fn Plan.flow_left_for(self, at: Size) -> List<Int> {
+  claim @leaves(at, result)
+
+  var others = copy @programs
+  others[at] = []
+  loads_of(all_runs(@site, others)).map(load => @site.supply.units - load.flow)
+}
+
 fn all_runs(site: Site, programs: [List<Program>]) -> List<Run> {
   claim every minute in 0..week_minutes {
     drawn_by(result, minute) == rules.total_draw(site.controllers, programs, minute)
@@ -195,14 +212,14 @@ fn has_own_hours_kept(programs: [Program], zones: [Zone]) -> Bool {
   true
 }
 
-fn is_within_own_hours(program: Program, at: Size, zone: Zone) -> Bool {
+pub fn is_within_own_hours(program: Program, at: Size, zone: Zone) -> Bool {
   claim result == rules.within_own_hours(program, at, zone)
 
   own = zone.own_hours else return true
   program.zone_runs(at, zone.flow).all(run => is_within(run, own.windows))
 }
 
-fn is_within(run: Run, windows: [Window]) -> Bool {
+pub fn is_within(run: Run, windows: [Window]) -> Bool {
   claim result == every minute in 0..week_minutes {
     if run.covers(minute) { hours.permit(windows, minute) }
   }
@@ -228,7 +245,7 @@ fn is_accepted_by(controller: Controller, program: Program) -> Bool {
     and program.starts.all(start => start + cycle <= 2 * day_minutes)
 }
 
-fn broken_by_program(program: Program, zones: [Zone], tolerance: Percent) -> BrokenRule? {
+pub fn broken_by_program(program: Program, zones: [Zone], tolerance: Percent) -> BrokenRule? {
   require program.minutes.size == zones.size
   claim (result is none) == rules.suits_zones(program, zones, tolerance)
 
@@ -251,7 +268,7 @@ fn is_close(given: Int, zone: Zone, tolerance: Percent) -> Bool {
   (given - wanted).abs() * 10_000 <= wanted * tolerance.units
 }
 
-fn has_starts_apart(program: Program, least: Int) -> Bool {
+pub fn has_starts_apart(program: Program, least: Int) -> Bool {
   claim result == rules.starts_apart(program, least)
 
   every day in 0..7 {
@@ -291,7 +308,7 @@ fn has_cycles_apart(programs: [Program]) -> Bool {
   true
 }
 
-fn interrupts(other: Program, program: Program) -> Bool {
+pub fn interrupts(other: Program, program: Program) -> Bool {
   claim result == not rules.waits_for(other, program)
 
   any day in 0..7 {

@@ -53,7 +53,10 @@ pub fn plan_for(site: Site) -> Plan {
   programs = draft.proposals.map(proposal => proposal.programs())
   found = Plan.checked(site, programs) catch rule { panic("the search broke a rule: {rule.name}") }
   var plan = top_up.topped_up(found)
-  while spare.with_another_zone(plan) is some(fuller) { plan = top_up.topped_up(fuller) }
+  while (spare.with_another_zone(plan) else join.with_another_zone(plan)) is some(fuller) {
+    plan = top_up.topped_up(fuller)
+  }
+
   plan
 }
 
