@@ -45,8 +45,9 @@ leave any seasonal adjustment at 100%.**
 Of the lengths that its controller accepts, each run gets the one that comes closest to its zone's
 weekly minutes. If that would leave a zone out, runs on any controller are shortened within the
 tolerance, but only when that places more zones than the search could at full length, and only as
-far as needed. A zone that's ruled out by its `max_gap` is told the least that would do. If none
-would, but only because of its controller's steps or delay, or of its own hours, it's told that.
+far as needed. If a zone is left out and its `max_gap` rules out a program of its own, it's told the
+least that would do. If none would, but only because of its controller's steps or delay, or of its
+own hours, it's told that.
 
 A move across midnight is measured the short way, both in choosing the plan and in reporting it. A
 zone's new runs are read as their own day's, the day before's or the day after's: whichever puts it
@@ -149,10 +150,10 @@ week, across midnight and from Sunday into Monday (src/rules.stet).
 
 **Proved of which reason a listed zone gets.** A zone *fits alone* if a program of its own could
 water it with no other zones in the park, on any settings that its controller accepts. The reasons
-go by that, so **a zone that's "ruled out" might still fit after other valves in a shared program.**
-The search looks for such a place, but can miss it.
-- A zone that doesn't fit alone is ruled out by its flow, its minutes, its `max_gap`, its
-  controller's limits, its own hours or the permitted hours. A zone that fits alone never is.
+go by that, so **a zone that doesn't fit alone might still fit after other valves, in a program
+other than those printed.** The search looks for such a place, but can miss it.
+- If a zone doesn't fit alone, the blame goes to its flow, its minutes, its `max_gap`, its
+  controller's limits, its own hours or the permitted hours. If it fits alone, it never does.
 - Its flow is blamed only if it's more than the supply. Its minutes are blamed only if they can't be
   matched on any days, even with no `long_step`.
 - If it would fit alone with a larger `max_gap`, it's given the least that would do.

@@ -310,7 +310,7 @@ test "the reason is max_gap if the hours force a longer wait" with scenarios {
 
     ZONES THAT DON'T FIT, AND WILL GET NO WATER
       Pots (Gate, valve 1)
-        Its max_gap of 2 rules it out. A program of its own would need a max_gap of 3.
+        Its max_gap of 2 rules out a program of its own, which would need a max_gap of 3.
 
     SETTINGS FOR Gate
       Turn off every program, start and valve that isn't listed.
@@ -332,7 +332,7 @@ test "the reason is max_gap if the minutes can only be matched on fewer days" wi
 
     ZONES THAT DON'T FIT, AND WILL GET NO WATER
       Bed (Gate, valve 1)
-        Its max_gap of 1 rules it out. A program of its own would need a max_gap of 2.
+        Its max_gap of 1 rules out a program of its own, which would need a max_gap of 2.
 
     SETTINGS FOR Gate
       Turn off every program, start and valve that isn't listed.
@@ -760,7 +760,7 @@ test "a zone that only its controller's limits rule out is told so" with scenari
 
     ZONES THAT DON'T FIT, AND WILL GET NO WATER
       Lawn (Gate, valve 2)
-        Its controller's limits rule it out (start_step 15, delay 2).
+        Its controller's limits rule out a program of its own (start_step 15, delay 2).
 
     SETTINGS FOR Gate
       Delay between valves: 2 min
@@ -1043,7 +1043,7 @@ test "a zone whose own hours are never permitted is listed, and told that they r
     with scenarios {
   entry = """
       Lawn (Gate, valve 1)
-        Its own hours rule it out. Even a program of its own couldn't fit its runs and pauses into the part of them that's permitted.
+        Its own hours rule out a program of its own, which couldn't fit its runs and pauses into the part of them that's permitted.
 
     """
   with_tool(() => {

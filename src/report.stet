@@ -94,10 +94,11 @@ fn explanation(reason: Misfit, zone: Zone, controller: Controller, site: Site) -
   match reason {
     :too_much_flow =>
       "It draws {number(zone.flow)} L/min, and the supply gives {number(site.supply)}."
-    :needs_gap(gap) => "Its max_gap of {zone.max_gap} rules it out. "
-      + "A program of its own would need a max_gap of {gap}."
-    :controller_limits => "Its controller's limits rule it out ({limits_text(controller.limits)})."
-    :own_hours => "Its own hours rule it out. Even a program of its own couldn't fit its runs "
+    :needs_gap(gap) => "Its max_gap of {zone.max_gap} rules out a program of its own, "
+      + "which would need a max_gap of {gap}."
+    :controller_limits =>
+      "Its controller's limits rule out a program of its own ({limits_text(controller.limits)})."
+    :own_hours => "Its own hours rule out a program of its own, which couldn't fit its runs "
       + "and pauses into the part of them that's permitted."
     :no_run_length => {
       limit = min(zone.max_run, controller.max_minutes)

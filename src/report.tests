@@ -77,7 +77,7 @@ test "each reason has its own words, and the zone's own numbers" {
     (Misfit.too_much_flow, "It draws 120.5 L/min, and the supply gives 100."),
     (
       Misfit.needs_gap(5),
-      "Its max_gap of 3 rules it out. A program of its own would need a max_gap of 5.",
+      "Its max_gap of 3 rules out a program of its own, which would need a max_gap of 5.",
     ),
     (
       Misfit.no_run_length,

@@ -264,18 +264,18 @@ def check_reason(park, zone, programs, reason):
     elif needed is None and least_gap(replace(park, controllers=unlimited), zone):
         limits = [f"{name} {getattr(controller, name)}" for name, default in DEFAULT_LIMITS.items()
                   if getattr(controller, name) != default]
-        expected = f"Its controller's limits rule it out ({', '.join(limits)})."
+        expected = f"Its controller's limits rule out a program of its own ({', '.join(limits)})."
     elif needed is None and zone.own_hours and least_gap(replace(park, controllers=unlimited),
                                                          replace(zone, own_hours=())):
-        expected = "Its own hours rule it out."
+        expected = "Its own hours rule out a program of its own, which couldn't fit"
     elif needed is None:
         can_match = any(run_lengths(replace(park, controllers=unlimited), zone, days * count)
                         for count in range(1, controller.starts + 1) for days in range(1, 8))
         expected = ("Even a program of its own couldn't fit" if can_match
                     else f"Its {weekly_minutes(zone)} min a week can't be matched")
     elif needed > zone.max_gap:
-        expected = (f"Its max_gap of {zone.max_gap} rules it out. "
-                    f"A program of its own would need a max_gap of {needed}.")
+        expected = (f"Its max_gap of {zone.max_gap} rules out a program of its own, "
+                    f"which would need a max_gap of {needed}.")
     else:
         in_use = [(days, len(starts)) for days, starts, _ in programs
                   if max(gaps(days, 7)) <= zone.max_gap]
