@@ -1222,3 +1222,39 @@ test "a zone whose own hours lie either side of midnight joins a program" with s
   ]
   expect_own_hours_report(["Gate,1,2,240,1,2"], zones, "18:00-08:00", expected)
 }
+
+test "a reason about the hours gives the pause that a blank soak keeps" with scenarios {
+  expected = """
+    Placed 0 of 3 zones, each within 10% of its weekly minutes.
+    Peak flow: 0 of 100 L/min.
+    Permitted hours: daily 19:00-06:00.
+    Own hours for Seedlings (Gate, valve 2): daily 03:00-06:00.
+    Own hours for Slope (Gate, valve 3): Mon Thu 22:00-02:00.
+
+    ZONES THAT DON'T FIT, AND WILL GET NO WATER
+      Ferns (Gate, valve 1)
+        Even a program of its own couldn't fit its runs and pauses into the permitted hours. Its soak is blank, so it keeps its old pause of 716 min.
+      Seedlings (Gate, valve 2)
+        Its own hours rule out a program of its own, which couldn't fit its runs and pauses into the part of them that's permitted. Its soak is blank, so it keeps its old pause of 235 min.
+      Slope (Gate, valve 3)
+        Its own hours rule out a program of its own, which couldn't fit its runs and pauses into the part of them that's permitted.
+
+    SETTINGS FOR Gate
+      Turn off every program, start and valve that isn't listed.
+
+    CHANGES ON Gate
+      Valve 1, Ferns: doesn't fit, so gets no water
+        was  56 min a week  daily  4 min at 06:30 18:30, soak 716 min
+      Valve 2, Seedlings: doesn't fit, so gets no water
+        was  70 min a week  daily  5 min at 01:00 05:00, soak 235 min
+      Valve 3, Slope: doesn't fit, so gets no water
+        was  60 min a week  Mon Thu  10 min at 03:00 04:10 05:20, soak 60 min
+
+    """
+  zones: List<Str> = [
+    "Ferns,Gate,1,12,daily,06:30 18:30,4,6,,1,",
+    "Seedlings,Gate,2,10,daily,01:00 05:00,5,5,,1,03:00-06:00",
+    "Slope,Gate,3,50,Mon Thu,03:00 04:10 05:20,10,10,60,,Mon Thu 22:00-02:00",
+  ]
+  expect_report(["Gate,3,4,240"], zones, "19:00-06:00", 1, expected, header: own_hours_header)
+}
