@@ -269,3 +269,36 @@ test "own hours follow the permitted ones, in the order of the changes, even for
     "Own hours for Cafe (Gate, valve 2): daily 22:00-05:00.",
   ]
 }
+
+type Pause = Int where 1 <= it < day_minutes - 1
+
+// The reason's words, for a zone whose two old runs had this pause between them.
+fn told_with_soak(reason: Misfit, pause: Pause, soak: Str) -> Text {
+  row = "Ferns,A,1,12,Mon,00:00 {week.clock_text(pause + 1)},1,6,{soak},"
+  park = site_of(["A,2,4,240"], [row])
+  explanation(reason, park.controllers[0].zones[0], park.controllers[0], park)
+}
+
+test "a blank soak adds its pause to both reasons about hours, and changes no other" (
+  pause: Pause,
+) {
+  (reason, is_about_hours) = each(
+    (Misfit.own_hours, true),
+    (Misfit.hours_too_short, true),
+    (Misfit.too_much_flow, false),
+    (Misfit.needs_gap(5), false),
+    (Misfit.controller_limits, false),
+    (Misfit.no_run_length, false),
+    (Misfit.no_program, false),
+    (Misfit.no_room, false),
+  )
+  added = if is_about_hours {
+    " Its soak is blank, so it keeps its old pause of {pause} min."
+  } else {
+    ""
+  }
+
+  given = told_with_soak(reason, pause, "{pause}")
+  expect not given.contains("soak")
+  expect told_with_soak(reason, pause, each("", " ")) == given + added
+}
