@@ -71,8 +71,7 @@ They go by when valves really open and close, delays included.
 - A taken program "suits" a zone that's left out if its days and number of starts could water the
   zone alone, at any run length within the tolerance. That zone is told "No time was found".
 - A zone stays on the controller and valve that it's wired to.
-- A start belongs to its calendar day, so Monday's 00:30 comes before Monday's 23:30. A cycle that
-  is running at midnight carries on, and ends by the midnight after.
+- A cycle that is running at midnight carries on, and ends by the midnight after.
 - A zone's new runs are read as belonging to their own day (their cycle's), the day before or the day
   after: whichever puts it on its old days, and then is nearest its old times. The day before or after
   only counts if the zone then begins under 720 minutes earlier or later. It has "other days" if no

@@ -86,6 +86,11 @@ make just such a cell, and swallow the rows between them.
 | `max_gap` | The most days from one watering day to the next, so 1 means daily. Blank allows one more than it had |
 | `own_hours` | Optional. The only times that it may be watered, such as `Mon-Fri 22:00-05:00; Sat Sun 19:00-07:00` |
 
+A day's starts, old or new, belong to one calendar day. So `23:30 00:15` on Mon Thu are nearly a day
+apart: Monday's 00:15 comes first, and its 23:30 follows that night. A blank `soak` can thus keep a
+pause of many hours, as it does for `06:30 18:30`. If such a zone doesn't fit its own hours or the
+permitted ones, its reason gives that pause, and a shorter `soak` may place it.
+
 `own_hours` holds one or more windows with semicolons between them. Each is read as for `--hours`,
 so its days are those on which it opens. A missing column or a blank cell means that the zone has
 none. A cell that can't be read or has an empty window, as after a final semicolon, is refused.

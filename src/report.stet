@@ -99,17 +99,23 @@ fn explanation(reason: Misfit, zone: Zone, controller: Controller, site: Site) -
     :controller_limits =>
       "Its controller's limits rule out a program of its own ({limits_text(controller.limits)})."
     :own_hours => "Its own hours rule out a program of its own, which couldn't fit its runs "
-      + "and pauses into the part of them that's permitted."
+      + "and pauses into the part of them that's permitted.{blank_soak_note(zone)}"
     :no_run_length => {
       limit = min(zone.max_run, controller.max_minutes)
       "Its {zone.before.weekly_minutes()} min a week can't be matched in runs of 1 to {limit} min, "
         + "with up to {controller.max_starts.with_noun("start")} a day."
     }
-    :hours_too_short =>
-      "Even a program of its own couldn't fit its runs and pauses into the permitted hours."
+    :hours_too_short => "Even a program of its own couldn't fit its runs "
+      + "and pauses into the permitted hours.{blank_soak_note(zone)}"
     :no_program => "All the programs are taken, and none has days and starts that suit it."
     :no_room => "No time was found for it among the other zones, within the hours and the supply."
   }
+}
+
+// The gardener never wrote this pause down, and it may be what doesn't fit.
+fn blank_soak_note(zone: Zone) -> Text {
+  if not zone.is_soak_blank { return "" }
+  " Its soak is blank, so it keeps its old pause of {zone.soak} min."
 }
 
 // Those that aren't at their defaults, by their columns' names.

@@ -110,6 +110,7 @@ fn read_zone(row: ZoneRow, line: Int) -> Zone {
     soak,
     max_gap: row.max_gap else min(row.days.longest_gap() + 1, 7),
     own_hours: row.own_hours,
+    is_soak_blank: row.soak is none,
   }
 }
 

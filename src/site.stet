@@ -25,6 +25,7 @@ pub data Zone {
   soak: Minutes,      // The shortest pause from the end of one run to the start of the next.
   max_gap: DayCount,  // The most days from one watering day to the next.
   own_hours: OwnHours? = none,
+  is_soak_blank: Bool = false,  // Then `soak` is the old schedule's shortest pause.
 }
 
 // A run that's longer than this has to be a multiple of its controller's `long_step`.
