@@ -1258,3 +1258,40 @@ test "a reason about the hours gives the pause that a blank soak keeps" with sce
   ]
   expect_report(["Gate,3,4,240"], zones, "19:00-06:00", 1, expected, header: own_hours_header)
 }
+
+test "a zone that begins later is told if its other runs don't follow" with scenarios {
+  expected = """
+    Placed 2 of 2 zones, each within 10% of its weekly minutes.
+    Peak flow: 50 of 100 L/min.
+    Permitted hours: daily 00:00-24:00.
+    Own hours for Lawn (Gate, valve 1): daily 05:10-05:20, daily 07:50-08:00, daily 19:10-19:20.
+    Own hours for Pots (Gate, valve 2): daily 06:20-06:25, daily 18:00-18:05.
+
+    SETTINGS FOR Gate
+      Program A
+        Days: daily
+        Starts: 05:10 07:50 19:10
+        Valve 1  10 min  Lawn
+      Program B
+        Days: daily
+        Starts: 06:20 18:00
+        Valve 2  5 min  Pots
+      Turn off every program, start and valve that isn't listed.
+
+    CHANGES ON Gate
+      Valve 1, Lawn: same water
+        begins 10 min later, middle runs move
+        was  210 min a week  daily  10 min at 05:00 12:00 19:00, soak 410 min
+        now  210 min a week  daily  10 min at 05:10 07:50 19:10, soak 150 min
+      Valve 2, Pots: same water
+        begins 20 min later, last run stays
+        was  70 min a week  daily  5 min at 06:00 18:00, soak 715 min
+        now  70 min a week  daily  5 min at 06:20 18:00, soak 695 min
+
+    """
+  zones: List<Str> = [
+    "Lawn,Gate,1,50,daily,05:00 12:00 19:00,10,10,30,1,05:10-05:20; 07:50-08:00; 19:10-19:20",
+    "Pots,Gate,2,10,daily,06:00 18:00,5,5,30,1,06:20-06:25; 18:00-18:05",
+  ]
+  expect_own_hours_report(["Gate,2,3,240,,"], zones, "00:00-24:00", expected)
+}
