@@ -302,3 +302,28 @@ test "a blank soak adds its pause to both reasons about hours, and changes no ot
   expect not given.contains("soak")
   expect told_with_soak(reason, pause, each("", " ")) == given + added
 }
+
+test "a timing line accounts for every run, however each of them moves" {
+  count = each(2, 3, 4)
+  moves = List.filled_by(count, _ => each(-10, 0, 10))
+  old_starts = List.filled_by(count, at => week.ClockTime(300 + 100 * at))
+  starts = List.filled_by(count, at => week.ClockTime(old_starts[at] + moves[at] - 25))
+  before = Schedule { days: each(week.daily, days("Mon Thu")), starts: old_starts, minutes: 5 }
+  after = Schedule { days: each(before.days, days("Tue")), starts, minutes: 5 }
+  told = timing_change(before, after, 25)
+
+  (first, last) = (moves[0], moves[count - 1])
+  are_alike = moves.all(move => move == first)
+  expect (told == begins(first)) == (are_alike and after.days == before.days)
+  expect told.ends_with("middle runs move") == (first == last and not are_alike)
+  expect told.ends_with("last run stays") == (first != 0 and last == 0)
+}
+
+test "a zone with more or fewer runs a day isn't told that some stay or move" {
+  before = Schedule { days: week.daily, starts: times("05:00 06:00 07:00"), minutes: 5 }
+  (starts, change) = each(
+    ("05:10 07:00", "fewer runs a day, begins 10 min later"),
+    ("05:10 05:40 06:40 07:10", "more runs a day, begins 10 min later"),
+  )
+  expect timing_change(before, Schedule { ..before, starts: times(starts) }, 0) == change
+}

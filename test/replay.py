@@ -304,7 +304,11 @@ def check_change(zone, change, days, minutes, opens):
              if abs(move) < DAY // 2 and sorted((time + move) % WEEK for time in old) == opens]
     smallest = [f"begins {abs(move)} min {'later' if move > 0 else 'earlier'}" if move
                 else "same times" for move in moves if abs(move) == min(map(abs, moves))]
-    assert not moves or change.splitlines()[1].strip() in smallest, (change, smallest)
+    timing = change.splitlines()[1].strip()
+    assert not moves or timing in smallest, (change, smallest)
+    if told := re.fullmatch(r"begins (\d+) min (later|earlier)", timing):
+        move = int(told[1]) * (1 if told[2] == "later" else -1)
+        assert sorted((time + move) % WEEK for time in old) == opens, change
 
 
 def own_hours_lines(park):
