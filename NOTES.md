@@ -28,6 +28,7 @@ They go by when valves really open and close, delays included.
 14. A zone is never left out if it could join a printed program, at its closest length or a shorter
     one within the tolerance, with all other days, starts and run lengths as printed. Later valves
     may then open later, if every rule holds.
+15. A timing line of just "begins N min later", or earlier, means that every run moved so.
 
 ## Other rules
 - A zone may take any days that keep its longest wait within its `max_gap`. A blank one allows one
@@ -59,15 +60,19 @@ They go by when valves really open and close, delays included.
 - A zone that can't fit alone may still be placed as a later valve: if its pause spans a break in the
   hours, or if the valves ahead of it bring its turn into its own hours. Their runs may be shortened
   for that, but are never made longer than their closest lengths.
-- A zone that no `max_gap` would let fit alone, though some would with those three at their defaults,
-  is told that its controller's limits rule it out. Each that isn't at its default is listed, even if
-  it isn't to blame.
+- A zone that the search leaves out gets a spare program if it can. Otherwise it joins the printed
+  program that cuts it least, and then changes least. Such zones take their turns in the order of the
+  controllers and valves.
+- A zone that no `max_gap` would let fit alone, though some would with the default steps and delay,
+  is told that its controller's limits rule out a program of its own. Each that isn't at its default
+  is listed, even if it isn't to blame.
 - A zone that can't fit alone, but would with a larger `max_gap`, is told the limit in force and the
   least that would do, allowing for shorter runs.
 - A zone is told that its minutes "can't be matched" only if that's so on any days, whatever its
   `max_gap` and `long_step`. If they can be, but no `max_gap` would let it fit even with the default
   limits, it's given a reason about the hours. That names its own hours only if it would then fit
   without them.
+- Both reasons about the hours give a blank `soak`'s pause, even if a shorter one wouldn't help.
 - A taken program "suits" a zone that's left out if its days and number of starts could water the
   zone alone, at any run length within the tolerance. That zone is told "No time was found".
 - A zone stays on the controller and valve that it's wired to.
@@ -87,5 +92,7 @@ They go by when valves really open and close, delays included.
 - Run lengths and soaks are whole minutes, from 1 to 1,440. A zone that's turned off has no row.
 - A file that isn't UTF-8 is refused, with advice on saving it from Excel. No encoding is guessed.
 - A column that's read can't be in a file twice. Other headings may repeat.
+- A heading is only compared with its own sheet's optional columns, so the zones may have a `delay`.
+- The limit on commas in a cell that spans lines applies to a heading too.
 - A controller's name matches whatever its capitals. Zones may share a name.
 - If two run lengths are equally close to the weekly minutes, the shorter is used.

@@ -57,6 +57,11 @@ min later", Mon Thu at 05:00 to Tue Fri at 05:00 has "other days", and Mon Thu a
 05:00 "begins 840 min earlier". **Key in the days that the settings give,** even for a zone that
 isn't said to have "other days".
 
+A line of just "begins 10 min later" means that every run moved so. If a zone keeps its number of
+runs a day, its line ends with "middle runs move" when the first and last move alike, or both stay,
+and another doesn't do likewise. It ends with "last run stays" when the first moves and the last
+doesn't.
+
 The exit code is 0 if every zone is placed, 1 if some don't fit, 2 for a mistake in the input, and 3
 if the output couldn't be written.
 
@@ -180,15 +185,17 @@ another, with exactly its `delay` between them, on a clock that agrees with the 
 
 **Only tested:**
 - Reading the files and the options, including `own_hours` and the defaults for a blank `soak`,
-  `max_gap`, step or `delay`.
+  `max_gap`, step or `delay`, and refusing a heading that's nearly right or a swallowed row.
 - That the search finds a plan, how many zones it places, how little it changes them, and that it
   shortens runs only to place more.
 - That the search works out each full length from the zone's own minutes and limits, and gives no
   run more than that.
+- Which program a zone that the search missed joins, and at what length.
 - That no zone is left out if a spare program could water it, with the other settings as printed.
 - Every reason's words, and the numbers printed in them.
 - The lines at the top of the output, and the CHANGES sections, including that a zone whose
-  runs all move by one amount, under 12 hours, is told just that.
+  runs all move by one amount, under 12 hours, is told just that, and that no zone is told just that
+  unless they all moved so.
 
 The scripts in test/ and slow/ share no code with the program. They key the printed settings for
 generated parks into simulated controllers, check every rule again, compare each zone's changes with

@@ -24,10 +24,12 @@ pub fn Reading.first_move(self) -> Int { @now[0] - @was[0] }
 
 pub fn Reading.last_move(self) -> Int { @now[@now.size - 1] - @was[@was.size - 1] }
 
+pub fn Reading.moves_alike(self) -> Bool { @now == @was.map(time => time + @first_move()) }
+
 // The amount, under 12 hours, by which all of the week's runs have moved.
 fn Reading.common_move(self) -> Int? {
   move = @first_move()
-  is_common = @is_on_old_days and @now == @was.map(time => time + move)
+  is_common = @is_on_old_days and @moves_alike()
   if is_common and move.abs() < half_day { move } else { none }
 }
 

@@ -213,8 +213,12 @@ fn timing_change(before: Schedule, after: Schedule, lag: Int) -> Text {
     parts.push("last run {shift_text(last_shift)}")
   }
 
-  if not parts.is_empty() { return parts.join(", ") }
-  if lined_up.now == lined_up.was { "same times" } else { "middle runs move" }
+  if after.starts.size == before.starts.size {
+    if last_shift == first_shift and not lined_up.moves_alike() { parts.push("middle runs move") }
+    if last_shift == 0 and first_shift != 0 { parts.push("last run stays") }
+  }
+
+  if parts.is_empty() { "same times" } else { parts.join(", ") }
 }
 
 fn shift_text(shift: Int) -> Text {

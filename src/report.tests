@@ -110,7 +110,7 @@ test "a daily zone's runs are lined up round the clock" {
   (old_starts, starts, change) = each(
     ("06:30 18:30", "00:00 06:30", "last run 330 min later"),
     ("06:30 18:30", "05:00 06:30", "last run 630 min later"),
-    ("05:00 05:40 18:00", "04:00 05:40 18:00", "begins 60 min earlier"),
+    ("05:00 05:40 18:00", "04:00 05:40 18:00", "begins 60 min earlier, last run stays"),
     ("23:50", "00:00 00:40", "more runs a day, begins 10 min later, last run 50 min later"),
     ("23:50", "00:30 23:50", "more runs a day, last run 40 min later"),
     ("00:10 23:30", "00:00", "fewer runs a day, begins 30 min later, last run 10 min earlier"),
