@@ -126,17 +126,19 @@ fn place_in(plan: Plan, at: Size, slot: Size, zone: Size, left: [Int]) -> Place?
   zones = controller.zones
   program = plan.programs[at][slot]
   rhythm = Rhythm.of(program)
+
+  // A length that keeps the rules gives the zone a choice in this rhythm.
   prove every length in 1..=day_minutes {
     if keeps_rules(plan.site, plan.programs, at, slot, zone, length) {
       rules.waits_at_most(rhythm.days, zones[zone].max_gap)
         and alone.is_length(length, rhythm, zones[zone], controller, plan.site.tolerance)
     }
-  } by {
-    rules_limit_length(plan.site, plan.programs, at, slot, zone, length, rhythm)
   }
 
   choice =
     try choices.choice_in(rhythm, zones[zone], controller, plan.site.tolerance, :closest_or_shorter)
+
+  // Of those lengths, the choice has just the closest and the shorter ones.
   prove every length in 1..=day_minutes {
     if keeps_rules(plan.site, plan.programs, at, slot, zone, length) {
       choice.shortest <= length
@@ -173,24 +175,4 @@ fn with_run(plan: Plan, at: Size, slot: Size, zone: Size, length: RunLength, lef
 
 fn drift(program: Program, zones: [Zone]) -> Int {
   timing.drift(zones, program.minutes, program.delay, program.days, program.starts)
-}
-
-proof fn rules_limit_length(
-  site: Site,
-  programs: [List<Program>],
-  at: Int,
-  slot: Int,
-  zone: Int,
-  length: RunLength,
-  rhythm: Rhythm,
-) {
-  require 0 <= at < programs.size, at < site.controllers.size
-  require 0 <= slot < programs[at].size, 0 <= zone < site.controllers[at].zones.size
-  require length > 0, alone.has_rhythm(programs[at][slot], rhythm)
-
-  spec controller = site.controllers[at]
-  claim if keeps_rules(site, programs, at, slot, zone, length) {
-    rules.waits_at_most(rhythm.days, controller.zones[zone].max_gap)
-      and alone.is_length(length, rhythm, controller.zones[zone], controller, site.tolerance)
-  }
 }

@@ -45,6 +45,7 @@ pub proof fn spacing_rounds_up(
     rounding_loses_nothing(starts[at - 1], starts[at], least, rounded, step)
   }
 
+  // Whole days later, the first start is still on its step.
   stays_on_step(starts[0], days * 24, 60, step)
 
   // The same goes for the wait until the next watering day.
