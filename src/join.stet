@@ -10,7 +10,7 @@ import ./site { Limits, Site, Zone }
 import ./timing { Rhythm }
 import ./week { day_minutes }
 
-// Rule 14. No zone that's left out could join a program, with all the other settings as they are.
+// Rule 9. No zone that's left out could join a program, with all the other settings as they are.
 pub spec fn is_complete(site: Site, programs: [List<Program>]) -> Bool {
   programs.size == site.controllers.size and every at in 0..programs.size {
     every zone in 0..site.controllers[at].zones.size {

@@ -19,7 +19,7 @@ pub type Misfit =
   | no_program
   | no_room
 
-// Rules 8 and 10. What each reason says, of a zone whose controller has been given these programs.
+// Rule 8. What each reason says, of a zone whose controller has been given these programs.
 pub spec fn Misfit.is_true(
   self,
   zone: Zone,

@@ -36,7 +36,7 @@ pub spec fn total_draw(controllers: [Controller], programs: [List<Program>], min
   })
 }
 
-// Rule 2, for one controller's programs.
+// Rule 2, for the permitted hours. The programs are one controller's.
 pub spec fn within_hours(site: Site, programs: [Program]) -> Bool {
   every minute in 0..week_minutes {
     valves_open(programs, minute) == 0 or hours.permit(site.hours, minute)
@@ -47,7 +47,7 @@ pub spec fn valves_open(programs: [Program], minute: Int) -> Int {
   programs.sum(program => program.valves_open(minute))
 }
 
-// Rule 13.
+// Rule 2, for the zones' own hours.
 pub spec fn keeps_own_hours(programs: [Program], zones: [Zone]) -> Bool {
   every program in programs {
     every at, zone in zones { within_own_hours(program, at, zone) }
@@ -137,7 +137,7 @@ pub spec fn one_valve_at_a_time(programs: [Program]) -> Bool {
   every minute in 0..week_minutes { valves_open(programs, minute) <= 1 }
 }
 
-// Rule 12. After each start, no other comes until the cycle has ended and the delay has passed.
+// Rule 11. After each start, no other comes until the cycle has ended and the delay has passed.
 pub spec fn cycles_apart(programs: [Program]) -> Bool {
   every at, program in programs {
     starts_apart(program, busy_for(program))
