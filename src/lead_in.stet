@@ -1,10 +1,11 @@
 // A valve's turn comes when the runs ahead of it have ended. So a zone's own hours may suit no
 // start by itself, and yet be reached after the right runs. This finds such runs.
 import ./program { RunLength, busy_minutes }
-import ./site { Delay, Limits, Step, Zone }
-import ./timetable { Headroom, Span, in_order }
+import ./site { Delay, Limits, Zone }
+import ./span { Span, in_order, joined }
+import ./timetable { Headroom }
 import ./timing { Rhythm }
-import ./week { day_minutes }
+import ./week { Step, day_minutes }
 
 // The times at which a valve's turn could come, and suit a run of this length.
 data Turn { length: RunLength, times: List<Span> }
@@ -50,22 +51,6 @@ fn all_starts(step: Step) -> List<Span> {
 
   if step == 1 { return [Span { first: 0, last: day_minutes - 1 }] }
   List.filled_by(day_minutes / step, at => Span { first: at * step, last: at * step })
-}
-
-fn joined(spans: [Span]) -> List<Span> {
-  proved require every span in spans { span.first <= span.last }
-  claim in_order(result)
-
-  var all = List<Span>()
-  for span in spans.sorted_by(span => span.first) {
-    if all.last() is some(latest) and span.first <= latest.last + 1 {
-      all[all.size - 1].last = max(latest.last, span.last)
-    } else {
-      all.push(span)
-    }
-  }
-
-  all
 }
 
 // The run lengths of a cycle that leaves the controller free at `end`.

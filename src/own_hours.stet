@@ -1,6 +1,6 @@
 // The hours that one zone has to keep to, as well as the permitted ones.
 import ./hours { Window }
-import ./timetable { Span, in_order, within }
+import ./span { Span, are_apart, in_one, in_order, no_gap_is_crossed, within }
 import ./week { Days, day_minutes, week_minutes }
 
 // The search asks about the same days over and over, so each set of days has its stretches ready.
@@ -12,12 +12,6 @@ pub type OwnHours { pub readonly windows: List<Window>, by_days: Frozen<List<Lis
 // no two of them touch.
 spec fn are_stretches(spans: [Span], windows: [Window], days: Days) -> Bool {
   are_apart(spans) and every minute: Int { within(spans, minute) == is_open(windows, days, minute) }
-}
-
-spec fn are_apart(spans: [Span]) -> Bool {
-  (every span in spans { span.first <= span.last }) and every later in 0..spans.size {
-    every at in 0..later { spans[at].last + 1 < spans[later].first }
-  }
 }
 
 spec fn is_open(windows: [Window], days: Days, minute: Int) -> Bool {
@@ -93,18 +87,6 @@ pub fn OwnHours.starts_that_suit(self, days: Days, lag: Int, length: Int) -> Lis
   }
 
   starts
-}
-
-spec fn in_one(spans: [Span], from: Int, until: Int) -> Bool {
-  any span in spans { span.first <= from and until <= span.last + 1 }
-}
-
-// Since stretches don't touch, a run that's always in one of them is all in the same one.
-proof fn no_gap_is_crossed(spans: [Span], from: Int, until: Int) {
-  require are_apart(spans), from < until
-  claim in_one(spans, from, until) == every minute in from..until { within(spans, minute) }
-
-  prove every span in spans { not within(spans, span.last + 1) }
 }
 
 pub OwnHours is FromText {

@@ -220,7 +220,7 @@ test "a lone zone's week moves by the least that the hours allow, wherever midni
   start: week.ClockTime,
   opens: week.ClockTime,
   length: WindowLength,
-  some_step: site.Step,
+  some_step: week.Step,
 ) {
   step = each(1, Int(some_step))
   on = each(week.daily, some_days)

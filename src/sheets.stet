@@ -3,9 +3,9 @@ import csv
 import unicode
 import ./own_hours { OwnHours }
 import ./site {
-  Controller, DayCount, Delay, Flow, Limits, Minutes, Positive, Schedule, StartCount, Step, Zone,
+  Controller, DayCount, Delay, Flow, Limits, Minutes, Positive, Schedule, StartCount, Zone,
 }
-import ./week { ClockTime, Days }
+import ./week { ClockTime, Days, Step }
 
 pub data SheetError { message: Text }
 

@@ -1,7 +1,7 @@
 // What the gardeners have, and the limits that a plan has to keep.
 import ./hours { Window }
 import ./own_hours { OwnHours }
-import ./week { ClockTime, Days, day_minutes }
+import ./week { ClockTime, Days, Step, day_minutes }
 
 pub type Hundredths = Decimal(2)
 
@@ -31,7 +31,6 @@ pub data Zone {
 // A run that's longer than this has to be a multiple of its controller's `long_step`.
 const max_short_run = 60
 
-pub type Step = Int where 1 <= it <= 60 and 60 % it == 0, "must be a whole number that divides 60"
 pub type Delay = Int where 0 <= it <= 60
 
 // What a controller demands of its settings. The defaults demand nothing.

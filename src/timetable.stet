@@ -2,6 +2,7 @@
 import ./hours
 import ./program { Run, RunLength, turns }
 import ./site { Delay, Flow, Hundredths, Site, Zone }
+import ./span { Span, in_order, intersection, within }
 import ./week { Days, WeekMinute, Weekday, day_minutes, week_minutes }
 
 // Nothing is spare outside the permitted hours.
@@ -18,19 +19,6 @@ pub type Headroom {
   claim describes(@levels, @by_minute)
 
 data Level { span: Span, spare: Hundredths }
-
-// Minutes from midnight, including both ends. In a list, spans are in order and don't overlap.
-pub data Span { first: Int, last: Int }
-
-pub spec fn within(spans: [Span], time: Int) -> Bool {
-  any span in spans { span.first <= time <= span.last }
-}
-
-pub spec fn in_order(spans: [Span]) -> Bool {
-  (every span in spans { span.first <= span.last }) and every later in 0..spans.size {
-    every at in 0..later { spans[at].last < spans[later].first }
-  }
-}
 
 // The levels follow on from each other, and each has the flow of all its minutes.
 spec fn describes(levels: [Level], by_minute: [Hundredths]) -> Bool {
@@ -314,31 +302,4 @@ fn Headroom.starts_with_flow(self, flow: Flow, lag: Int, length: Int) -> List<Sp
   }
 
   starts
-}
-
-fn intersection(left: [Span], right: [Span]) -> List<Span> {
-  proved require in_order(left), in_order(right)
-  claim in_order(result)
-  claim every time: Int {
-    within(result, time) == (within(left, time) and within(right, time))
-  }
-
-  var both = List<Span>(), in_left = 0, in_right = 0
-  while left.get(in_left) is some(a) and right.get(in_right) is some(b) {
-    invariant if in_left < left.size and in_right < right.size {
-      every span in both { span.last < max(left[in_left].first, right[in_right].first) }
-    }
-
-    invariant every time: Int {
-      (within(left, time) and within(right, time))
-        == (within(both, time)
-          or (within(left[in_left..], time) and within(right[in_right..], time)))
-    }
-
-    overlap = Span { first: max(a.first, b.first), last: min(a.last, b.last) }
-    if overlap.first <= overlap.last { both.push(overlap) }
-    if a.last < b.last { in_left += 1 } else { in_right += 1 }
-  }
-
-  both
 }

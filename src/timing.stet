@@ -2,9 +2,10 @@
 import ./program { Program, RunLength, busy_minutes, turns }
 import ./proofs/steps
 import ./reading
-import ./site { Delay, Limits, Schedule, StartCount, Step, Zone }
-import ./timetable { Headroom, Span, in_order, within }
-import ./week { ClockTime, Days, day_minutes }
+import ./site { Delay, Limits, Schedule, StartCount, Zone }
+import ./span { Span, in_order, trimmed, within }
+import ./timetable { Headroom }
+import ./week { ClockTime, Days, Step, day_minutes }
 
 // What the zones in a program have to agree on before it has any times.
 pub data Rhythm { days: Days, starts: StartCount }
@@ -105,28 +106,6 @@ fn Openings.new(
   }
 
   Openings { rhythm, step, free: trimmed(free, step), spacing: rounded, repeats_after }
-}
-
-// Cuts each span back to its first and last multiples of `step`, and drops any that has none.
-fn trimmed(spans: [Span], step: Step) -> List<Span> {
-  proved require in_order(spans)
-  proved require every span in spans { 0 <= span.first and span.last < day_minutes }
-  claim in_order(result)
-  claim every span in result {
-    0 <= span.first and span.last < day_minutes and span.last % step == 0
-  }
-
-  claim every time: Int {
-    if time % step == 0 { within(result, time) == within(spans, time) }
-  }
-
-  var kept = List<Span>()
-  for span in spans {
-    cut = Span { first: span.first.round_up(step), last: span.last - span.last % step }
-    if cut.first <= cut.last { kept.push(cut) }
-  }
-
-  kept
 }
 
 fn Openings.next_free(self, earliest: Int) -> ClockTime? {

@@ -7,6 +7,9 @@ pub type Weekday = Int where 0 <= it < 7  // Monday is 0.
 pub type ClockTime = Int where 0 <= it < day_minutes
 pub type WeekMinute = Int where 0 <= it < week_minutes
 
+// A number of minutes whose multiples fall alike in every hour.
+pub type Step = Int where 1 <= it <= 60 and 60 % it == 0, "must be a whole number that divides 60"
+
 // At least one day of the week. Monday is the lowest bit.
 pub data Days { bits: Int } where 1 <= bits <= 127
 

@@ -1,6 +1,5 @@
 // Lemmas about the multiples of a step.
-import /src/site { Step }
-import /src/week { ClockTime, day_minutes }
+import /src/week { ClockTime, Step, day_minutes }
 
 pub proof fn a_step_apart(earlier: Int, later: Int, step: Step) {
   require earlier % step == 0, later % step == 0
