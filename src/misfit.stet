@@ -3,7 +3,7 @@ import ./choices
 import ./program { Program }
 import ./proofs/alone
 import ./rules
-import ./site { Controller, DayCount, Limits, Percent, Site, Zone }
+import ./site { Controller, DayCount, Limits, Percent, Site, Zone, default_limits }
 import ./timetable { Headroom, Timetable }
 import ./timing { Rhythm }
 import ./week { Days }
@@ -92,7 +92,7 @@ pub fn Misfit.of(zone: Zone, controller: Controller, programs: [Program], site: 
   if rhythms.is_empty() {
     if least_gap(zone, controller, site) is some(gap) { return :needs_gap(gap) }
 
-    unlimited = Controller { ..controller, limits: Limits {} }
+    unlimited = Controller { ..controller, limits: default_limits }
     if controller != unlimited and least_gap(zone, unlimited, site) is not none {
       return :controller_limits
     }

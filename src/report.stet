@@ -7,7 +7,7 @@ import ./program { Program }
 import ./reading { Reading }
 import ./rules
 import ./settings
-import ./site { Controller, Hundredths, Limits, Schedule, Site, Zone }
+import ./site { Controller, Hundredths, Limits, Schedule, Site, Zone, default_limits }
 import ./week { day_minutes }
 
 pub fn text(plan: Plan) -> Text {
@@ -120,10 +120,17 @@ fn blank_soak_note(zone: Zone) -> Text {
 
 // Those that aren't at their defaults, by their columns' names.
 fn limits_text(limits: Limits) -> Text {
+  columns: [(Str, Int, Int); 3] = [
+    ("start_step", limits.start_step, default_limits.start_step),
+    ("delay", limits.delay, default_limits.delay),
+    ("long_step", limits.long_step, default_limits.long_step),
+  ]
+
   var parts = List<Text>()
-  if limits.start_step != 1 { parts.push("start_step {limits.start_step}") }
-  if limits.delay != 0 { parts.push("delay {limits.delay}") }
-  if limits.long_step != 1 { parts.push("long_step {limits.long_step}") }
+  for (name, value, usual) in columns {
+    if value != usual { parts.push("{name} {value}") }
+  }
+
   parts.join(", ")
 }
 

@@ -4,6 +4,7 @@ import unicode
 import ./own_hours { OwnHours }
 import ./site {
   Controller, DayCount, Delay, Flow, Limits, Minutes, Positive, Schedule, StartCount, Zone,
+  default_limits,
 }
 import ./week { ClockTime, Days, Step }
 
@@ -58,9 +59,9 @@ pub fn read_controllers(text: Str) -> List<Controller> {
       max_starts: row.starts,
       max_minutes: row.max_minutes,
       limits: Limits {
-        start_step: row.start_step else 1,
-        delay: row.delay else 0,
-        long_step: row.long_step else 1,
+        start_step: row.start_step else default_limits.start_step,
+        delay: row.delay else default_limits.delay,
+        long_step: row.long_step else default_limits.long_step,
       },
       zones: [],
     })

@@ -40,6 +40,8 @@ pub data Limits {
   long_step: Step = 1,   // Every long run is a multiple of this.
 }
 
+pub const default_limits = Limits {}
+
 pub spec fn Limits.accepts_length(self, length: Int) -> Bool {
   length <= 60 or length % @long_step == 0
 }
