@@ -5,7 +5,8 @@ import system
 import ./hours { Window }
 import ./planner
 import ./report
-import ./sheets { SheetError }
+import ./rows { SheetError }
+import ./sheets
 import ./site { Flow, Percent, Site }
 
 const exit_left_out: u8 = 1

@@ -2,13 +2,12 @@
 import csv
 import unicode
 import ./own_hours { OwnHours }
+import ./rows { error_at, read_rows }
 import ./site {
   Controller, DayCount, Delay, Flow, Limits, Minutes, Positive, Schedule, StartCount, Zone,
   default_limits,
 }
 import ./week { ClockTime, Days, Step }
-
-pub data SheetError { message: Text }
 
 type Name = Text where is_name(it), "must be a name on one line"
 
@@ -26,7 +25,7 @@ data ControllerRow {
   long_step: Step?,
 }
 
-const optional_columns: [Str; 4] = ["start_step", "delay", "long_step", "own_hours"]
+const optional_controller_columns: [Str; 3] = ["start_step", "delay", "long_step"]
 
 data ZoneRow {
   zone: Name,
@@ -42,13 +41,16 @@ data ZoneRow {
   own_hours: OwnHours?,
 }
 
+// `soak` and `max_gap` may be blank, but their columns have to be there.
+const optional_zone_columns: [Str; 1] = ["own_hours"]
+
 ControllerRow is csv.Csv
 ZoneRow is csv.Csv
 
 // The controllers have no zones yet.
 pub fn read_controllers(text: Str) -> List<Controller> {
   var controllers = List<Controller>()
-  for (line, row) in read_rows<ControllerRow>(text) {
+  for (line, row) in read_rows<ControllerRow>(text, optional_controller_columns) {
     if find_controller(controllers, row.controller) is not none {
       fail error_at(line, "{row.controller} is listed twice")
     }
@@ -71,7 +73,7 @@ pub fn read_controllers(text: Str) -> List<Controller> {
 }
 
 pub fn add_zones(edit controllers: List<Controller>, text: Str) {
-  for (line, row) in read_rows<ZoneRow>(text) {
+  for (line, row) in read_rows<ZoneRow>(text, optional_zone_columns) {
     index = find_controller(controllers, row.controller)
       else fail error_at(line, "no controller is called {row.controller}")
     edit controller = controllers[index]
@@ -119,89 +121,4 @@ fn read_starts(text: Str) -> List<ClockTime>? {
   var starts = List<ClockTime>()
   for item in week.list_items(text) { starts.push(try week.read_clock(item)) }
   if starts.is_empty() { none } else { starts.sorted() }
-}
-
-// Returns each row that isn't empty, with its line number.
-fn read_rows<Row: csv.Csv + Owned>(text: Str) -> List<(Int, Row)> {
-  var rows = List<(Int, Row)>()
-  {
-    refuse_swallowed_rows(text)
-    wanted = csv.column_names<Row>()
-    sheet = without_repeated_extras(text, wanted)
-    var reader = csv.named_reader(sheet, ',')
-    refuse_near_misses(reader.names, wanted)
-    reader.rename_columns(heading => column_name(heading))
-    while reader.next() {
-      if reader.row.all(cell => cell.is_blank()) { continue }
-      options = csv.RecordOptions { allow_missing: optional_columns, trim_cells: true }
-      rows.push((reader.line, reader.decode<Row>(options)))
-    }
-  } catch e {
-    fail match e {
-      SheetError(bad) => bad
-      csv.ParseError(bad) => error_at(bad.line, "{bad.kind.message()}")
-      csv.RecordError(bad) => {
-        hint = if bad.hint.is_empty() { "" } else { " ({bad.hint})" }
-        error_at(bad.line, "{bad.column}: {bad.message}{hint}")
-      }
-    }
-  }
-
-  if rows.is_empty() { fail SheetError { message: "there are no rows" } }
-  rows
-}
-
-fn column_name(heading: Str) -> Text { heading.trim().lower_ascii() }
-
-// Two ditto marks make one quoted cell of all that's between them. One may be in the header.
-fn refuse_swallowed_rows(text: Str) {
-  var reader = csv.reader(text, ',')
-  if not reader.next() { return }
-
-  commas = reader.row.size - 1
-  loop {
-    if reader.row.any(cell => cell.has('\n') and cell.count(",") >= commas) {
-      fail error_at(
-        reader.line,
-        "a quote mark may have swallowed a row, "
-          + "since a cell spans lines and holds at least {commas.with_noun("comma")}",
-      )
-    }
-
-    if not reader.next() { return }
-  }
-}
-
-// An optional column under a heading that's nearly right would be skipped without a word.
-fn refuse_near_misses(headings: [Text], wanted: [Text]) {
-  for column in optional_columns {
-    if not wanted.has(column) or headings.any(each => column_name(each) == column) { continue }
-    heading = headings.first_where(each => letters(each).contains(letters(column))) else continue
-    fail SheetError {
-      message: "the heading \"{heading}\" looks like the column {column}. "
-        + "Spell it so, or give it another name",
-    }
-  }
-}
-
-// Just the letters a to z, without capitals.
-fn letters(text: Str) -> List<u8> { text.lower_ascii().bytes.filter(byte => byte is 'a'..='z') }
-
-// The reader refuses any heading that's repeated, so this blanks the repeats that won't be read.
-fn without_repeated_extras(text: Str, wanted: [Text]) -> Text {
-  var header = csv.reader(text, ','), seen = Set<Text>(), changes = List<csv.Change>()
-  if not header.next() { return text }
-
-  for at, heading in header.row {
-    name = column_name(heading)
-    if not wanted.has(name) and not seen.add(name) { changes.push(:set(header.row_number, at, "")) }
-  }
-
-  csv.with_changes(text, csv.Writer.for_programs(','), changes) catch csv.MissingRow(_) {
-    panic("the header is a row")
-  }
-}
-
-fn error_at(line: Int, problem: Str) -> SheetError {
-  SheetError { message: "line {line}: {problem}" }
 }

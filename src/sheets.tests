@@ -1,6 +1,7 @@
 import ./fixtures {
   controller_header, days, header_with, own_hours_header, site_of, times, zone_header,
 }
+import ./rows { SheetError }
 
 fn zone_of(row: Str) -> Zone { site_of(["A,3,4,240"], [row]).controllers[0].zones[0] }
 
@@ -213,7 +214,7 @@ fn read_under(extras: [Str], column: Str) -> List<Controller> {
 const fillers: [Str; 8] = ["", "", " ", "_", "-", "2", "é", "\u{a0}"]
 
 test "an optional column is read or refused, however its heading is dressed up" (styles: [u8; 10]) {
-  column = each(optional_columns)
+  column = each(optional_controller_columns[..] + optional_zone_columns)
   var heading = "{each("", "Valve ")}"
   for at, letter in column.replace("_", "").char_list() {
     heading.add(if styles[at] % 2 == 0 { "{letter}" } else { "{letter}".upper_ascii() })
