@@ -6,7 +6,7 @@ import ./rules
 import ./run_length
 import ./site { Controller, DayCount, Limits, Minutes, Percent, Site, Zone }
 import ./timetable { Headroom, Timetable }
-import ./timing { Rhythm }
+import ./timing { Frame, Rhythm }
 import ./week { ClockTime, Days, day_minutes }
 
 // How much each kind of change counts, where moving a zone's runs by one minute counts 1.
@@ -94,25 +94,18 @@ fn Menu.find_spot(
   options = rhythms.filter_map(rhythm => @choice(rhythm, zone).map(choice => (rhythm, choice)))
   (rhythm, choice) = try options.min_by(option => option.1.cost)
   zones = @controller.zones
-  if Spot.of(room, rhythm, zones[zone..zone + 1], [choice.shortest], limits) is some(spot) {
-    return spot
-  }
+  by_itself = Frame { room, rhythm, zones: zones[zone..zone + 1], limits }
+  if Spot.of(by_itself, [choice.shortest]) is some(spot) { return spot }
 
   led = following(room, rhythm, zone, @controller, site, lengths) else panic("it has a choice")
-  Spot.of(room, rhythm, zones, led.minutes, @controller.limits) else panic("it fits")
+  Spot.of(Frame(room, rhythm, @controller), led.minutes) else panic("it fits")
 }
 
-fn Spot.of(
-  room: Headroom,
-  rhythm: Rhythm,
-  zones: [Zone],
-  minutes: [RunLength],
-  limits: Limits,
-) -> Spot? {
-  own = try timing.schedule(room, rhythm, zones, minutes, limits, :old_times)
+fn Spot.of(frame: Frame, minutes: [RunLength]) -> Spot? {
+  own = try frame.schedule(minutes, :old_times)
   Spot {
     start: own.starts[0],
-    drift: timing.drift(zones, own.minutes, own.delay, own.days, own.starts),
+    drift: timing.drift(frame.zones, own.minutes, own.delay, own.days, own.starts),
   }
 }
 
@@ -139,7 +132,7 @@ fn following(
     options[at] = [0] + ahead.lengths(controller.limits)
   }
 
-  if lead_in.lengths_that_fit(room, rhythm, zones, options, controller.limits) is some(minutes) {
+  if lead_in.lengths_that_fit(Frame(room, rhythm, controller), options) is some(minutes) {
     return Following { choice, minutes }
   }
 
@@ -171,11 +164,8 @@ pub fn choice_alone(
   proof alone.watering_has_a_length(rhythm, zone, controller, site)
   choice = try choice_in(rhythm, zone, controller, site.tolerance, lengths)
   proof alone.fitting_is_watering(room, rhythm, choice.shortest, zone, controller, site)
-  if timing.fits(room, rhythm, [zone], [choice.shortest], controller.limits) {
-    choice
-  } else {
-    none
-  }
+  frame = Frame { room, rhythm, zones: [zone], limits: controller.limits }
+  if frame.fits([choice.shortest]) { choice } else { none }
 }
 
 // The same, whatever the hours and the supply.

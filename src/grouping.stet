@@ -4,7 +4,7 @@ import ./lead_in
 import ./program { Program, RunLength }
 import ./site { Controller, Zone }
 import ./timetable { Headroom, Timetable }
-import ./timing { Aim, Rhythm }
+import ./timing { Aim, Frame, Rhythm }
 import ./week { ClockTime, Days }
 
 // More than any one zone's change can cost, so that taking in a zone always comes first.
@@ -140,21 +140,20 @@ fn fill(
   menu: Menu,
   others: Timetable,
 ) {
-  zones = menu.controller.zones
-  limits = menu.controller.limits
   joiners =
     waiting.filter_map(zone => menu.choice(outline.rhythm, zone).map(choice => (zone, choice)))
   if joiners.is_empty() { return }
 
   room = room_for(slots, slot, outline.rhythm.days, menu.controller, others)
-  var minutes: List<RunLength> = copy slots[slot]?.minutes else List.filled(zones.size, 0)
+  frame = Frame(room, outline.rhythm, menu.controller)
+  var minutes: List<RunLength> = copy slots[slot]?.minutes else List.filled(frame.zones.size, 0)
   var has_grown = false
   for (zone, choice) in joiners {
     minutes[zone] = if outline.is_squeezed { choice.shortest } else { choice.minutes }
-    if timing.fits(room, outline.rhythm, zones, minutes, limits) {
+    if frame.fits(minutes) {
       has_grown = true
     } else if outline.is_squeezed
-        and refitted(minutes, room, outline.rhythm, menu, (_, _) => true) is some(other) {
+        and refitted(minutes, frame, menu, (_, _) => true) is some(other) {
       minutes = other
       has_grown = true
     } else {
@@ -163,8 +162,7 @@ fn fill(
   }
 
   if has_grown {
-    slots[slot] = timing.schedule(room, outline.rhythm, zones, minutes, limits, outline.aim)
-      else panic("these zones fit")
+    slots[slot] = frame.schedule(minutes, outline.aim) else panic("these zones fit")
   }
 }
 
@@ -172,27 +170,25 @@ fn fill(
 // lengths with which all the same zones fit, if any of them has such hours.
 fn refitted(
   minutes: [RunLength],
-  room: Headroom,
-  rhythm: Rhythm,
+  frame: Frame,
   menu: Menu,
   allowed: fn(Size, RunLength) -> Bool,
 ) -> List<RunLength>? {
-  zones = menu.controller.zones
-  limits = menu.controller.limits
+  zones = frame.zones
   if not (any at in 0..zones.size { minutes[at] > 0 and zones[at].own_hours is not none }) {
     return none
   }
 
-  row = menu.choices[rhythm]
+  row = menu.choices[frame.rhythm]
   var options = List.filled(zones.size, List<RunLength>())
   for at, each in row {
     if minutes[at] > 0 and each is some(choice) {
-      options[at] = choice.lengths(limits).filter(length => allowed(at, length))
+      options[at] = choice.lengths(frame.limits).filter(length => allowed(at, length))
     }
   }
 
   if options.all(lengths => lengths.size <= 1) { return none }
-  lead_in.lengths_that_fit(room, rhythm, zones, options, limits)
+  lead_in.lengths_that_fit(frame, options)
 }
 
 // Cuts every run to its shortest, without losing a zone.
@@ -202,18 +198,14 @@ pub fn Recipe.squeezed(
   menu: Menu,
   others: Timetable,
 ) -> List<Program?> {
-  zones = menu.controller.zones
-  limits = menu.controller.limits
   for slot, outline in @outlines {
     program = slots[slot] else continue
     room = room_for(slots, slot, program.days, menu.controller, others)
+    frame = Frame(room, outline.rhythm, menu.controller)
     shortest = menu.run_lengths(program, choice => choice.shortest)
 
     // This may not fit, since it brings later valves forward to where the flow could be taken.
-    if timing.schedule(room, outline.rhythm, zones, shortest, limits, outline.aim)
-        is some(shorter) {
-      slots[slot] = shorter
-    }
+    if frame.schedule(shortest, outline.aim) is some(shorter) { slots[slot] = shorter }
   }
 
   slots
@@ -221,8 +213,6 @@ pub fn Recipe.squeezed(
 
 // Gives shortened runs back the minutes that there's room for, and returns whether there were any.
 pub fn Recipe.lengthen(self, edit slots: List<Program?>, menu: Menu, others: Timetable) -> Bool {
-  zones = menu.controller.zones
-  limits = menu.controller.limits
   var has_grown = false
   for slot, outline in @outlines {
     program = slots[slot] else continue
@@ -230,11 +220,11 @@ pub fn Recipe.lengthen(self, edit slots: List<Program?>, menu: Menu, others: Tim
     if program.minutes == closest { continue }
 
     room = room_for(slots, slot, program.days, menu.controller, others)
-    var minutes = timing.lengthened(room, outline.rhythm, zones, program.minutes, closest, limits)
-    if minutes == program.minutes { minutes = grown_at_once(program, room, menu) else continue }
+    frame = Frame(room, outline.rhythm, menu.controller)
+    var minutes = frame.lengthened(program.minutes, closest)
+    if minutes == program.minutes { minutes = grown_at_once(program, frame, menu) else continue }
 
-    slots[slot] = timing.schedule(room, outline.rhythm, zones, minutes, limits, outline.aim)
-      else panic("these lengths fit")
+    slots[slot] = frame.schedule(minutes, outline.aim) else panic("these lengths fit")
     has_grown = true
   }
 
@@ -243,11 +233,11 @@ pub fn Recipe.lengthen(self, edit slots: List<Program?>, menu: Menu, others: Tim
 
 // Runs ahead of a valve with its own hours may only be able to grow by a whole `start_step` between
 // them, and not a minute at a time.
-fn grown_at_once(program: Program, room: Headroom, menu: Menu) -> List<RunLength>? {
+fn grown_at_once(program: Program, frame: Frame, menu: Menu) -> List<RunLength>? {
   had = program.minutes
   for zone, closest in menu.run_lengths(program, choice => choice.minutes) {
     if had[zone] == closest { continue }
-    longer = refitted(had, room, Rhythm.of(program), menu, (at, length) => {
+    longer = refitted(had, frame, menu, (at, length) => {
       if at == zone { length > had[at] } else { length >= had[at] }
     })
 

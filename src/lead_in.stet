@@ -1,10 +1,9 @@
 // A valve's turn comes when the runs ahead of it have ended. So a zone's own hours may suit no
 // start by itself, and yet be reached after the right runs. This finds such runs.
 import ./program { RunLength, busy_minutes }
-import ./site { Delay, Limits, Zone }
+import ./site { Delay }
 import ./span { Span, in_order, joined }
-import ./timetable { Headroom }
-import ./timing { Rhythm }
+import ./timing { Frame }
 import ./week { Step, day_minutes }
 
 // The times at which a valve's turn could come, and suit a run of this length.
@@ -12,21 +11,15 @@ data Turn { length: RunLength, times: List<Span> }
 
 // Picks one of each zone's `options`, so that they fit as one program. A zone that has none is
 // skipped. For a rhythm of several starts it may miss a fit, since it follows just one cycle.
-pub fn lengths_that_fit(
-  room: Headroom,
-  rhythm: Rhythm,
-  zones: [Zone],
-  options: [List<RunLength>],
-  limits: Limits,
-) -> List<RunLength>? {
-  var due = all_starts(limits.start_step), turns = List.filled(zones.size, List<Turn>())
+pub fn lengths_that_fit(frame: Frame, options: [List<RunLength>]) -> List<RunLength>? {
+  var due = all_starts(frame.limits.start_step), turns = List.filled(frame.zones.size, List<Turn>())
   for at, lengths in options {
     if lengths.is_empty() { continue }
 
     var ends = List<Span>()
     for length in lengths {
-      times = room.times_that_suit(zones[at], length, due)
-      busy = busy_minutes([length], limits.delay)
+      times = frame.room.times_that_suit(frame.zones[at], length, due)
+      busy = busy_minutes([length], frame.limits.delay)
       for span in times {
         ends.push(Span { first: span.first + busy, last: span.last + busy })
       }
@@ -39,8 +32,8 @@ pub fn lengths_that_fit(
   }
 
   for end in due.flat_map(span => [span.first, span.last]) {
-    minutes = traced_back(turns, end, limits.delay)
-    if timing.fits(room, rhythm, zones, minutes, limits) { return minutes }
+    minutes = traced_back(turns, end, frame.limits.delay)
+    if frame.fits(minutes) { return minutes }
   }
 
   none

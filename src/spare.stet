@@ -5,7 +5,7 @@ import ./plan { Plan }
 import ./program { Program, RunLength, runs_of }
 import ./site { Controller, Site }
 import ./timetable { Timetable }
-import ./timing { Rhythm }
+import ./timing { Frame, Rhythm }
 import ./week
 
 // The same plan with one more program, for one zone that was left out.
@@ -59,9 +59,9 @@ fn own_program(timetable: Timetable, zone: Size, controller: Controller, site: S
       ) else continue
       shortest = only(zone, choice.shortest, zones.size)
       closest = only(zone, choice.minutes, zones.size)
-      minutes = timing.lengthened(room, rhythm, zones, shortest, closest, controller.limits)
-      program = timing.schedule(room, rhythm, zones, minutes, controller.limits, :old_times)
-        else panic("it fits")
+      frame = Frame(room, rhythm, controller)
+      minutes = frame.lengthened(shortest, closest)
+      program = frame.schedule(minutes, :old_times) else panic("it fits")
 
       cut = (choice.minutes - minutes[zone]) * program.weekly_cycles()
       rank = (cut, choice.cost + timing.drift(zones, minutes, program.delay, days, program.starts))

@@ -2,7 +2,7 @@
 import ./program { Program, RunLength, busy_minutes, turns }
 import ./proofs/steps
 import ./reading
-import ./site { Delay, Limits, Schedule, StartCount, Zone }
+import ./site { Controller, Delay, Limits, Schedule, StartCount, Zone }
 import ./span { Span, in_order, trimmed, within }
 import ./timetable { Headroom }
 import ./week { ClockTime, Days, Step, day_minutes }
@@ -18,27 +18,28 @@ pub type Aim =
   | old_times               // Keep the zones as near to their old times as possible.
   | packed_near(ClockTime)  // Touch other watering or the edge of the hours, to waste no time.
 
+// All that's settled about a program while its run lengths and starts are being chosen. Its methods
+// take `minutes`, which has a run length for each of the zones.
+pub data Frame { room: read Headroom, rhythm: Rhythm, zones: [Zone], limits: Limits }
+
+pub fn Frame.new(room: Headroom, rhythm: Rhythm, controller: Controller) -> Frame {
+  Frame { room, rhythm, zones: controller.zones, limits: controller.limits }
+}
+
 // There's room for a cycle at each of these starts, and time enough before the next one, which may
 // be on the next watering day.
-pub spec fn can_use(
-  room: Headroom,
-  rhythm: Rhythm,
-  zones: [Zone],
-  minutes: [RunLength],
-  limits: Limits,
-  starts: [ClockTime],
-) -> Bool {
-  starts.size == rhythm.starts
-    and (every start in starts { start % limits.start_step == 0 })
-    and (every start in starts { room.can_start(zones, minutes, limits.delay, start) })
+pub spec fn Frame.can_use(self, minutes: [RunLength], starts: [ClockTime]) -> Bool {
+  starts.size == @rhythm.starts
+    and (every start in starts { start % @limits.start_step == 0 })
+    and (every start in starts { @room.can_start(@zones, minutes, @limits.delay, start) })
     and (every at in 1..starts.size {
-      is_enough(starts[at] - starts[at - 1], zones, minutes, limits.delay)
+      is_enough(starts[at] - starts[at - 1], @zones, minutes, @limits.delay)
     })
     and is_enough(
-      starts[0] + rhythm.days.shortest_gap() * day_minutes - starts[starts.size - 1],
-      zones,
+      starts[0] + @rhythm.days.shortest_gap() * day_minutes - starts[starts.size - 1],
+      @zones,
       minutes,
-      limits.delay,
+      @limits.delay,
     )
 }
 
@@ -69,43 +70,41 @@ spec fn Openings.allow(self, starts: [ClockTime]) -> Bool {
   @fit_in_a_day(starts) and starts[starts.size - 1] + @spacing <= starts[0] + @repeats_after
 }
 
-fn Openings.new(
-  room: Headroom,
-  rhythm: Rhythm,
-  zones: [Zone],
-  minutes: [RunLength],
-  limits: Limits,
-) -> Openings {
-  require minutes.size == zones.size
-  claim every starts: List<ClockTime> {
-    result.allow(starts) == can_use(room, rhythm, zones, minutes, limits, starts)
-  }
+fn Openings.new(frame: Frame, minutes: [RunLength]) -> Openings {
+  require minutes.size == frame.zones.size
+  claim every starts: List<ClockTime> { result.allow(starts) == frame.can_use(minutes, starts) }
 
   // A zone soaks while the others take their turns, so the soak needn't be added to the cycle.
-  var spacing = busy_minutes(minutes, limits.delay)
+  var spacing = busy_minutes(minutes, frame.limits.delay)
   for at, length in minutes {
-    if length > 0 { spacing = max(spacing, length + zones[at].soak) }
+    if length > 0 { spacing = max(spacing, length + frame.zones[at].soak) }
   }
 
   prove every wait: Int {
-    is_enough(wait, zones, minutes, limits.delay) == (wait >= spacing)
+    is_enough(wait, frame.zones, minutes, frame.limits.delay) == (wait >= spacing)
   }
 
-  free = room.free_starts(zones, minutes, limits.delay)
+  free = frame.room.free_starts(frame.zones, minutes, frame.limits.delay)
   prove every span in free { within(free, span.first) and within(free, span.last) }
-  step = limits.start_step
+  step = frame.limits.start_step
   rounded = spacing.round_up(step)
-  repeats_after = rhythm.days.shortest_gap() * day_minutes
+  repeats_after = frame.rhythm.days.shortest_gap() * day_minutes
   prove every starts: List<ClockTime> {
     if starts.size > 0 and every start in starts { start % step == 0 } {
       steps.are_spaced(starts, spacing, repeats_after)
         == steps.are_spaced(starts, rounded, repeats_after)
     }
   } by {
-    steps.spacing_rounds_up(starts, spacing, rounded, rhythm.days.shortest_gap(), step)
+    steps.spacing_rounds_up(starts, spacing, rounded, frame.rhythm.days.shortest_gap(), step)
   }
 
-  Openings { rhythm, step, free: trimmed(free, step), spacing: rounded, repeats_after }
+  Openings {
+    rhythm: frame.rhythm,
+    step,
+    free: trimmed(free, step),
+    spacing: rounded,
+    repeats_after,
+  }
 }
 
 fn Openings.next_free(self, earliest: Int) -> ClockTime? {
@@ -277,17 +276,10 @@ spec fn Openings.pushed(self, starts: [ClockTime], at: Int) -> Int {
   max(Int(starts[at]), starts[0] + @step + at * @spacing)
 }
 
-pub fn fits(
-  room: Headroom,
-  rhythm: Rhythm,
-  zones: [Zone],
-  minutes: [RunLength],
-  limits: Limits,
-) -> Bool {
-  claim result
-    == any starts: List<ClockTime> { can_use(room, rhythm, zones, minutes, limits, starts) }
+pub fn Frame.fits(self, minutes: [RunLength]) -> Bool {
+  claim result == any starts: List<ClockTime> { @can_use(minutes, starts) }
 
-  openings = Openings(room, rhythm, zones, minutes, limits)
+  openings = Openings(self, minutes)
   prove every starts: List<ClockTime> {
     if openings.allow(starts) {
       any others: List<ClockTime> { openings.allow(others) and openings.is_edge(others[0]) }
@@ -304,15 +296,8 @@ pub fn fits(
 
 // Takes each run in turn to the next length that's accepted, for as long as it's below its `wanted`
 // length and they all fit.
-pub fn lengthened(
-  room: Headroom,
-  rhythm: Rhythm,
-  zones: [Zone],
-  minutes: [RunLength],
-  wanted: [RunLength],
-  limits: Limits,
-) -> List<RunLength> {
-  if fits(room, rhythm, zones, wanted, limits) { return wanted }
+pub fn Frame.lengthened(self, minutes: [RunLength], wanted: [RunLength]) -> List<RunLength> {
+  if @fits(wanted) { return wanted }
 
   var longer = copy minutes, has_grown = true
   while has_grown {
@@ -320,8 +305,8 @@ pub fn lengthened(
     for at, length in wanted {
       had = longer[at]
       if had == length { continue }
-      longer[at] = limits.length_at_least(had + 1)
-      if fits(room, rhythm, zones, longer, limits) { has_grown = true } else { longer[at] = had }
+      longer[at] = @limits.length_at_least(had + 1)
+      if @fits(longer) { has_grown = true } else { longer[at] = had }
     }
   }
 
@@ -329,22 +314,15 @@ pub fn lengthened(
 }
 
 // Finds a program whenever `fits` is true.
-pub fn schedule(
-  room: Headroom,
-  rhythm: Rhythm,
-  zones: [Zone],
-  minutes: [RunLength],
-  limits: Limits,
-  aim: Aim,
-) -> Program? {
-  openings = Openings(room, rhythm, zones, minutes, limits)
+pub fn Frame.schedule(self, minutes: [RunLength], aim: Aim) -> Program? {
+  openings = Openings(self, minutes)
   edges = openings.edges()
-  var program = Program { days: rhythm.days, starts: [], minutes, delay: limits.delay }
+  var program = Program { days: @rhythm.days, starts: [], minutes, delay: @limits.delay }
   var choices = edges.filter_map(first => openings.starts_from(first))
   match aim {
     :packed_near(time) => program.starts = try choices.min_by(starts => (starts[0] - time).abs())
     :old_times => {
-      for at, zone in zones {
+      for at, zone in @zones {
         if not program.waters(at) { continue }
         old_starts = zone.before.starts
         on_time = openings.steps_around((old_starts[0] - program.lag(at)).floor_mod(day_minutes))
@@ -352,21 +330,21 @@ pub fn schedule(
           if openings.starts_from(first) is some(starts) { _ = choices.push_unique(starts) }
         }
 
-        if old_starts.size != rhythm.starts { continue }
+        if old_starts.size != @rhythm.starts { continue }
         for first in on_time + copy edges {
           if openings.starts_from(first, old_starts) is some(starts) {
             _ = choices.push_unique(starts)
           }
         }
 
-        if (reading.stays_daily(zone.before, rhythm.days) or limits.start_step > 1)
+        if (reading.stays_daily(zone.before, @rhythm.days) or @limits.start_step > 1)
             and openings.starts_near(old_starts, program.lag(at)) is some(starts) {
           _ = choices.push_unique(starts)
         }
       }
 
       program.starts =
-        try choices.min_by(starts => drift(zones, minutes, limits.delay, rhythm.days, starts))
+        try choices.min_by(starts => drift(@zones, minutes, @limits.delay, @rhythm.days, starts))
     }
   }
 

@@ -13,7 +13,7 @@ fn daily_starts(
   park = site_of(["A,3,4,240"], rows, hours: hours)
   room = Timetable(park).headroom(week.daily)
   rhythm = Rhythm { days: week.daily, starts }
-  schedule(room, rhythm, park.controllers[0].zones, minutes, limits, aim)?.starts
+  Frame { room, rhythm, zones: park.controllers[0].zones, limits }.schedule(minutes, aim)?.starts
 }
 
 const slope = "Slope,A,1,40,daily,05:00 05:40 06:20,10,10,,"

@@ -5,7 +5,7 @@ import /src/program { Program, RunLength }
 import /src/rules
 import /src/site { Controller, Limits, Minutes, Percent, Site, Zone }
 import /src/timetable { Headroom, Timetable }
-import /src/timing { Rhythm }
+import /src/timing { Frame, Rhythm }
 import /src/week { ClockTime, Days, day_minutes, week_minutes }
 import ./valves { cause, open_if_started, opened_once, since_opening }
 
@@ -104,7 +104,7 @@ pub proof fn fitting_is_watering(
 
   spec limits = controller.limits
   spec fits = any starts: List<ClockTime> {
-    timing.can_use(room, rhythm, [zone], [length], limits, starts)
+    Frame { room, rhythm, zones: [zone], limits }.can_use([length], starts)
   }
 
   spec is_shortest = every shorter in 1..length {
@@ -118,7 +118,7 @@ pub proof fn fitting_is_watering(
 
   if is_whole(room, rhythm.days, site) {
     prove every starts: List<ClockTime> {
-      if timing.can_use(room, rhythm, [zone], [length], limits, starts) {
+      if Frame { room, rhythm, zones: [zone], limits }.can_use([length], starts) {
         can_water(rhythm, zone, controller, site)
       }
     } by {
@@ -148,8 +148,8 @@ proof fn shorter_fits(
   limits: Limits,
   starts: [ClockTime],
 ) {
-  require timing.can_use(room, rhythm, [zone], [longer], limits, starts), length <= longer
-  claim timing.can_use(room, rhythm, [zone], [length], limits, starts)
+  require Frame { room, rhythm, zones: [zone], limits }.can_use([longer], starts), length <= longer
+  claim Frame { room, rhythm, zones: [zone], limits }.can_use([length], starts)
 }
 
 proof fn search_agrees(
@@ -165,7 +165,7 @@ proof fn search_agrees(
     rhythm.starts == program.starts.size,
     program.delay == limits.delay
   require program.minutes.size == 1, program.minutes[0] > 0
-  claim timing.can_use(room, rhythm, [zone], program.minutes, limits, program.starts)
+  claim Frame { room, rhythm, zones: [zone], limits }.can_use(program.minutes, program.starts)
     == (zone.flow <= site.supply
       and rules.within_own_hours(program, 0, zone)
       and rules.within_hours(site, [program])
@@ -176,7 +176,7 @@ proof fn search_agrees(
 
   least = program.minutes[0] + max(Int(zone.soak), Int(program.delay))
 
-  if timing.can_use(room, rhythm, [zone], program.minutes, limits, program.starts) {
+  if Frame { room, rhythm, zones: [zone], limits }.can_use(program.minutes, program.starts) {
     prove room.spare_at(program.starts[0]) >= zone.flow.units
     runs_keep_hours(program, site.hours)
     if zone.own_hours is some(own) { runs_keep_hours(program, own.windows) }
