@@ -103,10 +103,7 @@ fn Menu.find_spot(
 
 fn Spot.of(frame: Frame, minutes: [RunLength]) -> Spot? {
   own = try frame.schedule(minutes, :old_times)
-  Spot {
-    start: own.starts[0],
-    drift: timing.drift(frame.zones, own.minutes, own.delay, own.days, own.starts),
-  }
+  Spot { start: own.starts[0], drift: timing.drift(own, frame.zones) }
 }
 
 // A zone's choice, and the run lengths of a program in which earlier valves lead up to it.

@@ -7,7 +7,7 @@ import ./program { Program, RunLength }
 import ./proofs/alone
 import ./rules
 import ./site { Limits, Site, Zone }
-import ./timing { Rhythm }
+import ./timing { Rhythm, drift }
 import ./week { day_minutes }
 
 // Rule 9. No zone that's left out could join a program, with all the other settings as they are.
@@ -171,8 +171,4 @@ fn with_run(plan: Plan, at: Size, slot: Size, zone: Size, length: RunLength, lef
   var programs = plan.programs
   programs[at][slot] = joined
   Plan.checked(plan.site, programs) catch _ { return none }
-}
-
-fn drift(program: Program, zones: [Zone]) -> Int {
-  timing.drift(zones, program.minutes, program.delay, program.days, program.starts)
 }

@@ -137,9 +137,7 @@ fn Proposal.new(take recipe: Recipe, take slots: List<Program?>, menu: Menu) -> 
   for slot in slots {
     program = slot else continue
     left_out -= program.zone_count()
-    change += timing.drift(
-      menu.controller.zones, program.minutes, program.delay, program.days, program.starts,
-    )
+    change += timing.drift(program, menu.controller.zones)
     for zone in recipe.order.filter(zone => program.waters(zone)) {
       choice = menu.choice(Rhythm.of(program), zone) else panic("it came from the menu")
       cut += (choice.minutes - program.minutes[zone]) * program.weekly_cycles()

@@ -64,7 +64,7 @@ fn own_program(timetable: Timetable, zone: Size, controller: Controller, site: S
       program = frame.schedule(minutes, :old_times) else panic("it fits")
 
       cut = (choice.minutes - minutes[zone]) * program.weekly_cycles()
-      rank = (cut, choice.cost + timing.drift(zones, minutes, program.delay, days, program.starts))
+      rank = (cut, choice.cost + timing.drift(program, zones))
       if best is none or rank < best_rank {
         best = program
         best_rank = rank

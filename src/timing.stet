@@ -315,55 +315,81 @@ pub fn Frame.lengthened(self, minutes: [RunLength], wanted: [RunLength]) -> List
 
 // Finds a program whenever `fits` is true.
 pub fn Frame.schedule(self, minutes: [RunLength], aim: Aim) -> Program? {
-  openings = Openings(self, minutes)
-  edges = openings.edges()
   var program = Program { days: @rhythm.days, starts: [], minutes, delay: @limits.delay }
-  var choices = edges.filter_map(first => openings.starts_from(first))
+  var candidates = Candidates.packed(Openings(self, minutes))
   match aim {
-    :packed_near(time) => program.starts = try choices.min_by(starts => (starts[0] - time).abs())
+    :packed_near(time) =>
+      program.starts = try candidates.all.min_by(starts => (starts[0] - time).abs())
     :old_times => {
       for at, zone in @zones {
-        if not program.waters(at) { continue }
-        old_starts = zone.before.starts
-        on_time = openings.steps_around((old_starts[0] - program.lag(at)).floor_mod(day_minutes))
-        for first in on_time {
-          if openings.starts_from(first) is some(starts) { _ = choices.push_unique(starts) }
-        }
-
-        if old_starts.size != @rhythm.starts { continue }
-        for first in on_time + copy edges {
-          if openings.starts_from(first, old_starts) is some(starts) {
-            _ = choices.push_unique(starts)
-          }
-        }
-
-        if (reading.stays_daily(zone.before, @rhythm.days) or @limits.start_step > 1)
-            and openings.starts_near(old_starts, program.lag(at)) is some(starts) {
-          _ = choices.push_unique(starts)
-        }
+        if program.waters(at) { candidates.add_near(zone.before, program.lag(at)) }
       }
 
-      program.starts =
-        try choices.min_by(starts => drift(@zones, minutes, @limits.delay, @rhythm.days, starts))
+      program.starts = try candidates.all.min_by(starts => drift_with(starts, program, @zones))
     }
   }
 
   program
 }
 
-// How many minutes the zones' runs have moved, with more for any days swapped, added up.
-pub fn drift(
-  zones: [Zone],
-  minutes: [RunLength],
-  delay: Delay,
-  days: Days,
-  starts: [ClockTime],
-) -> Int {
+// The lists of starts that a program chooses among. A tie goes to the one that was added first, so
+// their order decides which plan is printed.
+type Candidates { openings: Openings, edges: List<Int>, all: List<List<ClockTime>> }
+
+// The cycles follow each other as closely as they may, and one of them touches something else.
+fn Candidates.packed(take openings: Openings) -> Candidates {
+  edges = openings.edges()
+  all = edges.filter_map(first => openings.starts_from(first))
+  Candidates { openings, edges, all }
+}
+
+// Adds those that keep one zone near its old times. Its turn comes `lag` after each start.
+fn Candidates.add_near(edit self, before: Schedule, lag: Int) {
+  on_time = @openings.steps_around((before.starts[0] - lag).floor_mod(day_minutes))
+  @add_first_run_on_time(on_time)
+  if before.starts.size == @openings.rhythm.starts {
+    @add_old_pauses(before, on_time + @edges)
+    @add_each_run_nearest(before, lag)
+  }
+}
+
+// The zone begins when it used to, and the other cycles follow as closely as they may.
+fn Candidates.add_first_run_on_time(edit self, on_time: [Int]) {
+  for first in on_time { @add(@openings.starts_from(first)) }
+}
+
+// After each of these first starts, the zone's runs are at least as far apart as they were.
+fn Candidates.add_old_pauses(edit self, before: Schedule, firsts: [Int]) {
+  for first in firsts { @add(@openings.starts_from(first, before.starts)) }
+}
+
+// Each run goes to its own nearest free time. The other kinds keep the runs in order, and only ever
+// push the later ones on, which misses the smallest move in two cases:
+// - A daily zone's last run may be nearest its old time after midnight, as the day's first run. On
+//   other days, going round the clock like that would move it by most of a day.
+// - With a start step, a later run's nearest step may be the one before its old time.
+fn Candidates.add_each_run_nearest(edit self, before: Schedule, lag: Int) {
+  if reading.stays_daily(before, @openings.rhythm.days) or @openings.step > 1 {
+    @add(@openings.starts_near(before.starts, lag))
+  }
+}
+
+fn Candidates.add(edit self, take found: List<ClockTime>?) {
+  starts = found else return
+  _ = @all.push_unique(starts)
+}
+
+// How many minutes the runs of the program's zones have moved, with more for any days swapped,
+// added up.
+pub fn drift(program: Program, zones: [Zone]) -> Int { drift_with(program.starts, program, zones) }
+
+// The same, if the program had these starts.
+fn drift_with(starts: [ClockTime], program: Program, zones: [Zone]) -> Int {
   var total = 0, lag = 0
-  for at, length in minutes {
+  for at, length in program.minutes {
     if length == 0 { continue }
-    total += reading.round_trip(zones[at].before, days, starts, lag)
-    lag += length + delay
+    total += reading.round_trip(zones[at].before, program.days, starts, lag)
+    lag += length + program.delay
   }
 
   total.ceil_div(2)

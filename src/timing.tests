@@ -60,9 +60,15 @@ test "a packed program touches the nearest edge" {
 
 test "drift is how far the runs have moved" {
   zones = site_of(["A,3,4,240"], [slope]).controllers[0].zones
-  expect drift(zones, [10], 0, week.daily, times("05:00 05:40 06:20")) == 0
-  expect drift(zones, [10], 0, week.daily, times("05:07 05:47 06:27")) == 7
-  expect drift(zones, [10], 0, week.daily, times("05:00")) == 40
+  expect drift(
+    Program { days: week.daily, starts: times("05:00 05:40 06:20"), minutes: [10] },
+    zones,
+  ) == 0
+  expect drift(
+    Program { days: week.daily, starts: times("05:07 05:47 06:27"), minutes: [10] },
+    zones,
+  ) == 7
+  expect drift(Program { days: week.daily, starts: times("05:00"), minutes: [10] }, zones) == 40
 }
 
 test "drift counts the days that are swapped once the runs are read on their nearest day" {
@@ -75,7 +81,7 @@ test "drift counts the days that are swapped once the runs are read on their nea
     ("Mon Wed Fri", "00:00", 1430),
     ("Tue Thu Sat", "23:50", 360),
   )
-  expect drift(zones, [20], 0, days(on), times(start)) == expected
+  expect drift(Program { days: days(on), starts: times(start), minutes: [20] }, zones) == expected
 }
 
 test "three runs fit exactly when some three hours are far enough apart" (seed: u64) {
