@@ -33,7 +33,15 @@ pub fn Choice.lengths(self, limits: Limits) -> List<RunLength> {
   lengths
 }
 
-// Where a zone would go on some days if it had the site to itself, and how far a move that is.
+fn Choice.at_full_length(self) -> Choice { Choice { ..self, shortest: @minutes } }
+
+fn allows_shorter(row: [Choice?]) -> Bool {
+  row.any(each => each is some(choice) and choice.shortest < choice.minutes)
+}
+
+// When a zone's program would first start on some days, with its cheapest choice and nothing else
+// booked, and how far a move that is. If other valves have to lead up to its own hours, the start
+// is theirs and their moves count too. If it may follow a pause, the start needn't be on the step.
 pub data Spot { start: ClockTime, drift: Int }
 
 // For each rhythm that suits any of a controller's zones, what it would mean for each of them.
@@ -44,101 +52,90 @@ pub type Menu {
 }
 
 // Returns a menu for each controller. A zone has a choice if it would fit with the site to itself,
-// or might by following another valve.
+// or might by following another valve (see Fit).
 pub fn menus(site: Site, lengths: Lengths = :closest) -> List<Menu> {
   var all = site.controllers.map(controller => Menu { controller, choices: Map(), spots: Map() })
   empty = Timetable(site)
   for days in week.all_day_sets() {
     room = empty.headroom(days)
-    for edit menu in all { menu.add_days(days, room, site, lengths) }
+    for edit menu in all { menu.add_days(room, site, lengths) }
   }
 
   all
 }
 
-fn Menu.add_days(edit self, days: Days, room: Headroom, site: Site, lengths: Lengths) {
-  // If a pause can span a break in the hours, the valve after it needs no step of its own.
-  var for_followers = copy @controller
-  if room.has_break_within(@controller.limits.delay) { for_followers.limits.start_step = 1 }
-
+fn Menu.add_days(edit self, room: Headroom, site: Site, lengths: Lengths) {
   zones = @controller.zones
+  var cheapest: List<Fit?> = List.filled(zones.size, none)
   for starts in 1..=@controller.max_starts {
-    rhythm = Rhythm { days, starts }
+    rhythm = Rhythm { days: room.days, starts }
     has_first_valve = zones.any(zone => {
       choice_alone(room, rhythm, zone, @controller, site, lengths) is not none
     })
 
     if not has_first_valve { continue }
-    @choices[rhythm] = List.filled_by(zones.size, zone => {
-      choice_alone(room, rhythm, zones[zone], for_followers, site, lengths)
-        else following(room, rhythm, zone, @controller, site, lengths)?.choice
-    })
+    frame = Frame(room, rhythm, @controller)
+    offers = zones.map(zone => choice_in(rhythm, zone, @controller, site.tolerance, lengths))
+    var row: List<Choice?> = List.filled(zones.size, none)
+    for zone in 0..zones.size {
+      fit = Fit.of(zone, frame, offers) else continue
+      row[zone] = fit.choice
+      if cheapest[zone] is some(other) and other.choice.cost <= fit.choice.cost { continue }
+      cheapest[zone] = fit
+    }
+
+    @choices[rhythm] = row
   }
 
-  @spots[days] = List.filled_by(zones.size, zone => {
-    @find_spot(room, zone, for_followers.limits, site, lengths)
-  })
+  @spots[room.days] = cheapest.map(fit => fit?.spot())
 }
 
-// It goes by the zone's cheapest choice on these days.
-fn Menu.find_spot(
-  self,
-  room: Headroom,
-  zone: Size,
-  limits: Limits,
-  site: Site,
-  lengths: Lengths,
-) -> Spot? {
-  days = room.days
-  rhythms = List.filled_by(@controller.max_starts, at => Rhythm { days, starts: at + 1 })
-  options = rhythms.filter_map(rhythm => @choice(rhythm, zone).map(choice => (rhythm, choice)))
-  (rhythm, choice) = try options.min_by(option => option.1.cost)
-  zones = @controller.zones
-  by_itself = Frame { room, rhythm, zones: zones[zone..zone + 1], limits }
-  if Spot.of(by_itself, [choice.shortest]) is some(spot) { return spot }
+// A zone's choice, with a frame and run lengths in which its turn fits. The zone may have to follow
+// another valve for that, since only a program's first turn has to come on the start step and
+// before midnight.
+data Fit { choice: Choice, frame: Frame, minutes: List<RunLength> }
 
-  led = following(room, rhythm, zone, @controller, site, lengths) else panic("it has a choice")
-  Spot.of(Frame(room, rhythm, @controller), led.minutes) else panic("it fits")
-}
+// `offers` has each zone's choice in the frame's rhythm, whatever the hours and the supply.
+fn Fit.of(zone: Size, frame: Frame, offers: [Choice?]) -> Fit? {
+  from frame
 
-fn Spot.of(frame: Frame, minutes: [RunLength]) -> Spot? {
-  own = try frame.schedule(minutes, :old_times)
-  Spot { start: own.starts[0], drift: timing.drift(own, frame.zones) }
-}
-
-// A zone's choice, and the run lengths of a program in which earlier valves lead up to it.
-data Following { choice: Choice, minutes: List<RunLength> }
-
-// Looks for earlier valves that would bring this zone's turn into its own hours.
-fn following(
-  room: Headroom,
-  rhythm: Rhythm,
-  zone: Size,
-  controller: Controller,
-  site: Site,
-  lengths: Lengths,
-) -> Following? {
-  zones = controller.zones
-  if zones[zone].own_hours is none { return none }
-  choice = try choice_in(rhythm, zones[zone], controller, site.tolerance, lengths)
-
-  var options = List.filled(zones.size, List<RunLength>())
-  options[zone] = choice.lengths(controller.limits)
-  for at, earlier in zones[..zone] {
-    ahead = choice_in(rhythm, earlier, controller, site.tolerance, lengths) else continue
-    options[at] = [0] + ahead.lengths(controller.limits)
+  choice = try offers[zone]
+  turn = just_the_turn(zone, frame)
+  if turn.fits([choice.shortest]) {
+    return Fit { choice, frame: turn, minutes: [choice.shortest] }
   }
 
-  if lead_in.lengths_that_fit(Frame(room, rhythm, controller), options) is some(minutes) {
-    return Following { choice, minutes }
+  if frame.zones[zone].own_hours is none { return none }
+  Fit { choice, frame, minutes: try leading_up_to(zone, frame, offers) }
+}
+
+// A frame for one zone's turn, with no other valves. If a pause can span a break in the hours, some
+// valve before the break may lead up to that turn, which then needn't be on the step.
+fn just_the_turn(zone: Size, frame: Frame) -> Frame {
+  var turn = Frame { ..frame, zones: frame.zones[zone..zone + 1] }
+  if frame.room.has_break_within(frame.limits.delay) { turn.limits.start_step = 1 }
+  turn
+}
+
+// The run lengths of a program in which earlier valves bring this zone's turn into its own hours.
+fn leading_up_to(zone: Size, frame: Frame, offers: [Choice?]) -> List<RunLength>? {
+  var options = List.filled(offers.size, List<RunLength>())
+  for at, offer in offers[..zone + 1] {
+    choice = offer else continue
+    if at < zone { options[at].push(0) }
+    options[at].append(choice.lengths(frame.limits))
   }
+
+  if lead_in.lengths_that_fit(frame, options) is some(minutes) { return minutes }
 
   // That search can miss a fit, and allowing shorter runs must never take a choice away.
-  if lengths is :closest { return none }
-  Following {
-    choice,
-    minutes: (try following(room, rhythm, zone, controller, site, :closest)).minutes,
-  }
+  if not allows_shorter(offers[..zone + 1]) { return none }
+  leading_up_to(zone, frame, offers.map(offer => offer?.at_full_length()))
+}
+
+fn Fit.spot(self) -> Spot {
+  program = @frame.schedule(@minutes, :old_times) else panic("it fits")
+  Spot { start: program.starts[0], drift: timing.drift(program, @frame.zones) }
 }
 
 // The zone's choice in this rhythm, if it would fit with the room to itself.
@@ -228,11 +225,7 @@ pub fn Menu.choice(self, rhythm: Rhythm, zone: Size) -> Choice? { (try @choices.
 
 pub fn Menu.has_choice(self, zone: Size) -> Bool { @choices.any((_, row) => row[zone] is not none) }
 
-pub fn Menu.has_shorter_runs(self) -> Bool {
-  @choices.any(
-    (_, row) => row.any(each => each is some(choice) and choice.shortest < choice.minutes)
-  )
-}
+pub fn Menu.has_shorter_runs(self) -> Bool { @choices.any((_, row) => allows_shorter(row)) }
 
 pub fn Menu.rhythms(self, zone: Size) -> List<Rhythm> {
   @choices.filter_map((rhythm, row) => row[zone].map(_ => rhythm))

@@ -25,7 +25,7 @@ const min_rounds_when_crowded = 5_000
 data Proposal {
   recipe: Recipe,
   slots: List<Program?>,
-  left_out: Int,  // It only counts the zones that could fit on their own.
+  left_out: Int,  // It only counts zones that have a choice, alone or by following a valve.
   cut: Int,       // How many minutes a week the runs are below their closest lengths.
   change: Int,
 }
