@@ -2,12 +2,13 @@
 // can miss such a place, so this tries every program and run length.
 import ./choices
 import ./clash
+import ./cost { Cost }
 import ./plan { Plan }
 import ./program { Program, RunLength }
 import ./proofs/alone
 import ./rules
 import ./site { Limits, Site, Zone }
-import ./timing { Rhythm, drift }
+import ./timing { Rhythm }
 import ./week { day_minutes }
 
 // Rule 9. No zone that's left out could join a program, with all the other settings as they are.
@@ -102,15 +103,15 @@ fn with_zone(plan: Plan, at: Size, zone: Size) -> Plan? {
   var best: Place? = none
   for slot in 0..plan.programs[at].size {
     place = place_in(plan, at, slot, zone, left) else continue
-    if best is some(other) and other.rank <= place.rank { continue }
+    if best is some(other) and other.cost <= place.cost { continue }
     best = place
   }
 
   best?.plan
 }
 
-// A plan in which the zone has joined a program, ranked by its cut and then by the change.
-data Place { plan: Plan, rank: (Int, Int) }
+// A plan in which the zone has joined a program, and what that adds to the cost.
+data Place { plan: Plan, cost: Cost }
 
 // It takes the longest run that fits. Every length is tried, since only some may bring the later
 // valves to times that suit them.
@@ -149,9 +150,8 @@ fn place_in(plan: Plan, at: Size, slot: Size, zone: Size, left: [Int]) -> Place?
 
   for length in reverse choice.shortest..choice.minutes + 1 {
     fuller = with_run(plan, at, slot, zone, length, left) else continue
-    cut = (choice.minutes - length) * program.weekly_cycles()
-    change = choice.cost + drift(fuller.programs[at][slot], zones) - drift(program, zones)
-    return Place { plan: fuller, rank: (cut, change) }
+    cost = Cost.added_by(zone, choice, fuller.programs[at][slot], zones)
+    return Place { plan: fuller, cost }
   }
 
   none

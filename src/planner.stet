@@ -3,6 +3,7 @@
 // zones out, it tries bigger changes, and then shorter runs.
 import random { Rng }
 import ./choices { Menu }
+import ./cost { Cost }
 import ./grouping { Recipe }
 import ./join
 import ./plan { Plan }
@@ -26,8 +27,7 @@ data Proposal {
   recipe: Recipe,
   slots: List<Program?>,
   left_out: Int,  // It only counts zones that have a choice, alone or by following a valve.
-  cut: Int,       // How many minutes a week the runs are below their closest lengths.
-  change: Int,
+  cost: Cost,
 }
 
 // The timetable has every proposal's runs booked.
@@ -133,19 +133,14 @@ fn propose(
 }
 
 fn Proposal.new(take recipe: Recipe, take slots: List<Program?>, menu: Menu) -> Proposal {
-  var left_out = recipe.order.size, cut = 0, change = 0
+  var left_out = recipe.order.size, cost = Cost {}
   for slot in slots {
     program = slot else continue
     left_out -= program.zone_count()
-    change += timing.drift(program, menu.controller.zones)
-    for zone in recipe.order.filter(zone => program.waters(zone)) {
-      choice = menu.choice(Rhythm.of(program), zone) else panic("it came from the menu")
-      cut += (choice.minutes - program.minutes[zone]) * program.weekly_cycles()
-      change += choice.cost
-    }
+    cost.add(Cost.of(program, menu))
   }
 
-  Proposal { recipe, slots, left_out, cut, change }
+  Proposal { recipe, slots, left_out, cost }
 }
 
 fn Proposal.programs(self) -> List<Program> { @slots.filter_map(slot => slot) }
@@ -176,7 +171,7 @@ fn Draft.place_more(edit self, menus: [Menu], rounds: Int, edit rng: Rng) {
 
 fn Draft.refine(edit self, menus: [Menu], stage: Stage, rounds: Int, edit rng: Rng) {
   for _ in 0..rounds {
-    if @proposals.all(each => each.left_out == 0 and each.cut == 0 and each.change == 0) { return }
+    if @proposals.all(each => each.left_out == 0 and each.cost == Cost {}) { return }
     @try_change(menus, stage, edit rng)
   }
 }
@@ -209,9 +204,9 @@ fn Draft.try_change(edit self, menus: [Menu], stage: Stage, edit rng: Rng) {
 // A smaller cut is worth more change only if it gives more water. Otherwise a cut could be hidden
 // by splitting the run into more starts, whose closest length rounds down.
 fn is_as_gentle(before: [Proposal], after: [Proposal]) -> Bool {
-  extra_cut = rise(before, after, proposal => proposal.cut)
+  extra_cut = rise(before, after, proposal => proposal.cost.cut)
   if extra_cut < 0 and rise(before, after, each => each.weekly_minutes()) > 0 { return true }
-  extra_cut <= 0 and rise(before, after, proposal => proposal.change) <= 0
+  extra_cut <= 0 and rise(before, after, proposal => proposal.cost.change) <= 0
 }
 
 fn rise(before: [Proposal], after: [Proposal], measure: fn(Proposal) -> Int) -> Int {
@@ -235,7 +230,7 @@ fn lengthen(
     has_grown = false
     for position, at in chosen {
       edit proposal = proposals[position]
-      if proposal.cut == 0 { continue }
+      if proposal.cost.cut == 0 { continue }
 
       timetable.release(proposal.runs(menus[at]))
       if proposal.recipe.lengthen(edit proposal.slots, menus[at], timetable) {

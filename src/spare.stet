@@ -1,6 +1,7 @@
 // Makes sure that no zone is left out if a spare program could water it. The search only samples
 // the rhythms, so this tries every one, in the time that its plan has left.
 import ./choices
+import ./cost { Cost }
 import ./plan { Plan }
 import ./program { Program, RunLength, runs_of }
 import ./site { Controller, Site }
@@ -44,7 +45,7 @@ fn time_left(plan: Plan, at: Size) -> Timetable {
 // Of the programs that could water just this zone, the least cut wins, and then the least change.
 fn own_program(timetable: Timetable, zone: Size, controller: Controller, site: Site) -> Program? {
   zones = controller.zones
-  var best: Program? = none, best_rank = (0, 0)
+  var best: Program? = none, best_cost = Cost {}
   for days in week.all_day_sets() {
     room = timetable.headroom(days)
     for starts in 1..=controller.max_starts {
@@ -63,11 +64,10 @@ fn own_program(timetable: Timetable, zone: Size, controller: Controller, site: S
       minutes = frame.lengthened(shortest, closest)
       program = frame.schedule(minutes, :old_times) else panic("it fits")
 
-      cut = (choice.minutes - minutes[zone]) * program.weekly_cycles()
-      rank = (cut, choice.cost + timing.drift(program, zones))
-      if best is none or rank < best_rank {
+      cost = Cost.added_by(zone, choice, program, zones)
+      if best is none or cost < best_cost {
         best = program
-        best_rank = rank
+        best_cost = cost
       }
     }
   }
