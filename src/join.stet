@@ -1,5 +1,6 @@
 // Makes sure that no zone is left out if it could join one of its controller's programs. The search
 // can miss such a place, so this tries every program and run length.
+import ./amend { RunId, ZoneId, keeps_rules }
 import ./choices
 import ./clash
 import ./cost { Cost }
@@ -13,59 +14,33 @@ import ./week { day_minutes }
 
 // Rule 9. No zone that's left out could join a program, with all the other settings as they are.
 pub spec fn is_complete(site: Site, programs: [List<Program>]) -> Bool {
-  programs.size == site.controllers.size and every at in 0..programs.size {
-    every zone in 0..site.controllers[at].zones.size {
-      rules.programs_with(programs[at], zone) > 0 or not could_join(site, programs, at, zone)
+  programs.size == site.controllers.size and every controller in 0..programs.size {
+    every zone in 0..site.controllers[controller].zones.size {
+      rules.programs_with(programs[controller], zone) > 0
+        or not could_join(site, programs, ZoneId { controller, zone })
     }
   }
 }
 
-// `at` is the zone's controller.
-spec fn could_join(site: Site, programs: [List<Program>], at: Int, zone: Int) -> Bool {
+spec fn could_join(site: Site, programs: [List<Program>], dry: ZoneId) -> Bool {
   opaque
 
-  require 0 <= at < programs.size, at < site.controllers.size
-  require 0 <= zone < site.controllers[at].zones.size
+  require dry.is_in(site, programs)
 
-  any slot in 0..programs[at].size {
-    any length in 1..=day_minutes { fits(site, programs, at, slot, zone, length) }
+  any slot in 0..programs[dry.controller].size {
+    run = RunId { controller: dry.controller, slot, zone: dry.zone }
+    any length in 1..=day_minutes { fits(site, programs, run, length) }
   }
 }
 
-// The zone could join the program in this slot, with runs of this length.
-spec fn fits(
-  site: Site,
-  programs: [List<Program>],
-  at: Int,
-  slot: Int,
-  zone: Int,
-  length: RunLength,
-) -> Bool {
-  require 0 <= at < programs.size, at < site.controllers.size
-  require 0 <= slot < programs[at].size, 0 <= zone < site.controllers[at].zones.size
+// The zone could join the program, with runs of this length.
+spec fn fits(site: Site, programs: [List<Program>], run: RunId, length: RunLength) -> Bool {
+  require run.is_in(site, programs)
 
-  controller = site.controllers[at]
-  is_closest_or_shorter(length, programs[at][slot], controller.zones[zone], controller.limits)
-    and keeps_rules(site, programs, at, slot, zone, length)
-}
-
-spec fn keeps_rules(
-  site: Site,
-  programs: [List<Program>],
-  at: Int,
-  slot: Int,
-  zone: Int,
-  length: RunLength,
-) -> Bool {
-  opaque
-
-  require 0 <= at < programs.size, 0 <= slot < programs[at].size
-
-  program = programs[at][slot]
-  if not (0 <= zone < program.minutes.size) { return false }
-
-  joined = Program { ..program, minutes: program.minutes.with_item_at(zone, length) }
-  rules.all_kept(site, programs.with_item_at(at, programs[at].with_item_at(slot, joined)))
+  controller = site.controllers[run.controller]
+  program = programs[run.controller][run.slot]
+  is_closest_or_shorter(length, program, controller.zones[run.zone], controller.limits)
+    and keeps_rules(site, programs, run, length)
 }
 
 // No shorter run that the controller accepts would come as close to the zone's old weekly minutes.
@@ -82,27 +57,24 @@ pub fn with_another_zone(plan: Plan) -> Plan? {
   claim (result is none) == is_complete(plan.site, plan.programs)
   claim if result is some(fuller) { fuller.site == plan.site }
 
-  for at, controller in plan.site.controllers {
-    for zone in 0..controller.zones.size {
-      if plan.programs[at].any(program => program.waters(zone)) { continue }
-      if with_zone(plan, at, zone) is some(fuller) { return fuller }
-    }
+  for dry in amend.dry_zones(plan) {
+    if with_zone(plan, dry) is some(fuller) { return fuller }
   }
 
   none
 }
 
-// Of the programs that the zone could join, the least cut wins, and then the least change.
-fn with_zone(plan: Plan, at: Size, zone: Size) -> Plan? {
-  require at < plan.programs.size, at < plan.site.controllers.size
-  require zone < plan.site.controllers[at].zones.size
-  claim (result is not none) == could_join(plan.site, plan.programs, at, zone)
+// Of the programs that the zone could join, the one that adds least to the cost wins.
+fn with_zone(plan: Plan, dry: ZoneId) -> Plan? {
+  proved require dry.is_in(plan.site, plan.programs)
+  claim (result is not none) == could_join(plan.site, plan.programs, dry)
   claim if result is some(fuller) { fuller.site == plan.site }
 
-  left = plan.flow_left_for(at)
+  flow_left = plan.flow_left_for(dry.controller)
   var best: Place? = none
-  for slot in 0..plan.programs[at].size {
-    place = place_in(plan, at, slot, zone, left) else continue
+  for slot in 0..plan.programs[dry.controller].size {
+    run = RunId { controller: dry.controller, slot, zone: dry.zone }
+    place = place_in(plan, run, flow_left) else continue
     if best is some(other) and other.cost <= place.cost { continue }
     best = place
   }
@@ -115,60 +87,43 @@ data Place { plan: Plan, cost: Cost }
 
 // It takes the longest run that fits. Every length is tried, since only some may bring the later
 // valves to times that suit them.
-fn place_in(plan: Plan, at: Size, slot: Size, zone: Size, left: [Int]) -> Place? {
-  require at < plan.programs.size, at < plan.site.controllers.size
-  require slot < plan.programs[at].size, zone < plan.site.controllers[at].zones.size
-  proved require plan.leaves(at, left)
+fn place_in(plan: Plan, run: RunId, flow_left: [Int]) -> Place? {
+  proved require run.is_in(plan.site, plan.programs), plan.leaves(run.controller, flow_left)
   claim (result is not none)
-    == any length in 1..=day_minutes { fits(plan.site, plan.programs, at, slot, zone, length) }
+    == any length in 1..=day_minutes { fits(plan.site, plan.programs, run, length) }
   claim if result is some(place) { place.plan.site == plan.site }
 
-  controller = plan.site.controllers[at]
-  zones = controller.zones
-  program = plan.programs[at][slot]
+  controller = plan.site.controllers[run.controller]
+  zone = controller.zones[run.zone]
+  program = plan.programs[run.controller][run.slot]
   rhythm = Rhythm.of(program)
 
   // A length that keeps the rules gives the zone a choice in this rhythm.
   prove every length in 1..=day_minutes {
-    if keeps_rules(plan.site, plan.programs, at, slot, zone, length) {
-      rules.waits_at_most(rhythm.days, zones[zone].max_gap)
-        and alone.is_length(length, rhythm, zones[zone], controller, plan.site.tolerance)
+    if keeps_rules(plan.site, plan.programs, run, length) {
+      rules.waits_at_most(rhythm.days, zone.max_gap)
+        and alone.is_length(length, rhythm, zone, controller, plan.site.tolerance)
     }
   }
 
-  choice =
-    try choices.choice_in(rhythm, zones[zone], controller, plan.site.tolerance, :closest_or_shorter)
+  choice = try choices.choice_in(rhythm, zone, controller, plan.site.tolerance, :closest_or_shorter)
 
   // Of those lengths, the choice has just the closest and the shorter ones.
   prove every length in 1..=day_minutes {
-    if keeps_rules(plan.site, plan.programs, at, slot, zone, length) {
+    if keeps_rules(plan.site, plan.programs, run, length) {
       choice.shortest <= length
-        and is_closest_or_shorter(length, program, zones[zone], controller.limits)
+        and is_closest_or_shorter(length, program, zone, controller.limits)
           == (length <= choice.minutes)
     }
   }
 
   for length in reverse choice.shortest..choice.minutes + 1 {
-    fuller = with_run(plan, at, slot, zone, length, left) else continue
-    cost = Cost.added_by(zone, choice, fuller.programs[at][slot], zones)
+    if clash.is_certain(plan, run, length, flow_left) { continue }
+    fuller = amend.with_length(plan, run, length) else continue
+    joined = fuller.programs[run.controller][run.slot]
+    cost = Cost.added_by(run.zone, choice, joined, controller.zones)
     return Place { plan: fuller, cost }
   }
 
   none
-}
-
-fn with_run(plan: Plan, at: Size, slot: Size, zone: Size, length: RunLength, left: [Int]) -> Plan? {
-  require at < plan.programs.size, at < plan.site.controllers.size
-  require slot < plan.programs[at].size
-  proved require plan.leaves(at, left)
-  claim (result is not none) == keeps_rules(plan.site, plan.programs, at, slot, zone, length)
-  claim if result is some(fuller) { fuller.site == plan.site }
-
-  var joined = plan.programs[at][slot]
-  joined.minutes[zone] = length
-  if clash.is_certain(plan, at, slot, joined, zone, left) { return none }
-
-  var programs = plan.programs
-  programs[at][slot] = joined
-  Plan.checked(plan.site, programs) catch _ { return none }
 }

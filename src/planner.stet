@@ -1,6 +1,12 @@
 // Searches for the programs that place the most zones, and then change them least. It starts with
 // a greedy plan, and keeps rebuilding a few controllers' programs around the rest. If that leaves
 // zones out, it tries bigger changes, and then shorter runs.
+//
+// The search doesn't try everything, so once its plan has been checked, three passes make up for
+// what it missed. They repeat until none finds anything, and each change is checked again.
+// - top_up.stet gives minutes back to any run that's shorter than it has to be.
+// - spare.stet gives a spare program to a zone that was left out.
+// - join.stet adds such a zone to a program that's in use, if no spare one would do.
 import random { Rng }
 import ./choices { Menu }
 import ./cost { Cost }
@@ -53,7 +59,7 @@ pub fn plan_for(site: Site) -> Plan {
   programs = draft.proposals.map(proposal => proposal.programs())
   found = Plan.checked(site, programs) catch rule { panic("the search broke a rule: {rule.name}") }
   var plan = top_up.topped_up(found)
-  while (spare.with_another_zone(plan) else join.with_another_zone(plan)) is some(fuller) {
+  while (spare.with_another_program(plan) else join.with_another_zone(plan)) is some(fuller) {
     plan = top_up.topped_up(fuller)
   }
 

@@ -13,7 +13,7 @@ fn beds_program(lawn_days: Days, controllers: [Str], bed: Str) -> Program? {
   })
 
   plan = Plan.checked(park, programs) catch _ { panic("the lawn keeps the rules") }
-  fuller = try with_another_zone(plan)
+  fuller = try with_another_program(plan)
   expect fuller.programs[0][0] == plan.programs[0][0]
   fuller.programs[controllers.size - 1].last()
 }
@@ -49,6 +49,6 @@ test "a spare program keeps the delay on either side of its controller's other r
     columns: ["delay"],
   )
   lawn = Program { days: week.daily, starts: times(lawn_start), minutes: [30, 0], delay: 5 }
-  fuller = with_another_zone(Plan.checked(park, [[lawn]])) else panic("there's time for the bed")
+  fuller = with_another_program(Plan.checked(park, [[lawn]])) else panic("there's time for the bed")
   expect fuller.programs[0][1].starts == times(bed_start)
 }
