@@ -1,7 +1,8 @@
-// Builds sites for tests, from rows that are written as in the input files.
+// Builds sites and programs for tests, from text that's written as in the input files.
 import ./hours { Window }
+import ./program { Program, RunLength }
 import ./sheets
-import ./site { Flow, Percent, Site }
+import ./site { Delay, Flow, Percent, Site }
 import ./week { ClockTime, Days }
 
 pub const controller_header = "controller,programs,starts,max_minutes\n"
@@ -17,6 +18,16 @@ pub fn days(text: Str) -> Days { Days.read(text) else panic("those are days") }
 
 pub fn times(text: Str) -> List<ClockTime> {
   text.words().map(word => week.read_clock(word) else panic("that's a time"))
+}
+
+// `minutes` has a run length for each of the controller's zones.
+pub fn program_of(
+  on: Str,
+  starts: Str,
+  take minutes: List<RunLength>,
+  delay: Delay = 0,
+) -> Program {
+  Program { days: days(on), starts: times(starts), minutes, delay }
 }
 
 pub fn site_of(

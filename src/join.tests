@@ -1,8 +1,4 @@
-import ./fixtures { own_hours_header, site_of, times }
-
-fn daily(starts: Str, take minutes: List<RunLength>) -> Program {
-  Program { days: week.daily, starts: times(starts), minutes }
-}
+import ./fixtures { own_hours_header, program_of, site_of }
 
 // Each program's run lengths, once a zone has joined one of them.
 fn lengths_after(zones: [Str], take programs: List<Program>) -> List<List<RunLength>>? {
@@ -17,7 +13,7 @@ test "a zone joins ahead of a valve, at the one length that suits it, but never 
     "Lawn,A,1,50,daily,05:00,20,30,30,1,",
     "Pots,A,2,5,daily,05:00,1,1,30,1,05:00-05:01; 05:{length}-05:{length + 1}",
   ]
-  after = lengths_after(zones, [daily("05:00", [0, 1])])
+  after = lengths_after(zones, [program_of("daily", "05:00", [0, 1])])
   if 16 <= length <= 20 { expect after == [[length, 1]] } else { expect after is none }
 }
 
@@ -33,8 +29,10 @@ test "it joins the program that cuts it least, and then the one that moves it le
     "West,A,2,50,daily,19:00,10,10,30,1,",
     "Lawn,A,3,50,daily,{old_start},20,30,30,1,{own_hours}",
   ]
-  expect lengths_after(zones, [daily("05:00", [10, 0, 0]), daily("19:00", [0, 10, 0])])
-    == [[10, 0, early], [0, 10, late]]
+  expect lengths_after(zones, [
+    program_of("daily", "05:00", [10, 0, 0]),
+    program_of("daily", "19:00", [0, 10, 0]),
+  ]) == [[10, 0, early], [0, 10, late]]
 }
 
 test "its run ends in time for the controller's next program" {
@@ -43,6 +41,8 @@ test "its run ends in time for the controller's next program" {
     "West,A,2,50,daily,05:27,10,10,30,1,",
     "Lawn,A,3,50,daily,05:10,20,30,30,1,05:00-05:40",
   ]
-  expect lengths_after(zones, [daily("05:00", [10, 0, 0]), daily("05:27", [0, 10, 0])])
-    == [[10, 0, 17], [0, 10, 0]]
+  expect lengths_after(zones, [
+    program_of("daily", "05:00", [10, 0, 0]),
+    program_of("daily", "05:27", [0, 10, 0]),
+  ]) == [[10, 0, 17], [0, 10, 0]]
 }

@@ -1,4 +1,4 @@
-import ./fixtures { days, own_hours_header, site_of, times }
+import ./fixtures { own_hours_header, program_of, site_of }
 
 fn first_zones_misfit(park: Site, programs: [Program]) -> Misfit {
   controller = park.controllers[0]
@@ -17,7 +17,7 @@ test "each misfit has its reason" {
     ("Zone,A,1,100,daily,05:00,32,16,30,1", Misfit.no_program),
   )
   park = site_of(["A,1,2,240"], [row, "Trees,A,2,9,Sun,05:00,60,60,1,"], hours: ["05:00-06:00"])
-  trees = Program { days: days("Sun"), starts: times("05:00"), minutes: [0, 60] }
+  trees = program_of("Sun", "05:00", [0, 60])
   expect first_zones_misfit(park, [trees]) == reason
 }
 
@@ -63,7 +63,7 @@ test "the max_gap that's needed, and whether a program suits, go by the start st
     hours: ["Mon-Sat 05:00-05:27", "Sun 05:05-05:27"],
     columns: ["start_step"],
   )
-  pots = Program { days: week.daily, starts: times("05:15"), minutes: [0, 5] }
+  pots = program_of("daily", "05:15", [0, 5])
   expect first_zones_misfit(park, [pots]) == reason
 }
 
@@ -87,6 +87,6 @@ test "a reason is judged within a zone's own hours, and blames them only if they
     columns: ["start_step"],
     header: own_hours_header,
   )
-  pots = Program { days: week.daily, starts: times("05:00"), minutes: [0, 60] }
+  pots = program_of("daily", "05:00", [0, 60])
   expect first_zones_misfit(park, [pots]) == reason
 }

@@ -1,14 +1,4 @@
-import ./fixtures { days, own_hours_header, site_of, times }
-import ./program { RunLength }
-
-fn on(
-  day_names: Str,
-  starts: Str,
-  take minutes: List<RunLength>,
-  delay: site.Delay = 0,
-) -> Program {
-  Program { days: days(day_names), starts: times(starts), minutes, delay }
-}
+import ./fixtures { own_hours_header, program_of, site_of }
 
 // Each zone had 40 minutes a week. The hedge can share the supply with the bed, but not the lawn.
 fn verdict(take north: List<Program>, take south: List<Program> = []) -> BrokenRule? {
@@ -29,43 +19,48 @@ fn verdict(take north: List<Program>, take south: List<Program> = []) -> BrokenR
 }
 
 test "the supply is shared by all the controllers" {
-  hedge = on("Mon Thu", "05:00", [20])
-  expect verdict([on("Mon Thu", "05:00", [0, 20])], [hedge]) is none
-  expect verdict([on("Mon Thu", "05:20 06:00", [10, 0])], [hedge]) is none
-  expect verdict([on("Mon Thu", "05:19 06:00", [10, 0])], [hedge]) == :over_supply
+  hedge = program_of("Mon Thu", "05:00", [20])
+  expect verdict([program_of("Mon Thu", "05:00", [0, 20])], [hedge]) is none
+  expect verdict([program_of("Mon Thu", "05:20 06:00", [10, 0])], [hedge]) is none
+  expect verdict([program_of("Mon Thu", "05:19 06:00", [10, 0])], [hedge]) == :over_supply
 }
 
 test "every minute of a run has to be permitted" {
-  expect verdict([on("Mon", each("04:00", "07:20"), [0, 40])]) is none
-  expect verdict([on("Mon", each("03:59", "07:21"), [0, 40])]) == :outside_hours
-  expect verdict([on("Sun", "23:50", [0, 40])]) is none
-  expect verdict([on("Sun", "23:51", [0, 40])]) == :outside_hours
+  expect verdict([program_of("Mon", each("04:00", "07:20"), [0, 40])]) is none
+  expect verdict([program_of("Mon", each("03:59", "07:21"), [0, 40])]) == :outside_hours
+  expect verdict([program_of("Sun", "23:50", [0, 40])]) is none
+  expect verdict([program_of("Sun", "23:51", [0, 40])]) == :outside_hours
 }
 
 test "weekly minutes may move by the tolerance and no more" {
-  expect verdict([on("Mon", "05:00", [0, each(36, 44)])]) is none
-  expect verdict([on("Mon", "05:00", [0, each(35, 45)])]) == :weekly_minutes
+  expect verdict([program_of("Mon", "05:00", [0, each(36, 44)])]) is none
+  expect verdict([program_of("Mon", "05:00", [0, each(35, 45)])]) == :weekly_minutes
 }
 
 test "a zone's own limits are kept" {
-  expect verdict([on("Mon Wed Fri", "05:00", [12, 0])]) is none
-  expect verdict([on("Mon Wed Fri", "05:00", [13, 0])]) == :runoff
-  expect verdict([on("Mon Thu", each("05:00 05:39", "05:00 05:00"), [10, 0])]) == :short_soak
-  expect verdict([on("Mon Wed", "05:00 05:40", [10, 0])]) is none
-  expect verdict([on("Mon Tue", "05:00 05:40", [10, 0])]) == :long_gap
+  expect verdict([program_of("Mon Wed Fri", "05:00", [12, 0])]) is none
+  expect verdict([program_of("Mon Wed Fri", "05:00", [13, 0])]) == :runoff
+  expect verdict([program_of("Mon Thu", each("05:00 05:39", "05:00 05:00"), [10, 0])])
+    == :short_soak
+  expect verdict([program_of("Mon Wed", "05:00 05:40", [10, 0])]) is none
+  expect verdict([program_of("Mon Tue", "05:00 05:40", [10, 0])]) == :long_gap
 }
 
 test "a controller's limits are kept" {
-  expect verdict([], [on("Mon", "05:00", [40])]) == :beyond_controller
-  expect verdict([], [on("Mon", each("", "05:00 06:00 07:00"), [13])]) == :beyond_controller
-  expect verdict([], [on("Mon Thu", "05:00", [20]), on("Tue", "05:00", [0])]) == :beyond_controller
-  expect verdict([on("Mon Thu", "05:00 05:40", [10, 0]), on("Mon Thu", "05:21", [0, 20])])
-    == :valves_overlap
-  expect verdict([on("Mon", "05:00", [0, 40]), on("Thu", "05:00", [0, 40])]) == :two_programs
+  expect verdict([], [program_of("Mon", "05:00", [40])]) == :beyond_controller
+  expect verdict([], [program_of("Mon", each("", "05:00 06:00 07:00"), [13])]) == :beyond_controller
+  expect verdict([], [program_of("Mon Thu", "05:00", [20]), program_of("Tue", "05:00", [0])])
+    == :beyond_controller
+  expect verdict([
+    program_of("Mon Thu", "05:00 05:40", [10, 0]),
+    program_of("Mon Thu", "05:21", [0, 20]),
+  ]) == :valves_overlap
+  expect verdict([program_of("Mon", "05:00", [0, 40]), program_of("Thu", "05:00", [0, 40])])
+    == :two_programs
 }
 
 test "starts have to be in order, since the report takes the first for the earliest" {
-  expect verdict([on("Mon Thu", "05:40 05:00", [10, 0])]) == :beyond_controller
+  expect verdict([program_of("Mon Thu", "05:40 05:00", [10, 0])]) == :beyond_controller
 }
 
 test "a cycle has to end before the next day does" {
@@ -73,26 +68,26 @@ test "a cycle has to end before the next day does" {
     ["A,1,1,1440"],
     ["East,A,1,9,Mon,05:00,750,800,30,", "West,A,2,9,Mon,05:00,750,800,30,"],
   )
-  expect broken_rule(park, [[on("Mon", "23:00", [750, 750])]]) is none
-  expect broken_rule(park, [[on("Mon", "23:01", [750, 750])]]) == :beyond_controller
+  expect broken_rule(park, [[program_of("Mon", "23:00", [750, 750])]]) is none
+  expect broken_rule(park, [[program_of("Mon", "23:01", [750, 750])]]) == :beyond_controller
 }
 
 test "Sunday's last run soaks until Monday's first" {
   park = site_of(["A,1,2,240"], ["Clay,A,1,9,Mon Thu,05:00,20,10,30,7"])
-  expect broken_rule(park, [[on("Sun Mon", "00:20 23:40", [10])]]) is none
-  expect broken_rule(park, [[on("Sun Mon", "00:19 23:40", [10])]]) == :short_soak
+  expect broken_rule(park, [[program_of("Sun Mon", "00:20 23:40", [10])]]) is none
+  expect broken_rule(park, [[program_of("Sun Mon", "00:19 23:40", [10])]]) == :short_soak
 }
 
 test "every controller and every valve has to be accounted for" {
   park = site_of(["A,1,2,240"], ["Clay,A,1,9,Mon,05:00,20,20,30,7"])
   expect broken_rule(park, []) == :beyond_controller
-  expect broken_rule(park, [[on("Mon", "05:00", [20, 20])]]) == :beyond_controller
+  expect broken_rule(park, [[program_of("Mon", "05:00", [20, 20])]]) == :beyond_controller
 }
 
 test "a run of over an hour has to be on the long step" {
   park = site_of(["A,1,1,240,10"], ["Trees,A,1,9,Mon,05:00,65,90,30,"], columns: ["long_step"])
-  expect broken_rule(park, [[on("Mon", "05:00", [each(59, 60, 70)])]]) is none
-  expect broken_rule(park, [[on("Mon", "05:00", [each(61, 65, 71)])]]) == :beyond_controller
+  expect broken_rule(park, [[program_of("Mon", "05:00", [each(59, 60, 70)])]]) is none
+  expect broken_rule(park, [[program_of("Mon", "05:00", [each(61, 65, 71)])]]) == :beyond_controller
 }
 
 test "every start has to be on the step, but a later valve needn't be" {
@@ -101,8 +96,8 @@ test "every start has to be on the step, but a later valve needn't be" {
     ["East,A,1,9,Mon,05:00,14,9,5,", "West,A,2,9,Mon,05:00,14,9,5,"],
     columns: ["start_step"],
   )
-  expect broken_rule(park, [[on("Mon", "05:00 05:45", [7, 7])]]) is none
-  expect broken_rule(park, [[on("Mon", each("05:01 05:45", "05:00 05:40"), [7, 7])]])
+  expect broken_rule(park, [[program_of("Mon", "05:00 05:45", [7, 7])]]) is none
+  expect broken_rule(park, [[program_of("Mon", each("05:01 05:45", "05:00 05:40"), [7, 7])]])
     == :beyond_controller
 }
 
@@ -119,28 +114,29 @@ fn verdict_with_delay(take programs: List<Program>, hours: [Str] = ["00:00-24:00
 }
 
 test "a program has to have its controller's delay" {
-  expect verdict_with_delay([on("Mon", "05:00", [10, 10], each(0, 6))]) == :beyond_controller
+  expect verdict_with_delay([program_of("Mon", "05:00", [10, 10], each(0, 6))])
+    == :beyond_controller
 }
 
 test "a program's next start waits for the delay" {
-  expect verdict_with_delay([on("Mon", "05:00 05:30", [10, 10], 5)]) is none
-  expect verdict_with_delay([on("Mon", "05:00 05:29", [10, 10], 5)]) == :short_delay
-  expect verdict_with_delay([on("Sun Mon", "00:00 23:30", [10, 10], 5)]) is none
-  expect verdict_with_delay([on("Sun Mon", "00:00 23:31", [10, 10], 5)]) == :short_delay
+  expect verdict_with_delay([program_of("Mon", "05:00 05:30", [10, 10], 5)]) is none
+  expect verdict_with_delay([program_of("Mon", "05:00 05:29", [10, 10], 5)]) == :short_delay
+  expect verdict_with_delay([program_of("Sun Mon", "00:00 23:30", [10, 10], 5)]) is none
+  expect verdict_with_delay([program_of("Sun Mon", "00:00 23:31", [10, 10], 5)]) == :short_delay
 }
 
 test "another program's start waits for the delay, even over the end of the week" {
   (day, next_day) = each(("Mon", "Tue"), ("Sun", "Mon"))
-  east = on(day, "23:48", [10, 0], 5)
-  expect verdict_with_delay([east, on(next_day, "00:03", [0, 10], 5)]) is none
+  east = program_of(day, "23:48", [10, 0], 5)
+  expect verdict_with_delay([east, program_of(next_day, "00:03", [0, 10], 5)]) is none
 
-  early = on(next_day, "00:02", [0, 10], 5)
+  early = program_of(next_day, "00:02", [0, 10], 5)
   expect verdict_with_delay([east, early]) == :short_delay
   expect verdict_with_delay([early, east]) == :short_delay
 }
 
 test "a pause may fall outside the hours, but the valve after it may not" {
-  program = on("Mon", "05:00", [10, 10], 5)
+  program = program_of("Mon", "05:00", [10, 10], 5)
   expect verdict_with_delay([program], ["05:00-05:10", "05:15-05:25"]) is none
   expect verdict_with_delay([program], ["05:00-05:24"]) == :outside_hours
 }
@@ -151,8 +147,8 @@ test "the pauses between valves count toward a cycle's length" {
     ["East,A,1,9,Mon,05:00,750,800,30,", "West,A,2,9,Mon,05:00,750,800,30,"],
     columns: ["delay"],
   )
-  expect broken_rule(park, [[on("Mon", "22:00", [750, 750], 60)]]) is none
-  expect broken_rule(park, [[on("Mon", "22:01", [750, 750], 60)]]) == :beyond_controller
+  expect broken_rule(park, [[program_of("Mon", "22:00", [750, 750], 60)]]) is none
+  expect broken_rule(park, [[program_of("Mon", "22:01", [750, 750], 60)]]) == :beyond_controller
 }
 
 test "every minute of a zone's own turn has to be within its own hours, and the permitted ones" {
@@ -176,5 +172,5 @@ test "every minute of a zone's own turn has to be within its own hours, and the 
     ("Mon", "00:05 01:00", some(BrokenRule.outside_own_hours)),
     ("Mon", "12:00", some(BrokenRule.outside_hours)),
   )
-  expect broken_rule(park, [[on(day_names, starts, [10, 10], 5)]]) == broken
+  expect broken_rule(park, [[program_of(day_names, starts, [10, 10], 5)]]) == broken
 }

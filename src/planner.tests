@@ -1,4 +1,4 @@
-import ./fixtures { days, own_hours_header, site_of, times }
+import ./fixtures { own_hours_header, program_of, site_of, times }
 import ./week { Days }
 
 type RunCount = Int where 1 <= it <= 4
@@ -14,19 +14,11 @@ test "zones that have a program each keep their schedules" {
     ],
   )
   programs = plan_for(park).programs[0]
-  expect programs.has(Program {
-    days: days("Mon Wed Fri"),
-    starts: times("05:00 05:40"),
-    minutes: [10, 0, 0],
-  })
+  expect programs.has(program_of("Mon Wed Fri", "05:00 05:40", [10, 0, 0]))
 
-  expect programs.has(Program {
-    days: days("daily"),
-    starts: times("06:30 18:00"),
-    minutes: [0, 4, 0],
-  })
+  expect programs.has(program_of("daily", "06:30 18:00", [0, 4, 0]))
 
-  expect programs.has(Program { days: days("Sun"), starts: times("21:00"), minutes: [0, 0, 90] })
+  expect programs.has(program_of("Sun", "21:00", [0, 0, 90]))
 }
 
 test "compatible zones share a program, with run lengths that keep their water" {
@@ -38,8 +30,7 @@ test "compatible zones share a program, with run lengths that keep their water" 
       "Bed,A,3,20,Mon Fri,05:15,24,30,20,",
     ],
   )
-  expect plan_for(park).programs[0]
-    == [Program { days: days("Mon Wed Fri"), starts: times("05:00 05:40"), minutes: [10, 5, 8] }]
+  expect plan_for(park).programs[0] == [program_of("Mon Wed Fri", "05:00 05:40", [10, 5, 8])]
 }
 
 test "controllers run together only if the supply allows" {
@@ -108,8 +99,7 @@ test "a cut is no deeper than the overrun, and is shared within a program" {
     hours: ["05:00-06:04"],
     tolerance: each(10, 100),
   )
-  expect plan_for(park).programs[0]
-    == [Program { days: week.daily, starts: times("05:00"), minutes: [32, 32] }]
+  expect plan_for(park).programs[0] == [program_of("daily", "05:00", [32, 32])]
 }
 
 test "zones that can move to other days aren't shortened along with one that has to be" {
@@ -184,8 +174,7 @@ test "zones that follow each other across midnight keep their times" {
     ["Lawn,A,1,50,daily,23:30,40,40,30,1", "Bed,A,2,20,daily,00:10,20,40,30,1"],
     hours: ["18:00-07:00"],
   )
-  expect plan_for(park).programs[0]
-    == [Program { days: week.daily, starts: times("23:30"), minutes: [40, 20] }]
+  expect plan_for(park).programs[0] == [program_of("daily", "23:30", [40, 20])]
 }
 
 type LateStart = Int where 1380 <= it < 1440
@@ -209,8 +198,7 @@ test "an evening run goes on to midnight, and not back to just after the morning
     ["Ferns,A,1,12,daily,06:30 18:30,4,6,20,1", "Herbs,A,2,8,Mon-Sat,06:45,10,10,20,"],
     hours: ["00:00-07:30"],
   )
-  expect plan_for(park).programs[0]
-    == [Program { days: week.daily, starts: times("00:00 06:30"), minutes: [4, 4] }]
+  expect plan_for(park).programs[0] == [program_of("daily", "00:00 06:30", [4, 4])]
 }
 
 type WindowLength = Int where 10 <= it < 1440
@@ -274,8 +262,7 @@ test "each of a zone's starts goes to its nearest step, on any days" (on: Days) 
   park = site_of(["A,1,3,240,15"], ["Lawn,A,1,50,{on},05:00 05:50 06:50,10,10,30,"], columns: [
     "start_step",
   ])
-  expect plan_for(park).programs[0]
-    == [Program { days: on, starts: times("05:00 05:45 06:45"), minutes: [10] }]
+  expect plan_for(park).programs[0] == [program_of("{on}", "05:00 05:45 06:45", [10])]
 }
 
 test "zones that already follow each other by the delay are left alone" (
@@ -289,7 +276,7 @@ test "zones that already follow each other by the delay are left alone" (
 
   park = site_of(["A,1,4,240,{delay}"], rows.map(row => row[..]), columns: ["delay"])
   expect plan_for(park).programs[0]
-    == [Program { days: week.daily, starts: [start], minutes: [10, 10, 10], delay }]
+    == [program_of("daily", week.clock_text(start), [10, 10, 10], delay)]
 }
 
 test "a zone with no step of its own follows another, if the pause spans the break in the hours" {
@@ -301,8 +288,7 @@ test "a zone with no step of its own follows another, if the pause spans the bre
     tolerance: 0,
     columns: ["start_step", "delay"],
   )
-  expect plan_for(park).programs[0]
-    == [Program { days: week.daily, starts: times("05:00"), minutes: [10, minutes], delay }]
+  expect plan_for(park).programs[0] == [program_of("daily", "05:00", [10, minutes], delay)]
 }
 
 // The controller's row ends with a start_step, and the zones' with their own hours.
@@ -325,7 +311,7 @@ test "a zone whose own hours have no step follows just the valves that lead up t
     "Cafe,A,4,50,daily,05:21,8,10,30,1,05:12-05:20",
   ])
   expect programs.size == 2
-  expect programs.has(Program { days: week.daily, starts: times("05:00"), minutes: [7, 0, 5, 8] })
+  expect programs.has(program_of("daily", "05:00", [7, 0, 5, 8]))
 }
 
 test "a zone follows another into own hours that open on the day after its program's" (on: Days) {
@@ -334,7 +320,7 @@ test "a zone follows another into own hours that open on the day after its progr
     "Verge,A,1,10,{on},23:40,30,30,30,,",
     "Cafe,A,2,50,{next},00:10,20,20,30,,{next} 00:00-05:00",
   ])
-  expect programs == [Program { days: on, starts: times("23:40"), minutes: [30, 20] }]
+  expect programs == [program_of("{on}", "23:40", [30, 20])]
 }
 
 test "a zone that nothing leads up to doesn't disturb the others" {
@@ -342,7 +328,7 @@ test "a zone that nothing leads up to doesn't disturb the others" {
     "Verge,A,1,10,Mon Thu,05:00,7,10,30,,",
     "Cafe,A,2,50,daily,05:21,8,10,30,1,05:12-05:20",
   ])
-  expect programs == [Program { days: days("Mon Thu"), starts: times("05:00"), minutes: [7, 0] }]
+  expect programs == [program_of("Mon Thu", "05:00", [7, 0])]
 }
 
 test "a run is cut to just the length that brings the next valve into its own hours" {
@@ -362,7 +348,7 @@ test "a run is cut to fill the time between two zones' own hours" {
     "Verge,A,2,10,daily,05:05,40,40,30,1,",
     "Cafe,A,3,50,daily,05:45,5,10,30,1,05:43-05:48",
   ])
-  expect programs == [Program { days: week.daily, starts: times("05:00"), minutes: [5, 38, 5] }]
+  expect programs == [program_of("daily", "05:00", [5, 38, 5])]
 }
 
 test "a run that leads up to a zone's own hours stays whole, while that zone's is cut" {
@@ -370,7 +356,7 @@ test "a run that leads up to a zone's own hours stays whole, while that zone's i
     "Verge,A,1,10,daily,05:00,20,30,30,1,",
     "Cafe,A,2,50,daily,05:20,20,30,30,1,05:20-05:38",
   ])
-  expect programs == [Program { days: week.daily, starts: times("05:00"), minutes: [20, 18] }]
+  expect programs == [program_of("daily", "05:00", [20, 18])]
 }
 
 test "runs ahead of a zone's own hours get their minutes back, if the start can move by a step" {
@@ -379,5 +365,5 @@ test "runs ahead of a zone's own hours get their minutes back, if the start can 
     "Hedge,A,2,10,daily,05:30,30,30,30,1,",
     "Cafe,A,3,50,daily,06:00,20,30,30,1,06:00-06:18",
   ])
-  expect programs == [Program { days: week.daily, starts: times("05:00"), minutes: [30, 30, 18] }]
+  expect programs == [program_of("daily", "05:00", [30, 30, 18])]
 }

@@ -1,4 +1,4 @@
-import ./fixtures { days, site_of, times }
+import ./fixtures { days, program_of, site_of, times }
 
 test "the report has the misfits, the settings and every zone's changes" {
   park = site_of(
@@ -12,8 +12,8 @@ test "the report has the misfits, the settings and every zone's changes" {
     ],
     hours: ["22:00-07:00"],
   )
-  night = Program { days: days("Sun"), starts: times("23:00"), minutes: [0, 0, 0, 95, 20] }
-  dawn = Program { days: days("Mon Thu"), starts: times("05:00 05:40"), minutes: [10, 8, 0, 0, 0] }
+  night = program_of("Sun", "23:00", [0, 0, 0, 95, 20])
+  dawn = program_of("Mon Thu", "05:00 05:40", [10, 8, 0, 0, 0])
   expect text(Plan.checked(park, [[night, dawn], []])) == """
     Placed 4 of 5 zones, each within 10% of its weekly minutes.
     Peak flow: 40 of 100 L/min.

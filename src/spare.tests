@@ -1,4 +1,4 @@
-import ./fixtures { days, site_of, times }
+import ./fixtures { days, program_of, site_of, times }
 import ./week { Days }
 
 // The program that the bed is given, if the lawn takes all the hours on its days.
@@ -6,11 +6,7 @@ fn beds_program(lawn_days: Days, controllers: [Str], bed: Str) -> Program? {
   lawn = "Lawn,A,1,60,{lawn_days},05:00,60,60,30,7"
   park = site_of(controllers, [lawn, bed], hours: ["05:00-06:00"]) catch _ { panic("it's valid") }
   var programs = park.controllers.map(_ => List<Program>())
-  programs[0].push(Program {
-    days: lawn_days,
-    starts: times("05:00"),
-    minutes: only(0, 60, park.controllers[0].zones.size),
-  })
+  programs[0].push(program_of("{lawn_days}", "05:00", only(0, 60, park.controllers[0].zones.size)))
 
   plan = Plan.checked(park, programs) catch _ { panic("the lawn keeps the rules") }
   fuller = try with_another_program(plan)
@@ -31,7 +27,7 @@ test "another controller's spare program shares the supply, and keeps the old ti
   (flow, expected) = each(("40", "Mon Thu"), ("40.01", "Thu Sun"))
   bed = "Bed,B,1,{flow},Mon Thu,05:10,40,40,30,4"
   expect beds_program(days("Mon"), ["A,1,1,240", "B,1,1,240"], bed)
-    == Program { days: days(expected), starts: times("05:10"), minutes: [40] }
+    == program_of(expected, "05:10", [40])
 }
 
 test "its runs are shortened only if no days would spare them, and only as far as needed" {
@@ -48,7 +44,7 @@ test "a spare program keeps the delay on either side of its controller's other r
     hours: ["05:00-06:00"],
     columns: ["delay"],
   )
-  lawn = Program { days: week.daily, starts: times(lawn_start), minutes: [30, 0], delay: 5 }
+  lawn = program_of("daily", lawn_start, [30, 0], 5)
   fuller = with_another_program(Plan.checked(park, [[lawn]])) else panic("there's time for the bed")
   expect fuller.programs[0][1].starts == times(bed_start)
 }

@@ -1,5 +1,4 @@
-import ./fixtures { days, own_hours_header, site_of }
-import ./program { Program }
+import ./fixtures { days, own_hours_header, program_of, site_of }
 
 fn park() -> Site {
   site_of(["A,3,4,240"], ["Small,A,1,30,Mon,5:00,1,1,1,", "Large,A,2,80,Mon,5:00,1,1,1,"], hours: [
@@ -64,7 +63,7 @@ test "the free starts are those found by trying each minute" (
   }))
 
   for start in 0..day_minutes {
-    runs = Program { days: on, starts: [start], minutes: [small, large], delay }.runs(zones)
+    runs = program_of("{on}", week.clock_text(start), [small, large], delay).runs(zones)
     fits = runs.all(run => Int(run.minutes).all_below(step => {
       minute = (run.start + step) % week_minutes
       not (480 <= minute % day_minutes < 1200) and drawn[minute] + run.flow.units <= 10_000
@@ -102,7 +101,7 @@ test "the starts that keep to a zone's own hours are those found by trying each 
   zones = place.controllers[0].zones
   free = Timetable(place).headroom(on).free_starts(zones, [ahead, length], 0)
   for start in 0..day_minutes {
-    runs = Program { days: on, starts: [start], minutes: [ahead, length] }.zone_runs(1, 80)
+    runs = program_of("{on}", week.clock_text(start), [ahead, length]).zone_runs(1, 80)
     fits = start + ahead + length <= 2 * day_minutes
       and runs.all(run => Int(length).all_below(step => is_open[(run.start + step) % week_minutes]))
     expect free.any(span => span.first <= start <= span.last) == fits

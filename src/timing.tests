@@ -1,5 +1,5 @@
 import random
-import ./fixtures { days, site_of, times }
+import ./fixtures { program_of, site_of, times }
 import ./timetable { Timetable }
 
 fn daily_starts(
@@ -60,15 +60,9 @@ test "a packed program touches the nearest edge" {
 
 test "drift is how far the runs have moved" {
   zones = site_of(["A,3,4,240"], [slope]).controllers[0].zones
-  expect drift(
-    Program { days: week.daily, starts: times("05:00 05:40 06:20"), minutes: [10] },
-    zones,
-  ) == 0
-  expect drift(
-    Program { days: week.daily, starts: times("05:07 05:47 06:27"), minutes: [10] },
-    zones,
-  ) == 7
-  expect drift(Program { days: week.daily, starts: times("05:00"), minutes: [10] }, zones) == 40
+  expect drift(program_of("daily", "05:00 05:40 06:20", [10]), zones) == 0
+  expect drift(program_of("daily", "05:07 05:47 06:27", [10]), zones) == 7
+  expect drift(program_of("daily", "05:00", [10]), zones) == 40
 }
 
 test "drift counts the days that are swapped once the runs are read on their nearest day" {
@@ -81,7 +75,7 @@ test "drift counts the days that are swapped once the runs are read on their nea
     ("Mon Wed Fri", "00:00", 1430),
     ("Tue Thu Sat", "23:50", 360),
   )
-  expect drift(Program { days: days(on), starts: times(start), minutes: [20] }, zones) == expected
+  expect drift(program_of(on, start, [20]), zones) == expected
 }
 
 test "three runs fit exactly when some three hours are far enough apart" (seed: u64) {

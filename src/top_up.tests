@@ -1,4 +1,4 @@
-import ./fixtures { site_of, times }
+import ./fixtures { program_of, site_of }
 
 // Each zone had 33 minutes a day.
 fn lengths_after(
@@ -11,7 +11,7 @@ fn lengths_after(
     ["Lawn,A,1,50,daily,05:00,33,{max_run},30,1", "Bed,A,2,20,daily,05:33,33,40,30,1"],
     hours: [hours],
   )
-  short = Program { days: week.daily, starts: times("05:00"), minutes }
+  short = program_of("daily", "05:00", minutes)
   topped_up(Plan.checked(park, [[short]])).programs[0][0].minutes.map(length => Int(length))
 }
 
@@ -36,6 +36,6 @@ test "a long run grows a whole step at a time, while that comes closer" {
     tolerance: 50,
     columns: ["long_step"],
   )
-  short = Program { days: week.daily, starts: times("05:00"), minutes: [58] }
+  short = program_of("daily", "05:00", [58])
   expect topped_up(Plan.checked(park, [[short]])).programs[0][0].minutes[0] == length
 }
