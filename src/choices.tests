@@ -1,4 +1,4 @@
-import ./fixtures { days, site_of, times }
+import ./fixtures { days, site_of }
 
 test "a zone's own rhythm costs nothing, and others cost more the more they change" {
   menu = menus(site_of(["A,3,4,240"], ["Lawn,A,1,40,Mon Wed Fri,05:00,20,30,30,"]))[0]

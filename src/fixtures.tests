@@ -7,11 +7,16 @@ import ./week { ClockTime, Days }
 
 pub const controller_header = "controller,programs,starts,max_minutes\n"
 pub const zone_header = "zone,controller,valve,flow,days,starts,minutes,max_run,soak,max_gap\n"
-pub const own_hours_header = "{zone_header.trim_end()},own_hours\n"
 
-// The controllers' header, with these optional columns at the end.
-pub fn header_with(columns: [Str]) -> Text {
-  "{controller_header.trim_end()}{columns.map(column => ",{column}").join("")}\n"
+// `columns` are the headings that come after the usual ones.
+pub fn controller_sheet(rows: [Str], columns: [Str] = []) -> Text {
+  sheet(controller_header, columns, rows)
+}
+
+pub fn zone_sheet(rows: [Str], columns: [Str] = []) -> Text { sheet(zone_header, columns, rows) }
+
+fn sheet(header: Str, columns: [Str], rows: [Str]) -> Text {
+  "{header.trim_end()}{columns.map(column => ",{column}").join("")}\n{rows.join("\n")}"
 }
 
 pub fn days(text: Str) -> Days { Days.read(text) else panic("those are days") }
@@ -36,11 +41,11 @@ pub fn site_of(
   supply: Flow = 100,
   hours: [Str] = ["00:00-24:00"],
   tolerance: Percent = 10,
-  columns: [Str] = [],
-  header: Str = zone_header,
+  controller_columns: [Str] = [],
+  zone_columns: [Str] = [],
 ) -> Site {
-  var filled = sheets.read_controllers(header_with(columns) + controllers.join("\n"))
-  sheets.add_zones(edit filled, header + zones.join("\n"))
+  var filled = sheets.read_controllers(controller_sheet(controllers, controller_columns))
+  sheets.add_zones(edit filled, zone_sheet(zones, zone_columns))
   windows = hours.map(text => Window.read(text) else panic("that's a window"))
   Site { supply, hours: windows, tolerance, controllers: filled }
 }

@@ -1,8 +1,8 @@
-import ./fixtures { own_hours_header, program_of, site_of }
+import ./fixtures { program_of, site_of }
 
 // Each program's run lengths, once a zone has joined one of them.
 fn lengths_after(zones: [Str], take programs: List<Program>) -> List<List<RunLength>>? {
-  park = site_of(["A,2,1,240"], zones, tolerance: 20, header: own_hours_header)
+  park = site_of(["A,2,1,240"], zones, tolerance: 20, zone_columns: ["own_hours"])
   fuller = try with_another_zone(Plan.checked(park, [programs]))
   fuller.programs[0].map(program => program.minutes)
 }

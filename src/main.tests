@@ -1,14 +1,37 @@
 // These tests run the real main on a simulated machine.
 import server/scenarios { CommandResult, run_command, start_command, write_file }
-import ./fixtures { controller_header, header_with, own_hours_header, zone_header }
+import ./fixtures { controller_sheet, zone_header, zone_sheet }
 
 const usual = "zones.csv controllers.csv --hours 18:00-08:00 --tolerance 5"
 
 fn with_tool(scene: fn()) {
   scenarios.run(main, autostart: false, () => {
-    write_file("controllers.csv", controller_header + "Gate,3,4,240\n")
-    write_file("zones.csv", zone_header + "Lawn,Gate,1,40,Mon Thu,05:00,20,10,30,\n")
+    write_file("controllers.csv", controller_sheet(["Gate,3,4,240"]))
+    write_file("zones.csv", zone_sheet(["Lawn,Gate,1,40,Mon Thu,05:00,20,10,30,"]))
     scene()
+  })
+}
+
+// The text of the two sheets, and the options. The supply is 100.
+data Input { controllers: Text, zones: Text, hours: List<Text>, tolerance: Int = 10 }
+
+fn expect_report(input: Input, exit_code: Int, expected: Str) {
+  hours = input.hours.map(window => "--hours '{window}'").join(" ")
+  with_tool(() => {
+    write_file("controllers.csv", input.controllers)
+    write_file("zones.csv", input.zones)
+    outcome =
+      run_command("zones.csv controllers.csv --supply 100 --tolerance {input.tolerance} {hours}")
+    expect outcome.stdout == expected
+    expect outcome.exit_code == exit_code
+  })
+}
+
+fn expect_refusal(file: Str, sheet: [u8], problem: Str) {
+  with_tool(() => {
+    write_file(file, sheet)
+    expect run_command("{usual} --supply 100")
+      == CommandResult { exit_code: 2, stderr: "rewater: {file}: {problem}\n" }
   })
 }
 
@@ -46,28 +69,21 @@ test "a zone that doesn't fit makes the exit code 1" with scenarios {
 }
 
 test "a bad file is named, and no settings are printed" with scenarios {
-  with_tool(() => {
-    write_file("zones.csv", zone_header + "Lawn,Shed,1,40,Mon Thu,05:00,20,10,30,\n")
-    expect run_command("{usual} --supply 50") == CommandResult {
-      exit_code: 2,
-      stderr: "rewater: zones.csv: line 2: no controller is called Shed\n",
-    }
+  sheet = zone_sheet(["Lawn,Shed,1,40,Mon Thu,05:00,20,10,30,"])
+  expect_refusal("zones.csv", sheet, "line 2: no controller is called Shed")
+}
 
+test "a missing file is named" with scenarios {
+  with_tool(() => {
     expect run_command("{usual} --supply 50".replace("controllers.csv", "x"))
       == CommandResult { exit_code: 2, stderr: "rewater: x: no such file or folder\n" }
   })
 }
 
 test "a file that isn't UTF-8 is refused, with advice on saving it" with scenarios {
-  file = each("zones.csv", "controllers.csv")
-  with_tool(() => {
-    latin_1: List<u8> = ['C', 'a', 'f', 0xe9]
-    write_file(file, latin_1)
-    expect run_command("{usual} --supply 50") == CommandResult {
-      exit_code: 2,
-      stderr: "rewater: {file}: it isn't UTF-8 text. In Excel, save it as \"CSV UTF-8\".\n",
-    }
-  })
+  latin_1: List<u8> = ['C', 'a', 'f', 0xe9]
+  problem = `it isn't UTF-8 text. In Excel, save it as "CSV UTF-8".`
+  expect_refusal(each("zones.csv", "controllers.csv"), latin_1, problem)
 }
 
 test "the supply, the hours and the tolerance all have to be stated" with scenarios {
@@ -91,27 +107,6 @@ test "output that's lost makes the exit code 3" with scenarios {
     process = start_command("{usual} --supply 50")
     process.close_output()
     expect process.wait_for_exit(1m) == 3
-  })
-}
-
-fn expect_report(
-  controllers: [Str],
-  zones: [Str],
-  hours: Str,
-  exit_code: Int,
-  expected: Str,
-  tolerance: Int = 10,
-  columns: [Str] = [],
-  header: Str = zone_header,
-) {
-  with_tool(() => {
-    write_file("controllers.csv", header_with(columns) + controllers.join("\n"))
-    write_file("zones.csv", header + zones.join("\n"))
-    outcome = run_command(
-      "zones.csv controllers.csv --supply 100 --tolerance {tolerance} --hours '{hours}'"
-    )
-    expect outcome.stdout == expected
-    expect outcome.exit_code == exit_code
   })
 }
 
@@ -140,10 +135,15 @@ test "two zones in a program are shortened so that both fit" with scenarios {
         now  210 min a week  daily  30 min at 05:30
 
     """
-  zones: List<Str> = [
-    "Lawn,Gate,1,50,daily,05:00,33,40,30,1", "Bed,Gate,2,20,daily,05:33,33,40,30,1",
-  ]
-  expect_report(["Gate,1,4,240"], zones, "05:00-06:00", 0, expected)
+  input = Input {
+    controllers: controller_sheet(["Gate,1,4,240"]),
+    zones: zone_sheet([
+      "Lawn,Gate,1,50,daily,05:00,33,40,30,1", "Bed,Gate,2,20,daily,05:33,33,40,30,1",
+    ]),
+    hours: ["05:00-06:00"],
+  }
+
+  expect_report(input, 0, expected)
 }
 
 test "zones that take turns with the supply are shortened so that both fit" with scenarios {
@@ -179,10 +179,15 @@ test "zones that take turns with the supply are shortened so that both fit" with
         now  210 min a week  daily  30 min at 05:30
 
     """
-  zones: List<Str> = [
-    "Lawn,Gate,1,70,daily,05:00,33,40,30,1", "Verge,Yard,1,60,daily,05:33,33,40,30,1",
-  ]
-  expect_report(["Gate,3,4,240", "Yard,3,4,240"], zones, "05:00-06:00", 0, expected)
+  input = Input {
+    controllers: controller_sheet(["Gate,3,4,240", "Yard,3,4,240"]),
+    zones: zone_sheet([
+      "Lawn,Gate,1,70,daily,05:00,33,40,30,1", "Verge,Yard,1,60,daily,05:33,33,40,30,1",
+    ]),
+    hours: ["05:00-06:00"],
+  }
+
+  expect_report(input, 0, expected)
 }
 
 test "a zone that overruns the hours is shortened just enough, and no other is" with scenarios {
@@ -218,10 +223,15 @@ test "a zone that overruns the hours is shortened just enough, and no other is" 
         now  140 min a week  daily  20 min at 05:00
 
     """
-  zones: List<Str> = [
-    "Lawn,Gate,1,50,daily,05:00,63,70,30,1", "Bed,Yard,1,20,daily,05:00,20,30,30,1",
-  ]
-  expect_report(["Gate,3,4,240", "Yard,3,4,240"], zones, "05:00-06:00", 0, expected)
+  input = Input {
+    controllers: controller_sheet(["Gate,3,4,240", "Yard,3,4,240"]),
+    zones: zone_sheet([
+      "Lawn,Gate,1,50,daily,05:00,63,70,30,1", "Bed,Yard,1,20,daily,05:00,20,30,30,1",
+    ]),
+    hours: ["05:00-06:00"],
+  }
+
+  expect_report(input, 0, expected)
 }
 
 test "shorter runs keep their full soak" with scenarios {
@@ -244,8 +254,13 @@ test "shorter runs keep their full soak" with scenarios {
         now  140 min a week  daily  10 min at 05:00 05:40, soak 30 min
 
     """
-  zones: List<Str> = ["Slope,Gate,1,50,daily,05:00 05:41,11,11,30,1"]
-  expect_report(["Gate,3,4,240"], zones, "05:00-05:50", 0, expected)
+  input = Input {
+    controllers: controller_sheet(["Gate,3,4,240"]),
+    zones: zone_sheet(["Slope,Gate,1,50,daily,05:00 05:41,11,11,30,1"]),
+    hours: ["05:00-05:50"],
+  }
+
+  expect_report(input, 0, expected)
 }
 
 test "a zone is left out if even its shortest run overruns the hours" with scenarios {
@@ -266,8 +281,13 @@ test "a zone is left out if even its shortest run overruns the hours" with scena
         was  469 min a week  daily  67 min at 05:00
 
     """
-  zones: List<Str> = ["Lawn,Gate,1,50,daily,05:00,67,70,30,1"]
-  expect_report(["Gate,3,4,240"], zones, "05:00-06:00", 1, expected)
+  input = Input {
+    controllers: controller_sheet(["Gate,3,4,240"]),
+    zones: zone_sheet(["Lawn,Gate,1,50,daily,05:00,67,70,30,1"]),
+    hours: ["05:00-06:00"],
+  }
+
+  expect_report(input, 1, expected)
 }
 
 test "no run is shortened if that would place no more zones" with scenarios {
@@ -296,10 +316,15 @@ test "no run is shortened if that would place no more zones" with scenarios {
         was  280 min a week  daily  40 min at 07:00
 
     """
-  zones: List<Str> = [
-    "Lawn,Gate,1,50,daily,05:00,40,40,30,1", "Bed,Gate,2,20,daily,07:00,40,40,30,1",
-  ]
-  expect_report(["Gate,3,4,240"], zones, "05:00-06:00", 1, expected)
+  input = Input {
+    controllers: controller_sheet(["Gate,3,4,240"]),
+    zones: zone_sheet([
+      "Lawn,Gate,1,50,daily,05:00,40,40,30,1", "Bed,Gate,2,20,daily,07:00,40,40,30,1",
+    ]),
+    hours: ["05:00-06:00"],
+  }
+
+  expect_report(input, 1, expected)
 }
 
 test "the reason is max_gap if the hours force a longer wait" with scenarios {
@@ -320,8 +345,13 @@ test "the reason is max_gap if the hours force a longer wait" with scenarios {
         was  35 min a week  daily  5 min at 05:00
 
     """
-  zones: List<Str> = ["Pots,Gate,1,10,daily,05:00,5,70,30,"]
-  expect_report(["Gate,3,4,240"], zones, "Mon-Fri 00:00-24:00", 1, expected)
+  input = Input {
+    controllers: controller_sheet(["Gate,3,4,240"]),
+    zones: zone_sheet(["Pots,Gate,1,10,daily,05:00,5,70,30,"]),
+    hours: ["Mon-Fri 00:00-24:00"],
+  }
+
+  expect_report(input, 1, expected)
 }
 
 test "the reason is max_gap if the minutes can only be matched on fewer days" with scenarios {
@@ -342,8 +372,13 @@ test "the reason is max_gap if the minutes can only be matched on fewer days" wi
         was  10 min a week  Mon  10 min at 05:00
 
     """
-  zones: List<Str> = ["Bed,Gate,1,20,Mon,05:00,10,70,30,1"]
-  expect_report(["Gate,3,4,240"], zones, "00:00-24:00", 1, expected)
+  input = Input {
+    controllers: controller_sheet(["Gate,3,4,240"]),
+    zones: zone_sheet(["Bed,Gate,1,20,Mon,05:00,10,70,30,1"]),
+    hours: ["00:00-24:00"],
+  }
+
+  expect_report(input, 1, expected)
 }
 
 test "the reason is the hours if the minutes can be matched, even beyond max_gap" with scenarios {
@@ -364,8 +399,13 @@ test "the reason is the hours if the minutes can be matched, even beyond max_gap
         was  10 min a week  Mon  10 min at 05:00
 
     """
-  zones: List<Str> = ["Bed,Gate,1,20,Mon,05:00,10,70,30,1"]
-  expect_report(["Gate,3,4,240"], zones, "Mon 05:00-05:05", 1, expected)
+  input = Input {
+    controllers: controller_sheet(["Gate,3,4,240"]),
+    zones: zone_sheet(["Bed,Gate,1,20,Mon,05:00,10,70,30,1"]),
+    hours: ["Mon 05:00-05:05"],
+  }
+
+  expect_report(input, 1, expected)
 }
 
 test "the reason is time if a taken program would suit a zone's shorter runs" with scenarios {
@@ -399,12 +439,17 @@ test "the reason is time if a taken program would suit a zone's shorter runs" wi
         was  154 min a week  daily  22 min at 05:00
 
     """
-  zones: List<Str> = [
-    "Pots,Gate,1,10,daily,05:00 05:40,5,5,35,1",
-    "Ferns,Gate,2,10,daily,05:05 05:45,5,5,35,1",
-    "Slope,Gate,3,50,daily,05:00,22,22,30,1",
-  ]
-  expect_report(["Gate,1,2,240"], zones, "05:00-05:50", 1, expected)
+  input = Input {
+    controllers: controller_sheet(["Gate,1,2,240"]),
+    zones: zone_sheet([
+      "Pots,Gate,1,10,daily,05:00 05:40,5,5,35,1",
+      "Ferns,Gate,2,10,daily,05:05 05:45,5,5,35,1",
+      "Slope,Gate,3,50,daily,05:00,22,22,30,1",
+    ]),
+    hours: ["05:00-05:50"],
+  }
+
+  expect_report(input, 1, expected)
 }
 
 test "a daily lawn goes over midnight to the nearest time" with scenarios {
@@ -427,8 +472,13 @@ test "a daily lawn goes over midnight to the nearest time" with scenarios {
         now  70 min a week  daily  10 min at 00:00
 
     """
-  zones: List<Str> = ["Lawn,Gate,1,50,daily,23:50,10,10,30,1"]
-  expect_report(["Gate,3,4,240"], zones, "00:00-06:00", 0, expected)
+  input = Input {
+    controllers: controller_sheet(["Gate,3,4,240"]),
+    zones: zone_sheet(["Lawn,Gate,1,50,daily,23:50,10,10,30,1"]),
+    hours: ["00:00-06:00"],
+  }
+
+  expect_report(input, 0, expected)
 }
 
 test "a move over midnight takes a zone's days with it" with scenarios {
@@ -451,8 +501,13 @@ test "a move over midnight takes a zone's days with it" with scenarios {
         now  20 min a week  Tue Fri  10 min at 00:00
 
     """
-  zones: List<Str> = ["Lawn,Gate,1,50,Mon Thu,23:50,10,10,30,"]
-  expect_report(["Gate,3,4,240"], zones, "00:00-06:00", 0, expected)
+  input = Input {
+    controllers: controller_sheet(["Gate,3,4,240"]),
+    zones: zone_sheet(["Lawn,Gate,1,50,Mon Thu,23:50,10,10,30,"]),
+    hours: ["00:00-06:00"],
+  }
+
+  expect_report(input, 0, expected)
 }
 
 test "a move back over the start of the week is a small one" with scenarios {
@@ -475,8 +530,13 @@ test "a move back over the start of the week is a small one" with scenarios {
         now  20 min a week  Sun  20 min at 23:40
 
     """
-  zones: List<Str> = ["Lawn,Gate,1,50,Mon,00:10,20,20,30,"]
-  expect_report(["Gate,3,4,240"], zones, "18:00-24:00", 0, expected)
+  input = Input {
+    controllers: controller_sheet(["Gate,3,4,240"]),
+    zones: zone_sheet(["Lawn,Gate,1,50,Mon,00:10,20,20,30,"]),
+    hours: ["18:00-24:00"],
+  }
+
+  expect_report(input, 0, expected)
 }
 
 test "runs on both sides of midnight that move together are told one amount" with scenarios {
@@ -499,8 +559,14 @@ test "runs on both sides of midnight that move together are told one amount" wit
         now  140 min a week  daily  10 min at 00:00 00:40, soak 30 min
 
     """
-  zones: List<Str> = ["Lawn,Gate,1,50,daily,23:30 00:10,10,10,30,1"]
-  expect_report(["Gate,3,4,240"], zones, "00:00-00:50", 0, expected, tolerance: 0)
+  input = Input {
+    controllers: controller_sheet(["Gate,3,4,240"]),
+    zones: zone_sheet(["Lawn,Gate,1,50,daily,23:30 00:10,10,10,30,1"]),
+    hours: ["00:00-00:50"],
+    tolerance: 0,
+  }
+
+  expect_report(input, 0, expected)
 }
 
 test "a zone that stays on its old days is told the whole of a long move" with scenarios {
@@ -523,8 +589,13 @@ test "a zone that stays on its old days is told the whole of a long move" with s
         now  20 min a week  Mon Thu  10 min at 05:00
 
     """
-  zones: List<Str> = ["Lawn,Gate,1,50,Mon Thu,19:00,10,10,30,"]
-  expect_report(["Gate,3,4,240"], zones, "Mon Thu 05:00-05:10", 0, expected)
+  input = Input {
+    controllers: controller_sheet(["Gate,3,4,240"]),
+    zones: zone_sheet(["Lawn,Gate,1,50,Mon Thu,19:00,10,10,30,"]),
+    hours: ["Mon Thu 05:00-05:10"],
+  }
+
+  expect_report(input, 0, expected)
 }
 
 test "a zone on other days is told the nearest move" with scenarios {
@@ -547,8 +618,13 @@ test "a zone on other days is told the nearest move" with scenarios {
         now  20 min a week  Wed Sat  10 min at 00:00
 
     """
-  zones: List<Str> = ["Lawn,Gate,1,50,Mon Thu,23:50,10,10,30,"]
-  expect_report(["Gate,3,4,240"], zones, "Wed Sat 00:00-06:00", 0, expected)
+  input = Input {
+    controllers: controller_sheet(["Gate,3,4,240"]),
+    zones: zone_sheet(["Lawn,Gate,1,50,Mon Thu,23:50,10,10,30,"]),
+    hours: ["Wed Sat 00:00-06:00"],
+  }
+
+  expect_report(input, 0, expected)
 }
 
 test "a zone whose days all move along by one keeps its time" with scenarios {
@@ -571,8 +647,13 @@ test "a zone whose days all move along by one keeps its time" with scenarios {
         now  40 min a week  Tue Fri  20 min at 05:00
 
     """
-  zones: List<Str> = ["Lawn,Gate,1,50,Mon Thu,05:00,20,30,30,"]
-  expect_report(["Gate,1,1,240"], zones, "Tue Fri 04:00-07:00", 0, expected)
+  input = Input {
+    controllers: controller_sheet(["Gate,1,1,240"]),
+    zones: zone_sheet(["Lawn,Gate,1,50,Mon Thu,05:00,20,30,30,"]),
+    hours: ["Tue Fri 04:00-07:00"],
+  }
+
+  expect_report(input, 0, expected)
 }
 
 test "a long run takes the closest length on its step, and a tie goes to the shorter"
@@ -596,8 +677,13 @@ test "a long run takes the closest length on its step, and a tie goes to the sho
         now  70 min a week  Sun  70 min at 20:00
 
     """
-  zones: List<Str> = ["Trees,Gate,1,20,Sun,20:00,75,120,60,7"]
-  expect_report(["Gate,1,1,240,10"], zones, "Sun 20:00-23:00", 0, expected, columns: ["long_step"])
+  input = Input {
+    controllers: controller_sheet(["Gate,1,1,240,10"], ["long_step"]),
+    zones: zone_sheet(["Trees,Gate,1,20,Sun,20:00,75,120,60,7"]),
+    hours: ["Sun 20:00-23:00"],
+  }
+
+  expect_report(input, 0, expected)
 }
 
 test "a controller with no step makes way for one that has" with scenarios {
@@ -633,12 +719,15 @@ test "a controller with no step makes way for one that has" with scenarios {
         now  140 min a week  daily  20 min at 05:10
 
     """
-  zones: List<Str> = [
-    "Lawn,Gate,1,60,daily,05:20,10,10,30,1", "Bed,Yard,1,60,daily,05:00,20,20,30,1",
-  ]
-  expect_report(["Gate,1,1,240,15", "Yard,1,1,240,"], zones, "05:00-05:30", 0, expected, columns: [
-    "start_step",
-  ])
+  input = Input {
+    controllers: controller_sheet(["Gate,1,1,240,15", "Yard,1,1,240,"], ["start_step"]),
+    zones: zone_sheet([
+      "Lawn,Gate,1,60,daily,05:20,10,10,30,1", "Bed,Yard,1,60,daily,05:00,20,20,30,1",
+    ]),
+    hours: ["05:00-05:30"],
+  }
+
+  expect_report(input, 0, expected)
 }
 
 test "a long run is shortened by a whole step, to start on a step" with scenarios {
@@ -661,20 +750,19 @@ test "a long run is shortened by a whole step, to start on a step" with scenario
         now  110 min a week  Sun  110 min at 20:15
 
     """
-  zones: List<Str> = ["Trees,Gate,1,20,Sun,20:05,120,125,60,7"]
-  expect_report(["Gate,1,1,240,15,,10"], zones, "Sun 20:05-22:12", 0, expected, columns: [
-    "start_step", "delay", "long_step",
-  ])
+  input = Input {
+    controllers: controller_sheet(["Gate,1,1,240,15,,10"], ["start_step", "delay", "long_step"]),
+    zones: zone_sheet(["Trees,Gate,1,20,Sun,20:05,120,125,60,7"]),
+    hours: ["Sun 20:05-22:12"],
+  }
+
+  expect_report(input, 0, expected)
 }
 
 test "a step that doesn't divide 60 is refused" with scenarios {
-  with_tool(() => {
-    write_file("controllers.csv", header_with(["start_step"]) + "Gate,1,1,240,7\n")
-    expect run_command("{usual} --supply 100") == CommandResult {
-      exit_code: 2,
-      stderr: "rewater: controllers.csv: line 2: start_step: must be a whole number that divides 60\n",
-    }
-  })
+  sheet = controller_sheet(["Gate,1,1,240,7"], ["start_step"])
+  problem = "line 2: start_step: must be a whole number that divides 60"
+  expect_refusal("controllers.csv", sheet, problem)
 }
 
 test "a program's next start waits for the delay, and then for its step" with scenarios {
@@ -698,10 +786,13 @@ test "a program's next start waits for the delay, and then for its step" with sc
         now  168 min a week  daily  12 min at 05:00 05:30, soak 18 min
 
     """
-  zones: List<Str> = ["Lawn,Gate,1,50,daily,05:00 05:15,12,12,,1"]
-  expect_report(["Gate,1,2,240,15,5"], zones, "05:00-05:42", 0, expected, columns: [
-    "start_step", "delay",
-  ])
+  input = Input {
+    controllers: controller_sheet(["Gate,1,2,240,15,5"], ["start_step", "delay"]),
+    zones: zone_sheet(["Lawn,Gate,1,50,daily,05:00 05:15,12,12,,1"]),
+    hours: ["05:00-05:42"],
+  }
+
+  expect_report(input, 0, expected)
 }
 
 test "another controller uses the supply during a pause" with scenarios {
@@ -743,13 +834,16 @@ test "another controller uses the supply during a pause" with scenarios {
         now  35 min a week  daily  5 min at 05:10
 
     """
-  zones: List<Str> = [
-    "Lawn,Gate,1,80,daily,05:00,10,10,30,1", "Verge,Gate,2,80,daily,05:10,10,10,30,1",
-    "Bed,Yard,1,70,daily,05:20,5,5,30,1",
-  ]
-  expect_report(["Gate,1,1,240,5", "Yard,1,1,240,0"], zones, "05:00-05:25", 0, expected, columns: [
-    "delay",
-  ])
+  input = Input {
+    controllers: controller_sheet(["Gate,1,1,240,5", "Yard,1,1,240,0"], ["delay"]),
+    zones: zone_sheet([
+      "Lawn,Gate,1,80,daily,05:00,10,10,30,1", "Verge,Gate,2,80,daily,05:10,10,10,30,1",
+      "Bed,Yard,1,70,daily,05:20,5,5,30,1",
+    ]),
+    hours: ["05:00-05:25"],
+  }
+
+  expect_report(input, 0, expected)
 }
 
 test "a zone that only its controller's limits rule out is told so" with scenarios {
@@ -784,13 +878,16 @@ test "a zone that only its controller's limits rule out is told so" with scenari
         now  35 min a week  daily  5 min at 05:22
 
     """
-  zones: List<Str> = [
-    "Pots,Gate,1,10,daily,05:15,5,5,30,1", "Lawn,Gate,2,50,daily,05:05,20,20,30,1",
-    "Herbs,Gate,4,20,daily,05:20,5,5,30,1",
-  ]
-  expect_report(["Gate,1,1,240,1,2,15"], zones, "05:05-05:27", 1, expected, columns: [
-    "long_step", "delay", "start_step",
-  ])
+  input = Input {
+    controllers: controller_sheet(["Gate,1,1,240,1,2,15"], ["long_step", "delay", "start_step"]),
+    zones: zone_sheet([
+      "Pots,Gate,1,10,daily,05:15,5,5,30,1", "Lawn,Gate,2,50,daily,05:05,20,20,30,1",
+      "Herbs,Gate,4,20,daily,05:20,5,5,30,1",
+    ]),
+    hours: ["05:05-05:27"],
+  }
+
+  expect_report(input, 1, expected)
 }
 
 test "the help describes the optional columns" with scenarios {
@@ -803,22 +900,13 @@ test "the help describes the optional columns" with scenarios {
 }
 
 test "own hours that can't be read are refused" with scenarios {
-  zones = """
-    Verge,Gate,1,40,daily,05:00,10,10,30,1,
-    Cafe lawn,Gate,2,50,daily,19:00,20,30,30,1,22:00-05:00; after closing
-    """
-  with_tool(() => {
-    write_file("zones.csv", own_hours_header + zones)
-    outcome = run_command("{usual} --supply 100")
-    expect outcome.exit_code == 2 and outcome.stdout == ""
-    expect outcome.stderr.starts_with("rewater: zones.csv: line 3: own_hours: must be hours")
-  })
-}
-
-// Every zone is placed. The controllers' rows end with a start_step and a delay.
-fn expect_own_hours_report(controllers: [Str], zones: [Str], hours: Str, expected: Str) {
-  columns: List<Str> = ["start_step", "delay"]
-  expect_report(controllers, zones, hours, 0, expected, 10, columns, own_hours_header)
+  rows: List<Str> = [
+    "Verge,Gate,1,40,daily,05:00,10,10,30,1,",
+    "Cafe lawn,Gate,2,50,daily,19:00,20,30,30,1,22:00-05:00; after closing",
+  ]
+  problem = "line 3: own_hours: must be hours such as 22:00-05:00 "
+    + "or Mon-Fri 22:00-05:00; Sat Sun 19:00-07:00"
+  expect_refusal("zones.csv", zone_sheet(rows, ["own_hours"]), problem)
 }
 
 test "a zone moves into its own hours" with scenarios {
@@ -842,8 +930,13 @@ test "a zone moves into its own hours" with scenarios {
         now  140 min a week  daily  20 min at 22:00
 
     """
-  zones: List<Str> = ["Cafe lawn,Gate,1,50,daily,19:00,20,30,30,1,22:00-05:00"]
-  expect_own_hours_report(["Gate,1,1,240,,"], zones, "18:00-07:30", expected)
+  input = Input {
+    controllers: controller_sheet(["Gate,1,1,240"]),
+    zones: zone_sheet(["Cafe lawn,Gate,1,50,daily,19:00,20,30,30,1,22:00-05:00"], ["own_hours"]),
+    hours: ["18:00-07:30"],
+  }
+
+  expect_report(input, 0, expected)
 }
 
 test "own hours bind just the zone's valve, and not the rest of its program" with scenarios {
@@ -883,7 +976,13 @@ test "own hours bind just the zone's valve, and not the rest of its program" wit
     "Cafe lawn,Gate,2,50,daily,05:10,10,10,30,1,05:30-05:40",
     "Hedge,Gate,3,20,daily,05:20,10,10,30,1,",
   ]
-  expect_own_hours_report(["Gate,1,1,240,,2"], zones, "18:00-07:30", expected)
+  input = Input {
+    controllers: controller_sheet(["Gate,1,1,240,,2"], ["start_step", "delay"]),
+    zones: zone_sheet(zones, ["own_hours"]),
+    hours: ["18:00-07:30"],
+  }
+
+  expect_report(input, 0, expected)
 }
 
 test "a zone's runs may be in different windows of its own" with scenarios {
@@ -908,7 +1007,13 @@ test "a zone's runs may be in different windows of its own" with scenarios {
 
     """
   zones: List<Str> = ["Ferns,Gate,1,12,daily,06:30 19:30,5,5,20,1, 06:00-06:05 ;19:00-19:05"]
-  expect_own_hours_report(["Gate,1,2,240,,"], zones, "18:00-07:30", expected)
+  input = Input {
+    controllers: controller_sheet(["Gate,1,2,240"]),
+    zones: zone_sheet(zones, ["own_hours"]),
+    hours: ["18:00-07:30"],
+  }
+
+  expect_report(input, 0, expected)
 }
 
 test "own windows that touch are one stretch, even over the end of the week" with scenarios {
@@ -933,7 +1038,13 @@ test "own windows that touch are one stretch, even over the end of the week" wit
 
     """
   zones: List<Str> = ["Trees,Gate,1,22,Sun,22:00,30,60,30,7,Sun 23:50-00:10; Mon 00:10-00:20"]
-  expect_own_hours_report(["Gate,1,1,240,,"], zones, "18:00-07:30", expected)
+  input = Input {
+    controllers: controller_sheet(["Gate,1,1,240"]),
+    zones: zone_sheet(zones, ["own_hours"]),
+    hours: ["18:00-07:30"],
+  }
+
+  expect_report(input, 0, expected)
 }
 
 test "a run is shortened to start on a step and end as its own hours close" with scenarios {
@@ -957,8 +1068,13 @@ test "a run is shortened to start on a step and end as its own hours close" with
         now  126 min a week  daily  18 min at 05:00
 
     """
-  zones: List<Str> = ["Entrance,Gate,1,50,daily,06:00,20,30,30,1,04:50-05:18"]
-  expect_own_hours_report(["Gate,1,1,240,15,"], zones, "18:00-07:30", expected)
+  input = Input {
+    controllers: controller_sheet(["Gate,1,1,240,15,"], ["start_step", "delay"]),
+    zones: zone_sheet(["Entrance,Gate,1,50,daily,06:00,20,30,30,1,04:50-05:18"], ["own_hours"]),
+    hours: ["18:00-07:30"],
+  }
+
+  expect_report(input, 0, expected)
 }
 
 test "another controller makes way for a zone's own hours" with scenarios {
@@ -999,7 +1115,13 @@ test "another controller makes way for a zone's own hours" with scenarios {
     "Entrance,Gate,1,60,daily,05:00,20,20,30,1,05:20-05:40",
     "Back lawn,Yard,1,70,daily,05:20,20,20,30,1,",
   ]
-  expect_own_hours_report(["Gate,1,1,240,,", "Yard,1,1,240,,"], zones, "05:00-05:40", expected)
+  input = Input {
+    controllers: controller_sheet(["Gate,1,1,240", "Yard,1,1,240"]),
+    zones: zone_sheet(zones, ["own_hours"]),
+    hours: ["05:00-05:40"],
+  }
+
+  expect_report(input, 0, expected)
 }
 
 test "zones whose own hours are far apart get a program each" with scenarios {
@@ -1036,7 +1158,13 @@ test "zones whose own hours are far apart get a program each" with scenarios {
     "Cafe lawn,Gate,2,50,daily,05:10,10,10,30,1,23:00-23:10",
     "Entrance,Gate,1,60,daily,05:00,10,10,30,1,04:00-04:10",
   ]
-  expect_own_hours_report(["Gate,2,1,240,,"], zones, "18:00-07:30", expected)
+  input = Input {
+    controllers: controller_sheet(["Gate,2,1,240"]),
+    zones: zone_sheet(zones, ["own_hours"]),
+    hours: ["18:00-07:30"],
+  }
+
+  expect_report(input, 0, expected)
 }
 
 test "a zone whose own hours are never permitted is listed, and told that they rule it out"
@@ -1046,25 +1174,18 @@ test "a zone whose own hours are never permitted is listed, and told that they r
         Its own hours rule out a program of its own, which couldn't fit its runs and pauses into the part of them that's permitted.
 
     """
+  lawn = "Lawn,Gate,1,40,Mon,12:00,20,20,30,,12:00-14:00"
   with_tool(() => {
-    write_file("zones.csv", own_hours_header + "Lawn,Gate,1,40,Mon,12:00,20,20,30,,12:00-14:00")
+    write_file("zones.csv", zone_sheet([lawn], ["own_hours"]))
     outcome = run_command("{usual} --supply 100")
     expect outcome.exit_code == 1 and outcome.stdout.contains(entry)
-  })
-}
-
-fn expect_refusal(file: Str, sheet: Str, problem: Str) {
-  with_tool(() => {
-    write_file(file, sheet)
-    expect run_command("{usual} --supply 100")
-      == CommandResult { exit_code: 2, stderr: "rewater: {file}: {problem}\n" }
   })
 }
 
 test "a heading that's nearly own_hours is refused" with scenarios {
   expect_refusal(
     "zones.csv",
-    "{zone_header.trim_end()},own hours\nCafe lawn,Gate,1,50,daily,19:00,20,30,30,1,22:00-05:00\n",
+    zone_sheet(["Cafe lawn,Gate,1,50,daily,19:00,20,30,30,1,22:00-05:00"], ["own hours"]),
     `the heading "own hours" looks like the column own_hours. Spell it so, or give it another name`,
   )
 }
@@ -1072,7 +1193,7 @@ test "a heading that's nearly own_hours is refused" with scenarios {
 test "a heading that's nearly delay is refused" with scenarios {
   expect_refusal(
     "controllers.csv",
-    header_with(["start_step", "delay (min)"]) + "Gate,1,1,240,,5\n",
+    controller_sheet(["Gate,1,1,240,,5"], ["start_step", "delay (min)"]),
     `the heading "delay (min)" looks like the column delay. Spell it so, or give it another name`,
   )
 }
@@ -1113,8 +1234,13 @@ test "a note of two lines is ignored, even under a heading like a real column's"
     """
   note = "\"Tables, chairs and people until late.\nAsk the cafe, not the gate.\""
   lawn = "Cafe lawn,Gate,1,50,daily,19:00,20,30,30,1,22:00-05:00,{note}"
-  header = "{own_hours_header.trim_end()},Own hours (why)\n"
-  expect_report(["Gate,1,1,240"], [lawn], "18:00-07:30", 0, expected, header: header)
+  input = Input {
+    controllers: controller_sheet(["Gate,1,1,240"]),
+    zones: zone_sheet([lawn], ["own_hours", "Own hours (why)"]),
+    hours: ["18:00-07:30"],
+  }
+
+  expect_report(input, 0, expected)
 }
 
 test "a zone that has no start of its own joins a program, a minute short" with scenarios {
@@ -1171,7 +1297,13 @@ test "a zone that has no start of its own joins a program, a minute short" with 
     "Pots,Gate,4,60,Mon Wed Fri,03:00 18:00,6,6,5,3,",
     "Path,Gate,5,60,Mon Wed Fri,00:00 16:00,16,16,5,3,Mon Wed Fri 15:18-15:33; Mon Wed Fri 16:18-16:53",
   ]
-  expect_own_hours_report(["Gate,2,2,240,15,2"], zones, "00:00-24:00", expected)
+  input = Input {
+    controllers: controller_sheet(["Gate,2,2,240,15,2"], ["start_step", "delay"]),
+    zones: zone_sheet(zones, ["own_hours"]),
+    hours: ["00:00-24:00"],
+  }
+
+  expect_report(input, 0, expected)
 }
 
 test "a zone whose own hours lie either side of midnight joins a program" with scenarios {
@@ -1220,7 +1352,13 @@ test "a zone whose own hours lie either side of midnight joins a program" with s
     "Bed,Gate,3,60,Wed Sat,01:00 03:00,14,14,5,4,Wed Sat 23:00-23:16; Thu Sun 00:43-01:16",
     "Cafe,Gate,4,60,Wed Sat,01:00 03:00,23,23,5,4,Wed Sat 23:15-23:37; Thu Sun 00:38-01:20",
   ]
-  expect_own_hours_report(["Gate,1,2,240,1,2"], zones, "18:00-08:00", expected)
+  input = Input {
+    controllers: controller_sheet(["Gate,1,2,240,1,2"], ["start_step", "delay"]),
+    zones: zone_sheet(zones, ["own_hours"]),
+    hours: ["18:00-08:00"],
+  }
+
+  expect_report(input, 0, expected)
 }
 
 test "a reason about the hours gives the pause that a blank soak keeps" with scenarios {
@@ -1256,7 +1394,13 @@ test "a reason about the hours gives the pause that a blank soak keeps" with sce
     "Seedlings,Gate,2,10,daily,01:00 05:00,5,5,,1,03:00-06:00",
     "Slope,Gate,3,50,Mon Thu,03:00 04:10 05:20,10,10,60,,Mon Thu 22:00-02:00",
   ]
-  expect_report(["Gate,3,4,240"], zones, "19:00-06:00", 1, expected, header: own_hours_header)
+  input = Input {
+    controllers: controller_sheet(["Gate,3,4,240"]),
+    zones: zone_sheet(zones, ["own_hours"]),
+    hours: ["19:00-06:00"],
+  }
+
+  expect_report(input, 1, expected)
 }
 
 test "a zone that begins later is told if its other runs don't follow" with scenarios {
@@ -1293,5 +1437,11 @@ test "a zone that begins later is told if its other runs don't follow" with scen
     "Lawn,Gate,1,50,daily,05:00 12:00 19:00,10,10,30,1,05:10-05:20; 07:50-08:00; 19:10-19:20",
     "Pots,Gate,2,10,daily,06:00 18:00,5,5,30,1,06:20-06:25; 18:00-18:05",
   ]
-  expect_own_hours_report(["Gate,2,3,240,,"], zones, "00:00-24:00", expected)
+  input = Input {
+    controllers: controller_sheet(["Gate,2,3,240"]),
+    zones: zone_sheet(zones, ["own_hours"]),
+    hours: ["00:00-24:00"],
+  }
+
+  expect_report(input, 0, expected)
 }

@@ -1,4 +1,4 @@
-import ./fixtures { own_hours_header, program_of, site_of }
+import ./fixtures { program_of, site_of }
 
 fn first_zones_misfit(park: Site, programs: [Program]) -> Misfit {
   controller = park.controllers[0]
@@ -49,7 +49,7 @@ test "a reason is judged within the controller's limits" {
     ["Zone,A,1,50,{row}"],
     hours: [hours],
     tolerance: 0,
-    columns: ["start_step", "delay", "long_step"],
+    controller_columns: ["start_step", "delay", "long_step"],
   )
   expect first_zones_misfit(park, []) == reason
 }
@@ -61,7 +61,7 @@ test "the max_gap that's needed, and whether a program suits, go by the start st
     ["A,1,1,240,{step}"],
     ["Lawn,A,1,50,daily,05:00,20,30,30,{max_gap}", "Pots,A,2,9,daily,05:15,5,5,30,1"],
     hours: ["Mon-Sat 05:00-05:27", "Sun 05:05-05:27"],
-    columns: ["start_step"],
+    controller_columns: ["start_step"],
   )
   pots = program_of("daily", "05:15", [0, 5])
   expect first_zones_misfit(park, [pots]) == reason
@@ -84,8 +84,8 @@ test "a reason is judged within a zone's own hours, and blames them only if they
     ["A,1,1,240,{step}"],
     ["Zone,A,1,50,{row}", "Pots,A,2,9,daily,05:00,60,60,30,1,"],
     hours: ["05:00-06:00"],
-    columns: ["start_step"],
-    header: own_hours_header,
+    controller_columns: ["start_step"],
+    zone_columns: ["own_hours"],
   )
   pots = program_of("daily", "05:00", [0, 60])
   expect first_zones_misfit(park, [pots]) == reason

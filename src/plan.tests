@@ -1,4 +1,4 @@
-import ./fixtures { own_hours_header, program_of, site_of }
+import ./fixtures { program_of, site_of }
 
 // Each zone had 40 minutes a week. The hedge can share the supply with the bed, but not the lawn.
 fn verdict(take north: List<Program>, take south: List<Program> = []) -> BrokenRule? {
@@ -85,7 +85,9 @@ test "every controller and every valve has to be accounted for" {
 }
 
 test "a run of over an hour has to be on the long step" {
-  park = site_of(["A,1,1,240,10"], ["Trees,A,1,9,Mon,05:00,65,90,30,"], columns: ["long_step"])
+  park = site_of(["A,1,1,240,10"], ["Trees,A,1,9,Mon,05:00,65,90,30,"], controller_columns: [
+    "long_step",
+  ])
   expect broken_rule(park, [[program_of("Mon", "05:00", [each(59, 60, 70)])]]) is none
   expect broken_rule(park, [[program_of("Mon", "05:00", [each(61, 65, 71)])]]) == :beyond_controller
 }
@@ -94,7 +96,7 @@ test "every start has to be on the step, but a later valve needn't be" {
   park = site_of(
     ["A,1,2,240,15"],
     ["East,A,1,9,Mon,05:00,14,9,5,", "West,A,2,9,Mon,05:00,14,9,5,"],
-    columns: ["start_step"],
+    controller_columns: ["start_step"],
   )
   expect broken_rule(park, [[program_of("Mon", "05:00 05:45", [7, 7])]]) is none
   expect broken_rule(park, [[program_of("Mon", each("05:01 05:45", "05:00 05:40"), [7, 7])]])
@@ -108,7 +110,7 @@ fn verdict_with_delay(take programs: List<Program>, hours: [Str] = ["00:00-24:00
     ["East,A,1,9,Mon,05:00,20,20,1,", "West,A,2,9,Mon,05:00,20,20,1,"],
     hours: hours,
     tolerance: 100,
-    columns: ["delay"],
+    controller_columns: ["delay"],
   )
   broken_rule(park, [programs])
 }
@@ -145,7 +147,7 @@ test "the pauses between valves count toward a cycle's length" {
   park = site_of(
     ["A,1,1,1440,60"],
     ["East,A,1,9,Mon,05:00,750,800,30,", "West,A,2,9,Mon,05:00,750,800,30,"],
-    columns: ["delay"],
+    controller_columns: ["delay"],
   )
   expect broken_rule(park, [[program_of("Mon", "22:00", [750, 750], 60)]]) is none
   expect broken_rule(park, [[program_of("Mon", "22:01", [750, 750], 60)]]) == :beyond_controller
@@ -160,8 +162,8 @@ test "every minute of a zone's own turn has to be within its own hours, and the 
     ],
     hours: ["18:00-08:00"],
     tolerance: 100,
-    columns: ["delay"],
-    header: own_hours_header,
+    controller_columns: ["delay"],
+    zone_columns: ["own_hours"],
   )
   (day_names, starts, broken) = each(
     ("Sun", "23:50", none),

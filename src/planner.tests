@@ -1,4 +1,4 @@
-import ./fixtures { own_hours_header, program_of, site_of, times }
+import ./fixtures { program_of, site_of, times }
 import ./week { Days }
 
 type RunCount = Int where 1 <= it <= 4
@@ -216,7 +216,7 @@ test "a lone zone's week moves by the least that the hours allow, wherever midni
     ["A,1,2,240,{step}"],
     ["Lawn,A,1,50,{on},{week.clock_text(start)},10,10,30,"],
     hours: ["{week.clock_text(opens)}-{week.clock_text((opens + length) % week.day_minutes)}"],
-    columns: ["start_step"],
+    controller_columns: ["start_step"],
   )
   moves = List
     .filled_by(week.day_minutes + 1, at => at - 720)
@@ -253,15 +253,17 @@ test "long runs are cut and given back by whole steps" {
     ["East,A,1,50,daily,05:00,100,100,5,1", "West,A,2,50,daily,06:40,100,100,5,1"],
     hours: ["05:00-07:59"],
     tolerance: 50,
-    columns: ["long_step"],
+    controller_columns: ["long_step"],
   )
   expect plan_for(park).programs[0][0].minutes == [90, 80]
 }
 
 test "each of a zone's starts goes to its nearest step, on any days" (on: Days) {
-  park = site_of(["A,1,3,240,15"], ["Lawn,A,1,50,{on},05:00 05:50 06:50,10,10,30,"], columns: [
-    "start_step",
-  ])
+  park = site_of(
+    ["A,1,3,240,15"],
+    ["Lawn,A,1,50,{on},05:00 05:50 06:50,10,10,30,"],
+    controller_columns: ["start_step"],
+  )
   expect plan_for(park).programs[0] == [program_of("{on}", "05:00 05:45 06:45", [10])]
 }
 
@@ -274,7 +276,7 @@ test "zones that already follow each other by the delay are left alone" (
     "Zone,A,{at + 1},50,daily,{week.clock_text(opens)},10,60,30,1"
   })
 
-  park = site_of(["A,1,4,240,{delay}"], rows.map(row => row[..]), columns: ["delay"])
+  park = site_of(["A,1,4,240,{delay}"], rows.map(row => row[..]), controller_columns: ["delay"])
   expect plan_for(park).programs[0]
     == [program_of("daily", week.clock_text(start), [10, 10, 10], delay)]
 }
@@ -286,7 +288,7 @@ test "a zone with no step of its own follows another, if the pause spans the bre
     ["Pots,A,1,10,daily,05:00,10,10,30,1", "Lawn,A,2,50,daily,05:15,20,20,30,1"],
     hours: ["05:00-05:10", "05:15-05:35"],
     tolerance: 0,
-    columns: ["start_step", "delay"],
+    controller_columns: ["start_step", "delay"],
   )
   expect plan_for(park).programs[0] == [program_of("daily", "05:00", [10, minutes], delay)]
 }
@@ -297,8 +299,8 @@ fn programs_for(controller: Str, zones: [Str], tolerance: site.Percent = 10) -> 
     [controller],
     zones,
     tolerance: tolerance,
-    columns: ["start_step"],
-    header: own_hours_header,
+    controller_columns: ["start_step"],
+    zone_columns: ["own_hours"],
   )
   plan_for(park).programs[0]
 }

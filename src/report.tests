@@ -260,7 +260,7 @@ test "own hours follow the permitted ones, in the order of the changes, even for
       "Bed,yard,10,50,daily,05:00,10,10,30,1,Sun 03:00-05:00; 02:00-04:00",
       "Pots,Yard,9,50,daily,05:00,10,10,30,1,00:00-24:00",
     ],
-    header: fixtures.own_hours_header,
+    zone_columns: ["own_hours"],
   )
   expect summary(Plan.checked(park, [[], []])).lines()[2..] == [
     "Permitted hours: daily 00:00-24:00.",

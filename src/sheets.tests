@@ -1,6 +1,4 @@
-import ./fixtures {
-  controller_header, days, header_with, own_hours_header, site_of, times, zone_header,
-}
+import ./fixtures { controller_header, controller_sheet, days, site_of, times, zone_header }
 import ./rows { SheetError }
 
 fn zone_of(row: Str) -> Zone { site_of(["A,3,4,240"], [row]).controllers[0].zones[0] }
@@ -73,7 +71,7 @@ test "a bad cell is reported with its column" {
 }
 
 test "a misspelled heading isn't taken for a blank column" {
-  var controllers = read_controllers(controller_header + "A,3,4,240")
+  var controllers = read_controllers(controller_sheet(["A,3,4,240"]))
   text = zone_header.replace("max_gap", "maxgap") + "Lawn,A,1,40,Mon,05:00,10,12,30,2"
   expect add_zones(edit controllers, text) fails SheetError { .. }
 }
@@ -109,7 +107,7 @@ test "every row reaches its own controller, in any order, unless a valve is used
 
 test "other columns are ignored, even if they share a heading" {
   text = "controller,Checked,programs,Checked,starts,max_minutes\nA,yes,3,no,4,240\n"
-  expect read_controllers(text) == read_controllers(controller_header + "A,3,4,240")
+  expect read_controllers(text) == read_controllers(controller_sheet(["A,3,4,240"]))
 }
 
 const headings: [Str; 6] = ["Notes", " notes", "", "\"Checked, by\"", "starts", "Starts "]
@@ -132,12 +130,12 @@ test "extra columns change nothing, unless one repeats a column that's read" (
   if extras.any(((_, choice)) => headings[choice].contains("tarts")) {
     expect read_controllers(text) fails SheetError { .. }
   } else {
-    expect read_controllers(text) == read_controllers(controller_header + "A,3,4,240")
+    expect read_controllers(text) == read_controllers(controller_sheet(["A,3,4,240"]))
   }
 }
 
 fn limits_of(column: Str, cell: Str) -> Limits {
-  read_controllers(header_with([column]) + "A,3,4,240,{cell}")[0].limits
+  read_controllers(controller_sheet(["A,3,4,240,{cell}"], [column]))[0].limits
 }
 
 test "a limit that's blank or missing has its default" {
@@ -168,7 +166,7 @@ test "a bad limit is reported with its line and column" {
 
 fn own_hours_of(cell: Str) -> OwnHours? {
   row = "Lawn,A,1,40,Mon,12:00,10,12,30,,\"{cell}\""
-  site_of(["A,3,4,240"], [row], header: own_hours_header).controllers[0].zones[0].own_hours
+  site_of(["A,3,4,240"], [row], zone_columns: ["own_hours"]).controllers[0].zones[0].own_hours
 }
 
 test "a zone has no hours of its own if the cell is blank or the column is missing" {
@@ -204,11 +202,18 @@ test "own hours that can't be read, or have an empty window, are refused by line
 fn read_under(extras: [Str], column: Str) -> List<Controller> {
   lawn = "Lawn,A,1,40,Mon,05:00,10,12,30,"
   if column != "own_hours" {
-    return site_of(["A,3,4,240{",5".repeat(extras.size)}"], [lawn], columns: extras).controllers
+    return site_of(
+      ["A,3,4,240{",5".repeat(extras.size)}"],
+      [lawn],
+      controller_columns: extras,
+    ).controllers
   }
 
-  header = "{zone_header.trim_end()}{extras.map(extra => ",{extra}").join("")}\n"
-  site_of(["A,3,4,240"], [lawn + ",22:00-05:00".repeat(extras.size)], header: header).controllers
+  site_of(
+    ["A,3,4,240"],
+    [lawn + ",22:00-05:00".repeat(extras.size)],
+    zone_columns: extras,
+  ).controllers
 }
 
 const fillers: [Str; 8] = ["", "", " ", "_", "-", "2", "é", "\u{a0}"]
@@ -264,7 +269,9 @@ fn Sheet.rows_read(self, notes: [Str], position: Int, line_end: Str = "\n") -> I
   }
 
   if self is :controllers { return read_controllers(text).size }
-  site_of(["A,3,4,240"], [], header: text).controllers[0].zones.size
+  var controllers = read_controllers(controller_sheet(["A,3,4,240"]))
+  add_zones(edit controllers, text)
+  controllers[0].zones.size
 }
 
 test "ditto marks never lose a row, in any column and on any lines" (
@@ -297,6 +304,6 @@ test "a note is refused just if it spans lines, and has as many commas as separa
 
 test "ditto marks in different columns are blamed, though their row also lacks a cell" {
   expect read_controllers(
-    header_with(["make", "notes"]) + "A,3,4,240,\",new\nB,3,4,240,Rain,\"\n"
+    controller_sheet(["A,3,4,240,\",new", "B,3,4,240,Rain,\"\n"], ["make", "notes"])
   ) fails e and e.message.starts_with("line 2: a quote mark may have swallowed a row")
 }

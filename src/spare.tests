@@ -42,7 +42,7 @@ test "a spare program keeps the delay on either side of its controller's other r
     ["A,2,1,240,5"],
     ["Lawn,A,1,60,daily,05:00,30,30,30,1", "Bed,A,2,20,daily,05:20,20,20,30,1"],
     hours: ["05:00-06:00"],
-    columns: ["delay"],
+    controller_columns: ["delay"],
   )
   lawn = program_of("daily", lawn_start, [30, 0], 5)
   fuller = with_another_program(Plan.checked(park, [[lawn]])) else panic("there's time for the bed")

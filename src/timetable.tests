@@ -1,4 +1,4 @@
-import ./fixtures { days, own_hours_header, program_of, site_of }
+import ./fixtures { days, program_of, site_of }
 
 fn park() -> Site {
   site_of(["A,3,4,240"], ["Small,A,1,30,Mon,5:00,1,1,1,", "Large,A,2,80,Mon,5:00,1,1,1,"], hours: [
@@ -96,7 +96,7 @@ test "the starts that keep to a zone's own hours are those found by trying each 
   place = site_of(
     ["A,3,4,240"],
     ["Verge,A,1,30,Mon,5:00,1,1,1,,", "Cafe,A,2,80,Mon,5:00,1,1,1,,{cell.join(";")}"],
-    header: own_hours_header,
+    zone_columns: ["own_hours"],
   )
   zones = place.controllers[0].zones
   free = Timetable(place).headroom(on).free_starts(zones, [ahead, length], 0)

@@ -34,7 +34,7 @@ test "a long run grows a whole step at a time, while that comes closer" {
     ["Trees,A,1,20,daily,05:00,{had},120,30,1"],
     hours: [hours],
     tolerance: 50,
-    columns: ["long_step"],
+    controller_columns: ["long_step"],
   )
   short = program_of("daily", "05:00", [58])
   expect topped_up(Plan.checked(park, [[short]])).programs[0][0].minutes[0] == length
