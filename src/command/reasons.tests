@@ -3,6 +3,71 @@ import server/scenarios { run_command, write_file }
 import /src/fixtures { controller_sheet, zone_sheet }
 import /src/main { Input, expect_report, usual, with_tool }
 
+test "the reason is flow only if a zone draws more than the whole supply" with scenarios {
+  expected = """
+    Placed 1 of 2 zones, each within 10% of its weekly minutes.
+    Peak flow: 100 of 100 L/min.
+    Permitted hours: daily 18:00-07:30.
+
+    ZONES THAT DON'T FIT, AND WILL GET NO WATER
+      Field (Gate, valve 2)
+        It draws 100.01 L/min, and the supply gives 100.
+
+    SETTINGS FOR Gate
+      Program A
+        Days: Mon Thu
+        Starts: 05:00
+        Valve 1  20 min  Lawn
+      Turn off every program, start and valve that isn't listed.
+
+    CHANGES ON Gate
+      Valve 1, Lawn: same water
+        same times
+        was  40 min a week  Mon Thu  20 min at 05:00
+        now  40 min a week  Mon Thu  20 min at 05:00
+      Valve 2, Field: doesn't fit, so gets no water
+        was  30 min a week  Sun  30 min at 04:00
+
+    """
+  input = Input {
+    controllers: controller_sheet(["Gate,3,4,240"]),
+    zones: zone_sheet([
+      "Lawn,Gate,1,100,Mon Thu,05:00,20,20,30,",
+      "Field,Gate,2,100.01,Sun,04:00,30,30,30,",
+    ]),
+    hours: ["18:00-07:30"],
+  }
+
+  expect_report(input, 1, expected)
+}
+
+test "the reason is the minutes if no runs could add up to them" with scenarios {
+  expected = """
+    Placed 0 of 1 zone, each within 10% of its weekly minutes.
+    Peak flow: 0 of 100 L/min.
+    Permitted hours: daily 18:00-07:30.
+
+    ZONES THAT DON'T FIT, AND WILL GET NO WATER
+      Slope (Gate, valve 1)
+        Its 210 min a week can't be matched in runs of 1 to 10 min, with up to 2 starts a day.
+
+    SETTINGS FOR Gate
+      Turn off every program, start and valve that isn't listed.
+
+    CHANGES ON Gate
+      Valve 1, Slope: doesn't fit, so gets no water
+        was  210 min a week  daily  30 min at 05:00
+
+    """
+  input = Input {
+    controllers: controller_sheet(["Gate,3,2,240"]),
+    zones: zone_sheet(["Slope,Gate,1,40,daily,05:00,30,10,30,1"]),
+    hours: ["18:00-07:30"],
+  }
+
+  expect_report(input, 1, expected)
+}
+
 test "the reason is max_gap if the hours force a longer wait" with scenarios {
   expected = """
     Placed 0 of 1 zone, each within 10% of its weekly minutes.
@@ -251,6 +316,49 @@ test "the reason is time if a taken program would suit a zone's shorter runs" wi
       "Slope,Gate,3,50,daily,05:00,22,22,30,1",
     ]),
     hours: ["05:00-05:50"],
+  }
+
+  expect_report(input, 1, expected)
+}
+
+test "the reason is the programs if all are taken and none suits the zone" with scenarios {
+  expected = """
+    Placed 2 of 3 zones, each within 10% of its weekly minutes.
+    Peak flow: 10 of 100 L/min.
+    Permitted hours: daily 18:00-07:30.
+
+    ZONES THAT DON'T FIT, AND WILL GET NO WATER
+      Aloes (Gate, valve 3)
+        All the programs are taken, and none has days and starts that suit it.
+
+    SETTINGS FOR Gate
+      Program A
+        Days: daily
+        Starts: 05:00
+        Valve 1  5 min  Pots
+        Valve 2  5 min  Herbs
+      Turn off every program, start and valve that isn't listed.
+
+    CHANGES ON Gate
+      Valve 1, Pots: same water
+        same times
+        was  35 min a week  daily  5 min at 05:00
+        now  35 min a week  daily  5 min at 05:00
+      Valve 2, Herbs: same water
+        same times
+        was  35 min a week  daily  5 min at 05:05
+        now  35 min a week  daily  5 min at 05:05
+      Valve 3, Aloes: doesn't fit, so gets no water
+        was  10 min a week  Sun  10 min at 05:10
+
+    """
+  input = Input {
+    controllers: controller_sheet(["Gate,1,1,240"]),
+    zones: zone_sheet([
+      "Pots,Gate,1,10,daily,05:00,5,5,30,1", "Herbs,Gate,2,8,daily,05:05,5,5,30,1",
+      "Aloes,Gate,3,20,Sun,05:10,10,10,30,7",
+    ]),
+    hours: ["18:00-07:30"],
   }
 
   expect_report(input, 1, expected)

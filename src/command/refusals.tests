@@ -37,6 +37,18 @@ test "a bad file is named, and no settings are printed" with scenarios {
   expect_refusal("zones.csv", sheet, "line 2: no controller is called Shed")
 }
 
+test "a valve that's used twice is refused" with scenarios {
+  sheet =
+    zone_sheet(["Lawn,Gate,1,50,Mon Thu,05:00,20,20,30,", "Bed,Gate,1,20,Tue Fri,06:00,10,10,30,"])
+  expect_refusal("zones.csv", sheet, "line 3: valve 1 of Gate already waters Lawn")
+}
+
+test "a blank soak is refused if the zone had only one start" with scenarios {
+  sheet = zone_sheet(["Lawn,Gate,1,50,Mon Thu,05:00,20,20,,"])
+  problem = "line 2: soak can't be blank, since the old schedule shows no soaking pause"
+  expect_refusal("zones.csv", sheet, problem)
+}
+
 test "a step that doesn't divide 60 is refused" with scenarios {
   sheet = controller_sheet(["Gate,1,1,240,7"], ["start_step"])
   problem = "line 2: start_step: must be a whole number that divides 60"
@@ -108,6 +120,40 @@ test "a note of two lines is ignored, even under a heading like a real column's"
   input = Input {
     controllers: controller_sheet(["Gate,1,1,240"]),
     zones: zone_sheet([lawn], ["own_hours", "Own hours (why)"]),
+    hours: ["18:00-07:30"],
+  }
+
+  expect_report(input, 0, expected)
+}
+
+test "a spreadsheet's habits are accepted, and so is a controller with no zones" with scenarios {
+  expected = """
+    Placed 1 of 1 zone, each within 10% of its weekly minutes.
+    Peak flow: 50 of 100 L/min.
+    Permitted hours: daily 18:00-07:30.
+
+    SETTINGS FOR Gate
+      Program A
+        Days: Mon Thu
+        Starts: 05:00
+        Valve 1  20 min  Lawn, north
+      Turn off every program, start and valve that isn't listed.
+
+    SETTINGS FOR Yard
+      Turn off every program, start and valve that isn't listed.
+
+    CHANGES ON Gate
+      Valve 1, Lawn, north: same water
+        same times
+        was  40 min a week  Mon Thu  20 min at 05:00
+        now  40 min a week  Mon Thu  20 min at 05:00
+
+    """
+  input = Input {
+    controllers: "Starts,Controller,Programs,Max_Minutes\r\n4,Gate,3,240\r\n4,Yard,3,240\r\n",
+    zones: "\u{feff}Valve, Zone ,Controller,Notes,Flow,Days,Starts,Minutes,Max_Run,Soak,Max_Gap,Notes\r\n"
+      + "1,\"Lawn, north\",GATE,sprays,50,\"thursday, Mon\",05:00:00,20,20,30,,checked\r\n"
+      + ",,,,,,,,,,,\r\n",
     hours: ["18:00-07:30"],
   }
 

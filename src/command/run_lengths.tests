@@ -3,6 +3,64 @@ import server/scenarios
 import /src/fixtures { controller_sheet, zone_sheet }
 import /src/main { Input, expect_report }
 
+test "a run that's split for its controller may give more water, if that's closest" with scenarios {
+  expected = """
+    Placed 1 of 1 zone, each within 10% of its weekly minutes.
+    Peak flow: 12.5 of 100 L/min.
+    Permitted hours: daily 05:00-06:24.
+
+    SETTINGS FOR Gate
+      Program A
+        Days: daily
+        Starts: 05:00 05:38 06:16
+        Valve 1  8 min  Bed
+      Turn off every program, start and valve that isn't listed.
+
+    CHANGES ON Gate
+      Valve 1, Bed: 4.35% more water (87.5 L a week)
+        more runs a day, last run 76 min later
+        was  161 min a week  daily  23 min at 05:00
+        now  168 min a week  daily  8 min at 05:00 05:38 06:16, soak 30 min
+
+    """
+  input = Input {
+    controllers: controller_sheet(["Gate,1,3,8"]),
+    zones: zone_sheet(["Bed,Gate,1,12.5,daily,05:00,23,30,30,1"]),
+    hours: ["05:00-06:24"],
+  }
+
+  expect_report(input, 0, expected)
+}
+
+test "two runs become one, at a time that both windows permit" with scenarios {
+  expected = """
+    Placed 1 of 1 zone, each within 10% of its weekly minutes.
+    Peak flow: 40 of 100 L/min.
+    Permitted hours: Mon 05:00-05:20, Sat 04:00-08:00.
+
+    SETTINGS FOR Gate
+      Program A
+        Days: Mon Sat
+        Starts: 05:00
+        Valve 1  20 min  Verge
+      Turn off every program, start and valve that isn't listed.
+
+    CHANGES ON Gate
+      Valve 1, Verge: same water
+        fewer runs a day, last run 40 min earlier
+        was  40 min a week  Mon Sat  10 min at 05:00 05:40, soak 30 min
+        now  40 min a week  Mon Sat  20 min at 05:00
+
+    """
+  input = Input {
+    controllers: controller_sheet(["Gate,1,1,240"]),
+    zones: zone_sheet(["Verge,Gate,1,40,Mon Sat,05:00 05:40,10,20,,"]),
+    hours: ["Mon 05:00-05:20", "Sat 04:00-08:00"],
+  }
+
+  expect_report(input, 0, expected)
+}
+
 test "two zones in a program are shortened so that both fit" with scenarios {
   expected = """
     Placed 2 of 2 zones, each within 10% of its weekly minutes.
