@@ -3,8 +3,9 @@
 import random
 from functools import cache
 
-from replay import (DAY_SETS, EVERY_DAY, USUAL_DAYS, Controller, Park, Zone, check, closest_length,
-                    gaps)
+from model.checker import check
+from model.generators import USUAL_DAYS
+from model.park import DAY_SETS, EVERY_DAY, Controller, Park, Zone, closest_length, gaps
 
 
 def crowded_park(rng, count):

@@ -3,7 +3,9 @@
 zone too. It expects every zone to be placed."""
 import random
 
-from replay import EVERY_DAY, Controller, check, usual_park
+from model.checker import check
+from model.generators import usual_park
+from model.park import EVERY_DAY, Controller
 
 park = usual_park(random.Random(0), controllers=10, valves=24, supply=400)
 assert check(park) == 0

@@ -3,19 +3,9 @@
 import random
 from dataclasses import replace
 
-from replay import DAY, EVERY_DAY, Controller, Park, Zone, check, least_gap, lone_park, odd_park
-
-STEPS = [1, 2, 3, 4, 5, 6, 10, 12, 15, 20, 30, 60]
-
-
-def with_limits(rng, park):
-    """The same park on controllers with any limits. Some runs grow, to be over an hour."""
-    controllers = [replace(each, start_step=rng.choice(STEPS), long_step=rng.choice(STEPS),
-                           delay=rng.choice([0, 1, 5, rng.randint(0, 60), 60]))
-                   for each in park.controllers]
-    zones = [replace(zone, minutes=zone.minutes + 50, max_run=zone.max_run + 50)
-             if len(zone.starts) == 1 and rng.random() < 0.5 else zone for zone in park.zones]
-    return replace(park, controllers=controllers, zones=zones)
+from model.checker import check, check_lone
+from model.generators import lone_park, odd_park, with_limits
+from model.park import DAY, EVERY_DAY, Controller, Park, Zone
 
 
 def exact_park(rng):
@@ -35,23 +25,16 @@ def exact_park(rng):
     return Park(controllers, zones, 100, [(EVERY_DAY, opens, now % DAY)], 10)
 
 
-def main():
-    for seed in range(30):
-        print("odd park", seed)
-        rng = random.Random(seed)
-        check(with_limits(rng, odd_park(rng)))
+for seed in range(30):
+    print("odd park", seed)
+    rng = random.Random(seed)
+    check(with_limits(rng, odd_park(rng)))
 
-    for seed in range(120):
-        print("lone park", seed)
-        rng = random.Random(seed)
-        park = with_limits(rng, lone_park(rng))
-        needed = least_gap(park, park.zones[0])
-        assert check(park) == (needed is None or needed > park.zones[0].max_gap)
+for seed in range(120):
+    print("lone park", seed)
+    rng = random.Random(seed)
+    check_lone(with_limits(rng, lone_park(rng)))
 
-    for seed in range(40):
-        print("exact park", seed)
-        assert check(exact_park(random.Random(seed))) == 0
-
-
-if __name__ == "__main__":
-    main()
+for seed in range(40):
+    print("exact park", seed)
+    assert check(exact_park(random.Random(seed))) == 0

@@ -4,7 +4,8 @@ argument says how many."""
 import random
 import sys
 
-from replay import DAY, EVERY_DAY, Controller, Park, Zone, check
+from model.checker import check
+from model.park import DAY, EVERY_DAY, Controller, Park, Zone
 
 
 def overrun_park(rng, controllers, valves):

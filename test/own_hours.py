@@ -3,9 +3,9 @@
 import random
 from dataclasses import replace
 
-from limits import with_limits
-from replay import (DAY, DAY_SETS, EVERY_DAY, USUAL_DAYS, Controller, Park, Zone, check, gaps,
-                    least_gap, lone_park, odd_park)
+from model.checker import check, check_lone
+from model.generators import USUAL_DAYS, lone_park, odd_park, with_limits
+from model.park import DAY, DAY_SETS, EVERY_DAY, Controller, Park, Zone, gaps
 
 
 def any_hours(rng):
@@ -44,26 +44,19 @@ def pinned_park(rng, may_cut):
     return Park(controllers, zones, 100, [(EVERY_DAY, 0, DAY)], 10)
 
 
-def main():
-    for seed in range(30):
-        print("odd park", seed)
-        rng = random.Random(seed)
-        park = with_limits(rng, odd_park(rng)) if seed % 2 else odd_park(rng)
-        check(replace(park, zones=[replace(zone, own_hours=any_hours(rng)) for zone in park.zones]))
+for seed in range(30):
+    print("odd park", seed)
+    rng = random.Random(seed)
+    park = with_limits(rng, odd_park(rng)) if seed % 2 else odd_park(rng)
+    check(replace(park, zones=[replace(zone, own_hours=any_hours(rng)) for zone in park.zones]))
 
-    for seed in range(80):
-        print("lone park", seed)
-        rng = random.Random(seed)
-        park = with_limits(rng, lone_park(rng)) if seed % 2 else lone_park(rng)
-        zone = replace(park.zones[0], own_hours=park.hours)
-        park = replace(park, zones=[zone], hours=[(EVERY_DAY, 900, 720)])
-        needed = least_gap(park, zone)
-        assert check(park) == (needed is None or needed > zone.max_gap)
+for seed in range(80):
+    print("lone park", seed)
+    rng = random.Random(seed)
+    park = with_limits(rng, lone_park(rng)) if seed % 2 else lone_park(rng)
+    zone = replace(park.zones[0], own_hours=park.hours)
+    check_lone(replace(park, zones=[zone], hours=[(EVERY_DAY, 900, 720)]))
 
-    for seed in range(60):
-        print("pinned park", seed)
-        assert check(pinned_park(random.Random(seed), may_cut=seed % 2)) == 0
-
-
-if __name__ == "__main__":
-    main()
+for seed in range(60):
+    print("pinned park", seed)
+    assert check(pinned_park(random.Random(seed), may_cut=seed % 2)) == 0
