@@ -61,10 +61,6 @@ pub fn dry_zones(plan: Plan) -> List<ZoneId> {
 
   var dry = List<ZoneId>()
   for controller, programs in plan.programs {
-    invariant every id: ZoneId {
-      dry.has(id) == (id.controller < controller and is_dry(plan, id))
-    }
-
     for zone in 0..plan.site.controllers[controller].zones.size {
       invariant every id: ZoneId {
         dry.has(id) == ((id.controller, id.zone) < (controller, zone) and is_dry(plan, id))

@@ -55,8 +55,6 @@ fn with_a_longer_run(plan: Plan) -> Plan? {
   claim if result is some(fuller) { fuller.site == plan.site }
 
   for controller in 0..plan.programs.size {
-    invariant is_full_before(plan, RunId { controller, slot: 0, zone: 0 })
-
     for slot in 0..plan.programs[controller].size {
       invariant is_full_before(plan, RunId { controller, slot, zone: 0 })
 
