@@ -76,7 +76,7 @@ has a `delay`, its settings begin with a line like `Delay between valves: 2 min`
 - The controllers take turns with the supply, so **key them all in from the same plan, keep their
   clocks together, and leave any seasonal adjustment at 100%.**
 - **Key in the days that the settings give,** even for a zone that isn't said to have "other days".
-  A small move across midnight changes them too.
+  A small move across midnight can change them too.
 
 ## The two sheets
 
@@ -125,9 +125,9 @@ minutes within the tolerance, and every other zone is listed. Each plan goes thr
 it's printed, and that check is *proved*: the compiler has shown that it's right for every park.
 
 **Reading your sheets, finding a good plan and describing the changes are only tested.** That
-means that they have been tried on many parks. The plan may not be the best possible,
-and a zone that's left out might have fitted in another one. Nothing can check that your sheets
-match the garden. [What's proved, in full](#whats-proved-in-full) has the details.
+means that they have been tried on many parks. The plan may not be the best possible, and a zone
+that's left out might have fitted in another one. It can't tell whether your sheets match the garden.
+[What's proved, in full](#whats-proved-in-full) has the details.
 
 ## The fine print
 
@@ -203,10 +203,8 @@ doesn't.
 
 If a sheet lacks one of its own optional columns, a heading that contains that column's name is
 refused, such as `own hours` among the zones or `delay (min)` among the controllers. Only the letters
-a to z are compared, whatever their capitals.
-
-If the real column is there, such a heading is ignored. **So are other misspellings,** such as
-`own hrs` or `dealy`, so check the optional headings.
+a to z are compared, whatever their capitals. If the real column is there, such a heading is ignored.
+**So are other misspellings,** such as `own hrs` or `dealy`, so check the optional headings.
 
 A quoted cell, such as a note, may span lines only if it holds fewer commas than separate the
 headings: under 11 headings, at most 9. Otherwise the sheet is refused, since two ditto marks (`"`)
