@@ -54,6 +54,7 @@ pub fn best_outline(menu: Menu, others: [Outline], lead: Size) -> Outline {
     var total = 0
     for zone, cost in costs {
       total += min(cost, cost_at(start, rhythm.days, row[zone], spots[zone]))
+      if best is not none and total > best_rank.0 { break }  // No cost is negative.
     }
 
     if best is none or (total, lead_choice.cost) < best_rank {
